@@ -1,0 +1,120 @@
+// Exact lengths in inches, read and written as they are on a tape: 20 1/2, 3/8 or 20.25.
+pub module
+
+// Every half down to 1/256, every denominator up to 16 and four decimal places are a whole number
+// of ticks. So lengths add and compare as integers, and nothing is rounded.
+pub const ticks_per_inch = 256 * 9 * 625 * 7 * 11 * 13
+
+// This is far beyond any garment, and leaves room to add lengths without overflow.
+pub const max_inches = 10_000
+pub const max_ticks = max_inches * ticks_per_inch
+
+// A signed length, counted in ticks.
+pub type Length = distinct Int
+
+pub Length is Shown, FromText {
+  is_number = true
+  misfit = "must be inches, such as 20, 20 1/2, 3/8 or 20.25, that can be kept exactly"
+
+  fn text(self) -> Text { Fraction.new(Int(self), ticks_per_inch).text() }
+  fn read(text: Str) -> Length? { parse(text) }
+}
+
+// The ranges of the lengths that a chart or a tape can give.
+pub type Extent = Length where 0 < Int(it) <= max_ticks, "must be above 0 and at most 10,000 inches"
+pub type Margin = Length where 0 <= Int(it) <= max_ticks, "must be from 0 to 10,000 inches"
+pub type Change = Length where -max_ticks <= Int(it) <= max_ticks, "must be within 10,000 inches"
+
+// Returns none if that many inches would have to be rounded, or is beyond `max_inches`.
+pub fn inches(numerator: Int, denominator: Int = 1) -> Length? {
+  claim if result is some(length) { Int(length) * denominator == numerator * ticks_per_inch }
+
+  if denominator <= 0 { return none }
+  scaled = i128(numerator) * ticks_per_inch
+  if scaled % denominator != 0 { return none }
+  ticks = scaled / denominator
+  if -max_ticks <= ticks <= max_ticks { Length(Int(ticks)) } else { none }
+}
+
+pub fn Length.abs(self) -> Length {
+  if self < 0 { -self } else { self }
+}
+
+// Prints a difference, with its sign.
+pub fn Length.signed(self) -> Text {
+  if self > 0 { "+{self}" } else { "{self}" }
+}
+
+// A number of inches in lowest terms, which needn't be a whole number of ticks.
+pub type Fraction { pub readonly numerator: i128, pub readonly denominator: i128 }
+
+pub fn Fraction.new(numerator: i128, denominator: i128) -> Fraction {
+  require denominator > 0
+
+  var divisor = denominator, rest = max(numerator, -numerator)
+  while rest != 0 { rest = replace(edit divisor, rest) % rest }
+  Fraction { numerator: numerator / divisor, denominator: denominator / divisor }
+}
+
+pub Fraction is Shown {
+  fn text(self) -> Text {
+    sign = if @numerator < 0 { "-" } else { "" }
+    magnitude = max(@numerator, -@numerator)
+    whole = magnitude / @denominator
+    part = magnitude % @denominator
+    if part == 0 { return "{sign}{whole}" }
+    if whole == 0 { "{sign}{part}/{@denominator}" } else { "{sign}{whole} {part}/{@denominator}" }
+  }
+}
+
+fn parse(written: Str) -> Length? {
+  spelled = in_ascii(written)
+  text = spelled.trim()
+  if text.strip_prefix("-") is some(rest) { return -(try parse_unsigned(rest.trim())) }
+  parse_unsigned(text.trim_prefix("+").trim())
+}
+
+// Spells out Bengali digits, and the fraction signs that charts and spreadsheets use.
+fn in_ascii(written: Str) -> Text {
+  var text = ""
+  for char in written.chars {
+    match char {
+      '০'..='৯' => text.add_int(Int(char) - 0x9e6)
+      '½' => text.add(" 1/2")
+      '¼' => text.add(" 1/4")
+      '¾' => text.add(" 3/4")
+      '⅛' => text.add(" 1/8")
+      '⅜' => text.add(" 3/8")
+      '⅝' => text.add(" 5/8")
+      '⅞' => text.add(" 7/8")
+      else => text.push_char(char)
+    }
+  }
+
+  text
+}
+
+fn parse_unsigned(text: Str) -> Length? {
+  (before_slash, some(after_slash)) = text.cut('/') else return parse_decimal(text)
+  (whole, numerator) = try parse_whole_and_numerator(before_slash)
+  denominator = try parse_digits(after_slash)
+
+  // 211/2 is far likelier to be 21 1/2 with its space missing than 105 1/2.
+  if numerator >= denominator { return none }
+  inches(try (try whole.checked_mul(denominator)).checked_add(numerator), denominator)
+}
+
+// Reads what comes before the slash in 1/2, 20 1/2 or 20-1/2.
+fn parse_whole_and_numerator(text: Str) -> (Int, Int)? {
+  (first, second) = if text.has('-') { text.cut('-') } else { text.cut(' ') }
+  numerator = second else return (0, try parse_digits(first))
+  (try parse_digits(first.trim()), try parse_digits(numerator.trim()))
+}
+
+fn parse_decimal(text: Str) -> Length? {
+  (whole, some(places)) = text.cut('.') else return inches(try parse_digits(text))
+  ten = 10
+  inches(try parse_digits("{whole}{places}"), try ten.checked_pow(places.size))
+}
+
+fn parse_digits(text: Str) -> Int? { Int.of(try text.parse_digits(10)) }

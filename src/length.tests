@@ -1,0 +1,45 @@
+test "each way to write a length gives the same length" {
+  written = each("20 1/2", "20-1/2", "20½", "20 ½", "20.5", "20.500", " +20  2/4 ", "২০ ১/২")
+  expect Length.read(written) == inches(41, 2)
+}
+
+test "a fraction sign is worth what it shows" {
+  for eighths, sign in ["0", "⅛", "¼", "⅜", "½", "⅝", "¾", "⅞"] {
+    expect Length.read(sign) == inches(eighths, 8)
+  }
+}
+
+expect Length.read("-1 1/4") == inches(-5, 4)
+expect Length.read("-½") == inches(-1, 2)
+expect Length.read(".0625") == inches(1, 16)
+expect Length.read("10000") == Length(max_ticks)
+
+test "what isn't a length is refused" {
+  written =
+    each("", "-", ".", "1/0", "211/2", "2/2", "1 2", "1.5 1/2", "1/2/3", "--1", "1e3", "1,5")
+  expect Length.read(written) is none
+}
+
+test "what would be rounded or overflow is refused" {
+  written = each("1/17", "1/512", "0.33333", "10000 1/2", "9223372036854775807 1/2")
+  expect Length.read(written) is none
+}
+
+test "thirds and tenths add up exactly" {
+  denominator = each(3, 10)
+  part = inches(1, denominator) else panic("it's exact")
+  expect "{part * denominator}" == "1"
+}
+
+test "a length prints in lowest terms" {
+  expect ["20.5", "0.375", "-1.25", "0", "7"].filter_map(Length.read).map(length => length.signed())
+    == ["+20 1/2", "+3/8", "-1 1/4", "0", "+7"]
+}
+
+test "any length reads back from its text" (length: Change) {
+  expect Length.read("{length}") == length
+}
+
+test "any text is read or refused" (text: Str) {
+  if Length.read(text) is some(length) { expect Change.of(length) is not none }
+}
