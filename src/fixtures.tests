@@ -1,0 +1,36 @@
+// Builds the charts and lengths that the tests share.
+import ./chart { Chart, ChartSpec, Criteria, PointSpec, StageSpec }
+import ./length { Change, Extent, Length, Margin }
+
+pub fn inch(written: Str) -> Length { Length.read(written) else panic("a test's length is valid") }
+
+// `increases` are separated by commas.
+pub fn stage_spec(base: Str, increases: Str, plus: Str = "1/2", minus: Str = "1/4") -> StageSpec {
+  StageSpec {
+    base: Extent(inch(base)),
+    increases: increases.split(',').map(increase => Change(inch(increase))),
+    plus: Margin(inch(plus)),
+    minus: Margin(inch(minus)),
+  }
+}
+
+// A flat chest of 19, 20, 21 and 22 before washing, +1/2 and -1/4.
+pub fn chest() -> PointSpec { PointSpec { name: "Chest", basis: :flat, unwashed: stage_spec("20", "1") } }
+
+pub fn chart_spec(points: [PointSpec]) -> ChartSpec {
+  ChartSpec {
+    style: "Tee",
+    sizes: ["S", "M", "L", "XL"],
+    base_size: "M",
+    criteria: Criteria {
+      sewing_variation: Margin(inch("1/8")),
+      step_tolerance: Margin(inch("1/2")),
+      max_adjustment: Margin(inch("1 1/2")),
+    },
+    points: copy points,
+  }
+}
+
+pub fn chart_of(point: PointSpec) -> Chart {
+  Chart.new(chart_spec([point])) catch _ { panic("a test's chart is valid") }
+}
