@@ -1,6 +1,7 @@
-// Builds the charts and lengths that the tests share.
-import ./chart { Chart, ChartSpec, Criteria, PointSpec, StageSpec }
+// Builds the charts and readings that the tests share.
+import ./chart { Chart, ChartSpec, Criteria, PointSpec, Stage, StageSpec }
 import ./length { Change, Extent, Length, Margin }
+import ./sheet { Reading }
 
 pub fn inch(written: Str) -> Length { Length.read(written) else panic("a test's length is valid") }
 
@@ -33,4 +34,21 @@ pub fn chart_spec(points: [PointSpec]) -> ChartSpec {
 
 pub fn chart_of(point: PointSpec) -> Chart {
   Chart.new(chart_spec([point])) catch _ { panic("a test's chart is valid") }
+}
+
+// The same chest, and 18 1/2, 19 1/2, 20 1/2 and 21 1/2 after washing.
+pub fn washed_chest() -> PointSpec { PointSpec { ..chest(), washed: stage_spec("19 1/2", "1") } }
+
+// Flat chest readings, written as "S 19, M 20, M 20 1/8". Each size's samples are numbered from 1.
+pub fn readings(stage: Stage, written: Str) -> List<Reading> {
+  var counts = Map<Text, Int>(), rows = List<Reading>()
+  if written.is_empty() { return rows }
+  for entry in written.split(',') {
+    (size, some(length)) = entry.trim().cut(' ') else panic("an entry has a size and a length")
+    counts.increment(size)
+    sample = "{counts[size]}"
+    rows.push(Reading { size, sample, point: "Chest", stage, basis: :flat, inches: Extent(inch(length)) })
+  }
+
+  rows
 }
