@@ -1,7 +1,7 @@
 // Builds the charts and readings that the tests share.
 import ./chart { Chart, ChartSpec, Criteria, PointSpec, Stage, StageSpec }
 import ./length { Change, Extent, Length, Margin }
-import ./sheet { Reading }
+import ./sheet { Measure, Reading, reconcile }
 
 pub fn inch(written: Str) -> Length { Length.read(written) else panic("a test's length is valid") }
 
@@ -51,4 +51,10 @@ pub fn readings(stage: Stage, written: Str) -> List<Reading> {
   }
 
   rows
+}
+
+pub fn measures_of(chart: Chart, unwashed: Str, washed: Str = "") -> List<Measure> {
+  reconcile(chart, readings(:unwashed, unwashed) + readings(:washed, washed)) catch _ {
+    panic("a test's readings are valid")
+  }
 }

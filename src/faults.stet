@@ -1,0 +1,112 @@
+// Finds what's wrong with the measures of one point, without asking why.
+pub module
+
+import ./chart { Point, Stage }
+import ./length { Length }
+import ./sheet { Measure }
+
+// Two samples of different sizes, at the same stage.
+pub data SizePair { smaller: Measure, larger: Measure }
+
+// A sample is listed as the larger of a pair at most once for each stage.
+pub data Faults {
+  out_of_tolerance: List<Measure>,
+  reversals: List<SizePair>,
+  wrong_steps: List<SizePair>,
+}
+
+pub fn Faults.is_empty(self) -> Bool {
+  @out_of_tolerance.is_empty() and @reversals.is_empty() and @wrong_steps.is_empty()
+}
+
+pub spec fn all_within_tolerance(measures: [Measure]) -> Bool {
+  every measure in measures {
+    if measure.target is some(target) {
+      target.length - target.minus <= measure.length <= target.length + target.plus
+    }
+  }
+}
+
+// Wherever the chart grows from one size to another, no sample of the second measures smaller.
+pub spec fn all_in_order(point: Point, measures: [Measure]) -> Bool {
+  every larger in measures {
+    every smaller in measures {
+      if smaller.stage == larger.stage
+          and should_grow(point, larger.stage, smaller.sample.size, larger.sample.size) {
+        smaller.length <= larger.length
+      }
+    }
+  }
+}
+
+pub fn find_faults(point: Point, measures: [Measure]) -> Faults {
+  claim result.out_of_tolerance.is_empty() == all_within_tolerance(measures)
+  claim result.reversals.is_empty() == all_in_order(point, measures)
+
+  Faults {
+    out_of_tolerance: measures.filter(measure => not is_within_tolerance(measure)),
+    reversals: find_reversals(point, measures),
+    wrong_steps: measures.filter_map(larger => find_wrong_step(point, measures, larger)),
+  }
+}
+
+// How far the measure is above its target.
+pub fn deviation(measure: Measure) -> Length? { measure.length - (try measure.target).length }
+
+pub fn is_within_tolerance(measure: Measure) -> Bool {
+  target = measure.target else return true
+  -target.minus <= measure.length - target.length <= target.plus
+}
+
+// A stage without targets takes just the direction of growth from the other stage.
+pub fn should_grow(point: Point, stage: Stage, smaller: Size, larger: Size) -> Bool {
+  spec own = if stage is :washed { point.washed } else { point.unwashed }
+  claim if smaller < larger < own.size { result == (own[smaller].length < own[larger].length) }
+
+  targets = point.targets(if point.has_targets(stage) { stage } else { point.first_stage() })
+  smaller < larger < targets.size and targets[smaller].length < targets[larger].length
+}
+
+// Every two sizes are compared, since small drops can hide between sizes that share a target.
+fn find_reversals(point: Point, measures: [Measure]) -> List<SizePair> {
+  claim result.is_empty() == all_in_order(point, measures)
+
+  var reversals = List<SizePair>()
+  for larger in measures {
+    smaller = measures.first_where(smaller => is_reversed(point, smaller, larger)) else continue
+    reversals.push(SizePair { smaller, larger })
+  }
+
+  reversals
+}
+
+pub fn is_reversed(point: Point, smaller: Measure, larger: Measure) -> Bool {
+  smaller.stage == larger.stage
+    and larger.length < smaller.length
+    and should_grow(point, larger.stage, smaller.sample.size, larger.sample.size)
+}
+
+// Checks the step up from each sample of the nearest smaller size that was measured at this stage.
+fn find_wrong_step(point: Point, measures: [Measure], larger: Measure) -> SizePair? {
+  larger_deviation = try deviation(larger)
+  size = try size_below(measures, larger)
+  smaller = try measures.first_where(smaller => {
+    smaller.stage == larger.stage
+      and smaller.sample.size == size
+      and deviation(smaller) is some(smaller_deviation)
+      and (larger_deviation - smaller_deviation).abs() > point.criteria.step_tolerance
+  })
+
+  SizePair { smaller, larger }
+}
+
+fn size_below(measures: [Measure], larger: Measure) -> Size? {
+  var nearest: Size? = none
+  for measure in measures {
+    size = measure.sample.size
+    if measure.stage != larger.stage or size >= larger.sample.size { continue }
+    nearest = max(size, nearest else size)
+  }
+
+  nearest
+}
