@@ -4,6 +4,7 @@ pub module
 import ./chart { Point, Stage }
 import ./length { Length }
 import ./sheet { Measure }
+import ./wash { Wash, find_washes }
 
 // Two samples of different sizes, at the same stage.
 pub data SizePair { smaller: Measure, larger: Measure }
@@ -13,10 +14,14 @@ pub data Faults {
   out_of_tolerance: List<Measure>,
   reversals: List<SizePair>,
   wrong_steps: List<SizePair>,
+  over_shrunk: List<Wash>,
 }
 
 pub fn Faults.is_empty(self) -> Bool {
-  @out_of_tolerance.is_empty() and @reversals.is_empty() and @wrong_steps.is_empty()
+  @out_of_tolerance.is_empty()
+    and @reversals.is_empty()
+    and @wrong_steps.is_empty()
+    and @over_shrunk.is_empty()
 }
 
 pub spec fn all_within_tolerance(measures: [Measure]) -> Bool {
@@ -47,6 +52,7 @@ pub fn find_faults(point: Point, measures: [Measure]) -> Faults {
     out_of_tolerance: measures.filter(measure => not is_within_tolerance(measure)),
     reversals: find_reversals(point, measures),
     wrong_steps: measures.filter_map(larger => find_wrong_step(point, measures, larger)),
+    over_shrunk: find_washes(measures).filter(wash => wash.exceeds(point.max_shrinkage)),
   }
 }
 

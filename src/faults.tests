@@ -8,7 +8,8 @@ fn faults(point: PointSpec, unwashed: Str, washed: Str = "") -> Text {
   out = found.out_of_tolerance.map(measure => "out {chart.sizes[measure.sample.size]}")
   reversed = found.reversals.map(pair => "reversed {pair.sizes(chart.sizes)}")
   steps = found.wrong_steps.map(pair => "step {pair.sizes(chart.sizes)}")
-  (out + reversed + steps).join(", ")
+  shrunk = found.over_shrunk.map(wash => "shrunk {chart.sizes[wash.sample.size]}")
+  (out + reversed + steps + shrunk).join(", ")
 }
 
 fn SizePair.sizes(self, names: [Text]) -> Text {
@@ -58,4 +59,9 @@ test "a step is checked against the nearest smaller size that was measured" {
   expect faults(chest(), "S 18 3/4, M 20 3/8") == "step S-M"
   expect faults(chest(), "S 19, S 19 1/2, XL 21 7/8") == "step S-XL"
   expect faults(chest(), "S 18 3/4, M 20, L 21 1/2") == ""
+}
+
+test "shrinking past the limit is a fault, even within both tolerances" {
+  limited = PointSpec { ..washed_chest(), max_shrinkage_percent: 3 }
+  expect faults(limited, "M 20 1/4, L 21", "M 19 1/2, L 20 1/2") == "shrunk M"
 }

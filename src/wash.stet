@@ -1,0 +1,57 @@
+// What washing did to each sample at one point. It compares a garment with itself, never with a
+// target.
+pub module
+
+import ./chart { Percent, ShrinkageLimit }
+import ./length { Fraction, Length, ticks_per_inch }
+import ./sheet { Measure, Sample }
+
+pub data Wash { sample: Sample, before: Length, after: Length }
+
+// Pairs the measures of each sample that has both.
+pub fn find_washes(measures: [Measure]) -> List<Wash> {
+  var before = Map<Sample, Length>()
+  for measure in measures {
+    if measure.stage is :unwashed { before[measure.sample] = measure.length }
+  }
+
+  measures.filter(measure => measure.stage is :washed).filter_map(washed => {
+    Wash { sample: washed.sample, before: try before.get(washed.sample), after: washed.length }
+  })
+}
+
+// Ratios are compared by multiplying across, which keeps them exact.
+fn product(a: Length, b: Length) -> i128 { i128(Int(a)) * Int(b) }
+
+pub fn Wash.exceeds(self, limit: ShrinkageLimit?) -> Bool {
+  // What's left is less than the share that has to be left. A unit is a hundredth of a percent.
+  claim result
+    == (limit is some(most) and Int(@after) * 10_000 < Int(@before) * (10_000 - most.units))
+
+  most = limit else return false
+  i128(Int(@before - @after)) * 10_000 > i128(Int(@before)) * most.units
+}
+
+// This is only for display. It rounds up, so that a loss over a limit never prints as the limit.
+pub fn Wash.percent_lost(self) -> Percent {
+  Percent.units((Int(@before - @after) * 10_000).ceil_div(Int(@before)))
+}
+
+// The median by share lost. Of two in the middle, it's the one that lost less.
+pub fn typical_wash(washes: [Wash]) -> Wash? {
+  if washes.is_empty() { return none }
+  var by_loss = copy washes
+  by_loss.sort_with((a, b) => product(a.after, b.before) > product(b.after, a.before))
+  by_loss[(by_loss.size - 1) / 2]
+}
+
+// True if this came out more than `margin` from where shrinking like `other` would have left it.
+pub fn Wash.differs_from(self, other: Wash, margin: Length) -> Bool {
+  difference = product(@after, other.before) - product(@before, other.after)
+  max(difference, -difference) > product(margin, other.before)
+}
+
+// The length to cut, so that `washed` is left after shrinking like this.
+pub fn Wash.allow_for(self, washed: Length) -> Fraction {
+  Fraction.new(product(washed, @before), product(@after, Length(ticks_per_inch)))
+}
