@@ -210,4 +210,6 @@ pub fn Point.targets(self, stage: Stage) -> [Target] {
 pub fn Point.has_targets(self, stage: Stage) -> Bool { not @targets(stage).is_empty() }
 
 // The earliest stage that has targets, which is the one that says most about the pattern.
-pub fn Point.first_stage(self) -> Stage { if @has_targets(:unwashed) { :unwashed } else { :washed } }
+pub fn Point.first_stage(self) -> Stage {
+  if @has_targets(:unwashed) { :unwashed } else { :washed }
+}

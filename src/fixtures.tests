@@ -16,7 +16,9 @@ pub fn stage_spec(base: Str, increases: Str, plus: Str = "1/2", minus: Str = "1/
 }
 
 // A flat chest of 19, 20, 21 and 22 before washing, +1/2 and -1/4.
-pub fn chest() -> PointSpec { PointSpec { name: "Chest", basis: :flat, unwashed: stage_spec("20", "1") } }
+pub fn chest() -> PointSpec {
+  PointSpec { name: "Chest", basis: :flat, unwashed: stage_spec("20", "1") }
+}
 
 pub fn chart_spec(points: [PointSpec]) -> ChartSpec {
   ChartSpec {
@@ -47,7 +49,14 @@ pub fn readings(stage: Stage, written: Str) -> List<Reading> {
     (size, some(length)) = entry.trim().cut(' ') else panic("an entry has a size and a length")
     counts.increment(size)
     sample = "{counts[size]}"
-    rows.push(Reading { size, sample, point: "Chest", stage, basis: :flat, inches: Extent(inch(length)) })
+    rows.push(Reading {
+      size,
+      sample,
+      point: "Chest",
+      stage,
+      basis: :flat,
+      inches: Extent(inch(length)),
+    })
   }
 
   rows
@@ -57,4 +66,9 @@ pub fn measures_of(chart: Chart, unwashed: Str, washed: Str = "") -> List<Measur
   reconcile(chart, readings(:unwashed, unwashed) + readings(:washed, washed)) catch _ {
     panic("a test's readings are valid")
   }
+}
+
+// A chest of 18, 19, 20 and 21 after washing, with no unwashed targets, that may shrink by 6%.
+pub fn washed_only_chest() -> PointSpec {
+  PointSpec { name: "Chest", basis: :flat, washed: stage_spec("19", "1"), max_shrinkage_percent: 6 }
 }

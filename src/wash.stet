@@ -2,7 +2,7 @@
 // target.
 pub module
 
-import ./chart { Percent, ShrinkageLimit }
+import ./chart { Percent, Point, ShrinkageLimit }
 import ./length { Fraction, Length, ticks_per_inch }
 import ./sheet { Measure, Sample }
 
@@ -38,7 +38,7 @@ pub fn Wash.percent_lost(self) -> Percent {
 }
 
 // The median by share lost. Of two in the middle, it's the one that lost less.
-pub fn typical_wash(washes: [Wash]) -> Wash? {
+fn typical_wash(washes: [Wash]) -> Wash? {
   if washes.is_empty() { return none }
   var by_loss = copy washes
   by_loss.sort_with((a, b) => product(a.after, b.before) > product(b.after, a.before))
@@ -46,7 +46,7 @@ pub fn typical_wash(washes: [Wash]) -> Wash? {
 }
 
 // True if this came out more than `margin` from where shrinking like `other` would have left it.
-pub fn Wash.differs_from(self, other: Wash, margin: Length) -> Bool {
+fn Wash.differs_from(self, other: Wash, margin: Length) -> Bool {
   difference = product(@after, other.before) - product(@before, other.after)
   max(difference, -difference) > product(margin, other.before)
 }
@@ -55,3 +55,21 @@ pub fn Wash.differs_from(self, other: Wash, margin: Length) -> Bool {
 pub fn Wash.allow_for(self, washed: Length) -> Fraction {
   Fraction.new(product(washed, @before), product(@after, Length(ticks_per_inch)))
 }
+
+// How a point's samples came through the wash. `typical` leaves out those over the limit.
+pub type Shrinkage { pub readonly typical: Wash?, normal: Map<Sample, Bool> }
+
+pub fn Shrinkage.new(point: Point, measures: [Measure]) -> Shrinkage {
+  washes = find_washes(measures)
+  typical = typical_wash(washes.filter(wash => not wash.exceeds(point.max_shrinkage)))
+  normal = Map.of(washes, wash => {
+    is_typical =
+      typical is some(usual) and not wash.differs_from(usual, point.criteria.sewing_variation)
+    (wash.sample, is_typical and not wash.exceeds(point.max_shrinkage))
+  })
+
+  Shrinkage { typical, normal }
+}
+
+// Whether the sample shrank within the limit and like the others, or none if that wasn't measured.
+pub fn Shrinkage.is_normal(self, sample: Sample) -> Bool? { @normal.get(sample) }

@@ -1,0 +1,44 @@
+import ./chart { PointSpec }
+import ./fixtures { chart_of, chest, measures_of, stage_spec, washed_chest, washed_only_chest }
+
+// What to add to the pattern of S, M, L and XL.
+fn to_cut(written: PointSpec, unwashed: Str, washed: Str = "") -> Text {
+  chart = chart_of(written)
+  (point, measures) = (chart.points[0], measures_of(chart, unwashed, washed))
+  errors = find_pattern_errors(chart, point, measures)
+  adjustments_for(chart, point, measures, errors).map(each => "{each.to_cut}").join(", ")
+}
+
+test "an adjustment undoes the error, in sizes that weren't sampled too" {
+  expect to_cut(chest(), "S 19 3/4, M 20 3/4, L 21 3/4") == "-3/4, -3/4, -3/4, -3/4"
+  expect to_cut(chest(), "S 19 1/3, M 20, L 20 2/3") == "-1/3, 0, 1/3, 2/3"
+  expect to_cut(chest(), "S 18, M 19, L 19 1/2, L 19 1/2, XL 21") == "1, 1, 1 1/2, 1"
+}
+
+test "an error beyond a tight tolerance is found, though sewing may vary by more" {
+  tight = PointSpec { ..chest(), unwashed: stage_spec("20", "1", "1/16", "1/16") }
+  expect to_cut(tight, "S 19 1/8, M 20 1/8, L 21 1/8") == "-1/8, -1/8, -1/8, -1/8"
+}
+
+test "samples that were right before the wash leave the pattern alone" {
+  expect to_cut(washed_chest(), "S 19, M 20, L 21", "S 17, M 18, L 19") == "0, 0, 0, 0"
+}
+
+test "with only washed targets, the adjustment allows for normal shrinkage" {
+  // Each is 19/40 short after losing about 5%.
+  expect to_cut(washed_only_chest(), "S 18 1/2, M 19 1/2, L 20 1/2", "S 17.525, M 18.525, L 19.525")
+    == "1/2, 1/2, 1/2, 1/2"
+}
+
+test "with only washed targets, shrinkage that's excessive or unknown leaves the pattern alone" {
+  unwashed = each("S 19, M 20, L 21", "")
+  expect to_cut(washed_only_chest(), unwashed, "S 17, M 18, L 19") == "0, 0, 0, 0"
+}
+
+test "a forecast moves both stages of a size by its adjustment" {
+  chart = chart_of(washed_chest())
+  (point, measures) = (chart.points[0], measures_of(chart, "M 21, M 21, L 21", "M 20 1/2"))
+  adjustments = adjustments_for(chart, point, measures, find_pattern_errors(chart, point, measures))
+  expect forecast(measures, adjustments).map(measure => "{measure.length}")
+    == ["20", "20", "21", "19 1/2"]
+}
