@@ -1,0 +1,107 @@
+// Gives a likely cause for each fault at one point that adjusting the pattern wouldn't clear.
+pub module
+
+import ./chart { Point }
+import ./faults { Faults, SizePair, deviation, is_reversed }
+import ./sheet { Measure, Sample }
+import ./wash { Shrinkage }
+
+pub table Cause   | text: Str {
+  uneven_sewing   | "uneven sewing"
+  shrinkage       | "shrinkage"
+  too_few_samples | "pattern or sewing (measure more samples to tell)"
+  unknown_wash    | "pattern, sewing or shrinkage (measure before washing to tell)"
+}
+
+pub data Blame { cause: Cause, sample: Sample }
+
+// `adjusted` are the point's measures with the pattern's errors taken out, and `remaining` are
+// their faults. `shrinkage` is as it was really measured.
+pub fn find_causes(
+  point: Point,
+  adjusted: [Measure],
+  remaining: Faults,
+  shrinkage: Shrinkage,
+) -> List<Blame> {
+  inquiry = Inquiry { point, measures: adjusted, shrinkage }
+  var blames = Set<Blame>()
+  for wash in remaining.over_shrunk { blames.add(Blame { cause: :shrinkage, sample: wash.sample }) }
+  for measure in remaining.out_of_tolerance { blames.add(inquiry.blame(measure)) }
+  for pair in remaining.reversals + remaining.wrong_steps {
+    for measure in inquiry.suspects(pair) { blames.add(inquiry.blame(measure)) }
+  }
+
+  blames.keys().sorted_by(blame => (Int(blame.cause), blame.sample.size))
+}
+
+type Inquiry { point: read Point, measures: [Measure], shrinkage: read Shrinkage }
+
+// The one that's further from its target, or both if there's no telling them apart.
+fn Inquiry.suspects(self, pair: SizePair) -> List<Measure> {
+  (smaller, larger) = (pair.smaller, pair.larger)
+  if deviation(smaller) is some(a) and deviation(larger) is some(b) {
+    if a.abs() != b.abs() {
+      return [if a.abs() > b.abs() { smaller } else { larger }]
+    }
+  } else if larger.stage is :washed and @was_reversed_before_wash(pair) {
+    return []  // The unwashed reversal has a cause of its own.
+  }
+
+  [smaller, larger]
+}
+
+fn Inquiry.was_reversed_before_wash(self, pair: SizePair) -> Bool {
+  @before_wash(pair.smaller) is some(smaller)
+    and @before_wash(pair.larger) is some(larger)
+    and is_reversed(@point, smaller, larger)
+}
+
+fn Inquiry.before_wash(self, washed: Measure) -> read Measure? {
+  @measures.first_where(measure => measure.stage is :unwashed and measure.sample == washed.sample)
+}
+
+fn Inquiry.blame(self, measure: Measure) -> Blame {
+  cause = match measure.stage {
+    :unwashed => @cause_in_making(measure)
+    :washed => @cause_after_wash(measure)
+  }
+
+  Blame { cause, sample: measure.sample }
+}
+
+fn Inquiry.cause_after_wash(self, washed: Measure) -> Cause {
+  unwashed = @before_wash(washed) else return :unknown_wash
+  sewn_off = deviation(unwashed) else {
+    return if @shrinkage.is_normal(washed.sample) == true {
+      @cause_in_making(washed)
+    } else {
+      :shrinkage
+    }
+  }
+
+  // Without a washed target the fault is a reversal, and one that wasn't there before the wash.
+  washed_off = deviation(washed) else return :shrinkage
+
+  // Each stage is held to its own target, and the wash accounts for the change between the two.
+  wash_effect = (washed_off - sewn_off).abs()
+  is_from_wash = wash_effect > min(@point.criteria.sewing_variation, sewn_off.abs())
+  if is_from_wash { :shrinkage } else { @cause_in_making(unwashed) }
+}
+
+// Sewing is only named if other samples could have shown a pattern error, and didn't.
+fn Inquiry.cause_in_making(self, measure: Measure) -> Cause {
+  criteria = @point.criteria
+  if deviation(measure) is some(off) and off.abs() <= criteria.sewing_variation {
+    return :uneven_sewing
+  }
+
+  peers = @measures.filter(other => other.stage == measure.stage)
+  same_size = peers.filter(other => other.sample.size == measure.sample.size)
+  stands_out = if same_size.size > 1 {
+    same_size.any(other => (other.length - measure.length).abs() > criteria.sewing_variation)
+  } else {
+    Set.of(peers.map(other => other.sample.size)).size >= criteria.min_sizes
+  }
+
+  if stands_out { :uneven_sewing } else { :too_few_samples }
+}

@@ -1,0 +1,55 @@
+import ./chart { PointSpec }
+import ./faults { find_faults }
+import ./fixtures { chart_of, chest, measures_of, stage_spec, washed_chest, washed_only_chest }
+
+// Lists each cause with its sample, as in "shrinkage M1".
+fn causes(written: PointSpec, unwashed: Str, washed: Str = "") -> Text {
+  chart = chart_of(written)
+  (point, measures) = (chart.points[0], measures_of(chart, unwashed, washed))
+  find_causes(point, measures, find_faults(point, measures), Shrinkage.new(point, measures))
+    .map(blame => "{blame.cause.name} {chart.sizes[blame.sample.size]}{blame.sample.label}")
+    .join(", ")
+}
+
+test "a sample that stands out from the others was sewn unevenly" {
+  expect causes(chest(), "S 19, M 20 3/4, L 21") == "uneven_sewing M1"
+  expect causes(chest(), "M 20, M 19") == "uneven_sewing M2"
+}
+
+test "too few samples can't tell the pattern from the sewing" {
+  expect causes(chest(), "M 21") == "too_few_samples M1"
+  expect causes(chest(), "M 21, L 22") == "too_few_samples M1, too_few_samples L1"
+  expect causes(chest(), "M 21, M 21") == "too_few_samples M1, too_few_samples M2"
+}
+
+test "of two sizes out of step, the one further from its target is blamed" {
+  expect causes(chest(), "S 18 7/8, M 20 1/2, L 21") == "uneven_sewing M1"
+  close = PointSpec { ..chest(), unwashed: stage_spec("20", "1/8") }
+  expect causes(close, "M 20 1/8, L 20") == "uneven_sewing M1, uneven_sewing L1"
+}
+
+test "a sample that was right until it was washed has shrunk" {
+  expect causes(washed_chest(), "M 20, L 21", "M 19, L 20") == "shrinkage M1, shrinkage L1"
+  limited = PointSpec { ..chest(), max_shrinkage_percent: 3 }
+  expect causes(limited, "M 20, L 21", "M 19, L 20 1/2") == "shrinkage M1"
+}
+
+test "a sample that was sewn small and shrank as expected isn't blamed on the wash" {
+  expect causes(washed_chest(), "S 19, M 19 1/2, L 21", "M 19") == "uneven_sewing M1"
+  expect causes(washed_chest(), "S 19, M 19 1/2, L 21", "M 18") == "uneven_sewing M1, shrinkage M1"
+}
+
+test "a washed fault has no known cause without the same sample's unwashed measure" {
+  expect causes(washed_chest(), "S 19", "M 19") == "unknown_wash M1"
+}
+
+test "a washed reversal is shrinkage unless it was there already" {
+  expect causes(chest(), "M 20, L 21", "M 19, L 18") == "shrinkage M1, shrinkage L1"
+  expect causes(chest(), "S 19, M 20, L 19", "M 19, L 18") == "uneven_sewing L1"
+}
+
+test "with only washed targets, a sample's shrinkage is compared with the others'" {
+  washed = "S 18, M 18 1/2, L 20"
+  expect causes(washed_only_chest(), "S 18 1/4, M 18 3/4, L 20 1/4", washed) == "uneven_sewing M1"
+  expect causes(washed_only_chest(), "S 18 1/4, M 19 1/4, L 20 1/4", washed) == "shrinkage M1"
+}
