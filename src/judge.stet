@@ -1,0 +1,129 @@
+// The library's entry point: judges a sheet of readings against a chart.
+pub module
+
+import ./adjustments { Adjustment, adjustments_for, find_pattern_errors, forecast }
+import ./causes { Blame, find_causes }
+import ./chart { Chart, Point }
+import ./coverage { Gap, check_complete }
+import ./faults { Faults, all_in_order, all_within_tolerance, find_faults }
+import ./pattern { PatternError }
+import ./sheet { BadReading, Measure, Reading, is_reconciled, reconcile }
+import ./wash { Shrinkage }
+
+pub type Verdict = approve | correct | remake
+
+pub table Reason | verdict: Verdict | text: Str {
+  no_faults      | :approve         | "it meets the chart"
+  reversed       | :remake          | "a larger size measures smaller"
+  over_shrunk    | :remake          | "it shrinks more than it may"
+  not_in_pattern | :remake          | "no pattern adjustment would clear every fault"
+  too_far_off    | :remake          | "the pattern needs more than the largest adjustment allowed"
+  adjustable     | :correct         | "adjusting the pattern would clear every fault"
+}
+
+// What was found at one point of measure. An approved point may still have pattern errors, as
+// advice. `adjustments` has one for each size of the chart, which is zero if that size needs none.
+pub data Finding {
+  reason: Reason,
+  measures: List<Measure>,
+  faults: Faults,
+  pattern_errors: List<PatternError>,
+  adjustments: List<Adjustment>,
+  other_causes: List<Blame>,
+}
+
+// `measures` are in the order of the readings, and `findings` in that of the chart's points.
+pub data Judgment { verdict: Verdict, measures: List<Measure>, findings: List<Finding> }
+
+// With the adjustments made, every sample would be within tolerance.
+spec fn would_fit(measures: [Measure], adjustments: [Adjustment]) -> Bool {
+  every measure in measures {
+    if measure.target is some(target) {
+      adjustments.get(measure.sample.size) is some(adjustment)
+        and -target.minus <= measure.length + adjustment.change - target.length <= target.plus
+    }
+  }
+}
+
+spec fn is_sound(point: Point, finding: Finding) -> Bool {
+  match finding.reason.verdict {
+    :approve => all_within_tolerance(finding.measures) and all_in_order(point, finding.measures)
+    :correct =>
+      would_fit(finding.measures, finding.adjustments) and all_in_order(point, finding.measures)
+    :remake => true
+  }
+}
+
+pub fn judge(chart: Chart, readings: [Reading]) -> Judgment fails BadReading | Gap {
+  // Every reading is judged, at its point, against the target of its own stage.
+  claim if succeeds {
+    result.measures.size == readings.size
+      and every at, reading in readings { is_reconciled(chart, reading, result.measures[at]) }
+  }
+
+  claim if succeeds {
+    result.findings.size == chart.points.size and every at, finding in result.findings {
+      finding.measures == result.measures.filter(measure => measure.point == at)
+        and is_sound(chart.points[at], finding)
+    }
+  }
+
+  // No point's failure is lost in the verdict for the whole.
+  claim if succeeds {
+    (result.verdict is :approve) == result.findings.all(each => each.reason.verdict is :approve)
+      and (result.verdict is :remake) == result.findings.any(each => each.reason.verdict is :remake)
+  }
+
+  measures = reconcile(chart, readings)
+  check_complete(chart, measures)
+  var findings = List<Finding>()
+  for at, point in chart.points {
+    findings.push(judge_point(chart, point, measures.filter(measure => measure.point == at)))
+  }
+
+  Judgment { verdict: worst_verdict(findings), measures, findings }
+}
+
+fn worst_verdict(findings: [Finding]) -> Verdict {
+  if findings.any(finding => finding.reason.verdict is :remake) { return :remake }
+  if findings.any(finding => finding.reason.verdict is :correct) { :correct } else { :approve }
+}
+
+fn judge_point(chart: Chart, point: Point, take measures: List<Measure>) -> Finding {
+  claim result.measures == old measures
+  claim is_sound(point, result)
+
+  faults = find_faults(point, measures)
+  pattern_errors = find_pattern_errors(chart, point, measures)
+  adjustments = adjustments_for(chart, point, measures, pattern_errors)
+  adjusted = forecast(measures, adjustments)
+
+  // A new pattern doesn't change the share that the fabric shrinks by.
+  remaining = Faults { ..find_faults(point, adjusted), over_shrunk: faults.over_shrunk }
+  reason = decide(point, faults, adjustments, remaining)
+
+  // Samples that pass get no advice that would make them fail.
+  if faults.is_empty() and not remaining.is_empty() {
+    unadjusted = adjustments_for(chart, point, measures, [])
+    return Finding {
+      reason,
+      measures,
+      faults,
+      pattern_errors: [],
+      adjustments: unadjusted,
+      other_causes: [],
+    }
+  }
+
+  other_causes = find_causes(point, adjusted, remaining, Shrinkage.new(point, measures))
+  Finding { reason, measures, faults, pattern_errors, adjustments, other_causes }
+}
+
+fn decide(point: Point, faults: Faults, adjustments: [Adjustment], remaining: Faults) -> Reason {
+  if faults.is_empty() { return :no_faults }
+  if not faults.reversals.is_empty() { return :reversed }
+  if not faults.over_shrunk.is_empty() { return :over_shrunk }
+  if not remaining.is_empty() { return :not_in_pattern }
+  is_too_far = adjustments.any(each => each.change.abs() > point.criteria.max_adjustment)
+  if is_too_far { :too_far_off } else { :adjustable }
+}

@@ -1,0 +1,72 @@
+import ./chart { PointSpec }
+import ./fixtures {
+  chart_of, chart_spec, chest, readings, stage_spec, washed_chest, washed_only_chest,
+}
+
+// Gives the verdict, its reason, each size's change and any other causes.
+fn judged(point: PointSpec, unwashed: Str, washed: Str = "") -> Text {
+  judgment = judge(chart_of(point), readings(:unwashed, unwashed) + readings(:washed, washed))
+  finding = judgment.findings[0]
+  changes = finding.adjustments.map(adjustment => adjustment.change.signed()).join(" ")
+  causes = finding.other_causes.map(blame => " {blame.cause.name}").join("")
+  "{judgment.verdict.name} {finding.reason.name} [{changes}]{causes}"
+}
+
+test "samples that meet the chart are approved" {
+  expect judged(washed_chest(), "S 19, M 20 1/2, L 21", "M 20") == "approve no_faults [0 0 0 0]"
+}
+
+test "a shared error inside the tolerances is only advice" {
+  high = "S 19 3/8, M 20 3/8, L 21 3/8"
+  expect judged(chest(), high) == "approve no_faults [-3/8 -3/8 -3/8 -3/8]"
+
+  // Here the extra is what brings the washed sample to its target.
+  expect judged(washed_chest(), high, "M 19 1/2") == "approve no_faults [0 0 0 0]"
+}
+
+test "a pattern error is corrected, up to the largest adjustment allowed" {
+  expect judged(chest(), "S 17 1/2, M 18 1/2, L 19 1/2")
+    == "correct adjustable [+1 1/2 +1 1/2 +1 1/2 +1 1/2]"
+  expect judged(chest(), "S 21, M 22, L 23") == "remake too_far_off [-2 -2 -2 -2]"
+}
+
+test "steps that are wrong are corrected, though every size is within tolerance" {
+  loose = PointSpec { ..chest(), unwashed: stage_spec("20", "1", "2", "2") }
+  expect judged(loose, "S 18 1/4, M 20, L 21 3/4, XL 23 1/2")
+    == "correct adjustable [+3/4 0 -3/4 -1 1/2]"
+}
+
+test "bad sewing on top of a pattern error means a remake, with both causes" {
+  expect judged(chest(), "S 20, M 21, L 22, XL 22")
+    == "remake not_in_pattern [-1 -1 -1 -1] uneven_sewing"
+}
+
+test "a reversed range is remade, even if its pattern explains it" {
+  close = PointSpec { ..chest(), unwashed: stage_spec("20", "1/8", "1/2", "1/2") }
+  expect judged(close, "S 20 1/8, M 20, L 19 7/8, XL 19 3/4")
+    == "remake reversed [-1/4 0 +1/4 +1/2]"
+}
+
+test "shrinkage is remade, and the pattern left alone" {
+  expect judged(washed_chest(), "S 19, M 20, L 21", "M 19")
+    == "remake not_in_pattern [0 0 0 0] shrinkage"
+  expect judged(washed_only_chest(), "M 21", "M 19") == "remake over_shrunk [0 0 0 0] shrinkage"
+}
+
+test "a correction that would spoil the washed measure isn't offered as a cure" {
+  expect judged(washed_chest(), "S 20, M 21, L 22", "M 20 1/2")
+    == "correct adjustable [-1 -1 -1 -1]"
+  expect judged(washed_chest(), "S 20, M 21, L 22", "M 19 1/2")
+    == "remake not_in_pattern [-1 -1 -1 -1] shrinkage"
+}
+
+test "the verdict is that of the worst point" {
+  sheets = ["S 19, M 20, L 21", "S 20, M 21, L 22", "S 19, M 21, L 21"]
+  (chest_at, hem_at) = (each(0..3), each(0..3))
+  chart = Chart.new(chart_spec([chest(), PointSpec { ..chest(), name: "Hem" }]))
+  hems = readings(:unwashed, sheets[hem_at]).map(row => Reading { ..row, point: "Hem" })
+  judgment = judge(chart, hems + readings(:unwashed, sheets[chest_at]))
+  expect judgment.verdict == Verdict.all[max(chest_at, hem_at)]
+}
+
+expect judged(washed_chest(), "M 20") fails Gap.unmeasured_stage("Chest", :washed)
