@@ -56,6 +56,14 @@ pub fn Fraction.new(numerator: i128, denominator: i128) -> Fraction {
   Fraction { numerator: numerator / divisor, denominator: denominator / divisor }
 }
 
+pub fn Fraction.scaled(self, times: Int, over: Int) -> Fraction {
+  Fraction.new(@numerator * times, @denominator * over)
+}
+
+pub fn Fraction.signed(self) -> Text {
+  if @numerator > 0 { "+{self}" } else { "{self}" }
+}
+
 pub Fraction is Shown {
   fn text(self) -> Text {
     sign = if @numerator < 0 { "-" } else { "" }

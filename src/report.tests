@@ -1,0 +1,71 @@
+import ./chart { PointSpec }
+import ./fixtures { chart_of, chest, readings, stage_spec, washed_only_chest }
+import ./judge { judge }
+import ./sheet { Reading }
+
+fn reported(point: PointSpec, unwashed: Str, washed: Str = "") -> Text {
+  chart = chart_of(point)
+  rows = readings(:unwashed, unwashed) + readings(:washed, washed)
+  report(chart, judge(chart, rows.map(row => Reading { ..row, basis: point.basis })))
+}
+
+test "a report lists the measures, the cause and the adjustments" {
+  expected = """
+    Tee: CORRECT
+    Not sampled: XL
+
+    Chest (flat): correct, as adjusting the pattern would clear every fault
+      Size  Sample  Stage     Measured  Target  Tolerance  Off by
+      S     1       unwashed  19 1/3    19      +1/2 -1/4  +1/3
+      M     1       unwashed  20        20      +1/2 -1/4  0
+      L     1       unwashed  20 2/3    21      +1/2 -1/4  -1/3    OUT
+      M     1       washed    19        none
+      Likely causes:
+        pattern error: every increase is off by -1/3
+      Adjustments:
+        Size  Pattern, flat  Pattern, full
+        S     -1/3           -2/3
+        L     +1/3           +2/3
+        XL    +2/3           +1 1/3
+
+    """
+  expect reported(chest(), "L 20 2/3, S 19 1/3, M 20", "M 19") == expected
+}
+
+test "each kind of fault is spelled out" {
+  point = PointSpec { ..chest(), unwashed: stage_spec("20", "1/2"), max_shrinkage_percent: 3 }
+  text = reported(point, "S 19 1/2, M 20, L 19 7/8", "M 19")
+  expect text.contains(
+    "reversed from M sample 1 to L sample 1, unwashed: -1/8, where it should grow"
+  )
+  expect text.contains(
+    "step from M sample 1 to L sample 1, unwashed: -1/8, where the chart has +1/2"
+  )
+  expect text.contains("M sample 1 shrank from 20 to 19: 5.00%, where the limit is 3.00%")
+  expect text.ends_with("causes:\n    uneven sewing: L sample 1\n    shrinkage: M sample 1\n")
+}
+
+test "each kind of pattern error is spelled out" {
+  expect reported(chest(), "S 20, M 21, L 22").contains("every size is off by +1\n")
+  expect reported(chest(), "S 19 1/2, M 21, L 22 1/2").contains("is off by +1/2, and M by +1\n")
+  expect reported(chest(), "M 20, L 22, XL 23").contains("increase leaves L to XL off by +1\n")
+  expect reported(chest(), "L 20, L 20").contains("L has an error of its own, of -1\n")
+}
+
+test "an adjustment is given on each basis that the point has" {
+  expect reported(PointSpec { ..chest(), basis: :full }, "M 21, M 21")
+    .ends_with("Size  Pattern, flat  Pattern, full\n    M     -1/2           -1\n")
+  expect reported(PointSpec { ..chest(), basis: :straight }, "M 20 1/2, M 20 1/2")
+    .ends_with("Advised adjustments:\n    Size  Pattern\n    M     -1/2\n")
+}
+
+test "an adjustment to a washed target shows what's left after washing" {
+  expect reported(washed_only_chest(), "M 19, M 19", "M 18, M 18")
+    .ends_with("Left after washing, flat\n    M     +1 1/18        +2 1/9         +1\n")
+}
+
+test "a name can't forge a line of the report" {
+  chart = chart_of(chest())
+  rows = readings(:unwashed, "M 25").map(row => Reading { ..row, sample: "1\nTee: APPROVE" })
+  expect not report(chart, judge(chart, rows)).contains("\nTee: APPROVE")
+}
