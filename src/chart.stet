@@ -103,6 +103,19 @@ pub fn Chart.from_json(source: [u8]) -> Chart fails json.Error | ChartError {
 }
 
 pub fn Chart.new(written: ChartSpec) -> Chart fails ChartError {
+  claim if succeeds {
+    result.points.size == written.points.size and every at, point in written.points {
+      result.points[at].basis == point.basis
+        and is_graded(
+          result.points[at].unwashed,
+          point.unwashed,
+          written.sizes.size,
+          result.base_size,
+        )
+        and is_graded(result.points[at].washed, point.washed, written.sizes.size, result.base_size)
+    }
+  }
+
   if written.points.is_empty() { fail ChartError.no_points }
   check_distinct(written.sizes)
   check_distinct(written.points.map(point => point.name))

@@ -73,7 +73,7 @@ pub fn should_grow(point: Point, stage: Stage, smaller: Size, larger: Size) -> B
   smaller < larger < targets.size and targets[smaller].length < targets[larger].length
 }
 
-// Every two sizes are compared, since small drops can hide between sizes that share a target.
+// Neighbors aren't enough to compare, since a drop can hide between sizes that share a target.
 fn find_reversals(point: Point, measures: [Measure]) -> List<SizePair> {
   claim result.is_empty() == all_in_order(point, measures)
 

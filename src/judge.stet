@@ -54,6 +54,16 @@ spec fn is_sound(point: Point, finding: Finding) -> Bool {
   }
 }
 
+// Samples that are within tolerance and in order are only held back for a wrong step or shrinkage.
+spec fn is_fair(point: Point, finding: Finding) -> Bool {
+  faults = finding.faults
+  (finding.reason.verdict is :approve)
+    == (all_within_tolerance(finding.measures)
+      and all_in_order(point, finding.measures)
+      and faults.wrong_steps.is_empty()
+      and faults.over_shrunk.is_empty())
+}
+
 pub fn judge(chart: Chart, readings: [Reading]) -> Judgment fails BadReading | Gap {
   // Every reading is judged, at its point, against the target of its own stage.
   claim if succeeds {
@@ -65,6 +75,7 @@ pub fn judge(chart: Chart, readings: [Reading]) -> Judgment fails BadReading | G
     result.findings.size == chart.points.size and every at, finding in result.findings {
       finding.measures == result.measures.filter(measure => measure.point == at)
         and is_sound(chart.points[at], finding)
+        and is_fair(chart.points[at], finding)
     }
   }
 
@@ -91,7 +102,7 @@ fn worst_verdict(findings: [Finding]) -> Verdict {
 
 fn judge_point(chart: Chart, point: Point, take measures: List<Measure>) -> Finding {
   claim result.measures == old measures
-  claim is_sound(point, result)
+  claim is_sound(point, result) and is_fair(point, result)
 
   faults = find_faults(point, measures)
   pattern_errors = find_pattern_errors(chart, point, measures)
