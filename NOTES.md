@@ -18,3 +18,25 @@
 6. When I'm told to correct, the adjustments that I'm given clear every fault.
 7. I'm never told to alter a pattern because of one badly sewn sample, or fabric that shrank more
    than it may.
+
+## Other rules
+- Names match whatever their case. A sample is known by its size and its label together.
+- A fraction such as 211/2, whose top isn't below its bottom, is refused as a typing slip.
+- Sizes may go unsampled, and only some samples need be washed. But every sample is held to a target
+  at every point, a sample that's measured at a stage needs every point that has targets then, each
+  stage that has targets needs a sample, and a shrinkage limit needs one garment measured twice.
+- A reading at a stage with no targets counts only for shrinkage and the order of sizes. There, the
+  other stage's targets say which sizes should grow, and nothing else.
+- Two sizes that measure the same aren't reversed, though their step may be wrong.
+- A step is checked between every two samples of neighboring sampled sizes.
+- Growth in the wash has no limit but the washed tolerance. It's reported under shrinkage.
+- An error across sizes is one amount for all, a grade that's off at every step, or one wrong
+  increase. It has to fit most samples, and explain stray ones in two sizes or more. The one that
+  explains most wins, and its adjustments cover unsampled sizes too.
+- The pattern is judged from unwashed measurements. If a point has only washed targets, it's judged
+  from the samples that are known to have shrunk within the limit and like the others, and its
+  adjustments are scaled up exactly by their median shrinkage.
+- The forecast behind "correct" moves a size's washed and unwashed measurements by the same amount.
+- A stray sample is put down to sewing only if it stands out from others. Where there are too few,
+  or it wasn't measured before washing, the report says that the cause can't be told.
+- Approved samples get no advice that would make them fail.
