@@ -64,6 +64,15 @@ spec fn is_fair(point: Point, finding: Finding) -> Bool {
       and faults.over_shrunk.is_empty())
 }
 
+// If only the base size was sampled, all sizes are adjusted alike, so no step between them changes.
+spec fn keeps_steps(chart: Chart, finding: Finding) -> Bool {
+  adjustments = finding.adjustments
+  if every measure in finding.measures { measure.sample.size == chart.base_size } {
+    adjustments.size == chart.sizes.size
+      and every adjustment in adjustments { adjustment == adjustments[0] }
+  }
+}
+
 pub fn judge(chart: Chart, readings: [Reading]) -> Judgment fails BadReading | Gap {
   // Every reading is judged, at its point, against the target of its own stage.
   claim if succeeds {
@@ -76,6 +85,7 @@ pub fn judge(chart: Chart, readings: [Reading]) -> Judgment fails BadReading | G
       finding.measures == result.measures.filter(measure => measure.point == at)
         and is_sound(chart.points[at], finding)
         and is_fair(chart.points[at], finding)
+        and keeps_steps(chart, finding)
     }
   }
 
@@ -103,6 +113,7 @@ fn worst_verdict(findings: [Finding]) -> Verdict {
 fn judge_point(chart: Chart, point: Point, take measures: List<Measure>) -> Finding {
   claim result.measures == old measures
   claim is_sound(point, result) and is_fair(point, result)
+  claim keeps_steps(chart, result)
 
   faults = find_faults(point, measures)
   pattern_errors = find_pattern_errors(chart, point, measures)

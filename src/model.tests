@@ -1,6 +1,6 @@
 // Tries the whole library on generated jobs, against a plain model written from SPEC.md.
-import ./chart { Chart, PointSpec, Stage, StageSpec }
-import ./fixtures { chart_of, inch }
+import ./chart { Chart, ChartSpec, PointSpec, Stage, StageSpec }
+import ./fixtures { chart_of, chart_spec, inch }
 import ./judge { Judgment, judge }
 import ./length { Change, Extent, Margin }
 import ./report { report }
@@ -82,14 +82,12 @@ fn Job.stage_spec(self, stage: Stage) -> StageSpec? {
   }
 }
 
-fn Job.chart(self) -> Chart {
-  chart_of(PointSpec {
-    name: "Chest",
-    basis: :flat,
-    unwashed: @stage_spec(:unwashed),
-    washed: @stage_spec(:washed),
-  })
+fn Job.written_chart(self) -> ChartSpec {
+  (unwashed, washed) = (@stage_spec(:unwashed), @stage_spec(:washed))
+  chart_spec([PointSpec { name: "Chest", basis: :flat, unwashed, washed }])
 }
+
+fn Job.chart(self) -> Chart { Chart.new(@written_chart()) }
 
 // With `corrections`, these are the same garments made again from the adjusted pattern.
 fn Job.readings(self, corrections: Judgment? = none) -> List<Reading> {
@@ -145,6 +143,28 @@ test "a true pattern isn't altered for one botched sample, or for the wash" (job
   for at in 1..job.garments.size { true_pattern.garments[at].sewing = 0 }
   finding = judge(true_pattern.chart(), true_pattern.readings()).findings[0]
   expect finding.adjustments.all(adjustment => adjustment.change == 0)
+}
+
+test "from the base size alone, every size gets what it would get as the only size" (job: Job) {
+  garments = job.garments.map(garment => Garment { ..garment, size: 1 })
+  rows = Job { ..job, garments }.readings()
+  var one_size = ChartSpec { ..job.written_chart(), sizes: ["M"] }
+  if edit one_size.points[0].unwashed is some(stage) { stage.increases = [] }
+  if edit one_size.points[0].washed is some(stage) { stage.increases = [] }
+  alone = judge(Chart.new(one_size), rows).findings[0]
+  graded = judge(job.chart(), rows).findings[0]
+  expect graded.adjustments == List.filled(names.size, alone.adjustments[0])
+  expect graded.reason == alone.reason
+  expect alone.pattern_errors.all(error => error is :size(_))
+}
+
+test "with any other size sampled, only an error across sizes reaches the unsampled" (job: Job) {
+  finding = judge(job.chart(), job.readings()).findings[0]
+  if job.garments.all(garment => garment.size == 1) { return }
+  if finding.pattern_errors.any(error => error is :shared(_) | :grade(_) | :step(_)) { return }
+  for size, adjustment in finding.adjustments {
+    expect adjustment.change == 0 or job.garments.any(garment => garment.size == size)
+  }
 }
 
 test "lengths of any size are judged without overflow" (
