@@ -18,6 +18,7 @@
 6. When I'm told to correct, the adjustments that I'm given clear every fault.
 7. I'm never told to alter a pattern because of one badly sewn sample, or fabric that shrank more
    than it may.
+8. When only the base size was sampled, the adjustments never change a step between sizes.
 
 ## Other rules
 - Names match whatever their case. A sample is known by its size and its label together.

@@ -10,6 +10,10 @@ an inch. The answer comes with likely causes and pattern adjustments:
 | correct | Adjusting the pattern, by no more than `max_adjustment`, would clear every fault. |
 | remake | Anything else, and always when a larger size measures smaller or a sample shrinks past its limit. |
 
+If the base size is the only size on the sheet and its pattern is blamed, every size gets its
+adjustment, since the others are graded from it. **That they share its error is assumed, and not
+measured.** Otherwise an unsampled size is adjusted only for an error found across sizes.
+
 ## Running it
 
     stet build
@@ -74,6 +78,7 @@ describes what comes back, and [NOTES.md](NOTES.md) says how causes are chosen.
   smaller where that stage's targets grow. Nor does a reversed range ever get "correct".
 - Samples that are within tolerance and in order are approved, unless a wrong step or too much
   shrinkage was found. Finding those two is only tested.
+- When only the base size was sampled, every size gets the same adjustment, so no step changes.
 - The verdict is that of the worst point.
 
 **Checked on every call:** before it says "correct", it applies the adjustments to the measurements

@@ -4,7 +4,7 @@ pub module
 import ./chart { Chart, Point }
 import ./faults { deviation }
 import ./length { Fraction, Length, ticks_per_inch }
-import ./pattern { Deviation, PatternError, Search }
+import ./pattern { BaseError, Deviation, PatternError, Search }
 import ./sheet { Measure }
 import ./wash { Shrinkage }
 
@@ -13,6 +13,10 @@ import ./wash { Shrinkage }
 pub data Adjustment { change: Length, to_cut: Fraction }
 
 pub fn find_pattern_errors(chart: Chart, point: Point, measures: [Measure]) -> List<PatternError> {
+  claim if is_base_size_alone(chart, measures) {
+    every error in result { error is :base(_) }
+  }
+
   shrinkage = Shrinkage.new(point, measures)
   deviations = measures.filter(measure => shows_pattern(point, shrinkage, measure)).map(measure => {
     amount = deviation(measure) else panic("a point's first stage has targets")
@@ -29,7 +33,14 @@ pub fn find_pattern_errors(chart: Chart, point: Point, measures: [Measure]) -> L
     criteria: point.criteria,
   }
 
-  search.find_errors(deviations)
+  errors = search.find_errors(deviations)
+  if not is_base_size_alone(chart, measures) { return errors }
+  errors.map(error => PatternError.base(BaseError { amount: error.at(chart.base_size) }))
+}
+
+// Any sample of another size counts, even one that can't show the pattern.
+fn is_base_size_alone(chart: Chart, measures: [Measure]) -> Bool {
+  chart.sizes.size > 1 and measures.all(measure => measure.sample.size == chart.base_size)
 }
 
 // A washed measure is evidence only when there's no unwashed target, and that very garment is known
@@ -46,6 +57,11 @@ pub fn adjustments_for(
   measures: [Measure],
   errors: [PatternError],
 ) -> List<Adjustment> {
+  claim result.size == chart.sizes.size
+  claim if every error in errors { error is :base(_) } {
+    every adjustment in result { adjustment == result[0] }
+  }
+
   wash = if point.first_stage() is :washed { Shrinkage.new(point, measures).typical } else { none }
   List.filled_by(chart.sizes.size, size => {
     change = -errors.sum(error => error.at(size))

@@ -15,6 +15,19 @@ test "an adjustment undoes the error, in sizes that weren't sampled too" {
   expect to_cut(chest(), "S 18, M 19, L 19 1/2, L 19 1/2, XL 21") == "1, 1, 1 1/2, 1"
 }
 
+test "the base size's error reaches the other sizes only if none of them is on the sheet" {
+  expect to_cut(chest(), "M 19, M 19") == "1, 1, 1, 1"
+  expect to_cut(chest(), "M 19, M 19, L 21") == "0, 1, 0, 0"
+
+  // L says nothing of the pattern, as it wasn't measured before washing, but it's on the sheet.
+  expect to_cut(washed_only_chest(), "M 19, M 19", "M 18, M 18, L 19") == "0, 1 1/18, 0, 0"
+}
+
+test "one badly sewn sample of the base size adjusts no size" {
+  expect to_cut(chest(), each("M 19", "M 19, M 20", "M 20, M 19, M 20", "M 19, M 21"))
+    == "0, 0, 0, 0"
+}
+
 test "an error beyond a tight tolerance is found, though sewing may vary by more" {
   tight = PointSpec { ..chest(), unwashed: stage_spec("20", "1", "1/16", "1/16") }
   expect to_cut(tight, "S 19 1/8, M 20 1/8, L 21 1/8") == "-1/8, -1/8, -1/8, -1/8"

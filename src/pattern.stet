@@ -9,7 +9,12 @@ import ./length { Length, max_ticks }
 pub data Deviation { size: Size, amount: Length }
 
 // Each amount is how much too large the pattern is.
-pub type PatternError = shared(SharedError) | grade(GradeError) | step(StepError) | size(SizeError)
+pub type PatternError =
+  | shared(SharedError)
+  | grade(GradeError)
+  | step(StepError)
+  | size(SizeError)
+  | base(BaseError)
 
 // Every size is off by the same amount.
 pub data SharedError { amount: Length }
@@ -23,12 +28,16 @@ pub data StepError { first: Size, last: Size, amount: Length }
 // One size's own pattern is off.
 pub data SizeError { size: Size, amount: Length }
 
+// The base size is off. No other was sampled, and they're assumed to share its error.
+pub data BaseError { amount: Length }
+
 pub fn PatternError.at(self, size: Size) -> Length {
   match self {
     :shared(error) => error.amount
     :grade(error) => error.at_base + error.per_size * (size - error.base_size)
     :step(error) => if error.first <= size <= error.last { error.amount } else { 0 }
     :size(error) => if size == error.size { error.amount } else { 0 }
+    :base(error) => error.amount
   }
 }
 

@@ -29,6 +29,7 @@ fn describe(error: PatternError) -> Text {
     :grade(grade) => "grade {grade.at_base} by {grade.per_size}"
     :step(step) => "sizes {step.first}-{step.last} {step.amount}"
     :size(one) => "size {one.size} {one.amount}"
+    :base(base) => "base {base.amount}"
   }
 }
 

@@ -133,6 +133,8 @@ fn error_text(chart: Chart, error: PatternError) -> Text {
     }
     :step(step) => "one wrong increase leaves {sizes[step.first]} to {sizes[step.last]} off by {step.amount.signed()}"
     :size(one) => "{sizes[one.size]} has an error of its own, of {one.amount.signed()}"
+    :base(base) => "the base size {sizes[chart.base_size]} is off by {base.amount.signed()}, "
+      + "and the other sizes are graded from it"
   }
 }
 

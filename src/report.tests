@@ -52,16 +52,20 @@ test "each kind of pattern error is spelled out" {
   expect reported(chest(), "L 20, L 20").contains("L has an error of its own, of -1\n")
 }
 
+fn for_every_size(columns: Str) -> Text {
+  ["S ", "M ", "L ", "XL"].map(size => "    {size}    {columns}\n").join("")
+}
+
 test "an adjustment is given on each basis that the point has" {
   expect reported(PointSpec { ..chest(), basis: :full }, "M 21, M 21")
-    .ends_with("Size  Pattern, flat  Pattern, full\n    M     -1/2           -1\n")
+    .ends_with("Size  Pattern, flat  Pattern, full\n" + for_every_size("-1/2           -1"))
   expect reported(PointSpec { ..chest(), basis: :straight }, "M 20 1/2, M 20 1/2")
-    .ends_with("Advised adjustments:\n    Size  Pattern\n    M     -1/2\n")
+    .ends_with("Advised adjustments:\n    Size  Pattern\n" + for_every_size("-1/2"))
 }
 
 test "an adjustment to a washed target shows what's left after washing" {
   expect reported(washed_only_chest(), "M 19, M 19", "M 18, M 18")
-    .ends_with("Left after washing, flat\n    M     +1 1/18        +2 1/9         +1\n")
+    .ends_with("Left after washing, flat\n" + for_every_size("+1 1/18        +2 1/9         +1"))
 }
 
 test "a name can't forge a line of the report" {
