@@ -106,6 +106,7 @@ pub fn Chart.new(written: ChartSpec) -> Chart fails ChartError {
   claim if succeeds {
     result.points.size == written.points.size and every at, point in written.points {
       result.points[at].basis == point.basis
+        and result.points[at].criteria.max_adjustment == written.criteria.max_adjustment
         and is_graded(
           result.points[at].unwashed,
           point.unwashed,

@@ -6,6 +6,7 @@ import ./causes { Blame, find_causes }
 import ./chart { Chart, Point }
 import ./coverage { Gap, check_complete }
 import ./faults { Faults, all_in_order, all_within_tolerance, find_faults }
+import ./length { ticks_per_inch }
 import ./pattern { PatternError }
 import ./sheet { BadReading, Measure, Reading, is_reconciled, reconcile }
 import ./wash { Shrinkage }
@@ -64,6 +65,23 @@ spec fn is_fair(point: Point, finding: Finding) -> Bool {
       and faults.over_shrunk.is_empty())
 }
 
+// No size's pattern gains or loses more than the largest adjustment allowed.
+spec fn is_allowed(point: Point, adjustments: [Adjustment]) -> Bool {
+  every adjustment in adjustments {
+    most = Int(point.criteria.max_adjustment) * adjustment.to_cut.denominator
+    -most <= adjustment.to_cut.numerator * ticks_per_inch <= most
+  }
+}
+
+// "Correct" stays within the limit, and the limit is blamed only when it's passed.
+spec fn keeps_limit(point: Point, finding: Finding) -> Bool {
+  if finding.reason.verdict is :correct {
+    is_allowed(point, finding.adjustments)
+  } else if finding.reason is :too_far_off {
+    not is_allowed(point, finding.adjustments)
+  }
+}
+
 // If only the base size was sampled, all sizes are adjusted alike, so no step between them changes.
 spec fn keeps_steps(chart: Chart, finding: Finding) -> Bool {
   adjustments = finding.adjustments
@@ -85,6 +103,7 @@ pub fn judge(chart: Chart, readings: [Reading]) -> Judgment fails BadReading | G
       finding.measures == result.measures.filter(measure => measure.point == at)
         and is_sound(chart.points[at], finding)
         and is_fair(chart.points[at], finding)
+        and keeps_limit(chart.points[at], finding)
         and keeps_steps(chart, finding)
     }
   }
@@ -113,6 +132,7 @@ fn worst_verdict(findings: [Finding]) -> Verdict {
 fn judge_point(chart: Chart, point: Point, take measures: List<Measure>) -> Finding {
   claim result.measures == old measures
   claim is_sound(point, result) and is_fair(point, result)
+  claim keeps_limit(point, result)
   claim keeps_steps(chart, result)
 
   faults = find_faults(point, measures)
