@@ -1,6 +1,9 @@
 # Notes
 
 ## Open questions
+- **Does the largest adjustment allowed limit advice too?** It's taken to limit only what has to be
+  corrected. So a point that's approved within wide tolerances may be advised a larger change, even
+  in a report that's headed CORRECT because of another point.
 - **Does a reversed size range mean "remake"?** SPEC.md says only that it fails. "Correct" could be
   read as a conditional pass, so it's always remake, even when a pattern error explains it.
 - **Is a shared error inside the tolerances a reason to hold the samples?** The buyer's tolerances
@@ -19,6 +22,8 @@
 7. I'm never told to alter a pattern because of one badly sewn sample, or fabric that shrank more
    than it may.
 8. When only the base size was sampled, the adjustments never change a step between sizes.
+9. When I'm told to correct a point, no size's pattern changes there by more than the largest
+   adjustment allowed.
 
 ## Other rules
 - Names match whatever their case. A sample is known by its size and its label together.

@@ -41,7 +41,7 @@ lengths and criteria are all on its own basis.
 |-|-|
 | `sewing_variation` | How far a well-sewn sample may be from its pattern |
 | `step_tolerance` | How far a measured step between sizes may be from the chart's |
-| `max_adjustment` | The largest change to a pattern that doesn't call for new samples |
+| `max_adjustment` | The most that may be added to a pattern or taken from it without new samples. It's compared with the exact cut, and not with what's left after washing |
 | `min_sizes` | How many sizes have to fit an error for it to count as shared (3 if left out) |
 | `min_samples` | How many samples of one size have to agree to blame its own pattern (2 if left out) |
 
@@ -78,6 +78,8 @@ describes what comes back, and [NOTES.md](NOTES.md) says how causes are chosen.
   smaller where that stage's targets grow. Nor does a reversed range ever get "correct".
 - Samples that are within tolerance and in order are approved, unless a wrong step or too much
   shrinkage was found. Finding those two is only tested.
+- At a point that's to be corrected, no size's pattern changes by more than `max_adjustment`, and
+  a remake blames that limit only if some size's change passes it. Advice has no such limit.
 - When only the base size was sampled, every size gets the same adjustment, so no step changes.
 - The verdict is that of the worst point.
 

@@ -166,6 +166,6 @@ fn decide(point: Point, faults: Faults, adjustments: [Adjustment], remaining: Fa
   if not faults.reversals.is_empty() { return :reversed }
   if not faults.over_shrunk.is_empty() { return :over_shrunk }
   if not remaining.is_empty() { return :not_in_pattern }
-  is_too_far = adjustments.any(each => each.change.abs() > point.criteria.max_adjustment)
+  is_too_far = adjustments.any(each => each.to_cut.exceeds(point.criteria.max_adjustment))
   if is_too_far { :too_far_off } else { :adjustable }
 }

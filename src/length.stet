@@ -60,6 +60,11 @@ pub fn Fraction.scaled(self, times: Int, over: Int) -> Fraction {
   Fraction.new(@numerator * times, @denominator * over)
 }
 
+// True if this is further from zero than `limit`, either way. Multiplying across keeps it exact.
+pub fn Fraction.exceeds(self, limit: Margin) -> Bool {
+  max(@numerator, -@numerator) * ticks_per_inch > @denominator * Int(limit)
+}
+
 pub fn Fraction.signed(self) -> Text {
   if @numerator > 0 { "+{self}" } else { "{self}" }
 }

@@ -36,6 +36,12 @@ test "a length prints in lowest terms" {
     == ["+20 1/2", "+3/8", "-1 1/4", "0", "+7"]
 }
 
+test "a fraction exceeds a limit by however little, either way" {
+  (sign, limit, parts) = (each(1, -1), Margin(Length(ticks_per_inch)), 19 * ticks_per_inch)
+  expect not Fraction.new(sign * parts, parts).exceeds(limit)
+  expect Fraction.new(sign * (parts + 1), parts).exceeds(limit)
+}
+
 test "any length reads back from its text" (length: Change) {
   expect Length.read("{length}") == length
 }
