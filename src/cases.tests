@@ -168,3 +168,35 @@ test "fabric that grows in the wash may gain more than the limit, from a cut tha
   expect text.starts_with("Tee: CORRECT\n")
   expect text.ends_with("XL    +1             +2             +1 1/20\n")
 }
+
+test "one stray sample is remade without clearing the pattern" {
+  expected = """
+    Tee: REMAKE
+    Not sampled: S, L, XL
+
+    Chest (flat): remake, as the samples don't show that the pattern accounts for every fault
+      Size  Sample  Stage     Measured  Target  Tolerance  Off by
+      M     1       unwashed  19        20      +1/2 -1/2  -1      OUT
+      Likely causes:
+        pattern or sewing (measure more samples to tell): M sample 1
+
+    """
+  expect reported(before_wash("20", "1"), "M 19") == expected
+}
+
+test "one badly sewn sample among good ones is remade, and the pattern left alone" {
+  expected = """
+    Tee: REMAKE
+    Not sampled: S, L, XL
+
+    Chest (flat): remake, as the samples don't show that the pattern accounts for every fault
+      Size  Sample  Stage     Measured  Target  Tolerance  Off by
+      M     1       unwashed  20        20      +1/2 -1/2  0
+      M     2       unwashed  19 1/4    20      +1/2 -1/2  -3/4    OUT
+      M     3       unwashed  20        20      +1/2 -1/2  0
+      Likely causes:
+        uneven sewing: M sample 2
+
+    """
+  expect reported(before_wash("20", "1/2"), "M 20, M 19 1/4, M 20") == expected
+}
