@@ -131,6 +131,49 @@ test "samples that aren't approved are given a cause" (job: Job) {
   expect finding.pattern_errors.size + finding.other_causes.size > 0
 }
 
+// Whether the garments would pass if they were made again with the adjustments given.
+fn Job.is_cleared_by(self, judgment: Judgment) -> Bool {
+  judge(@chart(), @readings(judgment)).verdict is :approve
+}
+
+// The words are taken from the report, so that a new or reworded reason has to be given a meaning.
+test "the reason in a point's heading is true of its samples" (
+  job: Job,
+  max_adjustment: Tolerance,
+  limits_shrinkage: Bool,
+) {
+  var written = job.written_chart()
+  written.criteria.max_adjustment = Margin(inch("1/8") * max_adjustment)
+  if limits_shrinkage { written.points[0].max_shrinkage_percent = 5 }
+  chart = Chart.new(written)
+  judgment = judge(chart, job.readings())
+  text = report(chart, judgment)
+  (_, some(rest)) = text.cut_text(", as ") else panic("a heading gives a reason")
+  (reason, _) = rest.cut('\n')
+
+  is_over_shrunk = limits_shrinkage and job.garments.any(garment => {
+    job.measured(:washed, garment) * 100 < job.measured(:unwashed, garment) * 95
+  })
+
+  is_too_far = judgment.findings[0].adjustments.any(adjustment => {
+    cut = adjustment.to_cut
+    max(cut.numerator, -cut.numerator) * 8 > cut.denominator * max_adjustment
+  })
+
+  expect match reason {
+    "it meets the chart" => job.passes() and not is_over_shrunk
+    "a larger size measures smaller" => job.is_reversed()
+    "it shrinks more than it may" => is_over_shrunk
+    "no pattern adjustment would clear every fault" =>
+      not List.filled_by(13, at => Job { ..job, pattern_offset: at - 6 }).any(Job.passes)
+    "the pattern needs more than the largest adjustment allowed" =>
+      is_too_far and job.is_cleared_by(judgment)
+    "adjusting the pattern would clear every fault" =>
+      not is_too_far and job.is_cleared_by(judgment)
+    else => false
+  }
+}
+
 test "the order of the rows doesn't change the verdict or the adjustments" (job: Job) {
   forward = judge(job.chart(), job.readings())
   backward = judge(job.chart(), job.readings().reversed())
