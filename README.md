@@ -7,7 +7,7 @@ an inch. The answer comes with likely causes and pattern adjustments:
 | Verdict | When |
 |-|-|
 | approve | There's no fault. |
-| correct | Adjusting the pattern, by no more than `max_adjustment`, would clear every fault. |
+| correct | The samples show pattern errors, and undoing those, by no more than `max_adjustment`, would clear every fault. |
 | remake | Anything else, and always when a larger size measures smaller or a sample shrinks past its limit. |
 
 If the base size is the only size on the sheet and its pattern is blamed, every size gets its
@@ -87,6 +87,7 @@ describes what comes back, and [NOTES.md](NOTES.md) says how causes are chosen.
 and repeats the checks of tolerance, order and steps.
 
 **Only tested:** reading lengths and files, matching names, refusing an incomplete sheet, the order
-of sizes at a stage that has no targets, the causes, the amounts of the adjustments, and the report.
+of sizes at a stage that has no targets, the causes, the amounts of the adjustments, and the report,
+including that the reason in each heading is true.
 Generated jobs are compared with a plain model, and a script runs 50,000 readings, which take under
 a second. The causes are likely ones, and haven't been compared with a real sampling room's.

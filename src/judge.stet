@@ -17,7 +17,7 @@ pub table Reason | verdict: Verdict | text: Str {
   no_faults      | :approve         | "it meets the chart"
   reversed       | :remake          | "a larger size measures smaller"
   over_shrunk    | :remake          | "it shrinks more than it may"
-  not_in_pattern | :remake          | "no pattern adjustment would clear every fault"
+  not_in_pattern | :remake          | "the samples don't show that the pattern accounts for every fault"
   too_far_off    | :remake          | "the pattern needs more than the largest adjustment allowed"
   adjustable     | :correct         | "adjusting the pattern would clear every fault"
 }

@@ -164,8 +164,8 @@ test "the reason in a point's heading is true of its samples" (
     "it meets the chart" => job.passes() and not is_over_shrunk
     "a larger size measures smaller" => job.is_reversed()
     "it shrinks more than it may" => is_over_shrunk
-    "no pattern adjustment would clear every fault" =>
-      not List.filled_by(13, at => Job { ..job, pattern_offset: at - 6 }).any(Job.passes)
+    "the samples don't show that the pattern accounts for every fault" =>
+      not job.passes() and not job.is_cleared_by(judgment)
     "the pattern needs more than the largest adjustment allowed" =>
       is_too_far and job.is_cleared_by(judgment)
     "adjusting the pattern would clear every fault" =>
