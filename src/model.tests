@@ -1,214 +1,177 @@
-// Tries the whole library on generated jobs, against a plain model written from SPEC.md.
-import ./chart { Chart, ChartSpec, PointSpec, Stage, StageSpec }
-import ./fixtures { chart_of, chart_spec, inch }
-import ./judge { Judgment, judge }
-import ./length { Change, Extent, Margin }
+// Tries the whole library on generated jobs, against a plain model.
+import ./chart { PointSpec, Stage, StageSpec }
+import ./fixtures { chart_of }
+import ./jobs { Flaws, Job, JobPoint, Row, each_job, job_from }
+import ./judge { Finding, Judgment, Reason, Verdict, judge }
+import ./length { Extent, Margin, ticks_per_inch }
+import ./plain { Ratio, Sewn, as_measured }
 import ./report { report }
 import ./sheet { Reading }
 
-// The model counts in eighths of an inch, on the flat width.
-type Small = Int where -1 <= it <= 1
-type Eighths = Int where -6 <= it <= 6
-type Tolerance = Int where 0 <= it <= 4
-type Increase = Int where -1 <= it <= 4
-type SizeAt = Int where 0 <= it <= 3
+fn judged(job: Job) -> Judgment { judge(job.chart(), job.readings()) }
 
-data Garment { size: SizeAt, sewing: Small, is_botched: Bool, wash: Small, is_full: Bool }
+test "the generated jobs reach every verdict, reason and stage of measuring" {
+  jobs = List.filled_by(300, number => job_from(0, number))
+  judgments = jobs.map(judged)
+  findings = judgments.flat_map(judgment => judgment.findings)
+  for verdict in Verdict.all {
+    expect judgments.any(judgment => judgment.verdict == verdict and judgment.findings.size > 1)
+  }
 
-// The sizes are S, M, L and XL. The chart's M is 20 before washing and 19 after.
-data Job {
-  increases: [Increase; 3],
-  plus: Tolerance,
-  minus: Tolerance,
-  has_unwashed: Bool,
-  has_washed: Bool,
-  pattern_offset: Eighths,
-  pattern_slope: Small,
-  garments: List<Garment>,
-} where (has_unwashed or has_washed) and 1 <= garments.size <= 8
+  for reason in Reason.all {
+    expect findings.count(finding => finding.reason == reason) >= 10
+  }
 
-const names: List<Text> = ["S", "M", "L", "XL"]
-
-fn Job.target(self, stage: Stage, size: SizeAt) -> Int {
-  from_base = [-@increases[0], 0, @increases[1], @increases[1] + @increases[2]]
-  (if stage is :washed { 152 } else { 160 }) + from_base[size]
-}
-
-fn Job.measured(self, stage: Stage, garment: Garment) -> Int {
-  pattern = @pattern_offset + @pattern_slope * (garment.size - 1)
-  sewing = garment.sewing * if garment.is_botched { 3 } else { 1 }
-  @target(stage, garment.size) + pattern + sewing + if stage is :washed { garment.wash } else { 0 }
-}
-
-fn Job.has_targets(self, stage: Stage) -> Bool {
-  if stage is :washed { @has_washed } else { @has_unwashed }
-}
-
-fn Job.is_reversed(self) -> Bool {
-  Stage.all.any(stage => @garments.any(a => @garments.any(b => {
-    a.size < b.size
-      and @target(stage, a.size) < @target(stage, b.size)
-      and @measured(stage, b) < @measured(stage, a)
-  })))
-}
-
-fn Job.passes(self) -> Bool {
   for stage in Stage.all {
-    if not @has_targets(stage) { continue }
-    for a in @garments {
-      off = @measured(stage, a) - @target(stage, a.size)
-      if off > @plus or -off > @minus { return false }
-      for b in @garments {
-        is_next = a.size < b.size and not @garments.any(other => a.size < other.size < b.size)
-        step = @measured(stage, b) - @measured(stage, a)
-        if is_next and (step - (@target(stage, b.size) - @target(stage, a.size))).abs() > 4 {
-          return false
-        }
-      }
-    }
-  }
-
-  not @is_reversed()
-}
-
-fn Job.stage_spec(self, stage: Stage) -> StageSpec? {
-  if not @has_targets(stage) { return none }
-  eighth = inch("1/8")
-  StageSpec {
-    base: Extent(eighth * @target(stage, 1)),
-    increases: @increases.map(increase => Change(eighth * increase)),
-    plus: Margin(eighth * @plus),
-    minus: Margin(eighth * @minus),
+    expect jobs.any(job => job.points.any(point => point.rows.any(row => {
+      row.stage == stage and point.rows.count(other => other.garment == row.garment) == 1
+    })))
   }
 }
 
-fn Job.written_chart(self) -> ChartSpec {
-  (unwashed, washed) = (@stage_spec(:unwashed), @stage_spec(:washed))
-  chart_spec([PointSpec { name: "Chest", basis: :flat, unwashed, washed }])
-}
-
-fn Job.chart(self) -> Chart { Chart.new(@written_chart()) }
-
-// With `corrections`, these are the same garments made again from the adjusted pattern.
-fn Job.readings(self, corrections: Judgment? = none) -> List<Reading> {
-  var rows = List<Reading>()
-  for at, garment in @garments {
-    for stage in Stage.all {
-      var flat = inch("1/8") * @measured(stage, garment)
-      if corrections is some(judgment) {
-        flat += judgment.findings[0].adjustments[garment.size].change
-      }
-
-      rows.push(Reading {
-        size: names[garment.size],
-        sample: "{at}",
-        point: "Chest",
-        stage,
-        basis: if garment.is_full { :full } else { :flat },
-        inches: Extent(if garment.is_full { flat * 2 } else { flat }),
-      })
-    }
+test "samples are approved just when the model passes them" (seed: u64) {
+  job = each_job(seed)
+  judgment = judged(job)
+  expect (judgment.verdict is :approve) == job.points.all(plain.passes)
+  for at, point in job.points {
+    (faults, garments) = (judgment.findings[at].faults, as_measured(point))
+    expect faults.out_of_tolerance.is_empty() != plain.is_out_of_tolerance(point, garments)
+    expect faults.reversals.is_empty() != plain.is_reversed(point, garments)
+    expect faults.wrong_steps.is_empty() != plain.has_wrong_step(point, garments)
+    expect faults.over_shrunk.is_empty() != plain.is_over_shrunk(point)
+    if plain.is_reversed(point, garments) { expect judgment.verdict == :remake }
   }
-
-  rows
-}
-
-test "samples are approved just when the model passes them" (job: Job) {
-  verdict = judge(job.chart(), job.readings()).verdict
-  expect (verdict is :approve) == job.passes()
-  if job.is_reversed() { expect verdict == :remake }
-}
-
-test "unless told to remake, samples from the adjusted pattern are approved" (job: Job) {
-  judgment = judge(job.chart(), job.readings())
-  if judgment.verdict is :remake { return }
-  expect judge(job.chart(), job.readings(judgment)).verdict == :approve
-}
-
-test "samples that aren't approved are given a cause" (job: Job) {
-  finding = judge(job.chart(), job.readings()).findings[0]
-  if job.passes() { return }
-  expect finding.pattern_errors.size + finding.other_causes.size > 0
 }
 
 // Whether the garments would pass if they were made again with the adjustments given.
-fn Job.is_cleared_by(self, judgment: Judgment) -> Bool {
-  judge(@chart(), @readings(judgment)).verdict is :approve
+fn is_cleared_by(point: JobPoint, finding: Finding) -> Bool {
+  again = as_measured(point).map(sewn => {
+    change = Ratio { top: Int(finding.adjustments[sewn.size].change) * 8, bottom: ticks_per_inch }
+    Sewn { ..sewn, length: sewn.length.plus(change) }
+  })
+
+  plain.fits(point, again) and not plain.is_over_shrunk(point)
+}
+
+test "unless told to remake, samples from the adjusted pattern pass" (seed: u64) {
+  job = each_job(seed)
+  for at, finding in judged(job).findings {
+    if finding.reason.verdict is not :remake { expect is_cleared_by(job.points[at], finding) }
+  }
+}
+
+test "samples that aren't approved are given a cause" (seed: u64) {
+  job = each_job(seed)
+  for at, finding in judged(job).findings {
+    if plain.passes(job.points[at]) { continue }
+    expect finding.pattern_errors.size + finding.other_causes.size > 0
+  }
 }
 
 // The words are taken from the report, so that a new or reworded reason has to be given a meaning.
-test "the reason in a point's heading is true of its samples" (
-  job: Job,
-  max_adjustment: Tolerance,
-  limits_shrinkage: Bool,
-) {
-  var written = job.written_chart()
-  written.criteria.max_adjustment = Margin(inch("1/8") * max_adjustment)
-  if limits_shrinkage { written.points[0].max_shrinkage_percent = 5 }
-  chart = Chart.new(written)
-  judgment = judge(chart, job.readings())
-  text = report(chart, judgment)
-  (_, some(rest)) = text.cut_text(", as ") else panic("a heading gives a reason")
-  (reason, _) = rest.cut('\n')
+test "the reason in a point's heading is true of its samples" (seed: u64) {
+  job = each_job(seed)
+  judgment = judged(job)
+  reasons = report(job.chart(), judgment).lines().filter_map(line => line.cut_text(", as ").1)
+  expect reasons.size == job.points.size
+  for at, point in job.points {
+    finding = judgment.findings[at]
+    is_too_far = finding.adjustments.any(adjustment => {
+      cut = adjustment.to_cut
+      max(cut.numerator, -cut.numerator) * 8 > cut.denominator * job.max_adjustment
+    })
 
-  is_over_shrunk = limits_shrinkage and job.garments.any(garment => {
-    job.measured(:washed, garment) * 100 < job.measured(:unwashed, garment) * 95
-  })
-
-  is_too_far = judgment.findings[0].adjustments.any(adjustment => {
-    cut = adjustment.to_cut
-    max(cut.numerator, -cut.numerator) * 8 > cut.denominator * max_adjustment
-  })
-
-  expect match reason {
-    "it meets the chart" => job.passes() and not is_over_shrunk
-    "a larger size measures smaller" => job.is_reversed()
-    "it shrinks more than it may" => is_over_shrunk
-    "the samples don't show that the pattern accounts for every fault" =>
-      not job.passes() and not job.is_cleared_by(judgment)
-    "the pattern needs more than the largest adjustment allowed" =>
-      is_too_far and job.is_cleared_by(judgment)
-    "adjusting the pattern would clear every fault" =>
-      not is_too_far and job.is_cleared_by(judgment)
-    else => false
+    expect match reasons[at] {
+      "it meets the chart" => plain.passes(point)
+      "a larger size measures smaller" => plain.is_reversed(point, as_measured(point))
+      "it shrinks more than it may" => plain.is_over_shrunk(point)
+      "the samples don't show that the pattern accounts for every fault" =>
+        not plain.passes(point) and not is_cleared_by(point, finding)
+      "the pattern needs more than the largest adjustment allowed" =>
+        is_too_far and is_cleared_by(point, finding)
+      "adjusting the pattern would clear every fault" =>
+        not is_too_far and is_cleared_by(point, finding)
+      else => false
+    }
   }
 }
 
-test "the order of the rows doesn't change the verdict or the adjustments" (job: Job) {
-  forward = judge(job.chart(), job.readings())
-  backward = judge(job.chart(), job.readings().reversed())
+test "the order of the rows doesn't change the verdict or the adjustments" (seed: u64) {
+  job = each_job(seed)
+  (forward, backward) = (judged(job), judge(job.chart(), job.readings().reversed()))
   expect forward.verdict == backward.verdict
-  expect forward.findings[0].adjustments == backward.findings[0].adjustments
+  expect forward.findings.map(finding => finding.adjustments)
+    == backward.findings.map(finding => finding.adjustments)
 }
 
-test "a true pattern isn't altered for one botched sample, or for the wash" (job: Job) {
-  var true_pattern = Job { ..job, has_unwashed: true, pattern_offset: 0, pattern_slope: 0 }
-  for at in 1..job.garments.size { true_pattern.garments[at].sewing = 0 }
-  finding = judge(true_pattern.chart(), true_pattern.readings()).findings[0]
-  expect finding.adjustments.all(adjustment => adjustment.change == 0)
-}
-
-test "from the base size alone, every size gets what it would get as the only size" (job: Job) {
-  garments = job.garments.map(garment => Garment { ..garment, size: 1 })
-  rows = Job { ..job, garments }.readings()
-  var one_size = ChartSpec { ..job.written_chart(), sizes: ["M"] }
-  if edit one_size.points[0].unwashed is some(stage) { stage.increases = [] }
-  if edit one_size.points[0].washed is some(stage) { stage.increases = [] }
-  alone = judge(Chart.new(one_size), rows).findings[0]
-  graded = judge(job.chart(), rows).findings[0]
-  expect graded.adjustments == List.filled(names.size, alone.adjustments[0])
-  expect graded.reason == alone.reason
-  expect alone.pattern_errors.all(error => error is :size(_))
-}
-
-test "with any other size sampled, only an error across sizes reaches the unsampled" (job: Job) {
-  finding = judge(job.chart(), job.readings()).findings[0]
-  if job.garments.all(garment => garment.size == 1) { return }
-  if finding.pattern_errors.any(error => error is :shared(_) | :grade(_) | :step(_)) { return }
-  for size, adjustment in finding.adjustments {
-    expect adjustment.change == 0 or job.garments.any(garment => garment.size == size)
+test "a point is judged the same, whatever the other points measure" (seed: u64) {
+  job = each_job(seed)
+  for at, finding in judged(job).findings {
+    alone = judged(Job { ..job, points: [job.points[at]] }).findings[0]
+    expect alone.reason == finding.reason and alone.adjustments == finding.adjustments
   }
 }
+
+test "a true pattern isn't altered for one botched sample, or for the wash" (seed: u64, botch: i8) {
+  var job = each_job(seed, Flaws { pattern: false, sewing: false })
+  for edit point in job.points {
+    for edit row in point.rows {
+      if row.garment == 0 { row.eighths += Int(botch) % 32 }
+    }
+  }
+
+  for at, finding in judged(job).findings {
+    if job.points[at].unwashed is none { continue }
+    expect finding.adjustments.all(adjustment => adjustment.change == 0)
+  }
+}
+
+// The same garments, as if each had been sewn in the base size.
+fn in_base_size(take job: Job) -> Job {
+  for edit point in job.points {
+    point.rows = point.rows.map(row => {
+      off = row.eighths - point.intended(row.stage, row.size)
+      Row {
+        ..row,
+        size: point.base_size,
+        eighths: point.intended(row.stage, point.base_size) + off,
+      }
+    })
+  }
+
+  job
+}
+
+test "from the base size alone, every size gets what it would get as the only size" (seed: u64) {
+  job = in_base_size(each_job(seed))
+  var one_size = Job { ..job, size_count: 1, base_size: 0 }
+  for edit point in one_size.points {
+    if edit point.unwashed is some(grade) { grade.increases = [] }
+    if edit point.washed is some(grade) { grade.increases = [] }
+    for edit row in point.rows { row.size = 0 }
+  }
+
+  graded = judged(job).findings
+  for at, alone in judged(one_size).findings {
+    expect graded[at].adjustments == List.filled(job.size_count, alone.adjustments[0])
+    expect graded[at].reason == alone.reason
+    expect alone.pattern_errors.all(error => error is :size(_))
+  }
+}
+
+test "with any other size sampled, only an error across sizes reaches the unsampled" (seed: u64) {
+  job = each_job(seed)
+  for at, finding in judged(job).findings {
+    rows = job.points[at].rows
+    if rows.all(row => row.size == job.base_size) { continue }
+    if finding.pattern_errors.any(error => error is :shared(_) | :grade(_) | :step(_)) { continue }
+    for size, adjustment in finding.adjustments {
+      expect adjustment.change == 0 or rows.any(row => row.size == size)
+    }
+  }
+}
+
+type SizeAt = Int where 0 <= it <= 3
 
 test "lengths of any size are judged without overflow" (
   base: Extent,
@@ -223,7 +186,7 @@ test "lengths of any size are judged without overflow" (
   var rows = List<Reading>()
   for at, (size, before, after) in garments {
     row = Reading {
-      size: names[size],
+      size: chart.sizes[size],
       sample: "{at}",
       point: "Chest",
       stage: :unwashed,

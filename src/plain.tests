@@ -1,0 +1,86 @@
+// A plain model of the rules in SPEC.md and NOTES.md. It shares no code with the library.
+import ./chart { Stage }
+import ./jobs { JobPoint }
+
+// An exact number of eighths of an inch, or a share. `bottom` is positive.
+pub data Ratio { top: i128, bottom: i128 = 1 }
+
+pub fn Ratio.plus(self, other: Ratio) -> Ratio {
+  Ratio { top: @top * other.bottom + other.top * @bottom, bottom: @bottom * other.bottom }
+}
+
+pub fn Ratio.minus(self, other: Ratio) -> Ratio { @plus(Ratio { ..other, top: -other.top }) }
+
+pub fn Ratio.is_within(self, low: Int, high: Int) -> Bool {
+  @bottom * low <= @top <= @bottom * high
+}
+
+// What one garment measures at a point.
+pub data Sewn { size: Int, stage: Stage, length: Ratio }
+
+pub fn as_measured(point: JobPoint) -> List<Sewn> {
+  point.rows.map(row => Sewn {
+    size: row.size,
+    stage: row.stage,
+    length: Ratio { top: row.eighths },
+  })
+}
+
+fn off_target(point: JobPoint, sewn: Sewn) -> Ratio? {
+  sewn.length.minus(Ratio { top: try point.target(sewn.stage, sewn.size) })
+}
+
+pub fn is_out_of_tolerance(point: JobPoint, garments: [Sewn]) -> Bool {
+  garments.any(sewn => {
+    point.grade(sewn.stage) is some(grade)
+      and off_target(point, sewn) is some(off)
+      and not off.is_within(-grade.minus, grade.plus)
+  })
+}
+
+pub fn is_reversed(point: JobPoint, garments: [Sewn]) -> Bool {
+  garments.any(a => garments.any(b => {
+    a.stage == b.stage
+      and a.size < b.size
+      and point.intended(a.stage, a.size) < point.intended(b.stage, b.size)
+      and b.length.minus(a.length).top < 0
+  }))
+}
+
+pub fn has_wrong_step(point: JobPoint, garments: [Sewn]) -> Bool {
+  garments.any(a => garments.any(b => {
+    a.stage == b.stage
+      and a.size < b.size
+      and not garments.any(other => other.stage == a.stage and a.size < other.size < b.size)
+      and off_target(point, a) is some(a_off)
+      and off_target(point, b) is some(b_off)
+      and not b_off.minus(a_off).is_within(-point.step_tolerance, point.step_tolerance)
+  }))
+}
+
+pub fn fits(point: JobPoint, garments: [Sewn]) -> Bool {
+  not is_out_of_tolerance(point, garments)
+    and not is_reversed(point, garments)
+    and not has_wrong_step(point, garments)
+}
+
+// The share of each garment that was left after washing, if it was measured before as well.
+fn shares_left(point: JobPoint) -> List<Ratio> {
+  point.rows.filter(row => row.stage is :washed).filter_map(after => {
+    before =
+      try point.rows.first_where(row => row.garment == after.garment and row.stage is :unwashed)
+    Ratio { top: after.eighths, bottom: before.eighths }
+  })
+}
+
+fn is_too_little(point: JobPoint, share: Ratio) -> Bool {
+  point.max_shrinkage is some(most) and share.top * 100 < share.bottom * (100 - most)
+}
+
+pub fn is_over_shrunk(point: JobPoint) -> Bool {
+  shares_left(point).any(share => is_too_little(point, share))
+}
+
+pub fn passes(point: JobPoint) -> Bool {
+  fits(point, as_measured(point)) and not is_over_shrunk(point)
+}
