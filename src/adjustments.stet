@@ -2,11 +2,11 @@
 pub module
 
 import ./chart { Chart, Point }
-import ./faults { deviation }
+import ./faults { SizePair, deviation, should_grow }
 import ./length { Fraction, Length, ticks_per_inch }
 import ./pattern { BaseError, Deviation, PatternError, Search }
 import ./sheet { Measure }
-import ./wash { Shrinkage }
+import ./wash { Shrinkage, Wash }
 
 // `change` is what the finished garment should gain, on the chart's basis, at the point's first
 // stage with targets. `to_cut` is what to add to the pattern, which is more if the wash takes some.
@@ -50,30 +50,66 @@ fn shows_pattern(point: Point, shrinkage: Shrinkage, measure: Measure) -> Bool {
     and (measure.stage is :unwashed or shrinkage.is_normal(measure.sample) == true)
 }
 
+// The wash that a cut has to allow for. There's none if the point has unwashed targets.
+pub fn find_allowance(point: Point, measures: [Measure]) -> Wash? {
+  if point.first_stage() is :washed { Shrinkage.new(point, measures).typical } else { none }
+}
+
 // Returns an adjustment for every size of the chart, sampled or not.
-pub fn adjustments_for(
-  chart: Chart,
-  point: Point,
-  measures: [Measure],
-  errors: [PatternError],
-) -> List<Adjustment> {
+pub fn adjustments_for(chart: Chart, errors: [PatternError], allowance: Wash?) -> List<Adjustment> {
   claim result.size == chart.sizes.size
   claim if every error in errors { error is :base(_) } {
     every adjustment in result { adjustment == result[0] }
   }
 
-  wash = if point.first_stage() is :washed { Shrinkage.new(point, measures).typical } else { none }
   List.filled_by(chart.sizes.size, size => {
     change = -errors.sum(error => error.at(size))
     to_cut =
-      wash.map(typical => typical.allow_for(change)) else Fraction.new(Int(change), ticks_per_inch)
+      allowance.map(wash => wash.allow_for(change)) else Fraction.new(Int(change), ticks_per_inch)
     Adjustment { change, to_cut }
   })
 }
 
-// The same samples, as they'd measure if they were sewn and washed alike from the adjusted pattern.
+// The same samples, each moved by its size's change.
 pub fn forecast(measures: [Measure], adjustments: [Adjustment]) -> List<Measure> {
-  measures.map(measure => {
-    Measure { ..measure, length: measure.length + adjustments[measure.sample.size].change }
-  })
+  measures.map(measure => moved(measure, adjustments))
+}
+
+fn moved(measure: Measure, adjustments: [Adjustment]) -> Measure {
+  Measure { ..measure, length: measure.length + adjustments[measure.sample.size].change }
+}
+
+// The forecast's own lengths can't show these. Before washing, a garment gains the whole cut and
+// not just the change, and a cut may be too fine a fraction to be a Length.
+pub fn forecast_reversals(
+  point: Point,
+  measures: [Measure],
+  adjustments: [Adjustment],
+  allowance: Wash?,
+) -> List<SizePair> {
+  var reversals = List<SizePair>()
+  for larger in measures {
+    smaller = measures.first_where(smaller => {
+      smaller.stage == larger.stage
+        and would_be_shorter(larger, smaller, adjustments, allowance)
+        and should_grow(point, larger.stage, smaller.sample.size, larger.sample.size)
+    }) else continue
+
+    reversals.push(SizePair {
+      smaller: moved(smaller, adjustments),
+      larger: moved(larger, adjustments),
+    })
+  }
+
+  reversals
+}
+
+fn would_be_shorter(a: Measure, b: Measure, adjustments: [Adjustment], allowance: Wash?) -> Bool {
+  lead = a.length - b.length
+  gain = adjustments[a.sample.size].change - adjustments[b.sample.size].change
+  if a.stage is :unwashed and allowance is some(wash) {
+    wash.leaves_short(lead, gain)
+  } else {
+    lead + gain < 0
+  }
 }

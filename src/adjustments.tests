@@ -6,7 +6,8 @@ fn to_cut(written: PointSpec, unwashed: Str, washed: Str = "") -> Text {
   chart = chart_of(written)
   (point, measures) = (chart.points[0], measures_of(chart, unwashed, washed))
   errors = find_pattern_errors(chart, point, measures)
-  adjustments_for(chart, point, measures, errors).map(each => "{each.to_cut}").join(", ")
+  adjustments = adjustments_for(chart, errors, find_allowance(point, measures))
+  adjustments.map(each => "{each.to_cut}").join(", ")
 }
 
 test "an adjustment undoes the error, in sizes that weren't sampled too" {
@@ -51,7 +52,7 @@ test "with only washed targets, shrinkage that's excessive or unknown leaves the
 test "a forecast moves both stages of a size by its adjustment" {
   chart = chart_of(washed_chest())
   (point, measures) = (chart.points[0], measures_of(chart, "M 21, M 21, L 21", "M 20 1/2"))
-  adjustments = adjustments_for(chart, point, measures, find_pattern_errors(chart, point, measures))
+  adjustments = adjustments_for(chart, find_pattern_errors(chart, point, measures), none)
   expect forecast(measures, adjustments).map(measure => "{measure.length}")
     == ["20", "20", "21", "19 1/2"]
 }

@@ -49,11 +49,15 @@ pub fn find_faults(point: Point, measures: [Measure]) -> Faults {
   claim result.reversals.is_empty() == all_in_order(point, measures)
 
   Faults {
-    out_of_tolerance: measures.filter(measure => not is_within_tolerance(measure)),
+    out_of_tolerance: find_out_of_tolerance(measures),
     reversals: find_reversals(point, measures),
-    wrong_steps: measures.filter_map(larger => find_wrong_step(point, measures, larger)),
+    wrong_steps: find_wrong_steps(point, measures),
     over_shrunk: find_washes(measures).filter(wash => wash.exceeds(point.max_shrinkage)),
   }
+}
+
+pub fn find_out_of_tolerance(measures: [Measure]) -> List<Measure> {
+  measures.filter(measure => not is_within_tolerance(measure))
 }
 
 // How far the measure is above its target.
@@ -90,6 +94,10 @@ pub fn is_reversed(point: Point, smaller: Measure, larger: Measure) -> Bool {
   smaller.stage == larger.stage
     and larger.length < smaller.length
     and should_grow(point, larger.stage, smaller.sample.size, larger.sample.size)
+}
+
+pub fn find_wrong_steps(point: Point, measures: [Measure]) -> List<SizePair> {
+  measures.filter_map(larger => find_wrong_step(point, measures, larger))
 }
 
 // Checks the step up from each sample of the nearest smaller size that was measured at this stage.

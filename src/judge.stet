@@ -1,11 +1,15 @@
 // The library's entry point: judges a sheet of readings against a chart.
 pub module
 
-import ./adjustments { Adjustment, adjustments_for, find_pattern_errors, forecast }
+import ./adjustments {
+  Adjustment, adjustments_for, find_allowance, find_pattern_errors, forecast, forecast_reversals,
+}
 import ./causes { Blame, find_causes }
 import ./chart { Chart, Point }
 import ./coverage { Gap, check_complete }
-import ./faults { Faults, all_in_order, all_within_tolerance, find_faults }
+import ./faults {
+  Faults, all_in_order, all_within_tolerance, find_faults, find_out_of_tolerance, find_wrong_steps,
+}
 import ./length { ticks_per_inch }
 import ./pattern { PatternError }
 import ./sheet { BadReading, Measure, Reading, is_reconciled, reconcile }
@@ -137,16 +141,22 @@ fn judge_point(chart: Chart, point: Point, take measures: List<Measure>) -> Find
 
   faults = find_faults(point, measures)
   pattern_errors = find_pattern_errors(chart, point, measures)
-  adjustments = adjustments_for(chart, point, measures, pattern_errors)
+  allowance = find_allowance(point, measures)
+  adjustments = adjustments_for(chart, pattern_errors, allowance)
   adjusted = forecast(measures, adjustments)
+  remaining = Faults {
+    out_of_tolerance: find_out_of_tolerance(adjusted),
+    reversals: forecast_reversals(point, measures, adjustments, allowance),
+    wrong_steps: find_wrong_steps(point, adjusted),
+    // A new pattern doesn't change the share that the fabric shrinks by.
+    over_shrunk: faults.over_shrunk,
+  }
 
-  // A new pattern doesn't change the share that the fabric shrinks by.
-  remaining = Faults { ..find_faults(point, adjusted), over_shrunk: faults.over_shrunk }
   reason = decide(point, faults, adjustments, remaining)
 
   // Samples that pass get no advice that would make them fail.
   if faults.is_empty() and not remaining.is_empty() {
-    unadjusted = adjustments_for(chart, point, measures, [])
+    unadjusted = adjustments_for(chart, [], allowance)
     return Finding {
       reason,
       measures,

@@ -60,6 +60,35 @@ test "a correction that would spoil the washed measure isn't offered as a cure" 
     == "remake not_in_pattern [-1 -1 -1 -1] shrinkage"
 }
 
+test "with unwashed targets, all of a cut is taken to be left after washing" {
+  expect judged(washed_chest(), "M 19, M 19", "M 18 1/4") == "correct adjustable [+1 +1 +1 +1]"
+  expect judged(washed_chest(), "M 19, M 19", "M 18.2499").starts_with("remake not_in_pattern")
+}
+
+// These have only washed targets, of 19 for M and 19 1/8 for L.
+fn judged_close(unwashed: Str, washed: Str) -> Text {
+  close = PointSpec { name: "Chest", basis: :flat, washed: stage_spec("19", "1/8", "3/8", "1/2") }
+  judged(close, unwashed, washed)
+}
+
+test "a cut that would leave a larger size smaller before washing isn't offered as a cure" {
+  // L has to lose 7/8 after washing. That takes a cut of 147/160, which leaves it under 20 1/8.
+  expect judged_close("M 20 1/8, M 20 1/8, L 21, L 21", "M 19 1/8, M 19 1/8, L 20, L 20")
+    .starts_with("remake not_in_pattern [0 0 -7/8 0]")
+}
+
+test "a cut may leave two sizes the same before washing" {
+  washed = "M 19 1/8, M 19 1/8, L 20, L 20"
+  expect judged_close("M 20 13/160, M 20 13/160, L 21, L 21", washed)
+    == "correct adjustable [0 0 -7/8 0]"
+}
+
+test "a cut that keeps the sizes in order before washing is offered, though the change wouldn't" {
+  // The fabric grows, so the cut is only 133/160, which leaves L over 18 5/32.
+  expect judged_close("M 18 5/32, M 18 5/32, L 19, L 19", "M 19 1/8, M 19 1/8, L 20, L 20")
+    == "correct adjustable [0 0 -7/8 0]"
+}
+
 test "the verdict is that of the worst point" {
   sheets = ["S 19, M 20, L 21", "S 20, M 21, L 22", "S 19, M 21, L 21"]
   (chest_at, hem_at) = (each(0..3), each(0..3))

@@ -1,10 +1,10 @@
 // Tries the whole library on generated jobs, against a plain model.
 import ./chart { PointSpec, Stage, StageSpec }
 import ./fixtures { chart_of }
-import ./jobs { Flaws, Job, JobPoint, Row, each_job, job_from }
+import ./jobs { Flaws, Job, JobPoint, Row, each_job, job_from, size_names }
 import ./judge { Finding, Judgment, Reason, Verdict, judge }
 import ./length { Extent, Margin, ticks_per_inch }
-import ./plain { Ratio, Sewn, as_measured }
+import ./plain { Ratio, as_measured }
 import ./report { report }
 import ./sheet { Reading }
 
@@ -43,20 +43,65 @@ test "samples are approved just when the model passes them" (seed: u64) {
   }
 }
 
-// Whether the garments would pass if they were made again with the adjustments given.
-fn is_cleared_by(point: JobPoint, finding: Finding) -> Bool {
-  again = as_measured(point).map(sewn => {
-    change = Ratio { top: Int(finding.adjustments[sewn.size].change) * 8, bottom: ticks_per_inch }
-    Sewn { ..sewn, length: sewn.length.plus(change) }
-  })
+// Reads inches such as -1 2/19, and returns them in eighths.
+fn read_cut(written: Str) -> Ratio {
+  eighths = if written.starts_with("-") { -8 } else { 8 }
+  var total = Ratio { top: 0 }
+  for word in written.trim_chars(ascii_set("+-")).words() {
+    (top, bottom) = word.cut('/')
+    total = total.plus(Ratio { top: number(top) * eighths, bottom: number(bottom else "1") })
+  }
 
-  plain.fits(point, again) and not plain.is_over_shrunk(point)
+  total
 }
 
-test "unless told to remake, samples from the adjusted pattern pass" (seed: u64) {
+fn number(digits: Str) -> Int { digits.to_int() else panic("a cut is written in digits") }
+
+// The cells after the size's name, in its row of a point's table of adjustments.
+fn printed_row(section: Str, size: Int) -> List<Ratio>? {
+  printed = try section.cut_text("djustments:\n").1
+  row = try printed.lines().first_where(line => line.words().first() == size_names[size])
+  cells = row.split_text("  ").filter(cell => not cell.is_blank())
+  cells[1..].map(cell => read_cut(cell.trim()))
+}
+
+fn sections(job: Job) -> List<Text> {
+  report(job.chart(), judged(job)).split_text("\n\n").map(section => Text(section))[1..]
+}
+
+// What a point's section of the report says to add to each size's pattern, on its own basis.
+fn printed_cuts(job: Job, point: JobPoint, section: Str) -> List<Ratio> {
+  List.filled_by(job.size_count, size => {
+    cells = printed_row(section, size) else return Ratio { top: 0 }
+    cells[if point.basis is :full { 1 } else { 0 }]
+  })
+}
+
+fn is_cleared_by(point: JobPoint, cuts: [Ratio]) -> Bool {
+  plain.fits(point, plain.sewn_again(point, cuts)) and not plain.is_over_shrunk(point)
+}
+
+test "unless told to remake, samples pass when sewn again from the cuts in the report" (seed: u64) {
   job = each_job(seed)
-  for at, finding in judged(job).findings {
-    if finding.reason.verdict is not :remake { expect is_cleared_by(job.points[at], finding) }
+  for at, section in sections(job) {
+    point = job.points[at]
+    if section.contains("): remake") { continue }
+    expect is_cleared_by(point, printed_cuts(job, point, section))
+  }
+}
+
+test "a report's cuts agree in both bases, and with what's left after washing" (seed: u64) {
+  job = each_job(seed)
+  findings = judged(job).findings
+  for at, section in sections(job) {
+    point = job.points[at]
+    for size, cut in printed_cuts(job, point, section) {
+      change = Ratio { top: Int(findings[at].adjustments[size].change) * 8, bottom: ticks_per_inch }
+      expect cut.times(plain.share_of_cut_left(point)).equals(change)
+      cells = printed_row(section, size) else continue
+      if point.basis is not :straight { expect cells[1].equals(cells[0].plus(cells[0])) }
+      if point.unwashed is none { expect cells[cells.size - 1].equals(change) }
+    }
   }
 }
 
@@ -71,26 +116,20 @@ test "samples that aren't approved are given a cause" (seed: u64) {
 // The words are taken from the report, so that a new or reworded reason has to be given a meaning.
 test "the reason in a point's heading is true of its samples" (seed: u64) {
   job = each_job(seed)
-  judgment = judged(job)
-  reasons = report(job.chart(), judgment).lines().filter_map(line => line.cut_text(", as ").1)
-  expect reasons.size == job.points.size
-  for at, point in job.points {
-    finding = judgment.findings[at]
-    is_too_far = finding.adjustments.any(adjustment => {
-      cut = adjustment.to_cut
-      max(cut.numerator, -cut.numerator) * 8 > cut.denominator * job.max_adjustment
-    })
-
-    expect match reasons[at] {
+  for at, section in sections(job) {
+    point = job.points[at]
+    cuts = printed_cuts(job, point, section)
+    is_too_far = cuts.any(cut => not cut.is_within(-job.max_adjustment, job.max_adjustment))
+    expect match section.lines()[0].cut_text(", as ").1 else "" {
       "it meets the chart" => plain.passes(point)
       "a larger size measures smaller" => plain.is_reversed(point, as_measured(point))
       "it shrinks more than it may" => plain.is_over_shrunk(point)
       "the samples don't show that the pattern accounts for every fault" =>
-        not plain.passes(point) and not is_cleared_by(point, finding)
+        not plain.passes(point) and not is_cleared_by(point, cuts)
       "the pattern needs more than the largest adjustment allowed" =>
-        is_too_far and is_cleared_by(point, finding)
+        is_too_far and is_cleared_by(point, cuts)
       "adjusting the pattern would clear every fault" =>
-        not is_too_far and is_cleared_by(point, finding)
+        not is_too_far and is_cleared_by(point, cuts)
       else => false
     }
   }

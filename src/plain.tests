@@ -11,6 +11,12 @@ pub fn Ratio.plus(self, other: Ratio) -> Ratio {
 
 pub fn Ratio.minus(self, other: Ratio) -> Ratio { @plus(Ratio { ..other, top: -other.top }) }
 
+pub fn Ratio.times(self, other: Ratio) -> Ratio {
+  Ratio { top: @top * other.top, bottom: @bottom * other.bottom }
+}
+
+pub fn Ratio.equals(self, other: Ratio) -> Bool { @minus(other).top == 0 }
+
 pub fn Ratio.is_within(self, low: Int, high: Int) -> Bool {
   @bottom * low <= @top <= @bottom * high
 }
@@ -83,4 +89,22 @@ pub fn is_over_shrunk(point: JobPoint) -> Bool {
 
 pub fn passes(point: JobPoint) -> Bool {
   fits(point, as_measured(point)) and not is_over_shrunk(point)
+}
+
+// The share of a cut that's left after washing. It's all of it where there are unwashed targets,
+// and otherwise the median of the garments that shrank within the limit.
+pub fn share_of_cut_left(point: JobPoint) -> Ratio {
+  var shares = shares_left(point).filter(share => not is_too_little(point, share))
+  if point.unwashed is not none or shares.is_empty() { return Ratio { top: 1 } }
+  shares.sort_with((a, b) => a.minus(b).top > 0)
+  shares[(shares.size - 1) / 2]
+}
+
+// The same garments, sewn alike from a pattern that has each size's cut added to it.
+pub fn sewn_again(point: JobPoint, cuts: [Ratio]) -> List<Sewn> {
+  as_measured(point).map(sewn => {
+    cut = cuts[sewn.size]
+    gain = if sewn.stage is :washed { cut.times(share_of_cut_left(point)) } else { cut }
+    Sewn { ..sewn, length: sewn.length.plus(gain) }
+  })
 }

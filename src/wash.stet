@@ -56,6 +56,11 @@ pub fn Wash.allow_for(self, washed: Length) -> Fraction {
   Fraction.new(product(washed, @before), product(@after, Length(ticks_per_inch)))
 }
 
+// True if `length` would be below zero, once enough was cut to add `washed` to it after washing.
+pub fn Wash.leaves_short(self, length: Length, washed: Length) -> Bool {
+  product(length, @after) + product(washed, @before) < 0
+}
+
 // How a point's samples came through the wash. `typical` leaves out those over the limit.
 pub type Shrinkage { pub readonly typical: Wash?, normal: Map<Sample, Bool> }
 
