@@ -75,6 +75,16 @@ pub type Chart {
   pub readonly base_size: Size,
   pub readonly points: List<Point>,
 }
+  claim @base_size < @sizes.size and not @points.is_empty()
+  claim every point in @points { has_every_size(point, @sizes.size) }
+
+// A point has targets at one stage or both, and then for every size.
+pub spec fn has_every_size(point: Point, size_count: Int) -> Bool {
+  (point.unwashed.size == size_count or point.washed.size == size_count)
+    and every targets in [point.unwashed, point.washed] {
+      targets.is_empty() or targets.size == size_count
+    }
+}
 
 pub type ChartError =
   | no_points
@@ -102,11 +112,18 @@ pub fn Chart.from_json(source: [u8]) -> Chart fails json.Error | ChartError {
   Chart.new(json.decode_strict<ChartSpec>(source))
 }
 
+// Names match whatever their case.
+pub spec fn is_same_name(a: Str, b: Str) -> Bool { unicode.name_key(a) == unicode.name_key(b) }
+
 pub fn Chart.new(written: ChartSpec) -> Chart fails ChartError {
   claim if succeeds {
+    result.sizes == written.sizes
+      and is_same_name(result.sizes[result.base_size], written.base_size)
+  }
+
+  claim if succeeds {
     result.points.size == written.points.size and every at, point in written.points {
-      result.points[at].basis == point.basis
-        and result.points[at].criteria.max_adjustment == written.criteria.max_adjustment
+      is_as_written(result.points[at], point, written.criteria)
         and is_graded(
           result.points[at].unwashed,
           point.unwashed,
@@ -114,6 +131,21 @@ pub fn Chart.new(written: ChartSpec) -> Chart fails ChartError {
           result.base_size,
         )
         and is_graded(result.points[at].washed, point.washed, written.sizes.size, result.base_size)
+    }
+  }
+
+  // A name can only mean one size, or one point.
+  claim if succeeds {
+    every a in 0..result.sizes.size {
+      every b in 0..a { not is_same_name(result.sizes[a], result.sizes[b]) }
+    }
+  }
+
+  claim if succeeds {
+    every a in 0..result.points.size {
+      every b in 0..a {
+        not is_same_name(result.points[a].name, result.points[b].name)
+      }
     }
   }
 
@@ -133,6 +165,12 @@ pub fn Chart.new(written: ChartSpec) -> Chart fails ChartError {
 }
 
 fn check_distinct(names: [Name]) {
+  claim if succeeds {
+    every a in 0..names.size {
+      every b in 0..a { not is_same_name(names[a], names[b]) }
+    }
+  }
+
   var seen = Set<Text>()
   for name in names {
     if not seen.add(unicode.name_key(name)) { fail ChartError.repeated_name(name) }
@@ -141,6 +179,10 @@ fn check_distinct(names: [Name]) {
 
 fn grade_point(point: PointSpec, criteria: Criteria, size_count: Size, base_size: Size) -> Point {
   require base_size < size_count
+  claim if succeeds {
+    is_as_written(result, point, criteria) and has_every_size(result, size_count)
+  }
+
   claim if succeeds {
     is_graded(result.unwashed, point.unwashed, size_count, base_size)
   }
@@ -162,6 +204,18 @@ fn grade_point(point: PointSpec, criteria: Criteria, size_count: Size, base_size
       step_tolerance: point.step_tolerance else criteria.step_tolerance,
     },
   }
+}
+
+// A point has its own limit and criteria where they're given, and otherwise the chart's criteria.
+spec fn is_as_written(point: Point, written: PointSpec, criteria: Criteria) -> Bool {
+  point.name == written.name
+    and point.basis == written.basis
+    and point.max_shrinkage == written.max_shrinkage_percent
+    and point.criteria.sewing_variation == (written.sewing_variation else criteria.sewing_variation)
+    and point.criteria.step_tolerance == (written.step_tolerance else criteria.step_tolerance)
+    and point.criteria.max_adjustment == criteria.max_adjustment
+    and point.criteria.min_sizes == criteria.min_sizes
+    and point.criteria.min_samples == criteria.min_samples
 }
 
 // The base size has the base length, each step is its increase, and the tolerances are the chart's.
