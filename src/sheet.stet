@@ -3,7 +3,7 @@ pub module
 
 import csv
 import unicode
-import ./chart { Basis, Chart, Name, Stage, Target }
+import ./chart { Basis, Chart, Name, Stage, Target, is_same_name }
 import ./length { Extent, Length }
 
 // One row of the sheet. `basis` is how it was measured, which needn't be how the chart gives it.
@@ -70,17 +70,59 @@ pub fn convert(length: Extent, from: Basis, to: Basis) -> Length fails Mismatch 
   }
 }
 
-// The measure is the reading, on its point's basis, and has no target but that of its own stage.
+// The measure is of the size, sample and point that the reading names. It's on that point's basis,
+// and has no target but that of its own stage.
 pub spec fn is_reconciled(chart: Chart, reading: Reading, measure: Measure) -> Bool {
   point = chart.points.get(measure.point) else return false
   size = measure.sample.size
-  measure.stage == reading.stage
+  size_name = chart.sizes.get(size) else return false
+  is_same_name(size_name, reading.size)
+    and is_same_name(measure.sample.label, reading.sample)
+    and is_same_name(point.name, reading.point)
+    and measure.stage == reading.stage
     and is_same_length(reading.inches, reading.basis, measure.length, point.basis)
     and if reading.stage is :washed {
       measure.target == point.washed.get(size)
     } else {
       measure.target == point.unwashed.get(size)
     }
+}
+
+// However its label is spelled, a garment is one sample, with one measure at each point and stage.
+pub spec fn has_no_doubles(measures: [Measure]) -> Bool {
+  every at, a in measures {
+    every earlier in 0..at {
+      b = measures[earlier]
+      (a.sample.label == b.sample.label) == is_same_name(a.sample.label, b.sample.label)
+        and not (a.sample == b.sample and a.point == b.point and a.stage == b.stage)
+    }
+  }
+}
+
+// The chart has the reading's size and point, and the length can be put on that point's basis.
+spec fn is_on_chart(chart: Chart, reading: Reading) -> Bool {
+  any size in chart.sizes { is_same_name(size, reading.size) }
+    and any point in chart.points { is_same_name(point.name, reading.point) }
+    and every point in chart.points {
+      if is_same_name(point.name, reading.point) {
+        (point.basis is :straight) == (reading.basis is :straight)
+          and if reading.basis is :full and point.basis is :flat { Int(reading.inches) % 2 == 0 }
+      }
+    }
+}
+
+spec fn is_repeat(a: Reading, b: Reading) -> Bool {
+  is_same_name(a.size, b.size)
+    and is_same_name(a.sample, b.sample)
+    and is_same_name(a.point, b.point)
+    and a.stage == b.stage
+}
+
+pub spec fn all_match_chart(chart: Chart, readings: [Reading]) -> Bool {
+  every at, reading in readings {
+    is_on_chart(chart, reading)
+      and every earlier in 0..at { not is_repeat(readings[earlier], reading) }
+  }
 }
 
 // Returns a measure for each reading, in the same order.
@@ -90,8 +132,22 @@ pub fn reconcile(chart: Chart, readings: [Reading]) -> List<Measure> fails BadRe
       and every at, reading in readings { is_reconciled(chart, reading, result[at]) }
   }
 
+  claim if succeeds { has_no_doubles(result) }
+  claim if all_match_chart(chart, readings) { succeeds }
+
   var names = Names.new(chart), seen = Set<(Sample, Size, Stage)>(), measures = List<Measure>()
-  for reading in readings {
+  for at, reading in readings {
+    invariant names.is_of(chart) and measures.size == at and has_no_doubles(measures)
+    invariant every done in 0..at { is_reconciled(chart, readings[done], measures[done]) }
+    invariant every key in seen {
+      any measure in measures { key == (measure.sample, measure.point, measure.stage) }
+    }
+
+    invariant every measure in measures {
+      names.labels.get(unicode.name_key(measure.sample.label)) == measure.sample.label
+        and seen.has((measure.sample, measure.point, measure.stage))
+    }
+
     measure = to_measure(chart, edit names, reading) catch mismatch {
       fail BadReading { reading, mismatch }
     }
@@ -107,7 +163,15 @@ pub fn reconcile(chart: Chart, readings: [Reading]) -> List<Measure> fails BadRe
 }
 
 fn to_measure(chart: Chart, edit names: Names, reading: Reading) -> Measure {
+  proved require names.is_of(chart)
+  claim names.is_of(chart)
+  claim if is_on_chart(chart, reading) { succeeds }
   claim if succeeds { is_reconciled(chart, reading, result) }
+  claim if succeeds {
+    names.labels.get(unicode.name_key(reading.sample)) == result.sample.label
+  }
+
+  claim every key, label in old names.labels { names.labels.get(key) == label }
 
   sample = names.sample(reading) else fail Mismatch.unknown_size
   point_at = names.points.get(unicode.name_key(reading.point)) else fail Mismatch.unknown_point
@@ -124,7 +188,21 @@ fn to_measure(chart: Chart, edit names: Names, reading: Reading) -> Measure {
 // Looks names up whatever their case. A label keeps the spelling that it had first.
 type Names { sizes: Map<Text, Size>, points: Map<Text, Size>, labels: Map<Text, Text> = Map() }
 
+spec fn Names.is_of(self, chart: Chart) -> Bool {
+  every key, at in @sizes {
+    at < chart.sizes.size and unicode.name_key(chart.sizes[at]) == key
+  }
+    and every key, at in @points {
+      at < chart.points.size and unicode.name_key(chart.points[at].name) == key
+    }
+    and every size in chart.sizes { @sizes.has(unicode.name_key(size)) }
+    and every point in chart.points { @points.has(unicode.name_key(point.name)) }
+    and every key, label in @labels { unicode.name_key(label) == key }
+}
+
 fn Names.new(chart: Chart) -> Names {
+  claim result.is_of(chart)
+
   var names = Names { sizes: Map(), points: Map() }
   for at, size in chart.sizes { names.sizes[unicode.name_key(size)] = at }
   for at, point in chart.points { names.points[unicode.name_key(point.name)] = at }
