@@ -268,6 +268,11 @@ fn spread_from_base(base: Extent, base_size: Size, increases: [Change]) -> List<
   lengths
 }
 
+// Claims use this and not `Point.targets`, so that a slip there can't change them too.
+pub spec fn targets_at(point: Point, stage: Stage) -> [Target] {
+  if stage is :washed { point.washed } else { point.unwashed }
+}
+
 pub fn Point.targets(self, stage: Stage) -> [Target] {
   match stage {
     :unwashed => @unwashed

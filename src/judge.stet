@@ -6,13 +6,15 @@ import ./adjustments {
 }
 import ./causes { Blame, find_causes }
 import ./chart { Chart, Point }
-import ./coverage { Gap, check_complete }
+import ./coverage { Gap, check_complete, is_complete }
 import ./faults {
   Faults, all_in_order, all_within_tolerance, find_faults, find_out_of_tolerance, find_wrong_steps,
 }
 import ./length { ticks_per_inch }
 import ./pattern { PatternError }
-import ./sheet { BadReading, Measure, Reading, is_reconciled, reconcile }
+import ./sheet {
+  BadReading, Measure, Reading, all_match_chart, has_no_doubles, is_reconciled, reconcile,
+}
 import ./wash { Shrinkage }
 
 pub type Verdict = approve | correct | remake
@@ -101,6 +103,14 @@ pub fn judge(chart: Chart, readings: [Reading]) -> Judgment fails BadReading | G
     result.measures.size == readings.size
       and every at, reading in readings { is_reconciled(chart, reading, result.measures[at]) }
   }
+
+  // Nothing is judged with a measurement missing, and a sheet that's in order is never refused.
+  claim if succeeds {
+    is_complete(chart, result.measures) and has_no_doubles(result.measures)
+  }
+
+  claim if all_match_chart(chart, readings) { never fails BadReading }
+  claim if reconcile(chart, readings) returns all { succeeds == is_complete(chart, all) }
 
   claim if succeeds {
     result.findings.size == chart.points.size and every at, finding in result.findings {

@@ -1,5 +1,6 @@
 // Tries the whole library on generated jobs, against a plain model.
 import ./chart { PointSpec, Stage, StageSpec }
+import ./coverage { Gap }
 import ./fixtures { chart_of }
 import ./jobs { Flaws, Job, JobPoint, Row, each_job, job_from, size_names }
 import ./judge { Finding, Judgment, Reason, Verdict, judge }
@@ -40,6 +41,23 @@ test "samples are approved just when the model passes them" (seed: u64) {
     expect faults.wrong_steps.is_empty() != plain.has_wrong_step(point, garments)
     expect faults.over_shrunk.is_empty() != plain.is_over_shrunk(point)
     if plain.is_reversed(point, garments) { expect judgment.verdict == :remake }
+  }
+}
+
+test "a sheet with rows left out is refused just when the model needs them" (
+  seed: u64,
+  dropped: List<(u8, u8)>,
+) {
+  var job = each_job(seed)
+  for (point_at, row_at) in dropped.first_items(3) {
+    edit rows = job.points[Int(point_at) % job.points.size].rows
+    if not rows.is_empty() { rows.remove(Int(row_at) % rows.size) }
+  }
+
+  if plain.is_complete(job) {
+    expect (judged(job).verdict is :approve) == job.points.all(plain.passes)
+  } else {
+    expect judged(job) fails Gap(_)
   }
 }
 

@@ -1,6 +1,6 @@
 // A plain model of the rules in SPEC.md and NOTES.md. It shares no code with the library.
 import ./chart { Stage }
-import ./jobs { JobPoint }
+import ./jobs { Job, JobPoint }
 
 // An exact number of eighths of an inch, or a share. `bottom` is positive.
 pub data Ratio { top: i128, bottom: i128 = 1 }
@@ -106,5 +106,19 @@ pub fn sewn_again(point: JobPoint, cuts: [Ratio]) -> List<Sewn> {
     cut = cuts[sewn.size]
     gain = if sewn.stage is :washed { cut.times(share_of_cut_left(point)) } else { cut }
     Sewn { ..sewn, length: sewn.length.plus(gain) }
+  })
+}
+
+pub fn is_complete(job: Job) -> Bool {
+  sheet = job.points.flat_map(point => point.rows)
+  job.points.all(point => {
+    held = point.rows.filter(row => point.grade(row.stage) is not none)
+    Stage.all.all(stage => point.grade(stage) is none or held.any(row => row.stage == stage))
+      and (point.max_shrinkage is none or not shares_left(point).is_empty())
+      and sheet.all(row => {
+        own = held.filter(other => other.garment == row.garment)
+        not own.is_empty()
+          and (point.grade(row.stage) is none or own.any(other => other.stage == row.stage))
+      })
   })
 }
