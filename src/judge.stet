@@ -8,14 +8,15 @@ import ./causes { Blame, find_causes }
 import ./chart { Chart, Point }
 import ./coverage { Gap, check_complete, is_complete }
 import ./faults {
-  Faults, all_in_order, all_within_tolerance, find_faults, find_out_of_tolerance, find_wrong_steps,
+  Faults, all_in_order, all_steps_right, all_within_tolerance, find_faults, find_out_of_tolerance,
+  find_wrong_steps, none_over_shrunk,
 }
 import ./length { ticks_per_inch }
 import ./pattern { PatternError }
 import ./sheet {
   BadReading, Measure, Reading, all_match_chart, has_no_doubles, is_reconciled, reconcile,
 }
-import ./wash { Shrinkage }
+import ./wash { Shrinkage, is_unambiguous }
 
 pub type Verdict = approve | correct | remake
 
@@ -61,14 +62,14 @@ spec fn is_sound(point: Point, finding: Finding) -> Bool {
   }
 }
 
-// Samples that are within tolerance and in order are only held back for a wrong step or shrinkage.
+// Samples are approved just when they keep all four of the chart's rules.
 spec fn is_fair(point: Point, finding: Finding) -> Bool {
-  faults = finding.faults
+  measures = finding.measures
   (finding.reason.verdict is :approve)
-    == (all_within_tolerance(finding.measures)
-      and all_in_order(point, finding.measures)
-      and faults.wrong_steps.is_empty()
-      and faults.over_shrunk.is_empty())
+    == (all_within_tolerance(measures)
+      and all_in_order(point, measures)
+      and all_steps_right(point, measures)
+      and none_over_shrunk(point, measures))
 }
 
 // No size's pattern gains or loses more than the largest adjustment allowed.
@@ -144,6 +145,7 @@ fn worst_verdict(findings: [Finding]) -> Verdict {
 }
 
 fn judge_point(chart: Chart, point: Point, take measures: List<Measure>) -> Finding {
+  proved require is_unambiguous(measures)
   claim result.measures == old measures
   claim is_sound(point, result) and is_fair(point, result)
   claim keeps_limit(point, result)

@@ -8,15 +8,71 @@ import ./sheet { Measure, Sample }
 
 pub data Wash { sample: Sample, before: Length, after: Length }
 
+// Each sample has one length at each stage.
+pub spec fn is_unambiguous(measures: [Measure]) -> Bool {
+  every a in measures {
+    every b in measures {
+      if a.sample == b.sample and a.stage == b.stage { a.length == b.length }
+    }
+  }
+}
+
+// These are one garment, before and after washing.
+pub spec fn is_pair(before: Measure, after: Measure) -> Bool {
+  before.sample == after.sample and before.stage is :unwashed and after.stage is :washed
+}
+
+pub spec fn was_washed(measures: [Measure], wash: Wash) -> Bool {
+  any before in measures {
+    before.sample == wash.sample and before.stage is :unwashed and before.length == wash.before
+  }
+    and any after in measures {
+      after.sample == wash.sample and after.stage is :washed and after.length == wash.after
+    }
+}
+
+// What's left is less than the share that has to be left. A unit is a hundredth of a percent.
+pub spec fn shrank_too_much(limit: ShrinkageLimit?, before: Length, after: Length) -> Bool {
+  limit is some(most) and Int(after) * 10_000 < Int(before) * (10_000 - most.units)
+}
+
 // Pairs the measures of each sample that has both.
 pub fn find_washes(measures: [Measure]) -> List<Wash> {
-  var before = Map<Sample, Length>()
-  for measure in measures {
-    if measure.stage is :unwashed { before[measure.sample] = measure.length }
+  claim every wash in result { was_washed(measures, wash) }
+  claim if is_unambiguous(measures) {
+    every before in measures {
+      every after in measures {
+        if is_pair(before, after) {
+          result.has(Wash { sample: after.sample, before: before.length, after: after.length })
+        }
+      }
+    }
   }
 
-  measures.filter(measure => measure.stage is :washed).filter_map(washed => {
-    Wash { sample: washed.sample, before: try before.get(washed.sample), after: washed.length }
+  var unwashed = Map<Sample, Length>()
+  for at, measure in measures {
+    invariant every done in measures[..at] {
+      if done.stage is :unwashed { unwashed.has(done.sample) }
+    }
+
+    invariant every sample, length in unwashed {
+      any before in measures {
+        before.sample == sample and before.stage is :unwashed and before.length == length
+      }
+    }
+
+    if measure.stage is :unwashed { unwashed[measure.sample] = measure.length }
+  }
+
+  prove if is_unambiguous(measures) {
+    every before in measures {
+      if before.stage is :unwashed { unwashed.get(before.sample) == before.length }
+    }
+  }
+
+  measures.filter_map(washed => {
+    if washed.stage is not :washed { return none }
+    Wash { sample: washed.sample, before: try unwashed.get(washed.sample), after: washed.length }
   })
 }
 
@@ -24,9 +80,7 @@ pub fn find_washes(measures: [Measure]) -> List<Wash> {
 fn product(a: Length, b: Length) -> i128 { i128(Int(a)) * Int(b) }
 
 pub fn Wash.exceeds(self, limit: ShrinkageLimit?) -> Bool {
-  // What's left is less than the share that has to be left. A unit is a hundredth of a percent.
-  claim result
-    == (limit is some(most) and Int(@after) * 10_000 < Int(@before) * (10_000 - most.units))
+  claim result == shrank_too_much(limit, @before, @after)
 
   most = limit else return false
   i128(Int(@before - @after)) * 10_000 > i128(Int(@before)) * most.units
