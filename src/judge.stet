@@ -2,7 +2,8 @@
 pub module
 
 import ./adjustments {
-  Adjustment, adjustments_for, find_allowance, find_pattern_errors, forecast, forecast_reversals,
+  Adjustment, adjustments_for, cut_gives_change, is_allowance, find_allowance, find_pattern_errors,
+  forecast, forecast_reversals,
 }
 import ./causes { Blame, find_causes }
 import ./chart { Chart, Point }
@@ -16,7 +17,7 @@ import ./pattern { PatternError }
 import ./sheet {
   BadReading, Measure, Reading, all_match_chart, has_no_doubles, is_reconciled, reconcile,
 }
-import ./wash { Shrinkage, is_unambiguous }
+import ./wash { Shrinkage, Wash, is_unambiguous }
 
 pub type Verdict = approve | correct | remake
 
@@ -31,12 +32,14 @@ pub table Reason | verdict: Verdict | text: Str {
 
 // What was found at one point of measure. An approved point may still have pattern errors, as
 // advice. `adjustments` has one for each size of the chart, which is zero if that size needs none.
+// `allowance` is the wash that their cuts allow for, if the point has only washed targets.
 pub data Finding {
   reason: Reason,
   measures: List<Measure>,
   faults: Faults,
   pattern_errors: List<PatternError>,
   adjustments: List<Adjustment>,
+  allowance: Wash?,
   other_causes: List<Blame>,
 }
 
@@ -70,6 +73,13 @@ spec fn is_fair(point: Point, finding: Finding) -> Bool {
       and all_in_order(point, measures)
       and all_steps_right(point, measures)
       and none_over_shrunk(point, measures))
+}
+
+// What I'm told to cut is what gives each size its change.
+spec fn cuts_right(chart: Chart, point: Point, finding: Finding) -> Bool {
+  finding.adjustments.size == chart.sizes.size
+    and is_allowance(point, finding.measures, finding.allowance)
+    and every adjustment in finding.adjustments { cut_gives_change(adjustment, finding.allowance) }
 }
 
 // No size's pattern gains or loses more than the largest adjustment allowed.
@@ -118,6 +128,7 @@ pub fn judge(chart: Chart, readings: [Reading]) -> Judgment fails BadReading | G
       finding.measures == result.measures.filter(measure => measure.point == at)
         and is_sound(chart.points[at], finding)
         and is_fair(chart.points[at], finding)
+        and cuts_right(chart, chart.points[at], finding)
         and keeps_limit(chart.points[at], finding)
         and keeps_steps(chart, finding)
     }
@@ -148,6 +159,7 @@ fn judge_point(chart: Chart, point: Point, take measures: List<Measure>) -> Find
   proved require is_unambiguous(measures)
   claim result.measures == old measures
   claim is_sound(point, result) and is_fair(point, result)
+  claim cuts_right(chart, point, result)
   claim keeps_limit(point, result)
   claim keeps_steps(chart, result)
 
@@ -175,12 +187,13 @@ fn judge_point(chart: Chart, point: Point, take measures: List<Measure>) -> Find
       faults,
       pattern_errors: [],
       adjustments: unadjusted,
+      allowance,
       other_causes: [],
     }
   }
 
   other_causes = find_causes(point, adjusted, remaining, Shrinkage.new(point, measures))
-  Finding { reason, measures, faults, pattern_errors, adjustments, other_causes }
+  Finding { reason, measures, faults, pattern_errors, adjustments, allowance, other_causes }
 }
 
 fn decide(point: Point, faults: Faults, adjustments: [Adjustment], remaining: Faults) -> Reason {

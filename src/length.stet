@@ -47,16 +47,35 @@ pub fn Length.signed(self) -> Text {
 
 // A number of inches in lowest terms, which needn't be a whole number of ticks.
 pub type Fraction { pub readonly numerator: i128, pub readonly denominator: i128 }
+  claim @denominator > 0
 
 pub fn Fraction.new(numerator: i128, denominator: i128) -> Fraction {
   require denominator > 0
+  claim result.numerator * denominator == numerator * result.denominator
 
   var divisor = denominator, rest = max(numerator, -numerator)
-  while rest != 0 { rest = replace(edit divisor, rest) % rest }
+
+  // Both numbers are always sums of multiples of `divisor` and `rest`, so in the end it divides
+  // them.
+  spec var top = (0, if numerator < 0 { -1 } else { 1 })
+  spec var bottom = (1, 0)
+  while rest != 0 {
+    invariant divisor > 0 and rest >= 0
+    invariant numerator == top.0 * divisor + top.1 * rest
+    invariant denominator == bottom.0 * divisor + bottom.1 * rest
+
+    spec top = (top.0 * (divisor / rest) + top.1, top.0)
+    spec bottom = (bottom.0 * (divisor / rest) + bottom.1, bottom.0)
+    rest = replace(edit divisor, rest) % rest
+  }
+
+  prove numerator / divisor == top.0 and denominator / divisor == bottom.0
   Fraction { numerator: numerator / divisor, denominator: denominator / divisor }
 }
 
 pub fn Fraction.scaled(self, times: Int, over: Int) -> Fraction {
+  claim result.numerator * @denominator * over == @numerator * times * result.denominator
+
   Fraction.new(@numerator * times, @denominator * over)
 }
 

@@ -8,10 +8,10 @@ import ./sheet { Measure, Sample }
 
 pub data Wash { sample: Sample, before: Length, after: Length }
 
-// Each sample has one length at each stage.
+// Each sample has one length at each stage, which is above zero.
 pub spec fn is_unambiguous(measures: [Measure]) -> Bool {
   every a in measures {
-    every b in measures {
+    a.length > 0 and every b in measures {
       if a.sample == b.sample and a.stage == b.stage { a.length == b.length }
     }
   }
@@ -36,8 +36,29 @@ pub spec fn shrank_too_much(limit: ShrinkageLimit?, before: Length, after: Lengt
   limit is some(most) and Int(after) * 10_000 < Int(before) * (10_000 - most.units)
 }
 
+spec fn wash_ending_in(measures: [Measure], after: Measure) -> Wash? {
+  before = try measures.first_where(before => is_pair(before, after))
+  Wash { sample: after.sample, before: before.length, after: after.length }
+}
+
+pub spec fn washes_within_limit(point: Point, measures: [Measure]) -> [Wash] {
+  measures
+    .filter_map(after => wash_ending_in(measures, after))
+    .filter(wash => not shrank_too_much(point.max_shrinkage, wash.before, wash.after))
+}
+
+// This is the median of the washes that are within the limit, or none if there aren't any.
+pub spec fn is_typical(point: Point, measures: [Measure], typical: Wash?) -> Bool {
+  washes = washes_within_limit(point, measures)
+  if typical is some(wash) { is_median(washes, wash) } else { washes.is_empty() }
+}
+
 // Pairs the measures of each sample that has both.
 pub fn find_washes(measures: [Measure]) -> List<Wash> {
+  claim if is_unambiguous(measures) {
+    result == measures.filter_map(after => wash_ending_in(measures, after))
+  }
+
   claim every wash in result { was_washed(measures, wash) }
   claim if is_unambiguous(measures) {
     every before in measures {
@@ -92,11 +113,58 @@ pub fn Wash.percent_lost(self) -> Percent {
 }
 
 // The median by share lost. Of two in the middle, it's the one that lost less.
+pub spec fn is_median(washes: [Wash], wash: Wash) -> Bool {
+  washes.has(wash)
+    and washes.count(other => lost_less(other, wash)) * 2 < washes.size
+    and washes.count(other => lost_less(wash, other)) * 2 <= washes.size
+}
+
+spec fn lost_less(a: Wash, b: Wash) -> Bool {
+  Int(a.after) * Int(b.before) > Int(b.after) * Int(a.before)
+}
+
 fn typical_wash(washes: [Wash]) -> Wash? {
+  claim (result is none) == washes.is_empty()
+  claim if result is some(typical) { washes.has(typical) }
+  claim if result is some(typical) and every wash in washes { wash.before > 0 } {
+    is_median(washes, typical)
+  }
+
   if washes.is_empty() { return none }
   var by_loss = copy washes
   by_loss.sort_with((a, b) => product(a.after, b.before) > product(b.after, a.before))
+  proof if every wash in washes { wash.before > 0 } {
+    losses_are_ordered(washes)
+    middle_is_median(by_loss, washes)
+  }
+
   by_loss[(by_loss.size - 1) / 2]
+}
+
+proof fn losses_are_ordered(washes: [Wash]) {
+  require every wash in washes { wash.before > 0 }
+  claim is_strict_weak_order(washes, (a, b) => lost_less(a, b))
+
+  prove every a in washes {
+    every b in washes {
+      every c in washes { not lost_less(a, c) or lost_less(a, b) or lost_less(b, c) }
+    }
+  }
+}
+
+proof fn middle_is_median(by_loss: [Wash], washes: [Wash]) {
+  require not washes.is_empty() and is_permutation(by_loss, washes)
+  require every i in 0..by_loss.size {
+    every j in 0..i { not lost_less(by_loss[i], by_loss[j]) }
+  }
+
+  claim is_median(washes, by_loss[(by_loss.size - 1) / 2])
+
+  at = (by_loss.size - 1) / 2
+  prove by_loss[at..].count(other => lost_less(other, by_loss[at])) == 0
+  prove by_loss[..at + 1].count(other => lost_less(by_loss[at], other)) == 0
+  prove by_loss.count(other => lost_less(other, by_loss[at])) <= at
+  prove by_loss.count(other => lost_less(by_loss[at], other)) <= by_loss.size - at - 1
 }
 
 // True if this came out more than `margin` from where shrinking like `other` would have left it.
@@ -107,6 +175,9 @@ fn Wash.differs_from(self, other: Wash, margin: Length) -> Bool {
 
 // The length to cut, so that `washed` is left after shrinking like this.
 pub fn Wash.allow_for(self, washed: Length) -> Fraction {
+  claim result.numerator * ticks_per_inch * Int(@after)
+    == Int(washed) * Int(@before) * result.denominator
+
   Fraction.new(product(washed, @before), product(@after, Length(ticks_per_inch)))
 }
 
@@ -119,12 +190,14 @@ pub fn Wash.leaves_short(self, length: Length, washed: Length) -> Bool {
 pub type Shrinkage { pub readonly typical: Wash?, normal: Map<Sample, Bool> }
 
 pub fn Shrinkage.new(point: Point, measures: [Measure]) -> Shrinkage {
+  claim if is_unambiguous(measures) { is_typical(point, measures, result.typical) }
+
   washes = find_washes(measures)
   typical = typical_wash(washes.filter(wash => not wash.exceeds(point.max_shrinkage)))
   normal = Map.of(washes, wash => {
-    is_typical =
+    is_alike =
       typical is some(usual) and not wash.differs_from(usual, point.criteria.sewing_variation)
-    (wash.sample, is_typical and not wash.exceeds(point.max_shrinkage))
+    (wash.sample, is_alike and not wash.exceeds(point.max_shrinkage))
   })
 
   Shrinkage { typical, normal }
