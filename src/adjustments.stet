@@ -2,7 +2,10 @@
 pub module
 
 import ./chart { Chart, Point }
-import ./faults { SizePair, deviation, should_grow }
+import ./faults {
+  Faults, SizePair, deviation, find_out_of_tolerance, find_wrong_steps, is_growth, is_right_step,
+  is_step, should_grow,
+}
 import ./length { Fraction, Length, ticks_per_inch }
 import ./pattern { BaseError, Deviation, PatternError, Search }
 import ./sheet { Measure }
@@ -91,6 +94,80 @@ pub fn adjustments_for(chart: Chart, errors: [PatternError], allowance: Wash?) -
   })
 }
 
+// What a sample would measure with the adjustments made, in ticks, going by its size's change.
+spec fn changed(measure: Measure, adjustments: [Adjustment]) -> Int {
+  Int(measure.length) + Int(adjustments.get(measure.sample.size)?.change else 0)
+}
+
+pub spec fn would_fit(measures: [Measure], adjustments: [Adjustment]) -> Bool {
+  every measure in measures {
+    if measure.target is some(target) {
+      -Int(target.minus) <= changed(measure, adjustments) - Int(target.length) <= Int(target.plus)
+    }
+  }
+}
+
+pub spec fn would_step_right(point: Point, measures: [Measure], adjustments: [Adjustment]) -> Bool {
+  every larger in measures {
+    every smaller in measures {
+      if is_step(measures, smaller, larger) {
+        is_right_step(
+          point,
+          smaller,
+          larger,
+          changed(larger, adjustments) - changed(smaller, adjustments),
+        )
+      }
+    }
+  }
+}
+
+// Before washing, each has gained the whole of its size's cut.
+spec fn would_measure_less(a: Measure, b: Measure, adjustments: [Adjustment]) -> Bool {
+  if a.stage is :washed { return changed(a, adjustments) < changed(b, adjustments) }
+  adjustments.get(a.sample.size) is some(for_a)
+    and adjustments.get(b.sample.size) is some(for_b)
+    and is_less_when_cut(Int(a.length), for_a.to_cut, Int(b.length), for_b.to_cut)
+}
+
+spec fn is_less_when_cut(a: Int, a_cut: Fraction, b: Int, b_cut: Fraction) -> Bool {
+  (a * a_cut.denominator + a_cut.numerator * ticks_per_inch) * b_cut.denominator
+    < (b * b_cut.denominator + b_cut.numerator * ticks_per_inch) * a_cut.denominator
+}
+
+pub spec fn would_be_in_order(
+  point: Point,
+  measures: [Measure],
+  adjustments: [Adjustment],
+) -> Bool {
+  every larger in measures {
+    every smaller in measures {
+      if is_growth(point, smaller, larger) { not would_measure_less(larger, smaller, adjustments) }
+    }
+  }
+}
+
+// The faults that would be left with the adjustments made, apart from shrinkage.
+pub fn forecast_faults(
+  point: Point,
+  measures: [Measure],
+  adjustments: [Adjustment],
+  allowance: Wash?,
+) -> Faults {
+  proved require every adjustment in adjustments { cut_gives_change(adjustment, allowance) }
+  claim result.out_of_tolerance.is_empty() == would_fit(measures, adjustments)
+  claim result.reversals.is_empty() == would_be_in_order(point, measures, adjustments)
+  claim result.wrong_steps.is_empty() == would_step_right(point, measures, adjustments)
+
+  adjusted = forecast(measures, adjustments)
+  Faults {
+    out_of_tolerance: find_out_of_tolerance(adjusted),
+    reversals: forecast_reversals(point, measures, adjustments, allowance),
+    wrong_steps: find_wrong_steps(point, adjusted),
+    over_shrunk: [],
+  }
+}
+
 // The same samples, each moved by its size's change.
 pub fn forecast(measures: [Measure], adjustments: [Adjustment]) -> List<Measure> {
   measures.map(measure => moved(measure, adjustments))
@@ -102,14 +179,23 @@ fn moved(measure: Measure, adjustments: [Adjustment]) -> Measure {
 
 // The forecast's own lengths can't show these. Before washing, a garment gains the whole cut and
 // not just the change, and a cut may be too fine a fraction to be a Length.
-pub fn forecast_reversals(
+fn forecast_reversals(
   point: Point,
   measures: [Measure],
   adjustments: [Adjustment],
   allowance: Wash?,
 ) -> List<SizePair> {
+  proved require every adjustment in adjustments { cut_gives_change(adjustment, allowance) }
+  claim result.is_empty() == would_be_in_order(point, measures, adjustments)
+
   var reversals = List<SizePair>()
-  for larger in measures {
+  for at, larger in measures {
+    invariant reversals.is_empty() == every done in measures[..at] {
+      every smaller in measures {
+        if is_growth(point, smaller, done) { not would_measure_less(done, smaller, adjustments) }
+      }
+    }
+
     smaller = measures.first_where(smaller => {
       smaller.stage == larger.stage
         and would_be_shorter(larger, smaller, adjustments, allowance)
@@ -126,11 +212,35 @@ pub fn forecast_reversals(
 }
 
 fn would_be_shorter(a: Measure, b: Measure, adjustments: [Adjustment], allowance: Wash?) -> Bool {
-  lead = a.length - b.length
-  gain = adjustments[a.sample.size].change - adjustments[b.sample.size].change
-  if a.stage is :unwashed and allowance is some(wash) {
-    wash.leaves_short(lead, gain)
-  } else {
-    lead + gain < 0
-  }
+  proved require every adjustment in adjustments { cut_gives_change(adjustment, allowance) }
+  claim result == would_measure_less(a, b, adjustments)
+
+  (for_a, for_b) = (adjustments[a.sample.size], adjustments[b.sample.size])
+  (lead, gain) = (a.length - b.length, for_a.change - for_b.change)
+  if a.stage is :washed { return lead + gain < 0 }
+  proof cuts_compare(Int(a.length), for_a, Int(b.length), for_b, allowance)
+  if allowance is some(wash) { wash.leaves_short(lead, gain) } else { lead + gain < 0 }
+}
+
+// Two cuts can be compared by their changes, since both allow for the same wash.
+proof fn cuts_compare(a: Int, for_a: Adjustment, b: Int, for_b: Adjustment, allowance: Wash?) {
+  require cut_gives_change(for_a, allowance) and cut_gives_change(for_b, allowance)
+
+  (before, after) = (Int(allowance?.before else 1), Int(allowance?.after else 1))
+  scaled_lead = (a - b) * after + (Int(for_a.change) - Int(for_b.change)) * before
+  claim is_less_when_cut(a, for_a.to_cut, b, for_b.to_cut) == (scaled_lead < 0)
+
+  (p, q) = (for_a.to_cut, for_b.to_cut)
+  lead = (a * p.denominator + p.numerator * ticks_per_inch) * q.denominator
+    - (b * q.denominator + q.numerator * ticks_per_inch) * p.denominator
+  prove p.numerator * ticks_per_inch * after == Int(for_a.change) * p.denominator * before
+  prove q.numerator * ticks_per_inch * after == Int(for_b.change) * q.denominator * before
+  prove lead * after == scaled_lead * (p.denominator * q.denominator)
+  prove p.denominator * q.denominator > 0 and after > 0
+  same_sign(lead, after, scaled_lead, p.denominator * q.denominator)
+}
+
+proof fn same_sign(a: Int, a_scale: Int, b: Int, b_scale: Int) {
+  require a_scale > 0 and b_scale > 0 and a * a_scale == b * b_scale
+  claim (a < 0) == (b < 0)
 }

@@ -2,18 +2,14 @@
 pub module
 
 import ./adjustments {
-  Adjustment, adjustments_for, cut_gives_change, is_allowance, find_allowance, find_pattern_errors,
-  forecast, forecast_reversals,
+  Adjustment, adjustments_for, find_allowance, find_pattern_errors, forecast, forecast_faults,
 }
 import ./causes { Blame, find_causes }
 import ./chart { Chart, Point }
 import ./coverage { Gap, check_complete, is_complete }
-import ./faults {
-  Faults, all_in_order, all_steps_right, all_within_tolerance, find_faults, find_out_of_tolerance,
-  find_wrong_steps, none_over_shrunk,
-}
-import ./length { ticks_per_inch }
+import ./faults { Faults, find_faults }
 import ./pattern { PatternError }
+import ./promises { cuts_right, is_fair, is_sound, keeps_limit, keeps_steps }
 import ./sheet {
   BadReading, Measure, Reading, all_match_chart, has_no_doubles, is_reconciled, reconcile,
 }
@@ -45,68 +41,6 @@ pub data Finding {
 
 // `measures` are in the order of the readings, and `findings` in that of the chart's points.
 pub data Judgment { verdict: Verdict, measures: List<Measure>, findings: List<Finding> }
-
-// With the adjustments made, every sample would be within tolerance.
-spec fn would_fit(measures: [Measure], adjustments: [Adjustment]) -> Bool {
-  every measure in measures {
-    if measure.target is some(target) {
-      adjustments.get(measure.sample.size) is some(adjustment)
-        and -target.minus <= measure.length + adjustment.change - target.length <= target.plus
-    }
-  }
-}
-
-spec fn is_sound(point: Point, finding: Finding) -> Bool {
-  match finding.reason.verdict {
-    :approve => all_within_tolerance(finding.measures) and all_in_order(point, finding.measures)
-    :correct =>
-      would_fit(finding.measures, finding.adjustments) and all_in_order(point, finding.measures)
-    :remake => true
-  }
-}
-
-// Samples are approved just when they keep all four of the chart's rules.
-spec fn is_fair(point: Point, finding: Finding) -> Bool {
-  measures = finding.measures
-  (finding.reason.verdict is :approve)
-    == (all_within_tolerance(measures)
-      and all_in_order(point, measures)
-      and all_steps_right(point, measures)
-      and none_over_shrunk(point, measures))
-}
-
-// What I'm told to cut is what gives each size its change.
-spec fn cuts_right(chart: Chart, point: Point, finding: Finding) -> Bool {
-  finding.adjustments.size == chart.sizes.size
-    and is_allowance(point, finding.measures, finding.allowance)
-    and every adjustment in finding.adjustments { cut_gives_change(adjustment, finding.allowance) }
-}
-
-// No size's pattern gains or loses more than the largest adjustment allowed.
-spec fn is_allowed(point: Point, adjustments: [Adjustment]) -> Bool {
-  every adjustment in adjustments {
-    most = Int(point.criteria.max_adjustment) * adjustment.to_cut.denominator
-    -most <= adjustment.to_cut.numerator * ticks_per_inch <= most
-  }
-}
-
-// "Correct" stays within the limit, and the limit is blamed only when it's passed.
-spec fn keeps_limit(point: Point, finding: Finding) -> Bool {
-  if finding.reason.verdict is :correct {
-    is_allowed(point, finding.adjustments)
-  } else if finding.reason is :too_far_off {
-    not is_allowed(point, finding.adjustments)
-  }
-}
-
-// If only the base size was sampled, all sizes are adjusted alike, so no step between them changes.
-spec fn keeps_steps(chart: Chart, finding: Finding) -> Bool {
-  adjustments = finding.adjustments
-  if every measure in finding.measures { measure.sample.size == chart.base_size } {
-    adjustments.size == chart.sizes.size
-      and every adjustment in adjustments { adjustment == adjustments[0] }
-  }
-}
 
 pub fn judge(chart: Chart, readings: [Reading]) -> Judgment fails BadReading | Gap {
   // Every reading is judged, at its point, against the target of its own stage.
@@ -157,6 +91,7 @@ fn worst_verdict(findings: [Finding]) -> Verdict {
 
 fn judge_point(chart: Chart, point: Point, take measures: List<Measure>) -> Finding {
   proved require is_unambiguous(measures)
+  proved require every measure in measures { measure.sample.size < chart.sizes.size }
   claim result.measures == old measures
   claim is_sound(point, result) and is_fair(point, result)
   claim cuts_right(chart, point, result)
@@ -167,12 +102,10 @@ fn judge_point(chart: Chart, point: Point, take measures: List<Measure>) -> Find
   pattern_errors = find_pattern_errors(chart, point, measures)
   allowance = find_allowance(point, measures)
   adjustments = adjustments_for(chart, pattern_errors, allowance)
-  adjusted = forecast(measures, adjustments)
+
+  // A new pattern doesn't change the share that the fabric shrinks by.
   remaining = Faults {
-    out_of_tolerance: find_out_of_tolerance(adjusted),
-    reversals: forecast_reversals(point, measures, adjustments, allowance),
-    wrong_steps: find_wrong_steps(point, adjusted),
-    // A new pattern doesn't change the share that the fabric shrinks by.
+    ..forecast_faults(point, measures, adjustments, allowance),
     over_shrunk: faults.over_shrunk,
   }
 
@@ -192,6 +125,7 @@ fn judge_point(chart: Chart, point: Point, take measures: List<Measure>) -> Find
     }
   }
 
+  adjusted = forecast(measures, adjustments)
   other_causes = find_causes(point, adjusted, remaining, Shrinkage.new(point, measures))
   Finding { reason, measures, faults, pattern_errors, adjustments, allowance, other_causes }
 }

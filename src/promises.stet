@@ -1,0 +1,82 @@
+// What a finding promises. `judge` claims each of these for every point.
+pub module
+
+import ./adjustments {
+  Adjustment, cut_gives_change, is_allowance, would_be_in_order, would_fit, would_step_right,
+}
+import ./chart { Chart, Point }
+import ./faults { all_in_order, all_steps_right, all_within_tolerance, none_over_shrunk }
+import ./judge { Finding }
+import ./length { ticks_per_inch }
+import ./sheet { Measure }
+
+spec fn meets_chart(point: Point, measures: [Measure]) -> Bool {
+  all_within_tolerance(measures)
+    and all_in_order(point, measures)
+    and all_steps_right(point, measures)
+    and none_over_shrunk(point, measures)
+}
+
+// The samples are in order and didn't shrink too much, and the adjustments leave no other fault.
+spec fn is_cleared(point: Point, finding: Finding) -> Bool {
+  (measures, adjustments) = (finding.measures, finding.adjustments)
+  all_in_order(point, measures)
+    and none_over_shrunk(point, measures)
+    and would_fit(measures, adjustments)
+    and would_be_in_order(point, measures, adjustments)
+    and would_step_right(point, measures, adjustments)
+}
+
+// Samples are sent back just when the adjustments wouldn't do. Even advice never makes them fail.
+pub spec fn is_sound(point: Point, finding: Finding) -> Bool {
+  match finding.reason.verdict {
+    :approve => meets_chart(point, finding.measures) and is_cleared(point, finding)
+    :correct => is_cleared(point, finding)
+    :remake => not is_cleared(point, finding) or not is_allowed(point, finding.adjustments)
+  }
+}
+
+// Samples that meet the chart are approved, and the reason for any other verdict is true.
+pub spec fn is_fair(point: Point, finding: Finding) -> Bool {
+  measures = finding.measures
+  (finding.reason.verdict is :approve) == meets_chart(point, measures) and match finding.reason {
+    :no_faults => meets_chart(point, measures)
+    :reversed => not all_in_order(point, measures)
+    :over_shrunk => not none_over_shrunk(point, measures)
+    :not_in_pattern => not is_cleared(point, finding)
+    :too_far_off | :adjustable => is_cleared(point, finding)
+  }
+}
+
+// What I'm told to cut is what gives each size its change.
+pub spec fn cuts_right(chart: Chart, point: Point, finding: Finding) -> Bool {
+  finding.adjustments.size == chart.sizes.size
+    and is_allowance(point, finding.measures, finding.allowance)
+    and every adjustment in finding.adjustments { cut_gives_change(adjustment, finding.allowance) }
+}
+
+// No size's pattern gains or loses more than the largest adjustment allowed.
+spec fn is_allowed(point: Point, adjustments: [Adjustment]) -> Bool {
+  every adjustment in adjustments {
+    most = Int(point.criteria.max_adjustment) * adjustment.to_cut.denominator
+    -most <= adjustment.to_cut.numerator * ticks_per_inch <= most
+  }
+}
+
+// "Correct" stays within the limit, and the limit is blamed only when it's passed.
+pub spec fn keeps_limit(point: Point, finding: Finding) -> Bool {
+  if finding.reason.verdict is :correct {
+    is_allowed(point, finding.adjustments)
+  } else if finding.reason is :too_far_off {
+    not is_allowed(point, finding.adjustments)
+  }
+}
+
+// If only the base size was sampled, all sizes are adjusted alike, so no step between them changes.
+pub spec fn keeps_steps(chart: Chart, finding: Finding) -> Bool {
+  adjustments = finding.adjustments
+  if every measure in finding.measures { measure.sample.size == chart.base_size } {
+    adjustments.size == chart.sizes.size
+      and every adjustment in adjustments { adjustment == adjustments[0] }
+  }
+}
