@@ -1,7 +1,7 @@
 // Turns one point's pattern errors into adjustments, and forecasts what they'd do to the samples.
 pub module
 
-import ./chart { Chart, Point }
+import ./chart { Chart, Point, has_every_size, has_one_tolerance, targets_at }
 import ./faults {
   Faults, SizePair, deviation, find_out_of_tolerance, find_wrong_steps, is_growth, is_right_step,
   is_step, should_grow,
@@ -9,13 +9,45 @@ import ./faults {
 import ./length { Fraction, Length, ticks_per_inch }
 import ./pattern { BaseError, Deviation, PatternError, Search }
 import ./sheet { Measure }
-import ./wash { Shrinkage, Wash, is_typical, is_unambiguous }
+import ./wash { Shrinkage, Wash, is_typical, is_unambiguous, shrank_within_limit }
 
 // `change` is what the finished garment should gain, on the chart's basis, at the point's first
 // stage with targets. `to_cut` is what to add to the pattern, which is more if the wash takes some.
 pub data Adjustment { change: Length, to_cut: Fraction }
 
+// The point is one that a chart could have, and the measures have its targets.
+pub spec fn belong_together(chart: Chart, point: Point, measures: [Measure]) -> Bool {
+  has_every_size(point, chart.sizes.size)
+    and has_one_tolerance(point.unwashed)
+    and has_one_tolerance(point.washed)
+    and every measure in measures {
+      measure.sample.size < chart.sizes.size
+        and measure.target == targets_at(point, measure.stage).get(measure.sample.size)
+    }
+}
+
+// A length of this many ticks is within both the sewing variation and the measure's tolerance.
+pub spec fn is_well_sewn(point: Point, measure: Measure, length: Int) -> Bool {
+  target = measure.target else return true
+  off = length - Int(target.length)
+  play = Int(point.criteria.sewing_variation)
+  -play <= off <= play and -Int(target.minus) <= off <= Int(target.plus)
+}
+
+// The measure is off, and the wash can't be why: it was taken before washing, or the point has only
+// washed targets and this garment is known to have shrunk within the limit.
+pub spec fn casts_doubt(point: Point, measures: [Measure], measure: Measure) -> Bool {
+  not is_well_sewn(point, measure, Int(measure.length))
+    and (measure.stage is :unwashed
+      or (point.unwashed.is_empty() and shrank_within_limit(point, measures, measure.sample)))
+}
+
 pub fn find_pattern_errors(chart: Chart, point: Point, measures: [Measure]) -> List<PatternError> {
+  proved require belong_together(chart, point, measures)
+  claim if measures.count(measure => casts_doubt(point, measures, measure)) <= 1 {
+    result.is_empty()
+  }
+
   claim if is_base_size_alone(chart, measures) {
     every error in result { error is :base(_) }
   }
@@ -81,6 +113,10 @@ pub fn find_allowance(point: Point, measures: [Measure]) -> Wash? {
 pub fn adjustments_for(chart: Chart, errors: [PatternError], allowance: Wash?) -> List<Adjustment> {
   proved require if allowance is some(wash) { wash.before > 0 and wash.after > 0 }
   claim result.size == chart.sizes.size
+  claim every size, adjustment in result {
+    Int(adjustment.change) == -errors.sum(error => Int(error.at(size)))
+  }
+
   claim every adjustment in result { cut_gives_change(adjustment, allowance) }
   claim if every error in errors { error is :base(_) } {
     every adjustment in result { adjustment == result[0] }

@@ -77,6 +77,15 @@ pub type Chart {
 }
   claim @base_size < @sizes.size and not @points.is_empty()
   claim every point in @points { has_every_size(point, @sizes.size) }
+  claim every point in @points {
+    has_one_tolerance(point.unwashed) and has_one_tolerance(point.washed)
+  }
+
+pub spec fn has_one_tolerance(targets: [Target]) -> Bool {
+  every target in targets {
+    target.plus == targets[0].plus and target.minus == targets[0].minus
+  }
+}
 
 // A point has targets at one stage or both, and then for every size.
 pub spec fn has_every_size(point: Point, size_count: Int) -> Bool {

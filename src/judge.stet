@@ -2,14 +2,15 @@
 pub module
 
 import ./adjustments {
-  Adjustment, adjustments_for, find_allowance, find_pattern_errors, forecast, forecast_faults,
+  Adjustment, adjustments_for, belong_together, find_allowance, find_pattern_errors, forecast,
+  forecast_faults,
 }
 import ./causes { Blame, find_causes }
 import ./chart { Chart, Point }
 import ./coverage { Gap, check_complete, is_complete }
 import ./faults { Faults, find_faults }
 import ./pattern { PatternError }
-import ./promises { cuts_right, is_fair, is_sound, keeps_limit, keeps_steps }
+import ./promises { cuts_right, is_fair, is_sound, keeps_limit, keeps_steps, spares_pattern }
 import ./sheet {
   BadReading, Measure, Reading, all_match_chart, has_no_doubles, is_reconciled, reconcile,
 }
@@ -65,6 +66,7 @@ pub fn judge(chart: Chart, readings: [Reading]) -> Judgment fails BadReading | G
         and cuts_right(chart, chart.points[at], finding)
         and keeps_limit(chart.points[at], finding)
         and keeps_steps(chart, finding)
+        and spares_pattern(chart.points[at], finding)
     }
   }
 
@@ -91,12 +93,13 @@ fn worst_verdict(findings: [Finding]) -> Verdict {
 
 fn judge_point(chart: Chart, point: Point, take measures: List<Measure>) -> Finding {
   proved require is_unambiguous(measures)
-  proved require every measure in measures { measure.sample.size < chart.sizes.size }
+  proved require belong_together(chart, point, measures)
   claim result.measures == old measures
   claim is_sound(point, result) and is_fair(point, result)
   claim cuts_right(chart, point, result)
   claim keeps_limit(point, result)
   claim keeps_steps(chart, result)
+  claim spares_pattern(point, result)
 
   faults = find_faults(point, measures)
   pattern_errors = find_pattern_errors(chart, point, measures)

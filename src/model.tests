@@ -183,6 +183,30 @@ test "a true pattern isn't altered for one botched sample, or for the wash" (see
   }
 }
 
+test "a true pattern isn't altered for fabric that shrank too much, and one botched sample" (
+  seed: u64,
+  botch: i8,
+  bad_fabric: u16,
+) {
+  var job = each_job(seed, Flaws { pattern: false, sewing: false })
+  for edit point in job.points {
+    // A faultless garment loses less than this, and one of bad fabric more.
+    point.max_shrinkage = 10
+    point.rows = point.rows.map(row => {
+      is_shrunk = row.stage is :washed and (bad_fabric >> row.garment) & 1 == 1
+      sewing = if row.garment == 0 { Int(botch) % 16 } else { 0 }
+      Row {
+        ..row,
+        eighths: point.intended(row.stage, row.size) + sewing - if is_shrunk { 16 } else { 0 },
+      }
+    })
+  }
+
+  for finding in judged(job).findings {
+    expect finding.adjustments.all(adjustment => adjustment.to_cut.numerator == 0)
+  }
+}
+
 // The same garments, as if each had been sewn in the base size.
 fn in_base_size(take job: Job) -> Job {
   for edit point in job.points {

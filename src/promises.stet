@@ -2,7 +2,8 @@
 pub module
 
 import ./adjustments {
-  Adjustment, cut_gives_change, is_allowance, would_be_in_order, would_fit, would_step_right,
+  Adjustment, casts_doubt, cut_gives_change, is_allowance, would_be_in_order, would_fit,
+  would_step_right,
 }
 import ./chart { Chart, Point }
 import ./faults { all_in_order, all_steps_right, all_within_tolerance, none_over_shrunk }
@@ -78,5 +79,14 @@ pub spec fn keeps_steps(chart: Chart, finding: Finding) -> Bool {
   if every measure in finding.measures { measure.sample.size == chart.base_size } {
     adjustments.size == chart.sizes.size
       and every adjustment in adjustments { adjustment == adjustments[0] }
+  }
+}
+
+// It takes two samples to alter a pattern, and neither may be off because of the wash.
+pub spec fn spares_pattern(point: Point, finding: Finding) -> Bool {
+  measures = finding.measures
+  if measures.count(measure => casts_doubt(point, measures, measure)) <= 1 {
+    finding.pattern_errors.is_empty()
+      and every adjustment in finding.adjustments { adjustment.to_cut.numerator == 0 }
   }
 }

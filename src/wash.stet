@@ -53,6 +53,17 @@ pub spec fn is_typical(point: Point, measures: [Measure], typical: Wash?) -> Boo
   if typical is some(wash) { is_median(washes, wash) } else { washes.is_empty() }
 }
 
+// The garment was measured before and after washing, and lost no more than it may.
+pub spec fn shrank_within_limit(point: Point, measures: [Measure], sample: Sample) -> Bool {
+  any before in measures {
+    any after in measures {
+      after.sample == sample
+        and is_pair(before, after)
+        and not shrank_too_much(point.max_shrinkage, before.length, after.length)
+    }
+  }
+}
+
 // Pairs the measures of each sample that has both.
 pub fn find_washes(measures: [Measure]) -> List<Wash> {
   claim if is_unambiguous(measures) {
@@ -191,6 +202,9 @@ pub type Shrinkage { pub readonly typical: Wash?, normal: Map<Sample, Bool> }
 
 pub fn Shrinkage.new(point: Point, measures: [Measure]) -> Shrinkage {
   claim if is_unambiguous(measures) { is_typical(point, measures, result.typical) }
+  claim every sample: Sample {
+    if result.is_normal(sample) == true { shrank_within_limit(point, measures, sample) }
+  }
 
   washes = find_washes(measures)
   typical = typical_wash(washes.filter(wash => not wash.exceeds(point.max_shrinkage)))
