@@ -3,8 +3,8 @@ pub module
 
 import ./chart { Chart, Point, has_every_size, has_one_tolerance, targets_at }
 import ./faults {
-  Faults, SizePair, deviation, find_out_of_tolerance, find_wrong_steps, is_growth, is_right_step,
-  is_step, should_grow,
+  Faults, SizePair, all_in_order, all_steps_right, deviation, find_out_of_tolerance,
+  find_wrong_steps, is_growth, is_right_step, is_step, should_grow,
 }
 import ./length { Fraction, Length, ticks_per_inch }
 import ./pattern { BaseError, Deviation, PatternError, Search }
@@ -42,10 +42,54 @@ pub spec fn casts_doubt(point: Point, measures: [Measure], measure: Measure) -> 
       or (point.unwashed.is_empty() and shrank_within_limit(point, measures, measure.sample)))
 }
 
+// How far the measure is above its target, and how far above and below it sewing may leave it.
+spec fn off_by(measure: Measure) -> Int { Int(measure.length) - Int(measure.target?.length else 0) }
+
+spec fn play_above(point: Point) -> Int {
+  min(Int(point.criteria.sewing_variation), Int(point.unwashed.first()?.plus else 0))
+}
+
+spec fn play_below(point: Point) -> Int {
+  min(Int(point.criteria.sewing_variation), Int(point.unwashed.first()?.minus else 0))
+}
+
+// Before washing, every sample is off by more than twice what sewing allows, and sewing explains
+// how they differ. They're of enough sizes, or there are enough of them and all of one size.
+pub spec fn shows_plain_error(chart: Chart, point: Point, measures: [Measure]) -> Bool {
+  unwashed = measures.filter(measure => measure.stage is :unwashed)
+  sizes =
+    range_list(0, chart.sizes.size).filter(size => unwashed.any(each => each.sample.size == size))
+  not point.unwashed.is_empty()
+    and every a in unwashed {
+      (off_by(a) > 2 * play_above(point) or off_by(a) < -2 * play_below(point))
+        and every b in unwashed {
+          off_by(a) - off_by(b) <= play_below(point) + play_above(point)
+        }
+    }
+    and (sizes.size >= point.criteria.min_sizes
+      or (unwashed.size >= point.criteria.min_samples
+        and every each in unwashed { each.sample.size == unwashed[0].sample.size }))
+}
+
+// The error is the same in every unwashed sample, and they'd all be well sewn without it.
+spec fn explains(point: Point, measures: [Measure], error: PatternError) -> Bool {
+  every a in measures {
+    if a.stage is :unwashed {
+      is_well_sewn(point, a, Int(a.length) - Int(error.at(a.sample.size))) and every b in measures {
+        if b.stage is :unwashed { error.at(a.sample.size) == error.at(b.sample.size) }
+      }
+    }
+  }
+}
+
 pub fn find_pattern_errors(chart: Chart, point: Point, measures: [Measure]) -> List<PatternError> {
   proved require belong_together(chart, point, measures)
   claim if measures.count(measure => casts_doubt(point, measures, measure)) <= 1 {
     result.is_empty()
+  }
+
+  claim if shows_plain_error(chart, point, measures) {
+    result.size == 1 and result[0] is not :grade(_) and explains(point, measures, result[0])
   }
 
   claim if is_base_size_alone(chart, measures) {
@@ -131,7 +175,7 @@ pub fn adjustments_for(chart: Chart, errors: [PatternError], allowance: Wash?) -
 }
 
 // What a sample would measure with the adjustments made, in ticks, going by its size's change.
-spec fn changed(measure: Measure, adjustments: [Adjustment]) -> Int {
+pub spec fn changed(measure: Measure, adjustments: [Adjustment]) -> Int {
   Int(measure.length) + Int(adjustments.get(measure.sample.size)?.change else 0)
 }
 
@@ -180,6 +224,33 @@ pub spec fn would_be_in_order(
     every smaller in measures {
       if is_growth(point, smaller, larger) { not would_measure_less(larger, smaller, adjustments) }
     }
+  }
+}
+
+// Sizes that all gain the same before washing keep their order and their steps.
+pub proof fn one_change_keeps_steps(point: Point, measures: [Measure], adjustments: [Adjustment]) {
+  require every adjustment in adjustments { cut_gives_change(adjustment, none) }
+  require every a in measures {
+    a.sample.size < adjustments.size and every b in measures {
+      changed(a, adjustments) - Int(a.length) == changed(b, adjustments) - Int(b.length)
+    }
+  }
+
+  claim if all_steps_right(point, measures) { would_step_right(point, measures, adjustments) }
+  claim if all_in_order(point, measures) { would_be_in_order(point, measures, adjustments) }
+
+  prove every a in measures {
+    every b in measures {
+      would_measure_less(a, b, adjustments) == (a.length < b.length)
+    }
+  } by {
+    cuts_compare(
+      Int(a.length),
+      adjustments[a.sample.size],
+      Int(b.length),
+      adjustments[b.sample.size],
+      none,
+    )
   }
 }
 

@@ -3,14 +3,16 @@ pub module
 
 import ./adjustments {
   Adjustment, adjustments_for, belong_together, find_allowance, find_pattern_errors, forecast,
-  forecast_faults,
+  forecast_faults, one_change_keeps_steps, shows_plain_error,
 }
 import ./causes { Blame, find_causes }
 import ./chart { Chart, Point }
 import ./coverage { Gap, check_complete, is_complete }
 import ./faults { Faults, find_faults }
 import ./pattern { PatternError }
-import ./promises { cuts_right, is_fair, is_sound, keeps_limit, keeps_steps, spares_pattern }
+import ./promises {
+  cuts_right, is_fair, is_sound, keeps_limit, keeps_steps, spares_pattern, undoes_plain_error,
+}
 import ./sheet {
   BadReading, Measure, Reading, all_match_chart, has_no_doubles, is_reconciled, reconcile,
 }
@@ -67,6 +69,7 @@ pub fn judge(chart: Chart, readings: [Reading]) -> Judgment fails BadReading | G
         and keeps_limit(chart.points[at], finding)
         and keeps_steps(chart, finding)
         and spares_pattern(chart.points[at], finding)
+        and undoes_plain_error(chart, chart.points[at], finding)
     }
   }
 
@@ -100,6 +103,7 @@ fn judge_point(chart: Chart, point: Point, take measures: List<Measure>) -> Find
   claim keeps_limit(point, result)
   claim keeps_steps(chart, result)
   claim spares_pattern(point, result)
+  claim undoes_plain_error(chart, point, result)
 
   faults = find_faults(point, measures)
   pattern_errors = find_pattern_errors(chart, point, measures)
@@ -113,6 +117,10 @@ fn judge_point(chart: Chart, point: Point, take measures: List<Measure>) -> Find
   }
 
   reason = decide(point, faults, adjustments, remaining)
+  proof if shows_plain_error(chart, point, measures)
+      and every measure in measures { measure.stage is :unwashed } {
+    one_change_keeps_steps(point, measures, adjustments)
+  }
 
   // Samples that pass get no advice that would make them fail.
   if faults.is_empty() and not remaining.is_empty() {

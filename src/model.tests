@@ -1,7 +1,7 @@
 // Tries the whole library on generated jobs, against a plain model.
 import ./chart { PointSpec, Stage, StageSpec }
 import ./coverage { Gap }
-import ./fixtures { chart_of }
+import ./fixtures { chart_of, inch }
 import ./jobs { Flaws, Job, JobPoint, Row, each_job, job_from, size_names }
 import ./judge { Finding, Judgment, Reason, Verdict, judge }
 import ./length { Extent, Margin, ticks_per_inch }
@@ -204,6 +204,32 @@ test "a true pattern isn't altered for fabric that shrank too much, and one botc
 
   for finding in judged(job).findings {
     expect finding.adjustments.all(adjustment => adjustment.to_cut.numerator == 0)
+  }
+}
+
+test "an error in every size or every increase is found, and undone exactly" (seed: u64) {
+  (offset, slope) = each((9, 0), (-9, 0), (0, 5), (-9, 5))
+  var job = each_job(seed, Flaws { pattern: false, sewing: false })
+  for edit point in job.points {
+    // This leaves room for the share that's lost in the wash to differ from size to size.
+    point.sewing_variation = 4
+    point.max_shrinkage = none
+    point.rows = point.rows.map(row => {
+      error = offset + slope * (row.size - point.base_size)
+      Row { ..row, eighths: point.intended(row.stage, row.size) + error }
+    })
+  }
+
+  for at, finding in judged(job).findings {
+    point = job.points[at]
+    shown = Set.of(point.rows.filter(row => row.stage is :unwashed).map(row => row.size))
+    strays = shown.count(size => (offset + slope * (size - point.base_size)).abs() > 4)
+    if shown.size < max(job.min_sizes, 3) or strays < 2 { continue }
+    for size, adjustment in finding.adjustments {
+      expect adjustment.change == inch("-1/8") * (offset + slope * (size - point.base_size))
+    }
+
+    if slope == 0 { expect finding.reason is :adjustable | :too_far_off }
   }
 }
 

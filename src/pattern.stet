@@ -52,10 +52,60 @@ pub data Search {
 
 pub fn Search.is_well_sewn(self, amount: Length) -> Bool { -@below <= amount <= @above }
 
+spec fn Search.are_alike(self, amounts: [Length]) -> Bool {
+  every a in amounts {
+    every b in amounts { Int(a) - Int(b) <= Int(@below) + Int(@above) }
+  }
+}
+
+spec fn Search.fits_all(self, amounts: [Length], common: Length) -> Bool {
+  every amount in amounts { -Int(@below) <= Int(amount) - Int(common) <= Int(@above) }
+}
+
+// Every sample is off by more than twice what sewing allows, and sewing explains how they differ.
+pub spec fn Search.are_off_alike(self, deviations: [Deviation]) -> Bool {
+  @below >= 0 and @above >= 0 and every a in deviations {
+    a.size < @size_count
+      and (Int(a.amount) > 2 * Int(@above) or Int(a.amount) < -2 * Int(@below))
+      and every b in deviations { Int(a.amount) - Int(b.amount) <= Int(@below) + Int(@above) }
+  }
+}
+
+spec fn sizes_among(deviations: [Deviation], size_count: Int) -> [Int] {
+  range_list(0, size_count).filter(size => deviations.any(each => each.size == size))
+}
+
+pub spec fn Search.has_enough_sizes(self, deviations: [Deviation]) -> Bool {
+  sizes_among(deviations, @size_count).size >= @criteria.min_sizes
+}
+
+pub spec fn Search.has_enough_of_one_size(self, deviations: [Deviation]) -> Bool {
+  deviations.size >= @criteria.min_samples
+    and every each in deviations { each.size == deviations[0].size }
+}
+
+pub spec fn Search.is_explained_by(self, deviations: [Deviation], amount: Length) -> Bool {
+  every each in deviations {
+    -Int(@below) <= Int(each.amount) - Int(amount) <= Int(@above)
+  }
+}
+
 // Returns at most one error across sizes, and then any that single sizes have on top of it.
 pub fn Search.find_errors(self, deviations: [Deviation]) -> List<PatternError> {
   // One badly sewn sample never puts the pattern in doubt.
   claim if deviations.count(each => not @is_well_sewn(each.amount)) <= 1 { result.is_empty() }
+
+  // An error that every sample plainly shows is never missed.
+  claim if @are_off_alike(deviations) and @has_enough_sizes(deviations) {
+    result.size == 1 and result[0] is :shared(error) and @is_explained_by(deviations, error.amount)
+  }
+
+  claim if @are_off_alike(deviations) and @has_enough_of_one_size(deviations) {
+    result.size == 1
+      and result[0] is :size(error)
+      and error.size == deviations[0].size
+      and @is_explained_by(deviations, error.amount)
+  }
 
   if @count_strays(deviations) <= 1 { return [] }
   var errors = List<PatternError>(), rest = copy deviations
@@ -65,6 +115,17 @@ pub fn Search.find_errors(self, deviations: [Deviation]) -> List<PatternError> {
   }
 
   for size in 0..@size_count {
+    invariant if @are_off_alike(deviations) and @has_enough_of_one_size(deviations) {
+      if size <= deviations[0].size {
+        errors.is_empty()
+      } else {
+        errors.size == 1
+          and errors[0] is :size(error)
+          and error.size == deviations[0].size
+          and @is_explained_by(deviations, error.amount)
+      }
+    }
+
     if @find_size_error(size, rest.filter(each => each.size == size)) is some(error) {
       errors.push(error)
     }
@@ -83,14 +144,38 @@ fn Search.count_strays(self, deviations: [Deviation]) -> Int {
 
 // The error that leaves the fewest samples unexplained wins, and of equals the simplest.
 fn Search.find_error_across_sizes(self, deviations: [Deviation]) -> PatternError? {
+  claim if @are_off_alike(deviations) and @has_enough_sizes(deviations) {
+    result is some(:shared(error)) and @is_explained_by(deviations, error.amount)
+  }
+
+  claim if @has_enough_of_one_size(deviations) { result is none }
+
   candidates =
     @shared_candidates(deviations) + @grade_candidates(deviations) + @step_candidates(deviations)
-  candidates
-    .filter(error => @holds_across_sizes(error, deviations))
-    .min_by(error => @count_strays(without(error, deviations)))
+  holding = candidates.filter(error => @holds_across_sizes(error, deviations))
+  unexplained = holding.map(error => @count_strays(without(error, deviations)))
+  proof if @are_off_alike(deviations) and @has_enough_sizes(deviations) {
+    prove candidates.size > 0
+      and candidates[0] is :shared(error)
+      and @is_explained_by(deviations, error.amount)
+    prove holding.size > 0 and holding[0] == candidates[0]
+    prove unexplained[0] == 0
+    prove every count in unexplained { count >= 0 }
+  }
+
+  holding[try unexplained.find_min_by(count => count)]
 }
 
 fn Search.holds_across_sizes(self, error: PatternError, deviations: [Deviation]) -> Bool {
+  claim if @are_off_alike(deviations)
+      and @has_enough_sizes(deviations)
+      and error is :shared(shared)
+      and @is_explained_by(deviations, shared.amount) {
+    result
+  }
+
+  claim if @has_enough_of_one_size(deviations) { not result }
+
   fitting = @fitting(error, deviations)
   strays = fitting.filter(each => not @is_well_sewn(each.amount))
 
@@ -102,6 +187,15 @@ fn Search.holds_across_sizes(self, error: PatternError, deviations: [Deviation])
 }
 
 fn Search.find_size_error(self, size: Size, deviations: [Deviation]) -> PatternError? {
+  claim if every each in deviations { -@below <= each.amount <= @above } { result is none }
+  claim if @are_off_alike(deviations)
+      and @has_enough_of_one_size(deviations)
+      and deviations[0].size == size {
+    result is some(:size(error))
+      and error.size == size
+      and @is_explained_by(deviations, error.amount)
+  }
+
   amount = try @common_amount(deviations.map(each => each.amount))
   error = PatternError.size(SizeError { size, amount })
   fitting = @fitting(error, deviations)
@@ -121,9 +215,27 @@ fn Search.fitting(self, error: PatternError, deviations: [Deviation]) -> List<De
   deviations.filter(each => @is_well_sewn(each.amount - error.at(each.size)))
 }
 
-fn count_sizes(deviations: [Deviation]) -> Int { Set.of(deviations.map(each => each.size)).size }
+fn count_sizes(deviations: [Deviation]) -> Int {
+  claim if every each in deviations { each.size == deviations[0].size } { result <= 1 }
+  claim every size_count: Size { sizes_among(deviations, size_count).size <= result }
+
+  sizes = Set.of(deviations.map(each => each.size))
+  prove every size_count: Size { sizes_among(deviations, size_count).size <= sizes.size } by {
+    pigeonhole(
+      sizes_among(deviations, size_count),
+      size => size,
+      sizes.keys().map(size => Int(size)),
+    )
+  }
+
+  sizes.size
+}
 
 fn Search.shared_candidates(self, deviations: [Deviation]) -> List<PatternError> {
+  claim if @are_off_alike(deviations) and not deviations.is_empty() {
+    result.size == 1 and result[0] is :shared(error) and @is_explained_by(deviations, error.amount)
+  }
+
   amount = @common_amount(deviations.map(each => each.amount)) else return []
   [:shared(SharedError { amount })]
 }
@@ -177,11 +289,36 @@ fn amounts_of(deviations: [Deviation], first: Size, last: Size) -> List<Length> 
 // The amount that the most samples are well sewn around, and of those the nearest to the median.
 // It's never an average, so it stays a fraction that's on the tape.
 fn Search.common_amount(self, amounts: [Length]) -> Length? {
+  claim if not amounts.is_empty() and @are_alike(amounts) {
+    result is some(common) and @fits_all(amounts, common)
+  }
+
   middle = try median(amounts)
-  edges = Set.of(amounts.flat_map(amount => [amount - @above, amount + @below])).keys()
-  ([middle] + edges.sorted()).min_by(common => {
+  edges = amounts.map(amount => amount - @above) + amounts.map(amount => amount + @below)
+  choices = [middle] + Set.of(edges).keys().sorted()
+  misfits = choices.map(common => {
     (amounts.count(amount => not @is_well_sewn(amount - common)), (common - middle).abs())
   })
+
+  // If any amount fits them all, so does the lowest one that fits the largest.
+  proof if amounts.find_max_by(amount => amount) is some(largest) and @are_alike(amounts) {
+    prove Int(edges[largest]) == Int(amounts[largest]) - Int(@above)
+    prove choices.has(edges[largest])
+    prove @fits_all(amounts, edges[largest])
+  }
+
+  best = try misfits.find_min_by(misfit => misfit)
+  prove every at, common in choices {
+    (misfits[at].0 == 0) == @fits_all(amounts, common) and misfits[at].0 >= 0
+  }
+
+  prove every misfit in misfits { misfits[best].0 <= misfit.0 }
+  prove if @are_alike(amounts) {
+    any common in choices { @fits_all(amounts, common) }
+  }
+
+  prove if @are_alike(amounts) { misfits[best].0 == 0 }
+  choices[best]
 }
 
 // Of two in the middle, this takes the one nearer zero, so as not to overcorrect.

@@ -2,8 +2,8 @@
 pub module
 
 import ./adjustments {
-  Adjustment, casts_doubt, cut_gives_change, is_allowance, would_be_in_order, would_fit,
-  would_step_right,
+  Adjustment, casts_doubt, changed, is_well_sewn, shows_plain_error, cut_gives_change, is_allowance,
+  would_be_in_order, would_fit, would_step_right,
 }
 import ./chart { Chart, Point }
 import ./faults { all_in_order, all_steps_right, all_within_tolerance, none_over_shrunk }
@@ -88,5 +88,21 @@ pub spec fn spares_pattern(point: Point, finding: Finding) -> Bool {
   if measures.count(measure => casts_doubt(point, measures, measure)) <= 1 {
     finding.pattern_errors.is_empty()
       and every adjustment in finding.adjustments { adjustment.to_cut.numerator == 0 }
+  }
+}
+
+// If the samples plainly share one error, the adjustments undo it. So that error can't be why
+// they're said not to show the pattern's faults: it takes a wrong step, or a washed measure.
+pub spec fn undoes_plain_error(chart: Chart, point: Point, finding: Finding) -> Bool {
+  measures = finding.measures
+  if shows_plain_error(chart, point, measures) and finding.reason.verdict is not :approve {
+    every measure in measures {
+      if measure.stage is :unwashed {
+        is_well_sewn(point, measure, changed(measure, finding.adjustments))
+      }
+    }
+      and if finding.reason is :not_in_pattern {
+        not all_steps_right(point, measures) or any measure in measures { measure.stage is :washed }
+      }
   }
 }
