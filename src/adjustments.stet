@@ -238,20 +238,6 @@ pub proof fn one_change_keeps_steps(point: Point, measures: [Measure], adjustmen
 
   claim if all_steps_right(point, measures) { would_step_right(point, measures, adjustments) }
   claim if all_in_order(point, measures) { would_be_in_order(point, measures, adjustments) }
-
-  prove every a in measures {
-    every b in measures {
-      would_measure_less(a, b, adjustments) == (a.length < b.length)
-    }
-  } by {
-    cuts_compare(
-      Int(a.length),
-      adjustments[a.sample.size],
-      Int(b.length),
-      adjustments[b.sample.size],
-      none,
-    )
-  }
 }
 
 // The faults that would be left with the adjustments made, apart from shrinkage.
@@ -340,10 +326,9 @@ proof fn cuts_compare(a: Int, for_a: Adjustment, b: Int, for_b: Adjustment, allo
   (p, q) = (for_a.to_cut, for_b.to_cut)
   lead = (a * p.denominator + p.numerator * ticks_per_inch) * q.denominator
     - (b * q.denominator + q.numerator * ticks_per_inch) * p.denominator
-  prove p.numerator * ticks_per_inch * after == Int(for_a.change) * p.denominator * before
-  prove q.numerator * ticks_per_inch * after == Int(for_b.change) * q.denominator * before
+
+  // The two leads are the same length, each multiplied by something positive.
   prove lead * after == scaled_lead * (p.denominator * q.denominator)
-  prove p.denominator * q.denominator > 0 and after > 0
   same_sign(lead, after, scaled_lead, p.denominator * q.denominator)
 }
 

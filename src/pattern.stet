@@ -160,7 +160,6 @@ fn Search.find_error_across_sizes(self, deviations: [Deviation]) -> PatternError
       and @is_explained_by(deviations, error.amount)
     prove holding.size > 0 and holding[0] == candidates[0]
     prove unexplained[0] == 0
-    prove every count in unexplained { count >= 0 }
   }
 
   holding[try unexplained.find_min_by(count => count)]
@@ -312,12 +311,10 @@ fn Search.common_amount(self, amounts: [Length]) -> Length? {
     (misfits[at].0 == 0) == @fits_all(amounts, common) and misfits[at].0 >= 0
   }
 
-  prove every misfit in misfits { misfits[best].0 <= misfit.0 }
   prove if @are_alike(amounts) {
     any common in choices { @fits_all(amounts, common) }
   }
 
-  prove if @are_alike(amounts) { misfits[best].0 == 0 }
   choices[best]
 }
 

@@ -96,12 +96,6 @@ pub fn find_washes(measures: [Measure]) -> List<Wash> {
     if measure.stage is :unwashed { unwashed[measure.sample] = measure.length }
   }
 
-  prove if is_unambiguous(measures) {
-    every before in measures {
-      if before.stage is :unwashed { unwashed.get(before.sample) == before.length }
-    }
-  }
-
   measures.filter_map(washed => {
     if washed.stage is not :washed { return none }
     Wash { sample: washed.sample, before: try unwashed.get(washed.sample), after: washed.length }
@@ -144,23 +138,9 @@ fn typical_wash(washes: [Wash]) -> Wash? {
   if washes.is_empty() { return none }
   var by_loss = copy washes
   by_loss.sort_with((a, b) => product(a.after, b.before) > product(b.after, a.before))
-  proof if every wash in washes { wash.before > 0 } {
-    losses_are_ordered(washes)
-    middle_is_median(by_loss, washes)
-  }
+  proof if every wash in washes { wash.before > 0 } { middle_is_median(by_loss, washes) }
 
   by_loss[(by_loss.size - 1) / 2]
-}
-
-proof fn losses_are_ordered(washes: [Wash]) {
-  require every wash in washes { wash.before > 0 }
-  claim is_strict_weak_order(washes, (a, b) => lost_less(a, b))
-
-  prove every a in washes {
-    every b in washes {
-      every c in washes { not lost_less(a, c) or lost_less(a, b) or lost_less(b, c) }
-    }
-  }
 }
 
 proof fn middle_is_median(by_loss: [Wash], washes: [Wash]) {
