@@ -1,11 +1,8 @@
-// Turns one point's pattern errors into adjustments, and forecasts what they'd do to the samples.
+// Turns one point's pattern errors into adjustments.
 pub module
 
 import ./chart { Chart, Point, has_every_size, has_one_tolerance, targets_at }
-import ./faults {
-  Faults, SizePair, all_in_order, all_steps_right, deviation, find_out_of_tolerance,
-  find_wrong_steps, is_growth, is_right_step, is_step, should_grow,
-}
+import ./faults { deviation }
 import ./length { Fraction, Length, ticks_per_inch }
 import ./pattern { BaseError, Deviation, PatternError, Search }
 import ./sheet { Measure }
@@ -42,9 +39,9 @@ pub spec fn casts_doubt(point: Point, measures: [Measure], measure: Measure) -> 
       or (point.unwashed.is_empty() and shrank_within_limit(point, measures, measure.sample)))
 }
 
-// How far the measure is above its target, and how far above and below it sewing may leave it.
 spec fn off_by(measure: Measure) -> Int { Int(measure.length) - Int(measure.target?.length else 0) }
 
+// How far above its unwashed target, and below it, good sewing may leave a sample.
 spec fn play_above(point: Point) -> Int {
   min(Int(point.criteria.sewing_variation), Int(point.unwashed.first()?.plus else 0))
 }
@@ -172,167 +169,4 @@ pub fn adjustments_for(chart: Chart, errors: [PatternError], allowance: Wash?) -
       allowance.map(wash => wash.allow_for(change)) else Fraction.new(Int(change), ticks_per_inch)
     Adjustment { change, to_cut }
   })
-}
-
-// What a sample would measure with the adjustments made, in ticks, going by its size's change.
-pub spec fn changed(measure: Measure, adjustments: [Adjustment]) -> Int {
-  Int(measure.length) + Int(adjustments.get(measure.sample.size)?.change else 0)
-}
-
-pub spec fn would_fit(measures: [Measure], adjustments: [Adjustment]) -> Bool {
-  every measure in measures {
-    if measure.target is some(target) {
-      -Int(target.minus) <= changed(measure, adjustments) - Int(target.length) <= Int(target.plus)
-    }
-  }
-}
-
-pub spec fn would_step_right(point: Point, measures: [Measure], adjustments: [Adjustment]) -> Bool {
-  every larger in measures {
-    every smaller in measures {
-      if is_step(measures, smaller, larger) {
-        is_right_step(
-          point,
-          smaller,
-          larger,
-          changed(larger, adjustments) - changed(smaller, adjustments),
-        )
-      }
-    }
-  }
-}
-
-// Before washing, each has gained the whole of its size's cut.
-spec fn would_measure_less(a: Measure, b: Measure, adjustments: [Adjustment]) -> Bool {
-  if a.stage is :washed { return changed(a, adjustments) < changed(b, adjustments) }
-  adjustments.get(a.sample.size) is some(for_a)
-    and adjustments.get(b.sample.size) is some(for_b)
-    and is_less_when_cut(Int(a.length), for_a.to_cut, Int(b.length), for_b.to_cut)
-}
-
-spec fn is_less_when_cut(a: Int, a_cut: Fraction, b: Int, b_cut: Fraction) -> Bool {
-  (a * a_cut.denominator + a_cut.numerator * ticks_per_inch) * b_cut.denominator
-    < (b * b_cut.denominator + b_cut.numerator * ticks_per_inch) * a_cut.denominator
-}
-
-pub spec fn would_be_in_order(
-  point: Point,
-  measures: [Measure],
-  adjustments: [Adjustment],
-) -> Bool {
-  every larger in measures {
-    every smaller in measures {
-      if is_growth(point, smaller, larger) { not would_measure_less(larger, smaller, adjustments) }
-    }
-  }
-}
-
-// Sizes that all gain the same before washing keep their order and their steps.
-pub proof fn one_change_keeps_steps(point: Point, measures: [Measure], adjustments: [Adjustment]) {
-  require every adjustment in adjustments { cut_gives_change(adjustment, none) }
-  require every a in measures {
-    a.sample.size < adjustments.size and every b in measures {
-      changed(a, adjustments) - Int(a.length) == changed(b, adjustments) - Int(b.length)
-    }
-  }
-
-  claim if all_steps_right(point, measures) { would_step_right(point, measures, adjustments) }
-  claim if all_in_order(point, measures) { would_be_in_order(point, measures, adjustments) }
-}
-
-// The faults that would be left with the adjustments made, apart from shrinkage.
-pub fn forecast_faults(
-  point: Point,
-  measures: [Measure],
-  adjustments: [Adjustment],
-  allowance: Wash?,
-) -> Faults {
-  proved require every adjustment in adjustments { cut_gives_change(adjustment, allowance) }
-  claim result.out_of_tolerance.is_empty() == would_fit(measures, adjustments)
-  claim result.reversals.is_empty() == would_be_in_order(point, measures, adjustments)
-  claim result.wrong_steps.is_empty() == would_step_right(point, measures, adjustments)
-
-  adjusted = forecast(measures, adjustments)
-  Faults {
-    out_of_tolerance: find_out_of_tolerance(adjusted),
-    reversals: forecast_reversals(point, measures, adjustments, allowance),
-    wrong_steps: find_wrong_steps(point, adjusted),
-    over_shrunk: [],
-  }
-}
-
-// The same samples, each moved by its size's change.
-pub fn forecast(measures: [Measure], adjustments: [Adjustment]) -> List<Measure> {
-  measures.map(measure => moved(measure, adjustments))
-}
-
-fn moved(measure: Measure, adjustments: [Adjustment]) -> Measure {
-  Measure { ..measure, length: measure.length + adjustments[measure.sample.size].change }
-}
-
-// The forecast's own lengths can't show these. Before washing, a garment gains the whole cut and
-// not just the change, and a cut may be too fine a fraction to be a Length.
-fn forecast_reversals(
-  point: Point,
-  measures: [Measure],
-  adjustments: [Adjustment],
-  allowance: Wash?,
-) -> List<SizePair> {
-  proved require every adjustment in adjustments { cut_gives_change(adjustment, allowance) }
-  claim result.is_empty() == would_be_in_order(point, measures, adjustments)
-
-  var reversals = List<SizePair>()
-  for at, larger in measures {
-    invariant reversals.is_empty() == every done in measures[..at] {
-      every smaller in measures {
-        if is_growth(point, smaller, done) { not would_measure_less(done, smaller, adjustments) }
-      }
-    }
-
-    smaller = measures.first_where(smaller => {
-      smaller.stage == larger.stage
-        and would_be_shorter(larger, smaller, adjustments, allowance)
-        and should_grow(point, larger.stage, smaller.sample.size, larger.sample.size)
-    }) else continue
-
-    reversals.push(SizePair {
-      smaller: moved(smaller, adjustments),
-      larger: moved(larger, adjustments),
-    })
-  }
-
-  reversals
-}
-
-fn would_be_shorter(a: Measure, b: Measure, adjustments: [Adjustment], allowance: Wash?) -> Bool {
-  proved require every adjustment in adjustments { cut_gives_change(adjustment, allowance) }
-  claim result == would_measure_less(a, b, adjustments)
-
-  (for_a, for_b) = (adjustments[a.sample.size], adjustments[b.sample.size])
-  (lead, gain) = (a.length - b.length, for_a.change - for_b.change)
-  if a.stage is :washed { return lead + gain < 0 }
-  proof cuts_compare(Int(a.length), for_a, Int(b.length), for_b, allowance)
-  if allowance is some(wash) { wash.leaves_short(lead, gain) } else { lead + gain < 0 }
-}
-
-// Two cuts can be compared by their changes, since both allow for the same wash.
-proof fn cuts_compare(a: Int, for_a: Adjustment, b: Int, for_b: Adjustment, allowance: Wash?) {
-  require cut_gives_change(for_a, allowance) and cut_gives_change(for_b, allowance)
-
-  (before, after) = (Int(allowance?.before else 1), Int(allowance?.after else 1))
-  scaled_lead = (a - b) * after + (Int(for_a.change) - Int(for_b.change)) * before
-  claim is_less_when_cut(a, for_a.to_cut, b, for_b.to_cut) == (scaled_lead < 0)
-
-  (p, q) = (for_a.to_cut, for_b.to_cut)
-  lead = (a * p.denominator + p.numerator * ticks_per_inch) * q.denominator
-    - (b * q.denominator + q.numerator * ticks_per_inch) * p.denominator
-
-  // The two leads are the same length, each multiplied by something positive.
-  prove lead * after == scaled_lead * (p.denominator * q.denominator)
-  same_sign(lead, after, scaled_lead, p.denominator * q.denominator)
-}
-
-proof fn same_sign(a: Int, a_scale: Int, b: Int, b_scale: Int) {
-  require a_scale > 0 and b_scale > 0 and a * a_scale == b * b_scale
-  claim (a < 0) == (b < 0)
 }

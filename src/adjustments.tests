@@ -48,11 +48,3 @@ test "with only washed targets, shrinkage that's excessive or unknown leaves the
   unwashed = each("S 19, M 20, L 21", "")
   expect to_cut(washed_only_chest(), unwashed, "S 17, M 18, L 19") == "0, 0, 0, 0"
 }
-
-test "a forecast moves both stages of a size by its adjustment" {
-  chart = chart_of(washed_chest())
-  (point, measures) = (chart.points[0], measures_of(chart, "M 21, M 21, L 21", "M 20 1/2"))
-  adjustments = adjustments_for(chart, find_pattern_errors(chart, point, measures), none)
-  expect forecast(measures, adjustments).map(measure => "{measure.length}")
-    == ["20", "20", "21", "19 1/2"]
-}

@@ -2,13 +2,14 @@
 pub module
 
 import ./adjustments {
-  Adjustment, adjustments_for, belong_together, find_allowance, find_pattern_errors, forecast,
-  forecast_faults, one_change_keeps_steps, shows_plain_error,
+  Adjustment, adjustments_for, belong_together, find_allowance, find_pattern_errors,
+  shows_plain_error,
 }
 import ./causes { Blame, find_causes }
 import ./chart { Chart, Point }
 import ./coverage { Gap, check_complete, is_complete }
 import ./faults { Faults, find_faults }
+import ./forecast { forecast, one_change_keeps_steps }
 import ./pattern { PatternError }
 import ./promises {
   cuts_right, is_fair, is_sound, keeps_limit, keeps_steps, spares_pattern, undoes_plain_error,
@@ -109,10 +110,12 @@ fn judge_point(chart: Chart, point: Point, take measures: List<Measure>) -> Find
   pattern_errors = find_pattern_errors(chart, point, measures)
   allowance = find_allowance(point, measures)
   adjustments = adjustments_for(chart, pattern_errors, allowance)
-
-  // A new pattern doesn't change the share that the fabric shrinks by.
+  adjusted = forecast(point, measures, adjustments, allowance)
   remaining = Faults {
-    ..forecast_faults(point, measures, adjustments, allowance),
+    out_of_tolerance: adjusted.out_of_tolerance,
+    reversals: adjusted.reversals,
+    wrong_steps: adjusted.wrong_steps,
+    // A new pattern doesn't change the share that the fabric shrinks by.
     over_shrunk: faults.over_shrunk,
   }
 
@@ -136,8 +139,7 @@ fn judge_point(chart: Chart, point: Point, take measures: List<Measure>) -> Find
     }
   }
 
-  adjusted = forecast(measures, adjustments)
-  other_causes = find_causes(point, adjusted, remaining, Shrinkage.new(point, measures))
+  other_causes = find_causes(point, adjusted.measures, remaining, Shrinkage.new(point, measures))
   Finding { reason, measures, faults, pattern_errors, adjustments, allowance, other_causes }
 }
 

@@ -2,11 +2,11 @@
 pub module
 
 import ./adjustments {
-  Adjustment, casts_doubt, changed, is_well_sewn, shows_plain_error, cut_gives_change, is_allowance,
-  would_be_in_order, would_fit, would_step_right,
+  Adjustment, casts_doubt, cut_gives_change, is_allowance, is_well_sewn, shows_plain_error,
 }
 import ./chart { Chart, Point }
 import ./faults { all_in_order, all_steps_right, all_within_tolerance, none_over_shrunk }
+import ./forecast { changed, would_be_in_order, would_fit, would_step_right }
 import ./judge { Finding }
 import ./length { ticks_per_inch }
 import ./sheet { Measure }
