@@ -131,7 +131,7 @@ pub fn should_grow(point: Point, stage: Stage, smaller: Size, larger: Size) -> B
 }
 
 // Neighbors aren't enough to compare, since a drop can hide between sizes that share a target.
-fn find_reversals(point: Point, measures: [Measure]) -> List<SizePair> {
+pub fn find_reversals(point: Point, measures: [Measure]) -> List<SizePair> {
   claim result.is_empty() == all_in_order(point, measures)
 
   var reversals = List<SizePair>()

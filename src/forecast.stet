@@ -4,8 +4,8 @@ pub module
 import ./adjustments { Adjustment, cut_gives_change }
 import ./chart { Point }
 import ./faults {
-  SizePair, all_in_order, all_steps_right, find_out_of_tolerance, find_wrong_steps, is_growth,
-  is_right_step, is_step, should_grow,
+  SizePair, all_in_order, all_steps_right, find_out_of_tolerance, find_reversals, find_wrong_steps,
+  is_growth, is_right_step, is_step, should_grow,
 }
 import ./length { Fraction, ticks_per_inch }
 import ./sheet { Measure }
@@ -97,9 +97,17 @@ pub fn forecast(
   claim result.wrong_steps.is_empty() == would_step_right(point, measures, adjustments)
 
   adjusted = measures.map(measure => moved(measure, adjustments))
+
+  // With no wash to allow for, the cut is the change, and the moved lengths are quicker to compare.
+  reversals = if allowance is none {
+    find_reversals(point, adjusted)
+  } else {
+    forecast_reversals(point, measures, adjustments, allowance)
+  }
+
   Forecast {
     out_of_tolerance: find_out_of_tolerance(adjusted),
-    reversals: forecast_reversals(point, measures, adjustments, allowance),
+    reversals,
     wrong_steps: find_wrong_steps(point, adjusted),
     measures: adjusted,
   }
