@@ -31,6 +31,29 @@ test "thirds and tenths add up exactly" {
   expect "{part * denominator}" == "1"
 }
 
+type Whole = Int where 0 <= it < 10_000
+type Denominator = Int where 2 <= it <= 300
+
+test "any fraction is read exactly, or refused if it can't be" (
+  whole: Whole,
+  part: u16,
+  denominator: Denominator,
+) {
+  (numerator, sign) = (Int(part) % denominator, each("", "-"))
+  read = Length.read("{sign}{whole} {numerator}/{denominator}")
+  scaled = (whole * denominator + numerator) * ticks_per_inch * if sign == "-" { -1 } else { 1 }
+  if read is some(length) {
+    expect Int(length) * denominator == scaled
+  } else {
+    expect scaled % denominator != 0
+  }
+}
+
+test "every fraction that the README promises is kept" {
+  denominator = each(2, 3, 4, 5, 6, 7, 8, 9, 10, 11, 12, 13, 14, 15, 16, 32, 64, 128, 256, 10_000)
+  expect Length.read("1/{denominator}").map(length => Int(length) * denominator) == ticks_per_inch
+}
+
 test "a length prints in lowest terms" {
   expect ["20.5", "0.375", "-1.25", "0", "7"].filter_map(Length.read).map(length => length.signed())
     == ["+20 1/2", "+3/8", "-1 1/4", "0", "+7"]
