@@ -1,12 +1,12 @@
 # Notes
 
 ## Open questions
-- **Should "correct" allow for the added cloth shrinking like the rest of its garment?** Where a point
-  has unwashed targets, all of a cut is taken to be left after washing. Samples that went from 19 to
-  18 1/4 and get +1 are forecast at 19 1/4, where their own share would give 19 4/19. With only
-  washed targets, each garment is taken to keep the median share of the cut, and not its own. So a
-  forecast that's on a limit could really be just past it. Rule 6 holds for the forecast. It's left
-  so, since a stricter one would send samples back over less than a tape can show.
+- **Should "correct" allow for the added cloth shrinking like the rest of its garment?** Where a
+  point has unwashed targets, all of a cut is taken to be left after washing. Samples that went from
+  19 to 18 1/4 and get +1 are forecast at 19 1/4, where their own share would give 19 4/19. With
+  only washed targets, each garment is taken to keep the median share of the cut, and not its own.
+  So a forecast that's on a limit could really be just past it. Rule 6 holds for the forecast. It's
+  left so, since a stricter one would send samples back over less than a tape can show.
 - **Does the largest adjustment allowed limit advice too?** It's taken to limit only what has to be
   corrected. So a point that's approved within wide tolerances may be advised a larger change, even
   in a report that's headed CORRECT because of another point.
@@ -48,8 +48,8 @@
 - The pattern is judged from unwashed measurements. If a point has only washed targets, it's judged
   from the samples that are known to have shrunk within the limit and like the others, and its
   adjustments are scaled up exactly by their median shrinkage.
-- The forecast behind "correct" moves a size's unwashed measurements by the exact cut. Its washed ones
-  move by the same amount, less the median shrinkage if the point has only washed targets.
+- The forecast behind "correct" moves a size's unwashed measurements by the exact cut. Its washed
+  ones move by the same amount, less the median shrinkage if the point has only washed targets.
 - A stray sample is put down to sewing only if it stands out from others. Where there are too few,
   or it wasn't measured before washing, the report says that the cause can't be told.
 - Approved samples get no advice that would make them fail.

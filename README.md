@@ -66,28 +66,56 @@ fn main() {
 ```
 
 `Chart.new` and `judge` also take plain records, with no files. [src/judge.stet](src/judge.stet)
-describes what comes back, and [NOTES.md](NOTES.md) says how causes are chosen.
+describes what comes back, [src/promises.stet](src/promises.stet) has what's proved of it, and
+[NOTES.md](NOTES.md) says how causes are chosen.
 
 ## How far to trust it
 
-**Proved,** for every chart and sheet that's accepted:
-- The base size's target is the base length, and each step is exactly its increase.
-- Every reading is judged, exactly doubled or halved where its basis differs from the chart's. Its
-  target is that of its own stage, or none, so a washed one never gets an unwashed target.
-- Nothing is approved with a measurement out of tolerance, or with a larger size that measures
-  smaller where that stage's targets grow. Nor does a reversed range ever get "correct".
-- Samples that are within tolerance and in order are approved, unless a wrong step or too much
-  shrinkage was found. Finding those two is only tested.
-- At a point that's to be corrected, no size's pattern changes by more than `max_adjustment`, and
-  a remake blames that limit only if some size's change passes it. Advice has no such limit.
+The proofs start at the records that `Chart.new` and `judge` take, and stop at the judgment that's
+returned. They cover calls that return, so they don't rule out a crash. They take it on trust that
+the `unicode` library says which names are the same.
+
+**Proved of every chart that's accepted:**
+- The base size is the one that's named. Its target is the base length, each step is exactly its
+  increase, and the tolerances are as written.
+- Each point has the shrinkage limit and the criteria that the chart gives it.
+
+**Proved of every sheet:**
+- Every reading is judged as the size, sample and point that it names, exactly doubled or halved
+  where its basis differs from the chart's. Its target is that of its own stage, or none, so a
+  washed one never gets an unwashed target.
+- A sheet with a measurement missing, as NOTES.md counts them, or given twice is refused. Any other
+  is judged, if its names are on the chart and its lengths can be put on their points' bases.
+- A point is approved just when its samples are within tolerance, in order, right in their steps and
+  within the shrinkage limit.
+- Otherwise it gets "correct" just when it's in order and within the shrinkage limit, the
+  adjustments that were found would leave every sample within tolerance, in order and right in its
+  steps, and no cut is over `max_adjustment`. The reason that's chosen for a remake is true.
+- The amount to cut is exactly the change in the garment. With only washed targets, it's exactly
+  what leaves that change after the median shrinkage of the garments that are within the limit.
+- Advice never makes approved samples fail. It isn't held to `max_adjustment`.
+- A point's pattern is left alone unless at least two samples are off there by more than good
+  sewing. A washed measurement counts only if the point has no unwashed targets, and its garment is
+  known to have shrunk within the limit.
+- If samples that aren't approved plainly share an error, the adjustments bring every one within
+  good sewing before washing. "Plainly" means that the point has unwashed targets, each unwashed
+  sample is off by over twice what good sewing allows, they differ by no more than it allows, and
+  they're of `min_sizes` sizes, or there are `min_samples` and all of one size. Finding any other
+  error is only tested.
 - When only the base size was sampled, every size gets the same adjustment, so no step changes.
 - The verdict is that of the worst point.
 
-**Checked on every call:** before it says "correct", it applies the adjustments to the measurements
-and repeats the checks of tolerance, order and steps.
+What adjustments would do is a forecast. It's exact before washing. After washing it takes all of a
+cut to be left, or the median share if the point has only washed targets, so a garment that's
+forecast to be on a limit could come out just past it. NOTES.md has an example.
 
-**Only tested:** reading lengths and files, matching names, refusing an incomplete sheet, the order
-of sizes at a stage that has no targets, the causes, the amounts of the adjustments, and the report,
-including that the reason in each heading is true.
-Generated jobs are compared with a plain model, and a script runs 50,000 readings, which take under
-a second. The causes are likely ones, and haven't been compared with a real sampling room's.
+**Checked at run time:** the ranges of a chart's and a sheet's numbers, as they're read, and
+overflow, which would stop the program.
+
+**Only tested:** reading lengths and files, that a valid chart is accepted, finding grade errors,
+wrong increases and errors that are small or show only after washing, the causes, which samples are
+listed as faults, and the report, including the cuts that it prints and the words of each reason.
+Generated jobs have up to three points and seven sizes, and samples that are measured before
+washing, after it or both. They're compared with a plain model, and sewn again from the cuts in the
+report. A script runs 50,000 readings, which take under a second. The causes are likely ones, and
+haven't been compared with a real sampling room's.
