@@ -6,7 +6,7 @@
   19 to 18 1/4 and get +1 are forecast at 19 1/4, where their own share would give 19 4/19. With
   only washed targets, each garment is taken to keep the median share of the cut, and not its own.
   So a forecast that's on a limit could really be just past it. Rule 6 holds for the forecast. It's
-  left so, since a stricter one would send samples back over less than a tape can show.
+  left so, since a stricter one would often send samples back over less than a tape can show.
 - **Does the largest adjustment allowed limit advice too?** It's taken to limit only what has to be
   corrected. So a point that's approved within wide tolerances may be advised a larger change, even
   in a report that's headed CORRECT because of another point.
