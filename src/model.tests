@@ -211,12 +211,17 @@ test "an error in every size or every increase is found, and undone exactly" (se
   (offset, slope) = each((9, 0), (-9, 0), (0, 5), (-9, 5))
   var job = each_job(seed, Flaws { pattern: false, sewing: false })
   for edit point in job.points {
-    // This leaves room for the share that's lost in the wash to differ from size to size.
     point.sewing_variation = 4
     point.max_shrinkage = none
     point.rows = point.rows.map(row => {
       error = offset + slope * (row.size - point.base_size)
-      Row { ..row, eighths: point.intended(row.stage, row.size) + error }
+      if point.unwashed is not none {
+        return Row { ..row, eighths: point.intended(row.stage, row.size) + error }
+      }
+
+      // Only garments that shrank alike show the pattern here, so each loses about 5%.
+      washed = point.intended(:washed, row.size) + error
+      Row { ..row, eighths: if row.stage is :washed { washed } else { washed * 20 / 19 } }
     })
   }
 
