@@ -9,6 +9,10 @@ test "a fraction sign is worth what it shows" {
   }
 }
 
+test "a stray digit after a fraction sign is refused" {
+  expect Length.read(each("20¾5", "20½0", "২০⅛০")) is none
+}
+
 expect Length.read("-1 1/4") == inches(-5, 4)
 expect Length.read("-½") == inches(-1, 2)
 expect Length.read(".0625") == inches(1, 16)
