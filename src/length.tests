@@ -3,9 +3,21 @@ test "each way to write a length gives the same length" {
   expect Length.read(written) == inches(41, 2)
 }
 
+const signs: List<Text> = ["0", "⅛", "¼", "⅜", "½", "⅝", "¾", "⅞"]
+
 test "a fraction sign is worth what it shows" {
-  for eighths, sign in ["0", "⅛", "¼", "⅜", "½", "⅝", "¾", "⅞"] {
-    expect Length.read(sign) == inches(eighths, 8)
+  for eighths, sign in signs { expect Length.read(sign) == inches(eighths, 8) }
+}
+
+test "whatever is typed around a fraction sign, it keeps its worth or the length is refused" {
+  keys = ["", "0", "2", "৫", " ", "-", "+", ".", "/", "½"]
+  typed = keys.flat_map(first => keys.map(second => "{first}{second}"))
+  eighths = each(1..8)
+  for before in typed {
+    for after in typed {
+      length = Length.read("{before}{signs[eighths]}{after}") else continue
+      expect Int(length.abs()) % ticks_per_inch * 8 == eighths * ticks_per_inch
+    }
   }
 }
 
