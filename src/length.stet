@@ -106,19 +106,20 @@ fn parse(written: Str) -> Length? {
   parse_unsigned(text.trim_prefix("+").trim())
 }
 
-// Spells out Bengali digits, and the fraction signs that charts and spreadsheets use.
+// Spells out Bengali digits, and the fraction signs that charts and spreadsheets use. The spaces
+// keep a sign from running into the digits on either side.
 fn in_ascii(written: Str) -> Text {
   var text = ""
   for char in written.chars {
     match char {
       '০'..='৯' => text.add_int(Int(char) - 0x9e6)
-      '½' => text.add(" 1/2")
-      '¼' => text.add(" 1/4")
-      '¾' => text.add(" 3/4")
-      '⅛' => text.add(" 1/8")
-      '⅜' => text.add(" 3/8")
-      '⅝' => text.add(" 5/8")
-      '⅞' => text.add(" 7/8")
+      '½' => text.add(" 1/2 ")
+      '¼' => text.add(" 1/4 ")
+      '¾' => text.add(" 3/4 ")
+      '⅛' => text.add(" 1/8 ")
+      '⅜' => text.add(" 3/8 ")
+      '⅝' => text.add(" 5/8 ")
+      '⅞' => text.add(" 7/8 ")
       else => text.push_char(char)
     }
   }
