@@ -28,6 +28,11 @@ test "of two sizes out of step, the one further from its target is blamed" {
   expect causes(close, "M 20 1/8, L 20") == "uneven_sewing M1, uneven_sewing L1"
 }
 
+test "every sample that's out of step is blamed, and not just the first on the sheet" {
+  expect causes(chest(), "M 20 1/2, M 20 1/2, M 20, L 20 7/8")
+    == "uneven_sewing M1, uneven_sewing M2"
+}
+
 test "a sample that was right until it was washed has shrunk" {
   expect causes(washed_chest(), "M 20, L 21", "M 19, L 20") == "shrinkage M1, shrinkage L1"
   limited = PointSpec { ..chest(), max_shrinkage_percent: 3 }

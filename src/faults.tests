@@ -43,6 +43,10 @@ test "a reversal is found between sizes that aren't neighbors" {
   expect faults(graded_by("0, 1/8, 0"), "S 20 1/4, M 20, L 20 1/8") == "reversed S-L"
 }
 
+test "each size that a larger one measures smaller than is listed" {
+  expect faults(graded_by("1/8"), "S 20 1/8, M 20 1/4, L 20") == "reversed S-L, reversed M-L"
+}
+
 test "a point that shouldn't grow can't be reversed" {
   expect faults(graded_by(each("0", "-1/8")), "M 20 1/8, L 20") == ""
 }
