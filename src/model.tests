@@ -1,13 +1,14 @@
 // Tries the whole library on generated jobs, against a plain model.
 import ./chart { PointSpec, Stage, StageSpec }
 import ./coverage { Gap }
+import ./faults { SizePair }
 import ./fixtures { chart_of, inch }
 import ./jobs { Flaws, Job, JobPoint, Row, each_job, job_from, size_names }
 import ./judge { Finding, Judgment, Reason, Verdict, judge }
 import ./length { Extent, Margin, ticks_per_inch }
-import ./plain { Ratio, as_measured }
+import ./plain { Ratio, Sewn, as_measured }
 import ./report { report }
-import ./sheet { Reading }
+import ./sheet { Measure, Reading, Sample }
 
 fn judged(job: Job) -> Judgment { judge(job.chart(), job.readings()) }
 
@@ -41,6 +42,36 @@ test "samples are approved just when the model passes them" (seed: u64) {
     expect faults.wrong_steps.is_empty() != plain.has_wrong_step(point, garments)
     expect faults.over_shrunk.is_empty() != plain.is_over_shrunk(point)
     if plain.is_reversed(point, garments) { expect judgment.verdict == :remake }
+  }
+}
+
+fn Sample.is_of(self, sewn: Sewn) -> Bool { @label.ends_with(" {sewn.garment}") }
+
+fn Measure.is_of(self, sewn: Sewn) -> Bool { @sample.is_of(sewn) and @stage == sewn.stage }
+
+fn names_all(listed: [SizePair], faulty: [(Sewn, Sewn)]) -> Bool {
+  listed.all(pair => faulty.any(((a, b)) => pair.smaller.is_of(a) and pair.larger.is_of(b)))
+    and faulty.all(((a, b)) => {
+      listed.any(pair => pair.smaller.is_of(a)) and listed.any(pair => pair.larger.is_of(b))
+    })
+}
+
+test "just the samples that are reversed or out of step are listed so" (seed: u64) {
+  job = each_job(seed)
+  for at, finding in judged(job).findings {
+    point = job.points[at]
+    expect names_all(finding.faults.reversals, plain.reversals(point, as_measured(point)))
+    expect names_all(finding.faults.wrong_steps, plain.wrong_steps(point, as_measured(point)))
+  }
+}
+
+test "where the pattern isn't blamed, each wrong step has a sample that is" (seed: u64) {
+  job = each_job(seed, Flaws { pattern: false })
+  for at, finding in judged(job).findings {
+    if not finding.pattern_errors.is_empty() { continue }
+    for (a, b) in plain.wrong_steps(job.points[at], as_measured(job.points[at])) {
+      expect finding.other_causes.any(blame => blame.sample.is_of(a) or blame.sample.is_of(b))
+    }
   }
 }
 
@@ -153,10 +184,16 @@ test "the reason in a point's heading is true of its samples" (seed: u64) {
   }
 }
 
-test "the order of the rows doesn't change the verdict or the adjustments" (seed: u64) {
+// A label keeps the spelling that it had first, so they're compared in one case.
+fn causes(finding: Finding) -> Set<Text> {
+  Set.of(finding.other_causes.map(blame => "{blame.cause.name} {blame.sample.label.lower_ascii()}"))
+}
+
+test "the order of the rows doesn't change the verdict, the causes or the adjustments" (seed: u64) {
   job = each_job(seed)
   (forward, backward) = (judged(job), judge(job.chart(), job.readings().reversed()))
   expect forward.verdict == backward.verdict
+  expect forward.findings.map(causes) == backward.findings.map(causes)
   expect forward.findings.map(finding => finding.adjustments)
     == backward.findings.map(finding => finding.adjustments)
 }

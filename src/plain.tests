@@ -22,10 +22,11 @@ pub fn Ratio.is_within(self, low: Int, high: Int) -> Bool {
 }
 
 // What one garment measures at a point.
-pub data Sewn { size: Int, stage: Stage, length: Ratio }
+pub data Sewn { garment: Int, size: Int, stage: Stage, length: Ratio }
 
 pub fn as_measured(point: JobPoint) -> List<Sewn> {
   point.rows.map(row => Sewn {
+    garment: row.garment,
     size: row.size,
     stage: row.stage,
     length: Ratio { top: row.eighths },
@@ -44,24 +45,32 @@ pub fn is_out_of_tolerance(point: JobPoint, garments: [Sewn]) -> Bool {
   })
 }
 
-pub fn is_reversed(point: JobPoint, garments: [Sewn]) -> Bool {
-  garments.any(a => garments.any(b => {
-    a.stage == b.stage
-      and a.size < b.size
-      and point.intended(a.stage, a.size) < point.intended(b.stage, b.size)
-      and b.length.minus(a.length).top < 0
-  }))
+fn pairs(garments: [Sewn]) -> List<(Sewn, Sewn)> {
+  garments.flat_map(a => garments.filter(b => a.stage == b.stage and a.size < b.size).map(b => (a, b)))
 }
 
-pub fn has_wrong_step(point: JobPoint, garments: [Sewn]) -> Bool {
-  garments.any(a => garments.any(b => {
-    a.stage == b.stage
-      and a.size < b.size
-      and not garments.any(other => other.stage == a.stage and a.size < other.size < b.size)
+pub fn reversals(point: JobPoint, garments: [Sewn]) -> List<(Sewn, Sewn)> {
+  pairs(garments).filter(((a, b)) => {
+    point.intended(a.stage, a.size) < point.intended(b.stage, b.size)
+      and b.length.minus(a.length).top < 0
+  })
+}
+
+pub fn wrong_steps(point: JobPoint, garments: [Sewn]) -> List<(Sewn, Sewn)> {
+  pairs(garments).filter(((a, b)) => {
+    not garments.any(other => other.stage == a.stage and a.size < other.size < b.size)
       and off_target(point, a) is some(a_off)
       and off_target(point, b) is some(b_off)
       and not b_off.minus(a_off).is_within(-point.step_tolerance, point.step_tolerance)
-  }))
+  })
+}
+
+pub fn is_reversed(point: JobPoint, garments: [Sewn]) -> Bool {
+  not reversals(point, garments).is_empty()
+}
+
+pub fn has_wrong_step(point: JobPoint, garments: [Sewn]) -> Bool {
+  not wrong_steps(point, garments).is_empty()
 }
 
 pub fn fits(point: JobPoint, garments: [Sewn]) -> Bool {
