@@ -1,6 +1,7 @@
 // Finds what's wrong with the measures of one point, without asking why.
 pub module
 
+import unicode
 import ./chart { Point, Stage, targets_at }
 import ./length { Length }
 import ./sheet { Measure }
@@ -9,7 +10,7 @@ import ./wash { Wash, find_washes, is_pair, is_unambiguous, shrank_too_much }
 // Two samples of different sizes, at the same stage.
 pub data SizePair { smaller: Measure, larger: Measure }
 
-// A sample is listed as the larger of a pair at most once for each stage.
+// Every sample that's reversed or out of step is in one of the pairs, but not every pair is listed.
 pub data Faults {
   out_of_tolerance: List<Measure>,
   reversals: List<SizePair>,
@@ -134,13 +135,7 @@ pub fn should_grow(point: Point, stage: Stage, smaller: Size, larger: Size) -> B
 pub fn find_reversals(point: Point, measures: [Measure]) -> List<SizePair> {
   claim result.is_empty() == all_in_order(point, measures)
 
-  var reversals = List<SizePair>()
-  for larger in measures {
-    smaller = measures.first_where(smaller => is_reversed(point, smaller, larger)) else continue
-    reversals.push(SizePair { smaller, larger })
-  }
-
-  reversals
+  find_pairs(measures, (smaller, larger) => is_reversed(point, measures[smaller], measures[larger]))
 }
 
 pub fn is_reversed(point: Point, smaller: Measure, larger: Measure) -> Bool {
@@ -152,29 +147,49 @@ pub fn is_reversed(point: Point, smaller: Measure, larger: Measure) -> Bool {
 pub fn find_wrong_steps(point: Point, measures: [Measure]) -> List<SizePair> {
   claim result.is_empty() == all_steps_right(point, measures)
 
-  measures.filter_map(larger => find_wrong_step(point, measures, larger))
+  below = measures.map(measure => size_below(measures, measure))
+  find_pairs(measures, (from, to) => {
+    (smaller, larger) = (measures[from], measures[to])
+    smaller.stage == larger.stage
+      and below[to] == smaller.sample.size
+      and deviation(smaller) is some(smaller_off)
+      and deviation(larger) is some(larger_off)
+      and (larger_off - smaller_off).abs() > point.criteria.step_tolerance
+  })
 }
 
-// Checks the step up from each sample of the nearest smaller size that was measured at this stage.
-fn find_wrong_step(point: Point, measures: [Measure], larger: Measure) -> SizePair? {
-  claim (result is none) == every smaller in measures {
-    if is_step(measures, smaller, larger) {
-      is_right_step(point, smaller, larger, Int(larger.length) - Int(smaller.length))
-    }
+// `is_faulty` takes the positions of a smaller size's measure and a larger one's. There may be too
+// many such pairs to list, so each measure is paired, on each side, with the one that's nearest its
+// target. Then a measure that's the further off in any faulty pair is so in one that's listed.
+pub fn find_pairs(measures: [Measure], is_faulty: pure fn(Size, Size) -> Bool) -> List<SizePair> {
+  claim result.is_empty() == every larger in 0..measures.size {
+    every smaller in 0..measures.size { not is_faulty(smaller, larger) }
   }
 
-  larger_deviation = try deviation(larger)
-  size = try size_below(measures, larger)
-  smaller = try measures.first_where(smaller => {
-    smaller.stage == larger.stage
-      and smaller.sample.size == size
-      and deviation(smaller) is some(smaller_deviation)
-      and (larger_deviation - smaller_deviation).abs() > point.criteria.step_tolerance
+  positions = List.filled_by(measures.size, at => Size(at))
+  faulty = positions.filter(larger => positions.any(smaller => is_faulty(smaller, larger)))
+  if faulty.is_empty() { return [] }
+
+  ranks = measures.map(measure => {
+    ((deviation(measure) else 0).abs(), measure.sample.size, unicode.name_key(measure.sample.label))
   })
 
-  SizePair { smaller, larger }
+  nearest_first = positions.sorted_by(at => ranks[at])
+  downward = faulty.map(larger => {
+    smaller = nearest_first.first_where(smaller => is_faulty(smaller, larger))
+    (smaller else panic("it's in a faulty pair"), larger)
+  })
+
+  upward = positions.filter_map(smaller => {
+    (smaller, try nearest_first.first_where(larger => is_faulty(smaller, larger)))
+  })
+
+  Set.of(downward + upward).keys().map(((smaller, larger)) => {
+    SizePair { smaller: measures[smaller], larger: measures[larger] }
+  })
 }
 
+// The nearest smaller size that was measured at the same stage.
 fn size_below(measures: [Measure], larger: Measure) -> Size? {
   claim every measure in measures {
     if measure.stage == larger.stage and measure.sample.size < larger.sample.size {

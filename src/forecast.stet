@@ -4,8 +4,8 @@ pub module
 import ./adjustments { Adjustment, cut_gives_change }
 import ./chart { Point }
 import ./faults {
-  SizePair, all_in_order, all_steps_right, find_out_of_tolerance, find_reversals, find_wrong_steps,
-  is_growth, is_right_step, is_step, should_grow,
+  SizePair, all_in_order, all_steps_right, find_out_of_tolerance, find_pairs, find_reversals,
+  find_wrong_steps, is_growth, is_right_step, is_step, should_grow,
 }
 import ./length { Fraction, ticks_per_inch }
 import ./sheet { Measure }
@@ -128,27 +128,12 @@ fn forecast_reversals(
   proved require every adjustment in adjustments { cut_gives_change(adjustment, allowance) }
   claim result.is_empty() == would_be_in_order(point, measures, adjustments)
 
-  var reversals = List<SizePair>()
-  for at, larger in measures {
-    invariant reversals.is_empty() == every done in measures[..at] {
-      every smaller in measures {
-        if is_growth(point, smaller, done) { not would_measure_less(done, smaller, adjustments) }
-      }
-    }
-
-    smaller = measures.first_where(smaller => {
-      smaller.stage == larger.stage
-        and would_be_shorter(larger, smaller, adjustments, allowance)
-        and should_grow(point, larger.stage, smaller.sample.size, larger.sample.size)
-    }) else continue
-
-    reversals.push(SizePair {
-      smaller: moved(smaller, adjustments),
-      larger: moved(larger, adjustments),
-    })
-  }
-
-  reversals
+  find_pairs(measures.map(measure => moved(measure, adjustments)), (from, to) => {
+    (smaller, larger) = (measures[from], measures[to])
+    smaller.stage == larger.stage
+      and would_be_shorter(larger, smaller, adjustments, allowance)
+      and should_grow(point, larger.stage, smaller.sample.size, larger.sample.size)
+  })
 }
 
 fn would_be_shorter(a: Measure, b: Measure, adjustments: [Adjustment], allowance: Wash?) -> Bool {

@@ -46,7 +46,9 @@ pub fn is_out_of_tolerance(point: JobPoint, garments: [Sewn]) -> Bool {
 }
 
 fn pairs(garments: [Sewn]) -> List<(Sewn, Sewn)> {
-  garments.flat_map(a => garments.filter(b => a.stage == b.stage and a.size < b.size).map(b => (a, b)))
+  garments.flat_map(
+    a => garments.filter(b => a.stage == b.stage and a.size < b.size).map(b => (a, b))
+  )
 }
 
 pub fn reversals(point: JobPoint, garments: [Sewn]) -> List<(Sewn, Sewn)> {
