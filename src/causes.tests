@@ -22,6 +22,12 @@ test "too few samples can't tell the pattern from the sewing" {
   expect causes(chest(), "M 21, M 21") == "too_few_samples M1, too_few_samples M2"
 }
 
+test "sewing isn't named for samples that are all off the same way" {
+  unwashed = each("M 21, M 21 1/4", "M 21, L 22 1/2", "S 20, M 21 1/2, L 22 1/4")
+  expect not causes(chest(), unwashed).contains("uneven_sewing")
+  expect causes(chest(), "S 19, M 21, L 22") == "too_few_samples M1, too_few_samples L1"
+}
+
 test "of two sizes out of step, the one further from its target is blamed" {
   expect causes(chest(), "S 18 7/8, M 20 1/2, L 21") == "uneven_sewing M1"
   close = PointSpec { ..chest(), unwashed: stage_spec("20", "1/8") }
@@ -57,4 +63,10 @@ test "with only washed targets, a sample's shrinkage is compared with the others
   washed = "S 18, M 18 1/2, L 20"
   expect causes(washed_only_chest(), "S 18 1/4, M 18 3/4, L 20 1/4", washed) == "uneven_sewing M1"
   expect causes(washed_only_chest(), "S 18 1/4, M 19 1/4, L 20 1/4", washed) == "shrinkage M1"
+}
+
+test "sewing isn't named by comparing with a sample whose shrinkage is odd or unknown" {
+  expect causes(washed_only_chest(), "M 19, M 19", "M 18, M 17")
+    == "shrinkage M2, too_few_samples M1"
+  expect causes(washed_only_chest(), "M 19", "S 18, M 18, L 20") == "too_few_samples M1"
 }
