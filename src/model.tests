@@ -308,6 +308,44 @@ test "from the base size alone, every size gets what it would get as the only si
   }
 }
 
+fn blames_sewing(finding: Finding) -> Bool {
+  finding.other_causes.any(blame => blame.cause is :uneven_sewing)
+}
+
+test "a pattern that's far off in every sample is never let off by blaming sewing" (seed: u64) {
+  var job = each_job(seed, Flaws { pattern: false })
+  offset = each(24, -24)
+  for edit point in job.points {
+    for edit row in point.rows { row.eighths += offset }
+  }
+
+  for finding in judged(job).findings {
+    // A reversal at a stage with no targets says nothing of how far off the pattern is.
+    if finding.faults.reversals.any(pair => pair.larger.target is none) { continue }
+    expect not blames_sewing(finding) or not finding.pattern_errors.is_empty()
+  }
+}
+
+test "garments that were sewn exactly alike are never called unevenly sewn" (
+  seed: u64,
+  odd_fabric: u16,
+) {
+  var job = in_base_size(each_job(seed))
+  offset = each(16, -16)
+  for edit point in job.points {
+    point.rows = point.rows.map(row => {
+      // The odd fabric happens to hide the pattern's error.
+      is_hidden = row.stage is :washed and (odd_fabric >> row.garment) & 1 == 1
+      Row {
+        ..row,
+        eighths: point.intended(row.stage, row.size) + if is_hidden { 0 } else { offset },
+      }
+    })
+  }
+
+  expect not judged(job).findings.any(blames_sewing)
+}
+
 test "with any other size sampled, only an error across sizes reaches the unsampled" (seed: u64) {
   job = each_job(seed)
   for at, finding in judged(job).findings {
