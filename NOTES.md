@@ -40,7 +40,9 @@
 - A reading at a stage with no targets counts only for shrinkage and the order of sizes. There, the
   other stage's targets say which sizes should grow, and nothing else.
 - Two sizes that measure the same aren't reversed, though their step may be wrong.
-- A step is checked between every two samples of neighboring sampled sizes.
+- A step is checked between every two samples of neighboring sampled sizes. Every sample that's in a
+  wrong step or a reversal is listed, though not with every other. The one that's further from its
+  target is blamed.
 - Growth in the wash has no limit but the washed tolerance. It's reported under shrinkage.
 - An error across sizes is one amount for all, a grade that's off at every step, or one wrong
   increase. It has to fit most samples, and explain stray ones in two sizes or more. The one that
@@ -50,6 +52,8 @@
   adjustments are scaled up exactly by their median shrinkage.
 - The forecast behind "correct" moves a size's unwashed measurements by the exact cut. Its washed
   ones move by the same amount, less the median shrinkage if the point has only washed targets.
-- A stray sample is put down to sewing only if it stands out from others. Where there are too few,
-  or it wasn't measured before washing, the report says that the cause can't be told.
+- A sample that's off by no more than the sewing variation is put down to sewing. One that's further
+  off is only if it stands out from samples that aren't off the same way: of its own size, or if it's
+  alone there, of enough others to make `min_sizes`. A washed one counts only if it shrank normally.
+  Otherwise, or if it wasn't measured before washing, the report says that the cause can't be told.
 - Approved samples get no advice that would make them fail.

@@ -3,6 +3,7 @@ pub module
 
 import ./chart { Point }
 import ./faults { Faults, SizePair, deviation, is_reversed }
+import ./length { Length }
 import ./sheet { Measure, Sample }
 import ./wash { Shrinkage }
 
@@ -90,18 +91,34 @@ fn Inquiry.cause_after_wash(self, washed: Measure) -> Cause {
 
 // Sewing is only named if other samples could have shown a pattern error, and didn't.
 fn Inquiry.cause_in_making(self, measure: Measure) -> Cause {
-  criteria = @point.criteria
-  if deviation(measure) is some(off) and off.abs() <= criteria.sewing_variation {
-    return :uneven_sewing
-  }
+  play = @point.criteria.sewing_variation
+  if deviation(measure) is some(off) and off.abs() <= play { return :uneven_sewing }
 
-  peers = @measures.filter(other => other.stage == measure.stage)
+  peers = @measures.filter(other => @is_peer(other, measure))
   same_size = peers.filter(other => other.sample.size == measure.sample.size)
-  stands_out = if same_size.size > 1 {
-    same_size.any(other => (other.length - measure.length).abs() > criteria.sewing_variation)
-  } else {
-    Set.of(peers.map(other => other.sample.size)).size >= criteria.min_sizes
-  }
+  witnesses = (if same_size.is_empty() { peers } else { same_size }).filter(
+    other => not are_off_same_way(other, measure, play)
+  )
+  other_sizes = Set.of(witnesses.map(other => other.sample.size)).size
+  are_enough = not same_size.is_empty() or other_sizes + 1 >= @point.criteria.min_sizes
+  stands_out = witnesses.any(other => difference(other, measure).abs() > play)
+  if are_enough and stands_out { :uneven_sewing } else { :too_few_samples }
+}
 
-  if stands_out { :uneven_sewing } else { :too_few_samples }
+// A washed garment shows how it was made only if it's known to have shrunk normally.
+fn Inquiry.is_peer(self, other: Measure, measure: Measure) -> Bool {
+  other.stage == measure.stage
+    and other.sample != measure.sample
+    and (other.stage is :unwashed or @shrinkage.is_normal(other.sample) == true)
+}
+
+fn are_off_same_way(a: Measure, b: Measure, play: Length) -> Bool {
+  deviation(a) is some(a_off)
+    and deviation(b) is some(b_off)
+    and (min(a_off, b_off) > play or max(a_off, b_off) < -play)
+}
+
+// How far apart two measures are, beyond any step that the chart has between them.
+fn difference(a: Measure, b: Measure) -> Length {
+  (deviation(a) else a.length) - (deviation(b) else b.length)
 }
