@@ -36,6 +36,12 @@ test "steps that are wrong are corrected, though every size is within tolerance"
     == "correct adjustable [+3/4 0 -3/4 -1 1/2]"
 }
 
+test "a wrong grade is corrected, though good sewing makes its steps uneven" {
+  // Every increase is 1/2 too large, and each sample is 1/8 from that pattern.
+  expect judged(chest(), "S 18 5/8, M 19 7/8, L 21 5/8, XL 22 7/8")
+    == "correct adjustable [+1/2 0 -1/2 -1]"
+}
+
 test "bad sewing on top of a pattern error means a remake, with both causes" {
   expect judged(chest(), "S 20, M 21, L 22, XL 22")
     == "remake not_in_pattern [-1 -1 -1 -1] uneven_sewing"
