@@ -86,3 +86,30 @@ test "a shared error is found under any good sewing" (error: Eighths, noise: [No
   [:shared(found)] = five_sizes().find_errors(deviations) else panic("it should be shared")
   expect (found.amount - eighth * error).abs() <= eighth
 }
+
+type SizeAt = Int where 0 <= it < 5
+type Slope = Int where 9 <= it <= 24  // in 24ths of an inch, so that it may be a third
+
+// Every size is sampled, and some more than once. One more sample may be botched.
+test "a wrong grade is found under any good sewing" (
+  slope: Slope,
+  at_base: Eighths,
+  noise: [Noise; 5],
+  more: List<(SizeAt, Noise)>,
+  botched: (SizeAt, Eighths)?,
+) {
+  (search, per_size) = (five_sizes(), inch("1/24") * slope * each(1, -1))
+  var sewing = List.filled_by(5, size => (size, inch("1/16") * noise[size]))
+  for (size, off) in more { sewing.push((size, inch("1/16") * off)) }
+  if botched is some((size, off)) { sewing.push((size, inch("1/8") * off)) }
+  deviations = sewing.map(((size, off)) => {
+    Deviation { size: Size(size), amount: inch("1/8") * at_base + per_size * (size - 1) + off }
+  })
+
+  found = search.find_errors(deviations)
+  unexplained = deviations.count(each => {
+    (each.amount - found.sum(error => error.at(each.size))).abs() > inch("1/8")
+  })
+
+  expect unexplained <= if botched is none { 0 } else { 1 }
+}
