@@ -45,8 +45,13 @@
   target is blamed.
 - Growth in the wash has no limit but the washed tolerance. It's reported under shrinkage.
 - An error across sizes is one amount for all, a grade that's off at every step, or one wrong
-  increase. It has to fit most samples, and explain stray ones in two sizes or more. The one that
-  explains most wins, and its adjustments cover unsampled sizes too.
+  increase. It has to be more than good sewing, fit most samples, and explain stray ones in two sizes
+  or more. The one that explains most wins, and its adjustments cover unsampled sizes too. But a grade
+  that isn't the median of the measured steps has to explain more than the other errors would,
+  counting single sizes' own, or as much with fewer errors. It also has to fit two samples more than
+  any one amount does.
+- Good sewing stays within both the sewing variation and the tolerance. So where a tolerance is 0 on
+  one side, samples that share an error may differ by only half as much as elsewhere.
 - The pattern is judged from unwashed measurements. If a point has only washed targets, it's judged
   from the samples that are known to have shrunk within the limit and like the others, and its
   adjustments are scaled up exactly by their median shrinkage.

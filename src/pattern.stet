@@ -4,6 +4,7 @@ pub module
 
 import ./chart { Criteria }
 import ./length { Length, max_ticks }
+import ./slope { best_slope }
 
 // How far one sample is above its target.
 pub data Deviation { size: Size, amount: Length }
@@ -108,14 +109,60 @@ pub fn Search.find_errors(self, deviations: [Deviation]) -> List<PatternError> {
   }
 
   if @count_strays(deviations) <= 1 { return [] }
+  plain = @with_size_errors(@find_error_across_sizes(deviations), deviations)
+  unexplained = @count_unexplained(plain, deviations)
+  if unexplained == 0 and plain.size == 1 { return plain }
+
+  // Good sewing can hide a grade from the steps between sizes. But a search also draws grades
+  // through other errors, so what it finds has to explain more, or as much with fewer errors.
+  grades = @grade_candidates(deviations, best_slope(deviations, @below + @above))
+    .filter(grade => not @rests_on_one_sample(grade, deviations))
+  grade = @best_across_sizes(grades, deviations) else return plain
+  graded = @with_size_errors(grade, deviations)
+  is_better = (@count_unexplained(graded, deviations), graded.size) < (unexplained, plain.size)
+  if is_better { graded } else { plain }
+}
+
+// One amount for all sizes and a single badly sewn sample would account for as much.
+fn Search.rests_on_one_sample(self, grade: PatternError, deviations: [Deviation]) -> Bool {
+  @shared_candidates(deviations).any(shared => {
+    @fitting(shared, deviations).size + 1 >= @fitting(grade, deviations).size
+  })
+}
+
+fn Search.count_unexplained(self, errors: [PatternError], deviations: [Deviation]) -> Int {
+  deviations.count(
+    each => not @is_well_sewn(each.amount - errors.sum(error => error.at(each.size)))
+  )
+}
+
+// The error across sizes, if there is one, and then any that single sizes have on top of it.
+fn Search.with_size_errors(
+  self,
+  across: PatternError?,
+  deviations: [Deviation],
+) -> List<PatternError> {
+  claim if across is some(:shared(error)) and @is_explained_by(deviations, error.amount) {
+    result.size == 1 and result[0] == across
+  }
+
+  claim if across is none and @are_off_alike(deviations) and @has_enough_of_one_size(deviations) {
+    result.size == 1
+      and result[0] is :size(error)
+      and error.size == deviations[0].size
+      and @is_explained_by(deviations, error.amount)
+  }
+
   var errors = List<PatternError>(), rest = copy deviations
-  if @find_error_across_sizes(deviations) is some(error) {
+  if across is some(error) {
     rest = without(error, deviations)
     errors.push(error)
   }
 
   for size in 0..@size_count {
-    invariant if @are_off_alike(deviations) and @has_enough_of_one_size(deviations) {
+    invariant if across is none
+        and @are_off_alike(deviations)
+        and @has_enough_of_one_size(deviations) {
       if size <= deviations[0].size {
         errors.is_empty()
       } else {
@@ -142,7 +189,6 @@ fn Search.count_strays(self, deviations: [Deviation]) -> Int {
   deviations.count(each => not @is_well_sewn(each.amount))
 }
 
-// The error that leaves the fewest samples unexplained wins, and of equals the simplest.
 fn Search.find_error_across_sizes(self, deviations: [Deviation]) -> PatternError? {
   claim if @are_off_alike(deviations) and @has_enough_sizes(deviations) {
     result is some(:shared(error)) and @is_explained_by(deviations, error.amount)
@@ -150,14 +196,28 @@ fn Search.find_error_across_sizes(self, deviations: [Deviation]) -> PatternError
 
   claim if @has_enough_of_one_size(deviations) { result is none }
 
-  candidates =
-    @shared_candidates(deviations) + @grade_candidates(deviations) + @step_candidates(deviations)
+  candidates = @shared_candidates(deviations)
+    + @grade_candidates(deviations, median(@errors_per_size(deviations)))
+    + @step_candidates(deviations)
+  @best_across_sizes(candidates, deviations)
+}
+
+// The error that leaves the fewest samples unexplained wins, and of equals the first.
+fn Search.best_across_sizes(
+  self,
+  candidates: [PatternError],
+  deviations: [Deviation],
+) -> PatternError? {
+  spec is_plain = @are_off_alike(deviations)
+    and @has_enough_sizes(deviations)
+    and candidates.first() is some(:shared(error))
+    and @is_explained_by(deviations, error.amount)
+  claim if is_plain { result == candidates[0] }
+  claim if @has_enough_of_one_size(deviations) { result is none }
+
   holding = candidates.filter(error => @holds_across_sizes(error, deviations))
   unexplained = holding.map(error => @count_strays(without(error, deviations)))
-  proof if @are_off_alike(deviations) and @has_enough_sizes(deviations) {
-    prove candidates.size > 0
-      and candidates[0] is :shared(error)
-      and @is_explained_by(deviations, error.amount)
+  proof if is_plain {
     prove holding.size > 0 and holding[0] == candidates[0]
     prove unexplained[0] == 0
   }
@@ -239,15 +299,18 @@ fn Search.shared_candidates(self, deviations: [Deviation]) -> List<PatternError>
   [:shared(SharedError { amount })]
 }
 
-fn Search.grade_candidates(self, deviations: [Deviation]) -> List<PatternError> {
-  per_size = median(@errors_per_size(deviations)) else return []
+fn Search.grade_candidates(self, deviations: [Deviation], error: Length?) -> List<PatternError> {
+  per_size = error else return []
 
   // No pattern has a grade that adds up to more than the longest length.
   if per_size == 0 or Int(per_size.abs()) > max_ticks / @size_count { return [] }
   slope = GradeError { base_size: @base_size, at_base: 0, per_size }
   rest = without(:grade(slope), deviations).map(each => each.amount)
   at_base = @common_amount(rest) else return []
-  [:grade(GradeError { ..slope, at_base: if @is_well_sewn(at_base) { 0 } else { at_base } })]
+  shifted = PatternError.grade(GradeError { ..slope, at_base })
+
+  // An error at the base that sewing could account for is left out, if as many samples fit then.
+  if @is_well_sewn(at_base) { [:grade(slope), shifted] } else { [shifted] }
 }
 
 // How much the deviation grows for each size, from each measured size to the next.

@@ -69,6 +69,16 @@ test "a size's own pattern is blamed only when its samples agree" {
   expect errors("0 | 0 | 3/4 | 0") == ""
 }
 
+test "a grade isn't drawn through errors that explain the samples as well" {
+  expect errors("0 | 0 | 0 | 3/8 | 3/8") == "sizes 3-4 3/8"
+  expect errors("0 | 1/2, 1/2 | 1/2, 1/2 | 0") == "size 1 1/2, size 2 1/2"
+  expect errors("1 | 1 | 1 1/2, 1 1/2, 1 1/2 | 1, 1") == "shared 1, size 2 1/2"
+}
+
+test "a grade that explains every sample is preferred to an error in each size" {
+  expect errors("-3/8, -3/8 | -1/8, -1/8 | 5/8, 5/8 | 7/8, 7/8") == "grade 0 by 1/2"
+}
+
 test "scatter isn't a pattern error" {
   expect errors("3/4 | -1/2 | 1/4 | -1") == ""
   expect errors("0, 0 | 0, 1/4 | 0, 1/4") == ""
@@ -85,6 +95,19 @@ test "a shared error is found under any good sewing" (error: Eighths, noise: [No
     List.filled_by(5, size => Deviation { size, amount: eighth * error + sixteenth * noise[size] })
   [:shared(found)] = five_sizes().find_errors(deviations) else panic("it should be shared")
   expect (found.amount - eighth * error).abs() <= eighth
+}
+
+test "one botched sample doesn't turn a shared error into a wrong grade" (
+  error: Eighths,
+  botch: Eighths,
+) {
+  count = each(3..=5)
+  botched = each(0..count)
+  deviations = List.filled_by(count, size => {
+    Deviation { size, amount: inch("1/8") * (error + if size == botched { botch } else { 0 }) }
+  })
+
+  expect five_sizes().find_errors(deviations).all(found => found is not :grade(_))
 }
 
 type SizeAt = Int where 0 <= it < 5
