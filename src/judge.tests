@@ -71,6 +71,18 @@ test "with unwashed targets, all of a cut is taken to be left after washing" {
   expect judged(washed_chest(), "M 19, M 19", "M 18.2499").starts_with("remake not_in_pattern")
 }
 
+test "the cloth that a cut adds or takes away shrinks too" {
+  dyed = PointSpec { ..chest(), washed: stage_spec("18", "1") }
+
+  // Sewn at 20, this would wash to under 17 2/3, where the least allowed is 17 3/4.
+  expect judged(dyed, "M 18 1/2, M 18 1/2", "M 16 5/16")
+    == "remake not_in_pattern [+1 1/2 +1 1/2 +1 1/2 +1 1/2] shrinkage"
+
+  // And this to over 17 3/4.
+  expect judged(dyed, "M 21 1/2, M 21 1/2", "M 19 1/8")
+    == "correct adjustable [-1 1/2 -1 1/2 -1 1/2 -1 1/2]"
+}
+
 // These have only washed targets, of 19 for M and 19 1/8 for L.
 fn judged_close(unwashed: Str, washed: Str) -> Text {
   close = PointSpec { name: "Chest", basis: :flat, washed: stage_spec("19", "1/8", "3/8", "1/2") }
