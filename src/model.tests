@@ -146,7 +146,8 @@ test "a report's cuts agree in both bases, and with what's left after washing" (
     point = job.points[at]
     for size, cut in printed_cuts(job, point, section) {
       change = Ratio { top: Int(findings[at].adjustments[size].change) * 8, bottom: ticks_per_inch }
-      expect cut.times(plain.share_of_cut_left(point)).equals(change)
+      gain = if point.unwashed is none { cut.times(plain.share_of_cut_left(point)) } else { cut }
+      expect gain.equals(change)
       cells = printed_row(section, size) else continue
       if point.basis is not :straight { expect cells[1].equals(cells[0].plus(cells[0])) }
       if point.unwashed is none { expect cells[cells.size - 1].equals(change) }

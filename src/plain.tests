@@ -102,11 +102,15 @@ pub fn passes(point: JobPoint) -> Bool {
   fits(point, as_measured(point)) and not is_over_shrunk(point)
 }
 
-// The share of a cut that's left after washing. It's all of it where there are unwashed targets,
-// and otherwise the median of the garments that shrank within the limit.
+// The share of a cut that's left after washing: the median of the garments that shrank within the
+// limit, or if there are none, what the chart expects of the base size.
 pub fn share_of_cut_left(point: JobPoint) -> Ratio {
   var shares = shares_left(point).filter(share => not is_too_little(point, share))
-  if point.unwashed is not none or shares.is_empty() { return Ratio { top: 1 } }
+  if shares.is_empty() {
+    (some(before), some(after)) = (point.unwashed, point.washed) else return Ratio { top: 1 }
+    return Ratio { top: after.base, bottom: before.base }
+  }
+
   shares.sort_with((a, b) => a.minus(b).top > 0)
   shares[(shares.size - 1) / 2]
 }
