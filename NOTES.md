@@ -1,12 +1,13 @@
 # Notes
 
 ## Open questions
-- **Should "correct" allow for the added cloth shrinking like the rest of its garment?** Where a
-  point has unwashed targets, all of a cut is taken to be left after washing. Samples that went from
-  19 to 18 1/4 and get +1 are forecast at 19 1/4, where their own share would give 19 4/19. With
-  only washed targets, each garment is taken to keep the median share of the cut, and not its own.
-  So a forecast that's on a limit could really be just past it. Rule 6 holds for the forecast. It's
-  left so, since a stricter one would often send samples back over less than a tape can show.
+- **Should "correct" forgive a forecast that's out by less than a tape can show?** It doesn't, since
+  SPEC.md keeps every comparison exact. Samples that went from 19 to 18 1/4 and get +1 are forecast
+  at 19 4/19, so a limit of 19 1/4 sends them back. That's common when readings are in eighths and
+  the fabric is near its limit. The alternative is a margin that you'd supply.
+- **Should the forecast use each garment's own shrinkage?** It takes the median share of a cut to be
+  left, as new garments will be cut from other cloth. One that shrinks 2% more than the median would
+  end 1/50 inch short on a cut of 1. Own shares would send samples back over noise in the readings.
 - **Does the largest adjustment allowed limit advice too?** It's taken to limit only what has to be
   corrected. So a point that's approved within wide tolerances may be advised a larger change, even
   in a report that's headed CORRECT because of another point.
@@ -56,7 +57,8 @@
   from the samples that are known to have shrunk within the limit and like the others, and its
   adjustments are scaled up exactly by their median shrinkage.
 - The forecast behind "correct" moves a size's unwashed measurements by the exact cut. Its washed
-  ones move by the same amount, less the median shrinkage if the point has only washed targets.
+  ones move by the cut less the median shrinkage of the garments that are within the limit. If there
+  are none, it goes by the base size's two targets, and without both of those, by the whole cut.
 - A sample that's off by no more than the sewing variation is put down to sewing. One that's further
   off is only if it stands out from samples that aren't off the same way: of its own size, or if it's
   alone there, of enough others to make `min_sizes`. A washed one counts only if it shrank normally.

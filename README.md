@@ -105,9 +105,9 @@ the `unicode` library says which names are the same.
 - When only the base size was sampled, every size gets the same adjustment, so no step changes.
 - The verdict is that of the worst point.
 
-What adjustments would do is a forecast. It's exact before washing. After washing it takes all of a
-cut to be left, or the median share if the point has only washed targets, so a garment that's
-forecast to be on a limit could come out just past it. NOTES.md has an example.
+What adjustments would do is a forecast. It's exact before washing. After washing it takes the median
+share of a cut to be left, so a garment that shrinks more or less than that, and is forecast to be on
+a limit, could come out past it. NOTES.md says by how much, and what's done if no share was measured.
 
 **Checked at run time:** the ranges of a chart's and a sheet's numbers, as they're read, and
 overflow, which would stop the program.

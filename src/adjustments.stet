@@ -6,7 +6,7 @@ import ./faults { deviation }
 import ./length { Fraction, Length, ticks_per_inch }
 import ./pattern { BaseError, Deviation, PatternError, Search }
 import ./sheet { Measure }
-import ./wash { Shrinkage, Wash, is_typical, is_unambiguous, shrank_within_limit }
+import ./wash { Share, Shrinkage, shrank_within_limit }
 
 // `change` is what the finished garment should gain, on the chart's basis, at the point's first
 // stage with targets. `to_cut` is what to add to the pattern, which is more if the wash takes some.
@@ -126,47 +126,41 @@ fn shows_pattern(point: Point, shrinkage: Shrinkage, measure: Measure) -> Bool {
     and (measure.stage is :unwashed or shrinkage.is_normal(measure.sample) == true)
 }
 
-pub spec fn is_allowance(point: Point, measures: [Measure], allowance: Wash?) -> Bool {
-  if point.unwashed.is_empty() { is_typical(point, measures, allowance) } else { allowance is none }
-}
-
-// The cut is exactly the change, or it's exactly what leaves the change after a wash like this one.
-pub spec fn cut_gives_change(adjustment: Adjustment, allowance: Wash?) -> Bool {
+// The cut is exactly the change. With only washed targets, it's exactly what leaves the change.
+pub spec fn cut_gives_change(point: Point, adjustment: Adjustment, kept: Share) -> Bool {
   cut = adjustment.to_cut.numerator * ticks_per_inch
   change = Int(adjustment.change) * adjustment.to_cut.denominator
-  if allowance is some(wash) {
-    wash.before > 0 and wash.after > 0 and cut * Int(wash.after) == change * Int(wash.before)
+  if point.unwashed.is_empty() {
+    cut * Int(kept.after) == change * Int(kept.before)
   } else {
     cut == change
   }
 }
 
-// The wash that a cut has to allow for. There's none if the point has unwashed targets.
-pub fn find_allowance(point: Point, measures: [Measure]) -> Wash? {
-  proved require is_unambiguous(measures)
-  claim is_allowance(point, measures, result)
-  claim if result is some(wash) { wash.before > 0 and wash.after > 0 }
-
-  if point.first_stage() is :washed { Shrinkage.new(point, measures).typical } else { none }
-}
-
 // Returns an adjustment for every size of the chart, sampled or not.
-pub fn adjustments_for(chart: Chart, errors: [PatternError], allowance: Wash?) -> List<Adjustment> {
-  proved require if allowance is some(wash) { wash.before > 0 and wash.after > 0 }
+pub fn adjustments_for(
+  chart: Chart,
+  point: Point,
+  errors: [PatternError],
+  kept: Share,
+) -> List<Adjustment> {
   claim result.size == chart.sizes.size
   claim every size, adjustment in result {
     Int(adjustment.change) == -errors.sum(error => Int(error.at(size)))
   }
 
-  claim every adjustment in result { cut_gives_change(adjustment, allowance) }
+  claim every adjustment in result { cut_gives_change(point, adjustment, kept) }
   claim if every error in errors { error is :base(_) } {
     every adjustment in result { adjustment == result[0] }
   }
 
   List.filled_by(chart.sizes.size, size => {
     change = -errors.sum(error => error.at(size))
-    to_cut =
-      allowance.map(wash => wash.allow_for(change)) else Fraction.new(Int(change), ticks_per_inch)
+    to_cut = match point.first_stage() {
+      :unwashed => Fraction.new(Int(change), ticks_per_inch)
+      :washed => kept.allow_for(change)
+    }
+
     Adjustment { change, to_cut }
   })
 }

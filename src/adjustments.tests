@@ -1,12 +1,13 @@
 import ./chart { PointSpec }
 import ./fixtures { chart_of, chest, measures_of, stage_spec, washed_chest, washed_only_chest }
+import ./wash { share_kept }
 
 // What to add to the pattern of S, M, L and XL.
 fn to_cut(written: PointSpec, unwashed: Str, washed: Str = "") -> Text {
   chart = chart_of(written)
   (point, measures) = (chart.points[0], measures_of(chart, unwashed, washed))
   errors = find_pattern_errors(chart, point, measures)
-  adjustments = adjustments_for(chart, errors, find_allowance(point, measures))
+  adjustments = adjustments_for(chart, point, errors, share_kept(point, chart.base_size, measures))
   adjustments.map(each => "{each.to_cut}").join(", ")
 }
 

@@ -83,6 +83,9 @@ fn Inquiry.cause_after_wash(self, washed: Measure) -> Cause {
   // Without a washed target the fault is a reversal, and one that wasn't there before the wash.
   washed_off = deviation(washed) else return :shrinkage
 
+  // The washed measure may look right here too, since it doesn't show how the cut itself shrinks.
+  if sewn_off == 0 { return :shrinkage }
+
   // Each stage is held to its own target, and the wash accounts for the change between the two.
   wash_effect = (washed_off - sewn_off).abs()
   is_from_wash = wash_effect > min(@point.criteria.sewing_variation, sewn_off.abs())

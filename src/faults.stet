@@ -108,7 +108,7 @@ pub fn find_faults(point: Point, measures: [Measure]) -> Faults {
   }
 }
 
-pub fn find_out_of_tolerance(measures: [Measure]) -> List<Measure> {
+fn find_out_of_tolerance(measures: [Measure]) -> List<Measure> {
   claim result.is_empty() == all_within_tolerance(measures)
 
   measures.filter(measure => not is_within_tolerance(measure))
@@ -132,7 +132,7 @@ pub fn should_grow(point: Point, stage: Stage, smaller: Size, larger: Size) -> B
 }
 
 // Neighbors aren't enough to compare, since a drop can hide between sizes that share a target.
-pub fn find_reversals(point: Point, measures: [Measure]) -> List<SizePair> {
+fn find_reversals(point: Point, measures: [Measure]) -> List<SizePair> {
   claim result.is_empty() == all_in_order(point, measures)
 
   find_pairs(measures, (smaller, larger) => is_reversed(point, measures[smaller], measures[larger]))
@@ -144,17 +144,29 @@ pub fn is_reversed(point: Point, smaller: Measure, larger: Measure) -> Bool {
     and should_grow(point, larger.stage, smaller.sample.size, larger.sample.size)
 }
 
-pub fn find_wrong_steps(point: Point, measures: [Measure]) -> List<SizePair> {
+fn find_wrong_steps(point: Point, measures: [Measure]) -> List<SizePair> {
   claim result.is_empty() == all_steps_right(point, measures)
+
+  find_steps(measures, (from, to) => {
+    deviation(measures[from]) is some(smaller_off)
+      and deviation(measures[to]) is some(larger_off)
+      and (larger_off - smaller_off).abs() > point.criteria.step_tolerance
+  })
+}
+
+// Finds faulty pairs among those of neighboring sampled sizes.
+pub fn find_steps(measures: [Measure], is_faulty: pure fn(Size, Size) -> Bool) -> List<SizePair> {
+  claim result.is_empty() == every to, larger in measures {
+    every from, smaller in measures {
+      if is_step(measures, smaller, larger) { not is_faulty(from, to) }
+    }
+  }
 
   below = measures.map(measure => size_below(measures, measure))
   find_pairs(measures, (from, to) => {
-    (smaller, larger) = (measures[from], measures[to])
-    smaller.stage == larger.stage
-      and below[to] == smaller.sample.size
-      and deviation(smaller) is some(smaller_off)
-      and deviation(larger) is some(larger_off)
-      and (larger_off - smaller_off).abs() > point.criteria.step_tolerance
+    measures[from].stage == measures[to].stage
+      and below[to] == measures[from].sample.size
+      and is_faulty(from, to)
   })
 }
 

@@ -2,14 +2,13 @@
 pub module
 
 import ./adjustments {
-  Adjustment, adjustments_for, belong_together, find_allowance, find_pattern_errors,
-  shows_plain_error,
+  Adjustment, adjustments_for, belong_together, find_pattern_errors, shows_plain_error,
 }
 import ./causes { Blame, find_causes }
 import ./chart { Chart, Point }
 import ./coverage { Gap, check_complete, is_complete }
 import ./faults { Faults, find_faults }
-import ./forecast { forecast, one_change_keeps_steps }
+import ./forecast { changed_lengths_fit, forecast, one_change_keeps_steps }
 import ./pattern { PatternError }
 import ./promises {
   cuts_right, is_fair, is_sound, keeps_limit, keeps_steps, spares_pattern, undoes_plain_error,
@@ -17,7 +16,7 @@ import ./promises {
 import ./sheet {
   BadReading, Measure, Reading, all_match_chart, has_no_doubles, is_reconciled, reconcile,
 }
-import ./wash { Shrinkage, Wash, is_unambiguous }
+import ./wash { Share, Shrinkage, is_unambiguous, share_kept }
 
 pub type Verdict = approve | correct | remake
 
@@ -32,14 +31,14 @@ pub table Reason | verdict: Verdict | text: Str {
 
 // What was found at one point of measure. An approved point may still have pattern errors, as
 // advice. `adjustments` has one for each size of the chart, which is zero if that size needs none.
-// `allowance` is the wash that their cuts allow for, if the point has only washed targets.
+// `kept` is how much of a cut is expected to be left after washing.
 pub data Finding {
   reason: Reason,
   measures: List<Measure>,
   faults: Faults,
   pattern_errors: List<PatternError>,
   adjustments: List<Adjustment>,
-  allowance: Wash?,
+  kept: Share,
   other_causes: List<Blame>,
 }
 
@@ -108,9 +107,9 @@ fn judge_point(chart: Chart, point: Point, take measures: List<Measure>) -> Find
 
   faults = find_faults(point, measures)
   pattern_errors = find_pattern_errors(chart, point, measures)
-  allowance = find_allowance(point, measures)
-  adjustments = adjustments_for(chart, pattern_errors, allowance)
-  adjusted = forecast(point, measures, adjustments, allowance)
+  kept = share_kept(point, chart.base_size, measures)
+  adjustments = adjustments_for(chart, point, pattern_errors, kept)
+  adjusted = forecast(point, measures, adjustments, kept)
   remaining = Faults {
     out_of_tolerance: adjusted.out_of_tolerance,
     reversals: adjusted.reversals,
@@ -122,25 +121,28 @@ fn judge_point(chart: Chart, point: Point, take measures: List<Measure>) -> Find
   reason = decide(point, faults, adjustments, remaining)
   proof if shows_plain_error(chart, point, measures)
       and every measure in measures { measure.stage is :unwashed } {
-    one_change_keeps_steps(point, measures, adjustments)
+    one_change_keeps_steps(point, measures, adjustments, kept)
+    changed_lengths_fit(point, measures, adjustments, kept)
   }
 
   // Samples that pass get no advice that would make them fail.
   if faults.is_empty() and not remaining.is_empty() {
-    unadjusted = adjustments_for(chart, [], allowance)
+    unadjusted = adjustments_for(chart, point, [], kept)
+    proof one_change_keeps_steps(point, measures, unadjusted, kept)
+    proof changed_lengths_fit(point, measures, unadjusted, kept)
     return Finding {
       reason,
       measures,
       faults,
       pattern_errors: [],
       adjustments: unadjusted,
-      allowance,
+      kept,
       other_causes: [],
     }
   }
 
   other_causes = find_causes(point, adjusted.measures, remaining, Shrinkage.new(point, measures))
-  Finding { reason, measures, faults, pattern_errors, adjustments, allowance, other_causes }
+  Finding { reason, measures, faults, pattern_errors, adjustments, kept, other_causes }
 }
 
 fn decide(point: Point, faults: Faults, adjustments: [Adjustment], remaining: Faults) -> Reason {

@@ -66,9 +66,24 @@ test "a correction that would spoil the washed measure isn't offered as a cure" 
     == "remake not_in_pattern [-1 -1 -1 -1] shrinkage"
 }
 
-test "with unwashed targets, all of a cut is taken to be left after washing" {
-  expect judged(washed_chest(), "M 19, M 19", "M 18 1/4") == "correct adjustable [+1 +1 +1 +1]"
-  expect judged(washed_chest(), "M 19, M 19", "M 18.2499").starts_with("remake not_in_pattern")
+test "a cut that leaves the washed garment exactly on its limit is offered" {
+  // 18 3/4 and 18 3/64 are in the same proportion as 20 and the limit of 19 1/4.
+  expect judged(washed_chest(), "M 18 3/4, M 18 3/4", "M 18 3/64").starts_with("correct adjustable")
+  expect judged(washed_chest(), "M 18 3/4, M 18 3/4", "M 18.0468")
+    .starts_with("remake not_in_pattern")
+}
+
+test "if no garment was measured twice, a cut shrinks as the chart expects" {
+  // 39/40 of the cut is left, and L has to come to 20 1/4.
+  unwashed = "S 18, M 19, XL 21"
+  expect judged(washed_chest(), unwashed, "L 19.275") == "correct adjustable [+1 +1 +1 +1]"
+  expect judged(washed_chest(), unwashed, "L 19.2749").starts_with("remake not_in_pattern")
+}
+
+test "a fault that comes only from the cut's own shrinkage is put down to the wash" {
+  no_less = PointSpec { ..chest(), washed: stage_spec("19 1/2", "1", "1/2", "0") }
+  expect judged(no_less, "M 19, M 19", "M 18 1/2")
+    == "remake not_in_pattern [+1 +1 +1 +1] shrinkage"
 }
 
 test "the cloth that a cut adds or takes away shrinks too" {

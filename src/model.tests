@@ -272,7 +272,13 @@ test "an error in every size or every increase is found, and undone exactly" (se
       expect adjustment.change == inch("-1/8") * (offset + slope * (size - point.base_size))
     }
 
-    if slope == 0 { expect finding.reason is :adjustable | :too_far_off }
+    if slope != 0 { continue }
+
+    // With both targets, the error was planted whole after washing, where the cut shrinks.
+    is_cleared = point.unwashed is none
+      or point.washed is none
+      or is_cleared_by(point, List.filled(job.size_count, Ratio { top: -offset }))
+    expect (finding.reason is :adjustable | :too_far_off) == is_cleared
   }
 }
 

@@ -1,15 +1,14 @@
 // What a finding promises. `judge` claims each of these for every point.
 pub module
 
-import ./adjustments {
-  Adjustment, casts_doubt, cut_gives_change, is_allowance, is_well_sewn, shows_plain_error,
-}
+import ./adjustments { Adjustment, casts_doubt, cut_gives_change, is_well_sewn, shows_plain_error }
 import ./chart { Chart, Point }
 import ./faults { all_in_order, all_steps_right, all_within_tolerance, none_over_shrunk }
 import ./forecast { changed, would_be_in_order, would_fit, would_step_right }
 import ./judge { Finding }
 import ./length { ticks_per_inch }
 import ./sheet { Measure }
+import ./wash { is_share_kept }
 
 spec fn meets_chart(point: Point, measures: [Measure]) -> Bool {
   all_within_tolerance(measures)
@@ -20,12 +19,12 @@ spec fn meets_chart(point: Point, measures: [Measure]) -> Bool {
 
 // The samples are in order and didn't shrink too much, and the adjustments leave no other fault.
 spec fn is_cleared(point: Point, finding: Finding) -> Bool {
-  (measures, adjustments) = (finding.measures, finding.adjustments)
+  (measures, adjustments, kept) = (finding.measures, finding.adjustments, finding.kept)
   all_in_order(point, measures)
     and none_over_shrunk(point, measures)
-    and would_fit(measures, adjustments)
-    and would_be_in_order(point, measures, adjustments)
-    and would_step_right(point, measures, adjustments)
+    and would_fit(measures, adjustments, kept)
+    and would_be_in_order(point, measures, adjustments, kept)
+    and would_step_right(point, measures, adjustments, kept)
 }
 
 // Samples are sent back just when the adjustments wouldn't do. Even advice never makes them fail.
@@ -52,8 +51,10 @@ pub spec fn is_fair(point: Point, finding: Finding) -> Bool {
 // What I'm told to cut is what gives each size its change.
 pub spec fn cuts_right(chart: Chart, point: Point, finding: Finding) -> Bool {
   finding.adjustments.size == chart.sizes.size
-    and is_allowance(point, finding.measures, finding.allowance)
-    and every adjustment in finding.adjustments { cut_gives_change(adjustment, finding.allowance) }
+    and is_share_kept(point, chart.base_size, finding.measures, finding.kept)
+    and every adjustment in finding.adjustments {
+      cut_gives_change(point, adjustment, finding.kept)
+    }
 }
 
 // No size's pattern gains or loses more than the largest adjustment allowed.

@@ -48,7 +48,7 @@ pub spec fn washes_within_limit(point: Point, measures: [Measure]) -> [Wash] {
 }
 
 // This is the median of the washes that are within the limit, or none if there aren't any.
-pub spec fn is_typical(point: Point, measures: [Measure], typical: Wash?) -> Bool {
+spec fn is_typical(point: Point, measures: [Measure], typical: Wash?) -> Bool {
   washes = washes_within_limit(point, measures)
   if typical is some(wash) { is_median(washes, wash) } else { washes.is_empty() }
 }
@@ -103,7 +103,7 @@ pub fn find_washes(measures: [Measure]) -> List<Wash> {
 }
 
 // Ratios are compared by multiplying across, which keeps them exact.
-fn product(a: Length, b: Length) -> i128 { i128(Int(a)) * Int(b) }
+pub fn product(a: Length, b: Length) -> i128 { i128(Int(a)) * Int(b) }
 
 pub fn Wash.exceeds(self, limit: ShrinkageLimit?) -> Bool {
   claim result == shrank_too_much(limit, @before, @after)
@@ -164,17 +164,46 @@ fn Wash.differs_from(self, other: Wash, margin: Length) -> Bool {
   max(difference, -difference) > product(margin, other.before)
 }
 
-// The length to cut, so that `washed` is left after shrinking like this.
-pub fn Wash.allow_for(self, washed: Length) -> Fraction {
+// Of every `before` that's cut, `after` is left once it's washed.
+pub data Share { before: Length, after: Length } where before > 0 and after > 0
+
+// The length to cut, so that `washed` is left.
+pub fn Share.allow_for(self, washed: Length) -> Fraction {
   claim result.numerator * ticks_per_inch * Int(@after)
     == Int(washed) * Int(@before) * result.denominator
 
   Fraction.new(product(washed, @before), product(@after, Length(ticks_per_inch)))
 }
 
-// True if `length` would be below zero, once enough was cut to add `washed` to it after washing.
-pub fn Wash.leaves_short(self, length: Length, washed: Length) -> Bool {
-  product(length, @after) + product(washed, @before) < 0
+// It's the median of the washes that are within the limit. If there are none, it's what the chart
+// expects of the base size, and if the chart doesn't say, it's all.
+pub spec fn is_share_kept(point: Point, base_size: Int, measures: [Measure], kept: Share) -> Bool {
+  washes = washes_within_limit(point, measures)
+  if not washes.is_empty() {
+    any wash in washes {
+      is_median(washes, wash) and kept.before == wash.before and kept.after == wash.after
+    }
+  } else if point.unwashed.get(base_size) is some(before)
+      and point.washed.get(base_size) is some(after) {
+    kept.before == before.length and kept.after == after.length
+  } else {
+    kept.before == kept.after
+  }
+}
+
+// How much of a cut can be expected to be left after washing.
+pub fn share_kept(point: Point, base_size: Size, measures: [Measure]) -> Share {
+  proved require is_unambiguous(measures)
+  claim is_share_kept(point, base_size, measures, result)
+
+  if Shrinkage.new(point, measures).typical is some(wash) {
+    Share { before: wash.before, after: wash.after }
+  } else if point.unwashed.get(base_size) is some(before)
+      and point.washed.get(base_size) is some(after) {
+    Share { before: before.length, after: after.length }
+  } else {
+    Share { before: 1, after: 1 }
+  }
 }
 
 // How a point's samples came through the wash. `typical` leaves out those over the limit.

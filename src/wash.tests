@@ -32,5 +32,5 @@ test "a larger size may lose more inches without shrinking differently" {
   expect wash("40", each("37 3/4", "38 1/4")).differs_from(wash("20", "19"), inch("1/8"))
 }
 
-expect "{wash("20", "19").allow_for(inch("1/2"))}" == "10/19"
-expect "{wash("20", "16").allow_for(inch("-1"))}" == "-1 1/4"
+expect "{Share { before: inch("20"), after: inch("19") }.allow_for(inch("1/2"))}" == "10/19"
+expect "{Share { before: inch("20"), after: inch("16") }.allow_for(inch("-1"))}" == "-1 1/4"
