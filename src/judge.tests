@@ -24,6 +24,12 @@ test "a shared error inside the tolerances is only advice" {
   expect judged(washed_chest(), high, "M 19 1/2") == "approve no_faults [0 0 0 0]"
 }
 
+test "advice is held to the largest adjustment allowed too" {
+  loose = PointSpec { ..chest(), unwashed: stage_spec("20", "1", "2", "2") }
+  expect judged(loose, "M 18 1/2, M 18 1/2") == "approve no_faults [+1 1/2 +1 1/2 +1 1/2 +1 1/2]"
+  expect judged(loose, "M 18 3/8, M 18 3/8") == "approve no_faults [0 0 0 0]"
+}
+
 test "a pattern error is corrected, up to the largest adjustment allowed" {
   expect judged(chest(), "S 17 1/2, M 18 1/2, L 19 1/2")
     == "correct adjustable [+1 1/2 +1 1/2 +1 1/2 +1 1/2]"
