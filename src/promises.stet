@@ -65,9 +65,9 @@ spec fn is_allowed(point: Point, adjustments: [Adjustment]) -> Bool {
   }
 }
 
-// "Correct" stays within the limit, and the limit is blamed only when it's passed.
+// No cut passes the limit without new samples, and the limit is blamed only when it's passed.
 pub spec fn keeps_limit(point: Point, finding: Finding) -> Bool {
-  if finding.reason.verdict is :correct {
+  if finding.reason.verdict is not :remake {
     is_allowed(point, finding.adjustments)
   } else if finding.reason is :too_far_off {
     not is_allowed(point, finding.adjustments)
