@@ -8,9 +8,6 @@
 - **Should the forecast use each garment's own shrinkage?** It takes the median share of a cut to be
   left, as new garments will be cut from other cloth. One that shrinks 2% more than the median would
   end 1/50 inch short on a cut of 1. Own shares would send samples back over noise in the readings.
-- **Does the largest adjustment allowed limit advice too?** It's taken to limit only what has to be
-  corrected. So a point that's approved within wide tolerances may be advised a larger change, even
-  in a report that's headed CORRECT because of another point.
 - **Does a reversed size range mean "remake"?** SPEC.md says only that it fails. "Correct" could be
   read as a conditional pass, so it's always remake, even when a pattern error explains it.
 - **Is a shared error inside the tolerances a reason to hold the samples?** The buyer's tolerances
@@ -29,8 +26,8 @@
 7. I'm never told to alter a pattern because of one badly sewn sample, or fabric that shrank more
    than it may.
 8. When only the base size was sampled, the adjustments never change a step between sizes.
-9. When I'm told to correct a point, no size's pattern changes there by more than the largest
-   adjustment allowed.
+9. Unless I'm told to remake a point, no size's pattern changes there by more than the largest
+   adjustment allowed, even as advice.
 
 ## Other rules
 - Names match whatever their case. A sample is known by its size and its label together.
@@ -63,4 +60,5 @@
   off is only if it stands out from samples that aren't off the same way: of its own size, or if it's
   alone there, of enough others to make `min_sizes`. A washed one counts only if it shrank normally.
   Otherwise, or if it wasn't measured before washing, the report says that the cause can't be told.
-- Approved samples get no advice that would make them fail.
+- Approved samples get no advice that would make them fail. If it would be over the largest
+  adjustment allowed, the report gives the pattern error, and says why it advises no adjustment.

@@ -93,7 +93,7 @@ the `unicode` library says which names are the same.
   steps, and no cut is over `max_adjustment`. The reason that's chosen for a remake is true.
 - The amount to cut is exactly the change in the garment. With only washed targets, it's exactly
   what leaves that change after the median shrinkage of the garments that are within the limit.
-- Advice never makes approved samples fail. It isn't held to `max_adjustment`.
+- Advice never makes approved samples fail. It's held to `max_adjustment` too.
 - A point's pattern is left alone unless at least two samples are off there by more than good
   sewing. A washed measurement counts only if the point has no unwashed targets, and its garment is
   known to have shrunk within the limit.

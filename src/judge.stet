@@ -30,8 +30,8 @@ pub table Reason | verdict: Verdict | text: Str {
 }
 
 // What was found at one point of measure. An approved point may still have pattern errors, as
-// advice. `adjustments` has one for each size of the chart, which is zero if that size needs none.
-// `kept` is how much of a cut is expected to be left after washing.
+// advice. `adjustments` has one for each size of the chart, which is zero if that size needs none,
+// or if the advice would be over the limit. `kept` is how much of a cut the wash should leave.
 pub data Finding {
   reason: Reason,
   measures: List<Measure>,
@@ -125,8 +125,8 @@ fn judge_point(chart: Chart, point: Point, take measures: List<Measure>) -> Find
     changed_lengths_fit(point, measures, adjustments, kept)
   }
 
-  // Samples that pass get no advice that would make them fail.
-  if faults.is_empty() and not remaining.is_empty() {
+  // Samples that pass get no advice that would make them fail, or would call for new ones.
+  if faults.is_empty() and (not remaining.is_empty() or is_too_far(point, adjustments)) {
     unadjusted = adjustments_for(chart, point, [], kept)
     proof one_change_keeps_steps(point, measures, unadjusted, kept)
     proof changed_lengths_fit(point, measures, unadjusted, kept)
@@ -134,7 +134,7 @@ fn judge_point(chart: Chart, point: Point, take measures: List<Measure>) -> Find
       reason,
       measures,
       faults,
-      pattern_errors: [],
+      pattern_errors: if remaining.is_empty() { pattern_errors } else { [] },
       adjustments: unadjusted,
       kept,
       other_causes: [],
@@ -150,6 +150,9 @@ fn decide(point: Point, faults: Faults, adjustments: [Adjustment], remaining: Fa
   if not faults.reversals.is_empty() { return :reversed }
   if not faults.over_shrunk.is_empty() { return :over_shrunk }
   if not remaining.is_empty() { return :not_in_pattern }
-  is_too_far = adjustments.any(each => each.to_cut.exceeds(point.criteria.max_adjustment))
-  if is_too_far { :too_far_off } else { :adjustable }
+  if is_too_far(point, adjustments) { :too_far_off } else { :adjustable }
+}
+
+fn is_too_far(point: Point, adjustments: [Adjustment]) -> Bool {
+  adjustments.any(each => each.to_cut.exceeds(point.criteria.max_adjustment))
 }

@@ -155,7 +155,11 @@ fn adjustment_table(chart: Chart, point: Point, finding: Finding) -> List<Text> 
     rows.push(row)
   }
 
-  if rows.is_empty() { return [] }
+  if finding.pattern_errors.is_empty() { return [] }
+  if rows.is_empty() {
+    return ["none, as they'd be more than the largest adjustment allowed"]
+  }
+
   var header: List<Text> = ["Size"]
   header += if point.basis is :straight { ["Pattern"] } else { ["Pattern, flat", "Pattern, full"] }
   if is_washed { header.push("Left after washing, {point.basis.name}") }

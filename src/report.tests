@@ -63,6 +63,18 @@ test "an adjustment is given on each basis that the point has" {
     .ends_with("Advised adjustments:\n    Size  Pattern\n" + for_every_size("-1/2"))
 }
 
+test "advice that's over the limit gives the error, and says why there's no adjustment" {
+  expected = """
+      Likely causes:
+        pattern error: the base size M is off by -2, and the other sizes are graded from it
+      Advised adjustments:
+        none, as they'd be more than the largest adjustment allowed
+
+    """
+  loose = PointSpec { ..chest(), unwashed: stage_spec("20", "1", "2", "2") }
+  expect reported(loose, "M 18, M 18").ends_with(expected)
+}
+
 test "an adjustment to a washed target shows what's left after washing" {
   expect reported(washed_only_chest(), "M 19, M 19", "M 18, M 18")
     .ends_with("Left after washing, flat\n" + for_every_size("+1 1/18        +2 1/9         +1"))
