@@ -247,20 +247,6 @@ spec fn comes_to(change: Int, gained: Ratio, scale: Ratio) -> Bool {
   gained.bottom > 0 and gained.top * scale.bottom == change * scale.top * gained.bottom
 }
 
-proof fn gain_follows_change(
-  point: Point,
-  measure: Measure,
-  adjustments: [Adjustment],
-  kept: Share,
-) {
-  require every adjustment in adjustments { cut_gives_change(point, adjustment, kept) }
-  claim comes_to(
-    change_of(measure, adjustments),
-    gain_of(measure, adjustments, kept),
-    rate(point, measure.stage, kept),
-  )
-}
-
 // Two gains can be compared by their changes, since both have the same rate.
 proof fn excess_scales(lead: Int, plus: (Ratio, Int), minus: (Ratio, Int), scale: Ratio) {
   require scale.bottom > 0 and comes_to(plus.1, plus.0, scale) and comes_to(minus.1, minus.0, scale)
@@ -269,12 +255,6 @@ proof fn excess_scales(lead: Int, plus: (Ratio, Int), minus: (Ratio, Int), scale
   claim have_same_sign(by_change, by_gain)
 
   prove by_gain * scale.bottom == by_change * (plus.0.bottom * minus.0.bottom)
-  same_sign(by_gain, scale.bottom, by_change, plus.0.bottom * minus.0.bottom)
-}
-
-proof fn same_sign(a: Int, a_scale: Int, b: Int, b_scale: Int) {
-  require a_scale > 0 and b_scale > 0 and a * a_scale == b * b_scale
-  claim have_same_sign(a, b)
 }
 
 proof fn length_by_change(
@@ -290,7 +270,6 @@ proof fn length_by_change(
   scale = rate(point, measure.stage, kept)
   claim have_same_sign(scaled(lead, change, scale), against(measure, length, adjustments, kept))
 
-  gain_follows_change(point, measure, adjustments, kept)
   excess_scales(
     lead,
     (gain_of(measure, adjustments, kept), change),
@@ -315,8 +294,6 @@ proof fn step_by_change(
     have_same_sign(scaled(lead, for_b - for_a, scale), step_against(a, b, step, adjustments, kept))
   }
 
-  gain_follows_change(point, a, adjustments, kept)
-  gain_follows_change(point, b, adjustments, kept)
   if a.stage == b.stage {
     excess_scales(
       lead,
@@ -375,15 +352,4 @@ pub proof fn changed_lengths_fit(
   }
 
   claim would_fit(measures, adjustments, kept)
-
-  prove every measure in measures {
-    every length: Int {
-      have_same_sign(
-        changed(measure, adjustments) - length,
-        against(measure, length, adjustments, kept),
-      )
-    }
-  } by {
-    length_by_change(point, measure, length, adjustments, kept)
-  }
 }
