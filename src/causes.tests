@@ -59,6 +59,11 @@ test "a washed reversal is shrinkage unless it was there already" {
   expect causes(chest(), "S 19, M 20, L 19", "M 19, L 18") == "uneven_sewing L1"
 }
 
+test "in a reversal at a stage with no targets, the sample that's right isn't blamed" {
+  expect causes(chest(), "S 19, M 20, L 21", "S 18 1/2, M 19 1/2, L 18") == "shrinkage L1"
+  expect causes(washed_only_chest(), "S 19, M 22, L 21", "S 18, M 21, L 20") == "uneven_sewing M1"
+}
+
 test "with only washed targets, a sample's shrinkage is compared with the others'" {
   washed = "S 18, M 18 1/2, L 20"
   expect causes(washed_only_chest(), "S 18 1/4, M 18 3/4, L 20 1/4", washed) == "uneven_sewing M1"
