@@ -221,6 +221,29 @@ test "a true pattern isn't altered for one botched sample, or for the wash" (see
   }
 }
 
+test "when one garment is botched or shrinks oddly, no other is blamed" (seed: u64, amount: i8) {
+  is_from_wash = each(false, true)
+  var job = each_job(seed, Flaws { pattern: false, sewing: false })
+  for edit point in job.points {
+    // Every other garment loses an inch, which is near enough the same share in any size.
+    point.sewing_variation = 4
+    point.max_shrinkage = none
+    off = Int(amount) % 16 + if amount < 0 { -16 } else { 16 }
+    point.rows = point.rows.map(row => {
+      is_off = row.garment == 0 and (row.stage is :washed or not is_from_wash)
+      Row { ..row, eighths: point.intended(row.stage, row.size) + if is_off { off } else { 0 } }
+    })
+  }
+
+  for at, finding in judged(job).findings {
+    // Only garments that were measured twice can be cleared, and it takes three to show the odd
+    // one.
+    rows = job.points[at].rows
+    if rows.size < 6 or rows.size < 2 * Set.of(rows.map(row => row.garment)).size { continue }
+    expect finding.other_causes.all(blame => blame.sample.label.ends_with(" 0"))
+  }
+}
+
 test "a true pattern isn't altered for fabric that shrank too much, and one botched sample" (
   seed: u64,
   botch: i8,
