@@ -8,6 +8,15 @@
 - **Should the forecast use each garment's own shrinkage?** It takes the median share of a cut to be
   left, as new garments will be cut from other cloth. One that shrinks 2% more than the median would
   end 1/50 inch short on a cut of 1. Own shares would send samples back over noise in the readings.
+- **How much evidence should a wrong grade take?** Samples of S, M and L that are 1/2, 5/8 and 1 too
+  large get "correct", with a grade that's 1/8 off, since good sewing explains them so. But one amount
+  for all and a badly sewn L would too, and then L sways the adjustments, against rule 7. The
+  alternative is to ask for a fourth size or a second sample, as a larger `min_sizes` does now.
+- **Should two sizes with the same error adjust the rest?** If M and L are each 1 small in two samples,
+  and `min_sizes` is 3, just those two are corrected. Should XL share the error, it ends up no larger
+  than L. The alternative is a remake whenever a size's own adjustment has an unsampled neighbor.
+- **Do other projects need to add the library?** Its modules are in src/ with the command, so
+  `stet add` refuses it, and callers have to be in this project. It would take moving them to the top.
 - **Does a reversed size range mean "remake"?** SPEC.md says only that it fails. "Correct" could be
   read as a conditional pass, so it's always remake, even when a pattern error explains it.
 - **Is a shared error inside the tolerances a reason to hold the samples?** The buyer's tolerances
@@ -40,7 +49,8 @@
 - Two sizes that measure the same aren't reversed, though their step may be wrong.
 - A step is checked between every two samples of neighboring sampled sizes. Every sample that's in a
   wrong step or a reversal is listed, though not with every other. The one that's further from its
-  target is blamed.
+  target is blamed. Without targets it's both, unless just one shrank normally and was well sewn at
+  the other stage. That clears it, if three garments or more were measured twice.
 - Growth in the wash has no limit but the washed tolerance. It's reported under shrinkage.
 - An error across sizes is one amount for all, a grade that's off at every step, or one wrong
   increase. It has to be more than good sewing, fit most samples, and explain stray ones in two sizes

@@ -93,10 +93,12 @@ the `unicode` library says which names are the same.
   steps, and no cut is over `max_adjustment`. The reason that's chosen for a remake is true.
 - The amount to cut is exactly the change in the garment. With only washed targets, it's exactly
   what leaves that change after the median shrinkage of the garments that are within the limit.
+- The forecast of a washed measurement moves by exactly the share of the cut that NOTES.md gives.
 - Advice never makes approved samples fail. It's held to `max_adjustment` too.
 - A point's pattern is left alone unless at least two samples are off there by more than good
   sewing. A washed measurement counts only if the point has no unwashed targets, and its garment is
-  known to have shrunk within the limit.
+  known to have shrunk within the limit. Once two are off, one badly sewn sample may still sway which
+  error is found, as NOTES.md shows.
 - If samples that aren't approved plainly share an error, the adjustments bring every one within
   good sewing before washing. "Plainly" means that the point has unwashed targets, each unwashed
   sample is off by over twice what good sewing allows, they differ by no more than it allows, and
@@ -117,5 +119,6 @@ wrong increases and errors that are small or show only after washing, the causes
 listed as faults, and the report, including the cuts that it prints and the words of each reason.
 Generated jobs have up to three points and seven sizes, and samples that are measured before
 washing, after it or both. They're compared with a plain model, and sewn again from the cuts in the
-report. A script runs 50,000 readings, which take under a second. The causes are likely ones, and
-haven't been compared with a real sampling room's.
+report. Grade errors are planted under good sewing, and single bad garments among good ones. A
+script runs 50,000 readings, which take under a second. The causes are likely ones, and haven't been
+compared with a real sampling room's.

@@ -228,3 +228,6 @@ pub fn Shrinkage.new(point: Point, measures: [Measure]) -> Shrinkage {
 
 // Whether the sample shrank within the limit and like the others, or none if that wasn't measured.
 pub fn Shrinkage.is_normal(self, sample: Sample) -> Bool? { @normal.get(sample) }
+
+// Of just two garments that shrank differently, either could be the normal one.
+pub fn Shrinkage.can_show_odd_one(self) -> Bool { @normal.size >= 3 }
