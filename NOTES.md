@@ -9,14 +9,15 @@
   left, as new garments will be cut from other cloth. One that shrinks 2% more than the median would
   end 1/50 inch short on a cut of 1. Own shares would send samples back over noise in the readings.
 - **How much evidence should a wrong grade take?** Samples of S, M and L that are 1/2, 5/8 and 1 too
-  large get "correct", with a grade that's 1/8 off, since good sewing explains them so. But one amount
-  for all and a badly sewn L would too, and then L sways the adjustments, against rule 7. The
+  large get "correct", with a grade that's 1/8 off, since good sewing explains them so. But one
+  amount for all and a badly sewn L would too, and then L sways the adjustments, against rule 7. The
   alternative is to ask for a fourth size or a second sample, as a larger `min_sizes` does now.
-- **Should two sizes with the same error adjust the rest?** If M and L are each 1 small in two samples,
-  and `min_sizes` is 3, just those two are corrected. Should XL share the error, it ends up no larger
-  than L. The alternative is a remake whenever a size's own adjustment has an unsampled neighbor.
-- **Do other projects need to add the library?** Its modules are in src/ with the command, so
-  `stet add` refuses it, and callers have to be in this project. It would take moving them to the top.
+- **Should two sizes with the same error adjust the rest?** If M and L are each 1 small in two
+  samples, and `min_sizes` is 3, just those two are corrected. Should XL share the error, it ends up
+  no larger than L. The alternative is a remake whenever a size's own adjustment has an unsampled
+  neighbor.
+- **Do other projects need to add the library?** Its modules are in src/ with the command, so `stet
+  add` refuses it, and callers have to be in this project. It would take moving them to the top.
 - **Does a reversed size range mean "remake"?** SPEC.md says only that it fails. "Correct" could be
   read as a conditional pass, so it's always remake, even when a pattern error explains it.
 - **Is a shared error inside the tolerances a reason to hold the samples?** The buyer's tolerances
@@ -53,11 +54,11 @@
   the other stage. That clears it, if three garments or more were measured twice.
 - Growth in the wash has no limit but the washed tolerance. It's reported under shrinkage.
 - An error across sizes is one amount for all, a grade that's off at every step, or one wrong
-  increase. It has to be more than good sewing, fit most samples, and explain stray ones in two sizes
-  or more. The one that explains most wins, and its adjustments cover unsampled sizes too. But a grade
-  that isn't the median of the measured steps has to explain more than the other errors would,
-  counting single sizes' own, or as much with fewer errors. It also has to fit two samples more than
-  any one amount does.
+  increase. It has to be more than good sewing, fit most samples, and explain stray ones in two
+  sizes or more. The one that explains most wins, and its adjustments cover unsampled sizes too. But
+  a grade that isn't the median of the measured steps has to explain more than the other errors
+  would, counting single sizes' own, or as much with fewer errors. It also has to fit two samples
+  more than any one amount does.
 - Good sewing stays within both the sewing variation and the tolerance. So where a tolerance is 0 on
   one side, samples that share an error may differ by only half as much as elsewhere.
 - The pattern is judged from unwashed measurements. If a point has only washed targets, it's judged
@@ -67,8 +68,9 @@
   ones move by the cut less the median shrinkage of the garments that are within the limit. If there
   are none, it goes by the base size's two targets, and without both of those, by the whole cut.
 - A sample that's off by no more than the sewing variation is put down to sewing. One that's further
-  off is only if it stands out from samples that aren't off the same way: of its own size, or if it's
-  alone there, of enough others to make `min_sizes`. A washed one counts only if it shrank normally.
-  Otherwise, or if it wasn't measured before washing, the report says that the cause can't be told.
+  off is only if it stands out from samples that aren't off the same way: of its own size, or if
+  it's alone there, of enough others to make `min_sizes`. A washed one counts only if it shrank
+  normally. Otherwise, or if it wasn't measured before washing, the report says that the cause can't
+  be told.
 - Approved samples get no advice that would make them fail. If it would be over the largest
   adjustment allowed, the report gives the pattern error, and says why it advises no adjustment.
