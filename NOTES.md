@@ -1,29 +1,12 @@
 # Notes
 
 ## Open questions
-- **Should "correct" forgive a forecast that's out by less than a tape can show?** It doesn't, since
-  SPEC.md keeps every comparison exact. Samples that went from 19 to 18 1/4 and get +1 are forecast
-  at 19 4/19, so a limit of 19 1/4 sends them back. That's common when readings are in eighths and
-  the fabric is near its limit. The alternative is a margin that you'd supply.
-- **Should the forecast use each garment's own shrinkage?** It takes the median share of a cut to be
-  left, as new garments will be cut from other cloth. One that shrinks 2% more than the median would
-  end 1/50 inch short on a cut of 1. Own shares would send samples back over noise in the readings.
-- **How much evidence should a wrong grade take?** Samples of S, M and L that are 1/2, 5/8 and 1 too
-  large get "correct", with a grade that's 1/8 off, since good sewing explains them so. But one
-  amount for all and a badly sewn L would too, and then L sways the adjustments, against rule 7. The
-  alternative is to ask for a fourth size or a second sample, as a larger `min_sizes` does now.
 - **Should two sizes with the same error adjust the rest?** If M and L are each 1 small in two
   samples, and `min_sizes` is 3, just those two are corrected. Should XL share the error, it ends up
   no larger than L. The alternative is a remake whenever a size's own adjustment has an unsampled
   neighbor.
 - **Do other projects need to add the library?** Its modules are in src/ with the command, so `stet
   add` refuses it, and callers have to be in this project. It would take moving them to the top.
-- **Does a reversed size range mean "remake"?** SPEC.md says only that it fails. "Correct" could be
-  read as a conditional pass, so it's always remake, even when a pattern error explains it.
-- **Is a shared error inside the tolerances a reason to hold the samples?** The buyer's tolerances
-  decide, so they're approved, and the error is reported as advice.
-- **What if measurements are missing?** None of the three verdicts fits, so the sheet is refused,
-  and the message says what to measure.
 
 ## Rules that must always hold
 1. A fraction of an inch is never rounded. A measurement on its limit passes, and one past it fails.
@@ -45,8 +28,10 @@
 - Sizes may go unsampled, and only some samples need be washed. But every sample is held to a target
   at every point, a sample that's measured at a stage needs every point that has targets then, each
   stage that has targets needs a sample, and a shrinkage limit needs one garment measured twice.
+- A sheet with a measurement missing is refused, and the message says what to measure.
 - A reading at a stage with no targets counts only for shrinkage and the order of sizes. There, the
   other stage's targets say which sizes should grow, and nothing else.
+- A reversed size range is always a remake, even when a pattern error explains it.
 - Two sizes that measure the same aren't reversed, though their step may be wrong.
 - A step is checked between every two samples of neighboring sampled sizes. Every sample that's in a
   wrong step or a reversal is listed, though not with every other. The one that's further from its
@@ -59,6 +44,9 @@
   a grade that isn't the median of the measured steps has to explain more than the other errors
   would, counting single sizes' own, or as much with fewer errors. It also has to fit two samples
   more than any one amount does.
+- A grade takes no more evidence than that. Samples of S, M and L that are 1/2, 5/8 and 1 too large
+  get "correct", with a grade that's 1/8 off, though one amount for all and a badly sewn L would look
+  the same. A larger `min_sizes` asks for more.
 - Good sewing stays within both the sewing variation and the tolerance. So where a tolerance is 0 on
   one side, samples that share an error may differ by only half as much as elsewhere.
 - The pattern is judged from unwashed measurements. If a point has only washed targets, it's judged
@@ -67,10 +55,15 @@
 - The forecast behind "correct" moves a size's unwashed measurements by the exact cut. Its washed
   ones move by the cut less the median shrinkage of the garments that are within the limit. If there
   are none, it goes by the base size's two targets, and without both of those, by the whole cut.
+- The forecast uses that median, and not each garment's own shrinkage. One that shrinks 2% more than
+  the median would end 1/50 inch short on a cut of 1.
+- The forecast is compared exactly, with no margin. Samples that went from 19 to 18 1/4 and get +1
+  are forecast at 19 4/19, so a limit of 19 1/4 sends them back.
 - A sample that's off by no more than the sewing variation is put down to sewing. One that's further
   off is only if it stands out from samples that aren't off the same way: of its own size, or if
   it's alone there, of enough others to make `min_sizes`. A washed one counts only if it shrank
   normally. Otherwise, or if it wasn't measured before washing, the report says that the cause can't
   be told.
+- A shared error within the tolerances is approved, with advice.
 - Approved samples get no advice that would make them fail. If it would be over the largest
   adjustment allowed, the report gives the pattern error, and says why it advises no adjustment.

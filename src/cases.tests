@@ -200,3 +200,29 @@ test "one badly sewn sample among good ones is remade, and the pattern left alon
     """
   expect reported(before_wash("20", "1/2"), "M 20, M 19 1/4, M 20") == expected
 }
+
+test "a forecast that's out by less than a tape can show is a remake" {
+  expected = """
+    Tee: REMAKE
+    Not sampled: S, L, XL
+
+    Chest (flat): remake, as the samples don't show that the pattern accounts for every fault
+      Size  Sample  Stage     Measured  Target  Tolerance  Off by
+      M     1       unwashed  19        20      +1/2 -1/2  -1      OUT
+      M     2       unwashed  19        20      +1/2 -1/2  -1      OUT
+      M     1       washed    18 1/4    19 1/2  +1/2 -1/4  -1 1/4  OUT
+      M     2       washed    18 1/4    19 1/2  +1/2 -1/4  -1 1/4  OUT
+      Likely causes:
+        pattern error: the base size M is off by -1, and the other sizes are graded from it
+        shrinkage: M sample 1, M sample 2
+      Adjustments:
+        Size  Pattern, flat  Pattern, full
+        S     +1             +2
+        M     +1             +2
+        L     +1             +2
+        XL    +1             +2
+
+    """
+  point = PointSpec { ..before_wash("20", "1"), washed: stage_spec("19 1/2", "1") }
+  expect reported(point, "M 19, M 19", "M 18 1/4, M 18 1/4") == expected
+}
