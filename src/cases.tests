@@ -1,17 +1,25 @@
 // Whole reports, word for word as the pattern master asked for them.
-import ./chart { Chart, PointSpec }
+import ./chart { Chart, ChartSpec, PointSpec }
 import ./fixtures { chart_spec, chest, inch, readings, stage_spec }
 import ./judge { judge }
 import ./length { Margin }
 import ./report { report }
 
-// The sizes are S, M, L and XL, graded from M, and the largest adjustment allowed is 1.
-fn reported(point: PointSpec, unwashed: Str, washed: Str = "") -> Text {
+// The sizes are S, M, L and XL, graded from M.
+fn tee(point: PointSpec, max_adjustment: Str = "1") -> ChartSpec {
   var written = chart_spec([point])
   written.criteria.step_tolerance = Margin(inch("3/8"))
-  written.criteria.max_adjustment = Margin(inch("1"))
+  written.criteria.max_adjustment = Margin(inch(max_adjustment))
+  written
+}
+
+fn report_on(written: ChartSpec, unwashed: Str, washed: Str = "") -> Text {
   chart = Chart.new(written)
   report(chart, judge(chart, readings(:unwashed, unwashed) + readings(:washed, washed)))
+}
+
+fn reported(point: PointSpec, unwashed: Str, washed: Str = "") -> Text {
+  report_on(tee(point), unwashed, washed)
 }
 
 fn before_wash(base: Str, increase: Str) -> PointSpec {
@@ -225,4 +233,193 @@ test "a forecast that's out by less than a tape can show is a remake" {
     """
   point = PointSpec { ..before_wash("20", "1"), washed: stage_spec("19 1/2", "1") }
   expect reported(point, "M 19, M 19", "M 18 1/4, M 18 1/4") == expected
+}
+
+fn wide_limit() -> ChartSpec { tee(before_wash("20", "1"), max_adjustment: "1 1/2") }
+
+test "a second size that bears out the base size's error leaves no size uncorrected" {
+  expected = """
+    Tee: CORRECT
+    Not sampled: S, L
+
+    Chest (flat): correct, as adjusting the pattern would clear every fault
+      Size  Sample  Stage     Measured  Target  Tolerance  Off by
+      M     1       unwashed  18 3/4    20      +1/2 -1/2  -1 1/4  OUT
+      M     2       unwashed  18 3/4    20      +1/2 -1/2  -1 1/4  OUT
+      XL    1       unwashed  20 3/4    22      +1/2 -1/2  -1 1/4  OUT
+      XL    2       unwashed  20 3/4    22      +1/2 -1/2  -1 1/4  OUT
+      Likely causes:
+        pattern error: M has an error of its own, of -1 1/4
+        pattern error: XL has an error of its own, of -1 1/4
+        pattern error: S wasn't sampled, and is taken to be off like M
+        pattern error: L wasn't sampled, and is taken to be off like M
+      Adjustments:
+        Size  Pattern, flat  Pattern, full
+        S     +1 1/4         +2 1/2
+        M     +1 1/4         +2 1/2
+        L     +1 1/4         +2 1/2
+        XL    +1 1/4         +2 1/2
+
+    """
+  expect report_on(wide_limit(), "M 18 3/4, M 18 3/4, XL 20 3/4, XL 20 3/4") == expected
+}
+
+test "an unsampled size goes by the first sampled size on its way to the base size" {
+  expected = """
+    Tee: CORRECT
+    Not sampled: S, XL
+
+    Chest (flat): correct, as adjusting the pattern would clear every fault
+      Size  Sample  Stage     Measured  Target  Tolerance  Off by
+      M     1       unwashed  19 1/4    20      +1/2 -1/2  -3/4    OUT
+      M     2       unwashed  19 1/4    20      +1/2 -1/2  -3/4    OUT
+      L     1       unwashed  20        21      +1/2 -1/2  -1      OUT
+      L     2       unwashed  20        21      +1/2 -1/2  -1      OUT
+      Likely causes:
+        pattern error: M has an error of its own, of -3/4
+        pattern error: L has an error of its own, of -1
+        pattern error: S wasn't sampled, and is taken to be off like M
+        pattern error: XL wasn't sampled, and is taken to be off like L
+      Adjustments:
+        Size  Pattern, flat  Pattern, full
+        S     +3/4           +1 1/2
+        M     +3/4           +1 1/2
+        L     +1             +2
+        XL    +1             +2
+
+    """
+  expect report_on(wide_limit(), "M 19 1/4, M 19 1/4, L 20, L 20") == expected
+}
+
+test "advice reaches the unsampled sizes too" {
+  expected = """
+    Tee: APPROVE
+    Not sampled: XXS, S, L
+
+    Chest (flat): approve, as it meets the chart
+      Size  Sample  Stage     Measured  Target  Tolerance  Off by
+      XS    1       unwashed  18 1/2    18      +1/2 -1/2  +1/2
+      XS    2       unwashed  18 1/2    18      +1/2 -1/2  +1/2
+      M     1       unwashed  20 3/8    20      +1/2 -1/2  +3/8
+      M     2       unwashed  20 3/8    20      +1/2 -1/2  +3/8
+      Likely causes:
+        pattern error: XS has an error of its own, of +1/2
+        pattern error: M has an error of its own, of +3/8
+        pattern error: XXS wasn't sampled, and is taken to be off like XS
+        pattern error: S wasn't sampled, and is taken to be off like M
+        pattern error: L wasn't sampled, and is taken to be off like M
+      Advised adjustments:
+        Size  Pattern, flat  Pattern, full
+        XXS   -1/2           -1
+        XS    -1/2           -1
+        S     -3/8           -3/4
+        M     -3/8           -3/4
+        L     -3/8           -3/4
+
+    """
+  written = ChartSpec { ..tee(before_wash("20", "1")), sizes: ["XXS", "XS", "S", "M", "L"] }
+  expect report_on(written, "XS 18 1/2, XS 18 1/2, M 20 3/8, M 20 3/8") == expected
+}
+
+test "an unsampled size's cut allows for the wash, like the one that it goes by" {
+  expected = """
+    Tee: CORRECT
+    Not sampled: S, XL
+
+    Chest (flat): correct, as adjusting the pattern would clear every fault
+      Size  Sample  Stage     Measured  Target    Tolerance  Off by
+      M     1       unwashed  20        none
+      M     2       unwashed  20        none
+      L     1       unwashed  21        none
+      L     2       unwashed  21        none
+      M     1       washed    19        19 19/20  +1/2 -1/2  -19/20  OUT
+      M     2       washed    19        19 19/20  +1/2 -1/2  -19/20  OUT
+      L     1       washed    19 19/20  20 9/10   +1/2 -1/2  -19/20  OUT
+      L     2       washed    19 19/20  20 9/10   +1/2 -1/2  -19/20  OUT
+      Likely causes:
+        pattern error: M has an error of its own, of -19/20
+        pattern error: L has an error of its own, of -19/20
+        pattern error: S wasn't sampled, and is taken to be off like M
+        pattern error: XL wasn't sampled, and is taken to be off like L
+      Adjustments:
+        Size  Pattern, flat  Pattern, full  Left after washing, flat
+        S     +1             +2             +19/20
+        M     +1             +2             +19/20
+        L     +1             +2             +19/20
+        XL    +1             +2             +19/20
+
+    """
+  written = tee(after_wash("19.95", "0.95"), max_adjustment: "1 1/2")
+  expect report_on(written, "M 20, M 20, L 21, L 21", "M 19, M 19, L 19.95, L 19.95") == expected
+}
+
+test "unsampled sizes are left alone when a sampled size is right" {
+  expected = """
+    Tee: CORRECT
+    Not sampled: S, XL
+
+    Chest (flat): correct, as adjusting the pattern would clear every fault
+      Size  Sample  Stage     Measured  Target  Tolerance  Off by
+      M     1       unwashed  19 1/4    20      +1/2 -1/2  -3/4    OUT
+      M     2       unwashed  19 1/4    20      +1/2 -1/2  -3/4    OUT
+      L     1       unwashed  21        21      +1/2 -1/2  0
+      Other faults:
+        wrong step from M sample 1 to L sample 1, unwashed: +1 3/4, where the chart has +1
+        wrong step from M sample 2 to L sample 1, unwashed: +1 3/4, where the chart has +1
+      Likely causes:
+        pattern error: M has an error of its own, of -3/4
+      Adjustments:
+        Size  Pattern, flat  Pattern, full
+        M     +3/4           +1 1/2
+
+    """
+  expect report_on(wide_limit(), "M 19 1/4, M 19 1/4, L 21") == expected
+}
+
+test "one sample of a second size adjusts no unsampled size" {
+  expected = """
+    Tee: REMAKE
+    Not sampled: S, XL
+
+    Chest (flat): remake, as the samples don't show that the pattern accounts for every fault
+      Size  Sample  Stage     Measured  Target  Tolerance  Off by
+      M     1       unwashed  18 3/4    20      +1/2 -1/2  -1 1/4  OUT
+      M     2       unwashed  18 3/4    20      +1/2 -1/2  -1 1/4  OUT
+      L     1       unwashed  19 3/4    21      +1/2 -1/2  -1 1/4  OUT
+      Likely causes:
+        pattern error: M has an error of its own, of -1 1/4
+        pattern or sewing (measure more samples to tell): L sample 1
+      Adjustments:
+        Size  Pattern, flat  Pattern, full
+        M     +1 1/4         +2 1/2
+
+    """
+  expect report_on(wide_limit(), "M 18 3/4, M 18 3/4, L 19 3/4") == expected
+}
+
+test "unsampled sizes are left alone when the base size is one of them" {
+  expected = """
+    Tee: CORRECT
+    Not sampled: M, L
+
+    Chest (flat): correct, as adjusting the pattern would clear every fault
+      Size  Sample  Stage     Measured  Target  Tolerance  Off by
+      S     1       unwashed  18 1/4    19      +1/2 -1/2  -3/4    OUT
+      S     2       unwashed  18 1/4    19      +1/2 -1/2  -3/4    OUT
+      XL    1       unwashed  22 3/4    22      +1/2 -1/2  +3/4    OUT
+      XL    2       unwashed  22 3/4    22      +1/2 -1/2  +3/4    OUT
+      Other faults:
+        wrong step from S sample 1 to XL sample 1, unwashed: +4 1/2, where the chart has +3
+        wrong step from S sample 1 to XL sample 2, unwashed: +4 1/2, where the chart has +3
+        wrong step from S sample 2 to XL sample 1, unwashed: +4 1/2, where the chart has +3
+      Likely causes:
+        pattern error: S has an error of its own, of -3/4
+        pattern error: XL has an error of its own, of +3/4
+      Adjustments:
+        Size  Pattern, flat  Pattern, full
+        S     +3/4           +1 1/2
+        XL    -3/4           -1 1/2
+
+    """
+  expect report_on(wide_limit(), "S 18 1/4, S 18 1/4, XL 22 3/4, XL 22 3/4") == expected
 }
