@@ -79,6 +79,26 @@ spec fn explains(point: Point, measures: [Measure], error: PatternError) -> Bool
   }
 }
 
+pub spec fn was_sampled(measures: [Measure], size: Int) -> Bool {
+  any measure in measures { measure.sample.size == size }
+}
+
+// The next size on the way to the base size.
+pub spec fn toward_base(chart: Chart, size: Int) -> Int {
+  if size < chart.base_size { size + 1 } else { size - 1 }
+}
+
+pub spec fn reaches_other_sizes(error: PatternError) -> Bool {
+  error is :shared(_) | :grade(_) | :step(_) | :base(_)
+}
+
+// The base size was sampled, and each size that was has an error of its own.
+pub spec fn is_each_blamed(chart: Chart, measures: [Measure], errors: [PatternError]) -> Bool {
+  was_sampled(measures, chart.base_size) and every measure in measures {
+    any error in errors { error is :size(own) and own.size == measure.sample.size }
+  }
+}
+
 pub fn find_pattern_errors(chart: Chart, point: Point, measures: [Measure]) -> List<PatternError> {
   proved require belong_together(chart, point, measures)
   claim if measures.count(measure => casts_doubt(point, measures, measure)) <= 1 {

@@ -11,7 +11,8 @@ import ./faults { Faults, find_faults }
 import ./forecast { changed_lengths_fit, forecast, one_change_keeps_steps }
 import ./pattern { PatternError }
 import ./promises {
-  cuts_right, is_fair, is_sound, keeps_limit, keeps_steps, spares_pattern, undoes_plain_error,
+  carries_own_errors, cuts_right, is_fair, is_sound, keeps_limit, keeps_steps, spares_pattern,
+  undoes_plain_error,
 }
 import ./sheet {
   BadReading, Measure, Reading, all_match_chart, has_no_doubles, is_reconciled, reconcile,
@@ -68,6 +69,7 @@ pub fn judge(chart: Chart, readings: [Reading]) -> Judgment fails BadReading | G
         and cuts_right(chart, chart.points[at], finding)
         and keeps_limit(chart.points[at], finding)
         and keeps_steps(chart, finding)
+        and carries_own_errors(chart, finding)
         and spares_pattern(chart.points[at], finding)
         and undoes_plain_error(chart, chart.points[at], finding)
     }
@@ -102,6 +104,7 @@ fn judge_point(chart: Chart, point: Point, take measures: List<Measure>) -> Find
   claim cuts_right(chart, point, result)
   claim keeps_limit(point, result)
   claim keeps_steps(chart, result)
+  claim carries_own_errors(chart, result)
   claim spares_pattern(point, result)
   claim undoes_plain_error(chart, point, result)
 

@@ -1,4 +1,5 @@
 // Tries the whole library on generated jobs, against a plain model.
+import random
 import ./chart { PointSpec, Stage, StageSpec }
 import ./coverage { Gap }
 import ./faults { SizePair }
@@ -6,6 +7,7 @@ import ./fixtures { chart_of, inch }
 import ./jobs { Flaws, Job, JobPoint, Row, each_job, job_from, size_names }
 import ./judge { Finding, Judgment, Reason, Verdict, judge }
 import ./length { Extent, Margin, ticks_per_inch }
+import ./pattern { PatternError }
 import ./plain { Ratio, Sewn, as_measured }
 import ./report { report }
 import ./sheet { Measure, Reading, Sample }
@@ -376,15 +378,73 @@ test "garments that were sewn exactly alike are never called unevenly sewn" (
   expect not judged(job).findings.any(blames_sewing)
 }
 
-test "with any other size sampled, only an error across sizes reaches the unsampled" (seed: u64) {
-  job = each_job(seed)
-  for at, finding in judged(job).findings {
-    rows = job.points[at].rows
-    if rows.all(row => row.size == job.base_size) { continue }
-    if finding.pattern_errors.any(error => error is :shared(_) | :grade(_) | :step(_)) { continue }
-    for size, adjustment in finding.adjustments {
-      expect adjustment.change == 0 or rows.any(row => row.size == size)
+// Each garment is sewn three times over, from a pattern that's off by its own amount in each size.
+fn with_own_errors(take job: Job) -> Job {
+  var rng = random.new(job.seed)
+  for edit point in job.points {
+    errors = List.filled_by(job.size_count, _ => rng.between(-8, 8))
+    point.rows = point.rows.flat_map(row => List.filled_by(3, twin => {
+      Row { ..row, garment: row.garment * 3 + twin, eighths: row.eighths + errors[row.size] }
+    }))
+  }
+
+  job
+}
+
+fn is_across_sizes(error: PatternError) -> Bool { error is :shared(_) | :grade(_) | :step(_) }
+
+// No error across sizes is found, and the base size and every other that was sampled has its own.
+fn is_each_blamed(point: JobPoint, finding: Finding) -> Bool {
+  sampled = plain.sampled_sizes(point)
+  errors = finding.pattern_errors
+  not errors.any(is_across_sizes)
+    and sampled.size >= 2
+    and sampled.has(point.base_size)
+    and sampled.all(size => errors.any(error => error is :size(own) and own.size == size))
+}
+
+test "the generated jobs take sizes to be off like others, under every verdict" {
+  var verdicts = Set<Verdict>()
+  for number in 0..300 {
+    job = with_own_errors(job_from(0, number))
+    for at, finding in judged(job).findings {
+      point = job.points[at]
+      if is_each_blamed(point, finding) and plain.sampled_sizes(point).size < job.size_count {
+        verdicts.add(finding.reason.verdict)
+      }
     }
+  }
+
+  expect verdicts == Set.of(Verdict.all)
+}
+
+test "an unsampled size is cut like a sampled one just when each of those is blamed" (seed: u64) {
+  job = if each(false, true) { with_own_errors(each_job(seed)) } else { each_job(seed) }
+  findings = judged(job).findings
+  for at, section in sections(job) {
+    (point, finding) = (job.points[at], findings[at])
+    (sampled, cuts) = (plain.sampled_sizes(point), printed_cuts(job, point, section))
+
+    // The base size alone, and an error across sizes, reach the others in their own ways.
+    is_covered = sampled.keys() == [job.base_size] or finding.pattern_errors.any(is_across_sizes)
+    var assumed = List<Text>()
+    for size, adjustment in finding.adjustments {
+      if sampled.has(size) or is_covered { continue }
+      if not is_each_blamed(point, finding) {
+        expect adjustment.change == 0 and cuts[size].top == 0
+        continue
+      }
+
+      like = plain.first_sampled_toward_base(point, size)
+      expect adjustment == finding.adjustments[like] and cuts[size].equals(cuts[like])
+      assumed.push(
+        "{size_names[size]} wasn't sampled, and is taken to be off like {size_names[like]}"
+      )
+    }
+
+    errors = section.lines().filter_map(line => line.strip_prefix("    pattern error: "))
+    expect errors.last_items(assumed.size).join("\n") == assumed.join("\n")
+    expect errors.count(line => line.contains("wasn't sampled")) == assumed.size
   }
 }
 

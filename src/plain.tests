@@ -124,6 +124,14 @@ pub fn sewn_again(point: JobPoint, cuts: [Ratio]) -> List<Sewn> {
   })
 }
 
+pub fn sampled_sizes(point: JobPoint) -> Set<Int> { Set.of(point.rows.map(row => row.size)) }
+
+pub fn first_sampled_toward_base(point: JobPoint, from: Int) -> Int {
+  var size = from
+  while not sampled_sizes(point).has(size) { size += (point.base_size - size).sign() }
+  size
+}
+
 pub fn is_complete(job: Job) -> Bool {
   sheet = job.points.flat_map(point => point.rows)
   job.points.all(point => {

@@ -1,7 +1,10 @@
 // What a finding promises. `judge` claims each of these for every point.
 pub module
 
-import ./adjustments { Adjustment, casts_doubt, cut_gives_change, is_well_sewn, shows_plain_error }
+import ./adjustments {
+  Adjustment, casts_doubt, cut_gives_change, is_each_blamed, is_well_sewn, reaches_other_sizes,
+  shows_plain_error, toward_base, was_sampled,
+}
 import ./chart { Chart, Point }
 import ./faults { all_in_order, all_steps_right, all_within_tolerance, none_over_shrunk }
 import ./forecast { changed, would_be_in_order, would_fit, would_step_right }
@@ -80,6 +83,24 @@ pub spec fn keeps_steps(chart: Chart, finding: Finding) -> Bool {
   if every measure in finding.measures { measure.sample.size == chart.base_size } {
     adjustments.size == chart.sizes.size
       and every adjustment in adjustments { adjustment == adjustments[0] }
+  }
+}
+
+// If the base size and every other that was sampled has an error of its own, and there's none
+// across sizes, the step from an unsampled size toward the base stays as it is. If one of them has
+// no such error, the unsampled sizes are left alone.
+pub spec fn carries_own_errors(chart: Chart, finding: Finding) -> Bool {
+  (measures, errors, adjustments) = (finding.measures, finding.pattern_errors, finding.adjustments)
+  if every error in errors { not reaches_other_sizes(error) } {
+    every size, adjustment in adjustments {
+      if not was_sampled(measures, size) {
+        if is_each_blamed(chart, measures, errors) {
+          adjustments.get(toward_base(chart, size)) == adjustment
+        } else {
+          adjustment.to_cut.numerator == 0
+        }
+      }
+    }
   }
 }
 
