@@ -1,10 +1,6 @@
 # Notes
 
 ## Open questions
-- **Should two sizes with the same error adjust the rest?** If M and L are each 1 small in two
-  samples, and `min_sizes` is 3, just those two are corrected. Should XL share the error, it ends up
-  no larger than L. The alternative is a remake whenever a size's own adjustment has an unsampled
-  neighbor.
 - **Do other projects need to add the library?** Its modules are in src/ with the command, so `stet
   add` refuses it, and callers have to be in this project. It would take moving them to the top.
 
@@ -21,6 +17,8 @@
 8. When only the base size was sampled, the adjustments never change a step between sizes.
 9. Unless I'm told to remake a point, no size's pattern changes there by more than the largest
    adjustment allowed, even as advice.
+10. When a size is taken to be off like another, the adjustments never change the step between it
+    and its neighbor toward the base size.
 
 ## Other rules
 - Names match whatever their case. A sample is known by its size and its label together.
@@ -47,6 +45,8 @@
 - A grade takes no more evidence than that. Samples of S, M and L that are 1/2, 5/8 and 1 too large
   get "correct", with a grade that's 1/8 off, though one amount for all and a badly sewn L would look
   the same. A larger `min_sizes` asks for more.
+- Each size that's taken to be off like another gets a line after the other pattern errors, smallest
+  first. A size counts as sampled if it's on the sheet, even if it can't show the pattern.
 - Good sewing stays within both the sewing variation and the tolerance. So where a tolerance is 0 on
   one side, samples that share an error may differ by only half as much as elsewhere.
 - The pattern is judged from unwashed measurements. If a point has only washed targets, it's judged

@@ -10,9 +10,16 @@ an inch. The answer comes with likely causes and pattern adjustments:
 | correct | The samples show pattern errors, and undoing those, by no more than `max_adjustment`, would clear every fault. |
 | remake | Anything else, and always when a larger size measures smaller or a sample shrinks past its limit. |
 
-If the base size is the only size on the sheet and its pattern is blamed, every size gets its
-adjustment, since the others are graded from it. **That they share its error is assumed, and not
-measured.** Otherwise an unsampled size is adjusted only for an error found across sizes.
+An unsampled size is adjusted at a point, or gets advice there, in just three cases:
+- An error is found across sizes.
+- The base size is the only size on the sheet, and its pattern is blamed. Every size gets its
+  adjustment, since the others are graded from it.
+- No error is found across sizes, two or more sizes were sampled, the base size is one of them, and
+  each is blamed for an error of its own. An unsampled size gets the adjustment of the first sampled
+  size on its way to the base size, which may be the base size itself.
+
+**In the last two, the unsampled size's error is assumed, and not measured. And an unsampled size
+that's left alone hasn't been shown to be right.** A room that needs to know should sample it.
 
 ## Running it
 
@@ -105,6 +112,9 @@ the `unicode` library says which names are the same.
   they're of `min_sizes` sizes, or there are `min_samples` and all of one size. Finding any other
   error is only tested.
 - When only the base size was sampled, every size gets the same adjustment, so no step changes.
+- When a size is taken to be off like another, it gets the same adjustment as its neighbor toward
+  the base size, so that step doesn't change. If just single sizes are blamed, every unsampled size
+  gets its neighbor's when the base size and each other sampled size is blamed, and none otherwise.
 - The verdict is that of the worst point.
 
 What adjustments would do is a forecast. It's exact before washing. After washing it takes the median

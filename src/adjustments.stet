@@ -6,6 +6,7 @@ import ./faults { deviation }
 import ./length { Fraction, Length, ticks_per_inch }
 import ./pattern { BaseError, Deviation, PatternError, Search }
 import ./sheet { Measure }
+import ./unsampled { are_carried, with_assumed_errors }
 import ./wash { Share, Shrinkage, shrank_within_limit }
 
 // `change` is what the finished garment should gain, on the chart's basis, at the point's first
@@ -79,26 +80,6 @@ spec fn explains(point: Point, measures: [Measure], error: PatternError) -> Bool
   }
 }
 
-pub spec fn was_sampled(measures: [Measure], size: Int) -> Bool {
-  any measure in measures { measure.sample.size == size }
-}
-
-// The next size on the way to the base size.
-pub spec fn toward_base(chart: Chart, size: Int) -> Int {
-  if size < chart.base_size { size + 1 } else { size - 1 }
-}
-
-pub spec fn reaches_other_sizes(error: PatternError) -> Bool {
-  error is :shared(_) | :grade(_) | :step(_) | :base(_)
-}
-
-// The base size was sampled, and each size that was has an error of its own.
-pub spec fn is_each_blamed(chart: Chart, measures: [Measure], errors: [PatternError]) -> Bool {
-  was_sampled(measures, chart.base_size) and every measure in measures {
-    any error in errors { error is :size(own) and own.size == measure.sample.size }
-  }
-}
-
 pub fn find_pattern_errors(chart: Chart, point: Point, measures: [Measure]) -> List<PatternError> {
   proved require belong_together(chart, point, measures)
   claim if measures.count(measure => casts_doubt(point, measures, measure)) <= 1 {
@@ -112,6 +93,8 @@ pub fn find_pattern_errors(chart: Chart, point: Point, measures: [Measure]) -> L
   claim if is_base_size_alone(chart, measures) {
     every error in result { error is :base(_) }
   }
+
+  claim are_carried(chart, measures, result)
 
   shrinkage = Shrinkage.new(point, measures)
   deviations = measures.filter(measure => shows_pattern(point, shrinkage, measure)).map(measure => {
@@ -130,7 +113,16 @@ pub fn find_pattern_errors(chart: Chart, point: Point, measures: [Measure]) -> L
   }
 
   errors = search.find_errors(deviations)
-  if not is_base_size_alone(chart, measures) { return errors }
+  prove if shows_plain_error(chart, point, measures) {
+    search.are_off_alike(deviations)
+      and (search.has_enough_sizes(deviations) or search.has_enough_of_one_size(deviations))
+  }
+
+  prove if shows_plain_error(chart, point, measures) {
+    errors.size == 1 and errors[0] is not :grade(_) and explains(point, measures, errors[0])
+  }
+
+  if not is_base_size_alone(chart, measures) { return with_assumed_errors(chart, measures, errors) }
   errors.map(error => PatternError.base(BaseError { amount: error.at(chart.base_size) }))
 }
 
@@ -167,6 +159,12 @@ pub fn adjustments_for(
   claim result.size == chart.sizes.size
   claim every size, adjustment in result {
     Int(adjustment.change) == -errors.sum(error => Int(error.at(size)))
+  }
+
+  claim every a in result {
+    every b in result {
+      if a.change == b.change { a == b }
+    }
   }
 
   claim every adjustment in result { cut_gives_change(point, adjustment, kept) }

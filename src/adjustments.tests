@@ -1,5 +1,7 @@
 import ./chart { PointSpec }
-import ./fixtures { chart_of, chest, measures_of, stage_spec, washed_chest, washed_only_chest }
+import ./fixtures {
+  chart_of, chest, inch, measures_of, stage_spec, washed_chest, washed_only_chest,
+}
 import ./wash { share_kept }
 
 // What to add to the pattern of S, M, L and XL.
@@ -17,7 +19,7 @@ test "an adjustment undoes the error, in sizes that weren't sampled too" {
   expect to_cut(chest(), "S 18, M 19, L 19 1/2, L 19 1/2, XL 21") == "1, 1, 1 1/2, 1"
 }
 
-test "the base size's error reaches the other sizes only if none of them is on the sheet" {
+test "the base size's error stays its own if another size on the sheet isn't blamed" {
   expect to_cut(chest(), "M 19, M 19") == "1, 1, 1, 1"
   expect to_cut(chest(), "M 19, M 19, L 21") == "0, 1, 0, 0"
 
@@ -28,6 +30,12 @@ test "the base size's error reaches the other sizes only if none of them is on t
 test "one badly sewn sample of the base size adjusts no size" {
   expect to_cut(chest(), each("M 19", "M 19, M 20", "M 20, M 19, M 20", "M 19, M 21"))
     == "0, 0, 0, 0"
+}
+
+test "one badly sewn sample of a second size carries no error to the unsampled" (botch: i8) {
+  botched = "L {inch("21") + inch("1/16") * botch}"
+  expect to_cut(chest(), "M 19, M 19, " + botched + each("", ", L 21", ", L 21, L 21"))
+    == "0, 1, 0, 0"
 }
 
 test "an error beyond a tight tolerance is found, though sewing may vary by more" {

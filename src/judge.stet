@@ -11,8 +11,8 @@ import ./faults { Faults, find_faults }
 import ./forecast { changed_lengths_fit, forecast, one_change_keeps_steps }
 import ./pattern { PatternError }
 import ./promises {
-  carries_own_errors, cuts_right, is_fair, is_sound, keeps_limit, keeps_steps, spares_pattern,
-  undoes_plain_error,
+  carries_own_errors, cuts_right, is_fair, is_sound, keeps_assumed_steps, keeps_limit, keeps_steps,
+  spares_pattern, undoes_plain_error,
 }
 import ./sheet {
   BadReading, Measure, Reading, all_match_chart, has_no_doubles, is_reconciled, reconcile,
@@ -70,6 +70,7 @@ pub fn judge(chart: Chart, readings: [Reading]) -> Judgment fails BadReading | G
         and keeps_limit(chart.points[at], finding)
         and keeps_steps(chart, finding)
         and carries_own_errors(chart, finding)
+        and keeps_assumed_steps(chart, finding)
         and spares_pattern(chart.points[at], finding)
         and undoes_plain_error(chart, chart.points[at], finding)
     }
@@ -105,6 +106,7 @@ fn judge_point(chart: Chart, point: Point, take measures: List<Measure>) -> Find
   claim keeps_limit(point, result)
   claim keeps_steps(chart, result)
   claim carries_own_errors(chart, result)
+  claim keeps_assumed_steps(chart, result)
   claim spares_pattern(point, result)
   claim undoes_plain_error(chart, point, result)
 

@@ -16,6 +16,7 @@ pub type PatternError =
   | step(StepError)
   | size(SizeError)
   | base(BaseError)
+  | assumed(AssumedError)
 
 // Every size is off by the same amount.
 pub data SharedError { amount: Length }
@@ -32,6 +33,9 @@ pub data SizeError { size: Size, amount: Length }
 // The base size is off. No other was sampled, and they're assumed to share its error.
 pub data BaseError { amount: Length }
 
+// `size` wasn't sampled, and is taken to be off like the sampled size `like`.
+pub data AssumedError { size: Size, like: Size, amount: Length }
+
 pub fn PatternError.at(self, size: Size) -> Length {
   match self {
     :shared(error) => error.amount
@@ -39,6 +43,7 @@ pub fn PatternError.at(self, size: Size) -> Length {
     :step(error) => if error.first <= size <= error.last { error.amount } else { 0 }
     :size(error) => if size == error.size { error.amount } else { 0 }
     :base(error) => error.amount
+    :assumed(error) => if size == error.size { error.amount } else { 0 }
   }
 }
 
@@ -91,10 +96,22 @@ pub spec fn Search.is_explained_by(self, deviations: [Deviation], amount: Length
   }
 }
 
+// The error is across sizes, or it's the own error of a size that has a sample.
+pub spec fn is_measured(error: PatternError, deviations: [Deviation]) -> Bool {
+  is_across_sizes(error)
+    or (error is :size(own) and any each in deviations { each.size == own.size })
+}
+
+pub spec fn is_across_sizes(error: PatternError) -> Bool {
+  error is :shared(_) | :grade(_) | :step(_)
+}
+
 // Returns at most one error across sizes, and then any that single sizes have on top of it.
 pub fn Search.find_errors(self, deviations: [Deviation]) -> List<PatternError> {
   // One badly sewn sample never puts the pattern in doubt.
   claim if deviations.count(each => not @is_well_sewn(each.amount)) <= 1 { result.is_empty() }
+
+  claim every error in result { is_measured(error, deviations) }
 
   // An error that every sample plainly shows is never missed.
   claim if @are_off_alike(deviations) and @has_enough_sizes(deviations) {
@@ -142,6 +159,7 @@ fn Search.with_size_errors(
   across: PatternError?,
   deviations: [Deviation],
 ) -> List<PatternError> {
+  claim every error in result { error == across or is_measured(error, deviations) }
   claim if across is some(:shared(error)) and @is_explained_by(deviations, error.amount) {
     result.size == 1 and result[0] == across
   }
@@ -160,6 +178,7 @@ fn Search.with_size_errors(
   }
 
   for size in 0..@size_count {
+    invariant every error in errors { error == across or is_measured(error, deviations) }
     invariant if across is none
         and @are_off_alike(deviations)
         and @has_enough_of_one_size(deviations) {
@@ -195,6 +214,7 @@ fn Search.find_error_across_sizes(self, deviations: [Deviation]) -> PatternError
   }
 
   claim if @has_enough_of_one_size(deviations) { result is none }
+  claim if result is some(error) { is_across_sizes(error) }
 
   candidates = @shared_candidates(deviations)
     + @grade_candidates(deviations, median(@errors_per_size(deviations)))
@@ -213,6 +233,7 @@ fn Search.best_across_sizes(
     and candidates.first() is some(:shared(error))
     and @is_explained_by(deviations, error.amount)
   claim if is_plain { result == candidates[0] }
+  claim if result is some(error) { candidates.has(error) }
   claim if @has_enough_of_one_size(deviations) { result is none }
 
   holding = candidates.filter(error => @holds_across_sizes(error, deviations))
@@ -246,6 +267,10 @@ fn Search.holds_across_sizes(self, error: PatternError, deviations: [Deviation])
 }
 
 fn Search.find_size_error(self, size: Size, deviations: [Deviation]) -> PatternError? {
+  claim if result is some(error) {
+    error is :size(own) and own.size == size and not deviations.is_empty()
+  }
+
   claim if every each in deviations { -@below <= each.amount <= @above } { result is none }
   claim if @are_off_alike(deviations)
       and @has_enough_of_one_size(deviations)

@@ -30,6 +30,7 @@ fn describe(error: PatternError) -> Text {
     :step(step) => "sizes {step.first}-{step.last} {step.amount}"
     :size(one) => "size {one.size} {one.amount}"
     :base(base) => "base {base.amount}"
+    :assumed(one) => "size {one.size} like {one.like}"
   }
 }
 

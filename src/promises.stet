@@ -1,16 +1,14 @@
 // What a finding promises. `judge` claims each of these for every point.
 pub module
 
-import ./adjustments {
-  Adjustment, casts_doubt, cut_gives_change, is_each_blamed, is_well_sewn, reaches_other_sizes,
-  shows_plain_error, toward_base, was_sampled,
-}
+import ./adjustments { Adjustment, casts_doubt, cut_gives_change, is_well_sewn, shows_plain_error }
 import ./chart { Chart, Point }
 import ./faults { all_in_order, all_steps_right, all_within_tolerance, none_over_shrunk }
 import ./forecast { changed, would_be_in_order, would_fit, would_step_right }
 import ./judge { Finding }
 import ./length { ticks_per_inch }
 import ./sheet { Measure }
+import ./unsampled { are_of_single_sizes, is_each_blamed, toward_base, was_sampled }
 import ./wash { is_share_kept }
 
 spec fn meets_chart(point: Point, measures: [Measure]) -> Bool {
@@ -91,7 +89,7 @@ pub spec fn keeps_steps(chart: Chart, finding: Finding) -> Bool {
 // no such error, the unsampled sizes are left alone.
 pub spec fn carries_own_errors(chart: Chart, finding: Finding) -> Bool {
   (measures, errors, adjustments) = (finding.measures, finding.pattern_errors, finding.adjustments)
-  if every error in errors { not reaches_other_sizes(error) } {
+  if are_of_single_sizes(errors) {
     every size, adjustment in adjustments {
       if not was_sampled(measures, size) {
         if is_each_blamed(chart, measures, errors) {
@@ -100,6 +98,18 @@ pub spec fn carries_own_errors(chart: Chart, finding: Finding) -> Bool {
           adjustment.to_cut.numerator == 0
         }
       }
+    }
+  }
+}
+
+// When a size is taken to be off like another, its step toward the base size stays as it is.
+pub spec fn keeps_assumed_steps(chart: Chart, finding: Finding) -> Bool {
+  adjustments = finding.adjustments
+  every error in finding.pattern_errors {
+    if error is :assumed(one) {
+      not was_sampled(finding.measures, one.size)
+        and adjustments.get(one.size) is some(adjustment)
+        and adjustments.get(toward_base(chart, one.size)) == adjustment
     }
   }
 }

@@ -135,6 +135,8 @@ fn error_text(chart: Chart, error: PatternError) -> Text {
     :size(one) => "{sizes[one.size]} has an error of its own, of {one.amount.signed()}"
     :base(base) => "the base size {sizes[chart.base_size]} is off by {base.amount.signed()}, "
       + "and the other sizes are graded from it"
+    :assumed(one) =>
+      "{sizes[one.size]} wasn't sampled, and is taken to be off like {sizes[one.like]}"
   }
 }
 
