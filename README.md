@@ -54,22 +54,58 @@ lengths and criteria are all on its own basis.
 
 ## Using the library
 
-From a file in src/:
+With this project in the folder samples, make your own beside it and add the library. It needs no
+permissions, since it only works on what you give it.
+
+```sh
+stet new factory tool empty
+cd factory
+stet add ../samples room/samples
+```
+
+Put this in src/main.stet:
 
 ```stet
-import io
-import ./chart { Chart }
-import ./judge { judge }
-import ./sheet { readings_from_csv }
+import room/samples { Chart, judge, readings_from_csv, report }
+
+const chart_json = """
+  {
+    "style": "Tee", "sizes": ["S", "M", "L", "XL"], "base_size": "M",
+    "criteria": { "sewing_variation": "1/8", "step_tolerance": "3/8", "max_adjustment": "1" },
+    "points": [{
+      "name": "Chest", "basis": "flat",
+      "unwashed": { "base": "20", "increases": ["1"], "plus": "1/2", "minus": "1/2" }
+    }]
+  }
+  """
+
+const sheet_csv = """
+  size,sample,point,stage,basis,inches
+  M,1,Chest,unwashed,flat,19 1/4
+  M,2,Chest,unwashed,flat,19 1/4
+  """
 
 fn main() {
-  chart = Chart.from_json(io.read("example/chart.json"))
-  judgment = judge(chart, readings_from_csv(io.read_text("example/sheet.csv")))
+  chart = Chart.from_json(chart_json)
+  judgment = judge(chart, readings_from_csv(sheet_csv))
   Console.print(judgment.verdict.name)
   for size, adjustment in judgment.findings[0].adjustments {
     Console.print("{chart.sizes[size]} {adjustment.to_cut.signed()}")
   }
+
+  Console.print(report(chart, judgment).lines()[0])
 }
+```
+
+Then `stet run` prints:
+
+```text
+correct
+S +3/4
+M +3/4
+L +3/4
+XL +3/4
+Tee: CORRECT
 ```
 
 `Chart.new` and `judge` also take plain records, with no files. [src/judge.stet](src/judge.stet)
