@@ -1,9 +1,5 @@
 # Notes
 
-## Open questions
-- **Do other projects need to add the library?** Its modules are in src/ with the command, so `stet
-  add` refuses it, and callers have to be in this project. It would take moving them to the top.
-
 ## Rules that must always hold
 1. A fraction of an inch is never rounded. A measurement on its limit passes, and one past it fails.
 2. A flat width is never compared with a full circumference until one has been converted.
@@ -19,6 +15,7 @@
    adjustment allowed, even as advice.
 10. When a size is taken to be off like another, the adjustments never change the step between it
     and its neighbor toward the base size.
+11. Another project gets the same judgment and report as the command, for the same chart and sheet.
 
 ## Other rules
 - Names match whatever their case. A sample is known by its size and its label together.

@@ -68,7 +68,7 @@ Put this in src/main.stet:
 ```stet
 import room/samples { Chart, judge, readings_from_csv, report }
 
-const chart_json = """
+const chart_json = `
   {
     "style": "Tee", "sizes": ["S", "M", "L", "XL"], "base_size": "M",
     "criteria": { "sewing_variation": "1/8", "step_tolerance": "3/8", "max_adjustment": "1" },
@@ -77,7 +77,7 @@ const chart_json = """
       "unwashed": { "base": "20", "increases": ["1"], "plus": "1/2", "minus": "1/2" }
     }]
   }
-  """
+  `
 
 const sheet_csv = """
   size,sample,point,stage,basis,inches
@@ -108,9 +108,10 @@ XL +3/4
 Tee: CORRECT
 ```
 
-`Chart.new` and `judge` also take plain records, with no files. [src/judge.stet](src/judge.stet)
-describes what comes back, [src/promises.stet](src/promises.stet) has what's proved of it, and
-[NOTES.md](NOTES.md) says how causes are chosen.
+`Chart.new` and `judge` also take plain records. [samples.stet](samples.stet) lists all that you can
+import, [src/judge.stet](src/judge.stet) describes what comes back,
+[src/promises.stet](src/promises.stet) has what's proved of it, and [NOTES.md](NOTES.md) says how
+causes are chosen.
 
 ## How far to trust it
 

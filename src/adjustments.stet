@@ -1,6 +1,4 @@
 // Turns one point's pattern errors into adjustments.
-pub module
-
 import ./chart { Chart, Point, has_every_size, has_one_tolerance, targets_at }
 import ./faults { deviation }
 import ./length { Fraction, Length, ticks_per_inch }

@@ -1,6 +1,4 @@
 // Gives a likely cause for each fault at one point that adjusting the pattern wouldn't clear.
-pub module
-
 import ./chart { Point }
 import ./faults { Faults, SizePair, deviation, is_reversed }
 import ./length { Length }

@@ -1,6 +1,4 @@
 // The buyer's size chart: as it's written, and graded into a target for every size.
-pub module
-
 import json { Json }
 import unicode
 import ./length { Change, Extent, Length, Margin }

@@ -1,6 +1,4 @@
 // Refuses a sheet that leaves something out, since what wasn't measured would pass every check.
-pub module
-
 import ./chart { Chart, Point, Stage, targets_at }
 import ./sheet { Measure, Sample }
 

@@ -1,6 +1,4 @@
 // Finds what's wrong with the measures of one point, without asking why.
-pub module
-
 import unicode
 import ./chart { Point, Stage, targets_at }
 import ./length { Length }

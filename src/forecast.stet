@@ -1,6 +1,4 @@
 // Forecasts what one point's adjustments would do to its samples.
-pub module
-
 import ./adjustments { Adjustment, cut_gives_change }
 import ./chart { Point, Stage }
 import ./faults {

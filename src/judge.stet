@@ -1,6 +1,4 @@
-// The library's entry point: judges a sheet of readings against a chart.
-pub module
-
+// Judges a sheet of readings against a chart.
 import ./adjustments {
   Adjustment, adjustments_for, belong_together, find_pattern_errors, shows_plain_error,
 }

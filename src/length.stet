@@ -1,5 +1,4 @@
 // Exact lengths in inches, read and written as they are on a tape: 20 1/2, 3/8 or 20.25.
-pub module
 
 // Every half down to 1/256, every denominator up to 16 and four decimal places are a whole number
 // of ticks. So lengths add and compare as integers, and nothing is rounded.

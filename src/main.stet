@@ -3,11 +3,8 @@
 // Judges a measurement sheet against a size chart, and prints the report.
 import cli
 import io
+import samples { Chart, Judgment, judge, readings_from_csv, report }
 import system
-import ./chart { Chart }
-import ./judge { Judgment, judge }
-import ./report { report }
-import ./sheet { readings_from_csv }
 
 // Judges sewn samples against a size chart. Exits with 0 for approve, 1 for correct or remake, and
 // 2 if the input is refused.

@@ -1,7 +1,5 @@
 // Looks for the errors that a pattern makes. Those repeat from sample to sample, while sewing
 // scatters.
-pub module
-
 import ./chart { Criteria }
 import ./length { Length, max_ticks }
 import ./slope { best_slope }

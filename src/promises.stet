@@ -1,6 +1,4 @@
 // What a finding promises. `judge` claims each of these for every point.
-pub module
-
 import ./adjustments { Adjustment, casts_doubt, cut_gives_change, is_well_sewn, shows_plain_error }
 import ./chart { Chart, Point }
 import ./faults { all_in_order, all_steps_right, all_within_tolerance, none_over_shrunk }

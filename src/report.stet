@@ -1,6 +1,4 @@
 // Writes a judgment as plain text, for the sampling room to read.
-pub module
-
 import printf
 import unicode
 import ./causes { Cause }

@@ -1,6 +1,4 @@
 // The sampling room's measurement sheet, and how its readings are matched with the chart.
-pub module
-
 import csv
 import unicode
 import ./chart { Basis, Chart, Name, Stage, Target, is_same_name }

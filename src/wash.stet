@@ -1,7 +1,5 @@
 // What washing did to each sample at one point. It compares a garment with itself, never with a
 // target.
-pub module
-
 import ./chart { Percent, Point, ShrinkageLimit }
 import ./length { Fraction, Length, ticks_per_inch }
 import ./sheet { Measure, Sample }
