@@ -108,8 +108,9 @@ XL +3/4
 Tee: CORRECT
 ```
 
-`Chart.new` and `judge` also take plain records. [samples.stet](samples.stet) lists all that you can
-import, [src/judge.stet](src/judge.stet) describes what comes back,
+[example/records.stet](example/records.stet) makes the chart and readings from plain records, and
+reads the faults and causes too. [samples.stet](samples.stet) lists all that you can import,
+[src/judge.stet](src/judge.stet) describes what comes back,
 [src/promises.stet](src/promises.stet) has what's proved of it, and [NOTES.md](NOTES.md) says how
 causes are chosen.
 
@@ -168,4 +169,5 @@ Generated jobs have up to three points and seven sizes, and samples that are mea
 washing, after it or both. They're compared with a plain model, and sewn again from the cuts in the
 report. Grade errors are planted under good sewing, and single bad garments among good ones. A
 script runs 50,000 readings, which take under a second. The causes are likely ones, and haven't been
-compared with a real sampling room's.
+compared with a real sampling room's. Another script adds the library to a new project, runs both
+callers there, and checks that it gives the same reports there as the command does.

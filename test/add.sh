@@ -13,9 +13,49 @@ shown stet > src/main.stet
 stet run > printed
 shown text | diff - printed
 
+in_factory() { sed 's|^import samples|import room/samples|' "$project/$1" > src/main.stet; }
+
+# Plain records get the report that the command gives for the same chart and sheet.
+cat > chart.json <<'END'
+{
+  "style": "Tee", "sizes": ["S", "M", "L"], "base_size": "M",
+  "criteria": { "sewing_variation": "1/8", "step_tolerance": "1/2", "max_adjustment": "1" },
+  "points": [{
+    "name": "Chest", "basis": "flat", "max_shrinkage_percent": 5,
+    "unwashed": { "base": "20", "increases": ["1"], "plus": "1/2", "minus": "1/2" }
+  }]
+}
+END
+cat > sheet.csv <<'END'
+size,sample,point,stage,basis,inches
+M,1,Chest,unwashed,flat,19 1/2
+M,2,Chest,unwashed,flat,19 1/2
+L,1,Chest,unwashed,flat,20 1/4
+L,2,Chest,unwashed,flat,20 1/4
+M,1,Chest,washed,flat,18
+END
+cat > expected <<'END'
+remake, as it shrinks more than it may
+fault: L sample 1 measures 20 1/4
+fault: L sample 2 measures 20 1/4
+fault: M sample 1 lost 7.70%
+cause: M is off by -1/2
+cause: L is off by -3/4
+cause: S goes by M
+cause: shrinkage in M sample 1
+cut: S +1/2
+cut: M +1/2
+cut: L +3/4
+
+END
+"$PROGRAM" chart.json sheet.csv >> expected || test $? = 1
+in_factory example/records.stet
+stet run > printed
+diff expected printed
+
 # The command has to work there too, with no code but its main and what the library lets others use.
 # It may read the files that it's given, and the library is still granted nothing.
-sed 's|^import samples|import room/samples|' "$project/src/main.stet" > src/main.stet
+in_factory src/main.stet
 sed 's/may run nothing/may read args/' package.stet > limits && mv limits package.stet
 stet build --dev -o factory
 
