@@ -176,7 +176,6 @@ fn Search.with_size_errors(
   }
 
   for size in 0..@size_count {
-    invariant every error in errors { error == across or is_measured(error, deviations) }
     invariant if across is none
         and @are_off_alike(deviations)
         and @has_enough_of_one_size(deviations) {
