@@ -78,7 +78,11 @@ spec fn explains(point: Point, measures: [Measure], error: PatternError) -> Bool
   }
 }
 
-pub fn find_pattern_errors(chart: Chart, point: Point, measures: [Measure]) -> List<PatternError> {
+internal fn find_pattern_errors(
+  chart: Chart,
+  point: Point,
+  measures: [Measure],
+) -> List<PatternError> {
   proved require belong_together(chart, point, measures)
   claim if measures.count(measure => casts_doubt(point, measures, measure)) <= 1 {
     result.is_empty()

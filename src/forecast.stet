@@ -123,7 +123,7 @@ pub spec fn would_be_in_order(
   }
 }
 
-pub fn forecast(
+internal fn forecast(
   point: Point,
   measures: [Measure],
   adjustments: [Adjustment],

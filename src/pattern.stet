@@ -313,6 +313,7 @@ fn count_sizes(deviations: [Deviation]) -> Int {
 }
 
 fn Search.shared_candidates(self, deviations: [Deviation]) -> List<PatternError> {
+  claim every candidate in result { is_across_sizes(candidate) }
   claim if @are_off_alike(deviations) and not deviations.is_empty() {
     result.size == 1 and result[0] is :shared(error) and @is_explained_by(deviations, error.amount)
   }
@@ -322,6 +323,8 @@ fn Search.shared_candidates(self, deviations: [Deviation]) -> List<PatternError>
 }
 
 fn Search.grade_candidates(self, deviations: [Deviation], error: Length?) -> List<PatternError> {
+  claim every candidate in result { is_across_sizes(candidate) }
+
   per_size = error else return []
 
   // No pattern has a grade that adds up to more than the longest length.
@@ -354,6 +357,8 @@ fn Search.errors_per_size(self, deviations: [Deviation]) -> List<Length> {
 // A step is only a candidate if both its sizes were measured. Otherwise there's no telling which
 // side of it the unmeasured size is on.
 fn Search.step_candidates(self, deviations: [Deviation]) -> List<PatternError> {
+  claim every candidate in result { is_across_sizes(candidate) }
+
   var candidates = List<PatternError>()
   measured = Set.of(deviations.map(each => each.size))
   for size in 1..@size_count {

@@ -57,7 +57,7 @@ pub spec fn are_carried(chart: Chart, measures: [Measure], errors: [PatternError
 
 // If the base size and every other that was sampled has an error of its own, and there's none
 // across sizes, each unsampled size is taken to be off like the first on its way to the base size.
-pub fn with_assumed_errors(
+internal fn with_assumed_errors(
   chart: Chart,
   measures: [Measure],
   errors: [PatternError],

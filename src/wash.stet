@@ -190,7 +190,7 @@ pub spec fn is_share_kept(point: Point, base_size: Int, measures: [Measure], kep
 }
 
 // How much of a cut can be expected to be left after washing.
-pub fn share_kept(point: Point, base_size: Size, measures: [Measure]) -> Share {
+internal fn share_kept(point: Point, base_size: Size, measures: [Measure]) -> Share {
   proved require is_unambiguous(measures)
   claim is_share_kept(point, base_size, measures, result)
 

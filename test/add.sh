@@ -13,6 +13,11 @@ shown stet > src/main.stet
 stet run > printed
 shown text | diff - printed
 
+# A `proved require` on a `pub fn` would have to be proved again there, so the library's are all on
+# internal or private functions.
+stet release
+out/main | diff - printed
+
 in_factory() { sed 's|^import samples|import room/samples|' "$project/$1" > src/main.stet; }
 
 # Plain records get the report that the command gives for the same chart and sheet.
