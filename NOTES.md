@@ -40,8 +40,8 @@
   would, counting single sizes' own, or as much with fewer errors. It also has to fit two samples
   more than any one amount does.
 - A grade takes no more evidence than that. Samples of S, M and L that are 1/2, 5/8 and 1 too large
-  get "correct", with a grade that's 1/8 off, though one amount for all and a badly sewn L would look
-  the same. A larger `min_sizes` asks for more.
+  get "correct", with a grade that's 1/8 off, though one amount for all and a badly sewn L would
+  look the same. A larger `min_sizes` asks for more.
 - Each size that's taken to be off like another gets a line after the other pattern errors, smallest
   first. A size counts as sampled if it's on the sheet, even if it can't show the pattern.
 - Good sewing stays within both the sewing variation and the tolerance. So where a tolerance is 0 on

@@ -118,8 +118,9 @@ causes are chosen.
 
 The proofs start at the records that `Chart.new` and `judge` take, and stop at the judgment that's
 returned. They cover calls that return, so they don't rule out a crash. They take it on trust that
-the `unicode` library says which names are the same. In another project, `stet prove deps` checks
-them again. A claim of your own can't yet build on `judge`'s, as the prover stops at that library.
+the `unicode` library says which names are the same. In another project, `stet prove deps` runs the
+proofs again. A claim of your own there can't yet build on `judge`'s, since the prover gets stuck at
+`unicode.name_key`.
 
 **Proved of every chart that's accepted:**
 - The base size is the one that's named. Its target is the base length, each step is exactly its
