@@ -1,5 +1,10 @@
 # Notes
 
+## Open questions
+- Should the form protect a name that a spreadsheet would run as a formula, such as a buyer's point
+  that begins with `=`? For now names are printed just as the chart has them, since the form may
+  only quote cells, and has to read back.
+
 ## Rules that must always hold
 1. A fraction of an inch is never rounded. A measurement on its limit passes, and one past it fails.
 2. A flat width is never compared with a full circumference until one has been converted.
@@ -16,6 +21,11 @@
 10. When a size is taken to be off like another, the adjustments never change the step between it
     and its neighbor toward the base size.
 11. Another project gets the same judgment and report as the command, for the same chart and sheet.
+12. Grids get exactly the report that the same chart and readings get as JSON and as a row for each
+    reading.
+13. In a grid, no filled cell but a note is ever ignored, and an empty cell is never taken as on
+    target.
+14. A form that's completely filled in is never refused for a missing measurement.
 
 ## Other rules
 - Names match whatever their case. A sample is known by its size and its label together.
@@ -64,3 +74,17 @@
 - A shared error within the tolerances is approved, with advice.
 - Approved samples get no advice that would make them fail. If it would be over the largest
   adjustment allowed, the report gives the pattern error, and says why it advises no adjustment.
+- A chart's name may end in `.csv` in any case. A sheet with the heading `Inches` isn't a grid, and
+  is refused, since a row for each reading needs its headings in lower case.
+- In a grid, an inch mark needn't be in a quoted cell. A row that has only a note is empty. A line
+  is the one in the file where the cell's row begins.
+- Every other row of a sheet grid needs one of the chart's points, a stage and a basis that suits
+  the point, even if it has no readings. Two rows may have the same point and stage, if no sample is
+  filled in on both.
+- `M` and `M #1` are the same heading. A size with a `#` in its name can stand bare, unless what's
+  before its last `#` is a size too.
+- A size that's named like another heading, such as Plus, can't be in a chart grid. But one that's
+  named like an optional heading, such as Note, takes that heading for itself.
+- In a chart grid, a setting with no value counts as left out, and a gap among the sizes is refused.
+  A target is always a length, even with a plus sign. A point is spelled as on its first row, and
+  its rows agree if their numbers are equal, however they're written.
