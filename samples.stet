@@ -7,6 +7,7 @@ import ./src/causes
 import ./src/chart as charts
 import ./src/coverage
 import ./src/faults
+import ./src/form as forms
 import ./src/judge as judging
 import ./src/length
 import ./src/pattern
@@ -26,6 +27,13 @@ pub fn report(chart: Chart, judgment: Judgment) -> Text { reporting.report(chart
 pub fn readings_from_csv(text: Str) -> List<Reading> fails csv.ParseError | csv.RecordError {
   sheet.readings_from_csv(text)
 }
+
+// An empty sheet grid in CSV, with a column for each of that many samples of every size.
+pub fn form(chart: Chart, samples_per_size: SampleCount) -> Text {
+  forms.form(chart, samples_per_size)
+}
+
+pub type SampleCount = forms.SampleCount
 
 // Returns none if that many inches would have to be rounded, or is beyond 10,000.
 pub fn inches(numerator: Int, denominator: Int = 1) -> Length? {

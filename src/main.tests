@@ -47,6 +47,34 @@ test "a refusal says which file is wrong, and how" with scenarios {
   })
 }
 
+test "--form prints an empty sheet" with scenarios {
+  expected = """
+    point,stage,basis,S #1,M #1,L #1,XL #1
+    Chest,unwashed,flat,,,,
+    Chest,washed,flat,,,,
+    Body length,unwashed,straight,,,,
+    Body length,washed,straight,,,,
+
+    """
+  with_example(() => {
+    expect run_command("chart --form 1") == CommandResult { exit_code: 0, stdout: expected }
+    expect run_command("chart --form 99").stdout.lines()[0].ends_with(",XL #98,XL #99")
+  })
+}
+
+test "--form takes from 1 to 99 samples, and no sheet" with scenarios {
+  with_example(() => {
+    for arguments in ["chart", "chart sheet --form 1"] {
+      expect run_command(arguments) == refused("give either a SHEET or --form N (see --help)")
+    }
+
+    for count in [0, 100, -1] {
+      expect run_command("chart --form {count}")
+        == refused("--form: must be from 1 to 99 (see --help)")
+    }
+  })
+}
+
 // Changes one byte, or cuts the file short there.
 fn damaged(text: Str, position: u16, new_byte: u8?) -> Text {
   var bytes = copy text.bytes
