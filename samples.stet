@@ -8,11 +8,13 @@ import ./src/chart as charts
 import ./src/coverage
 import ./src/faults
 import ./src/form as forms
+import ./src/grid
 import ./src/judge as judging
 import ./src/length
 import ./src/pattern
 import ./src/report as reporting
 import ./src/sheet
+import ./src/sheet_grid
 import ./src/wash
 
 // Refuses readings that don't match the chart, or that leave a measurement out.
@@ -26,6 +28,12 @@ pub fn report(chart: Chart, judgment: Judgment) -> Text { reporting.report(chart
 // The columns are size, sample, point, stage, basis and inches.
 pub fn readings_from_csv(text: Str) -> List<Reading> fails csv.ParseError | csv.RecordError {
   sheet.readings_from_csv(text)
+}
+
+// Reads a grid of points by garments, or what `readings_from_csv` does if a heading is `inches`.
+pub fn readings_from_sheet(chart: Chart, text: Str) -> List<Reading>
+    fails csv.ParseError | csv.RecordError | GridError {
+  sheet_grid.readings_from_sheet(chart, text)
 }
 
 // An empty sheet grid in CSV, with a column for each of that many samples of every size.
@@ -72,6 +80,11 @@ pub type Reading = sheet.Reading
 pub type BadReading = sheet.BadReading
 pub type Mismatch = sheet.Mismatch
 pub type Gap = coverage.Gap
+
+// Why a grid may be refused.
+pub type GridError = grid.GridError
+pub type Cell = grid.Cell
+pub type CellProblem = grid.CellProblem
 
 // A judgment, and its faults.
 pub type Judgment = judging.Judgment

@@ -4,7 +4,7 @@
 // Judges a measurement sheet against a size chart and prints the report, or prints an empty sheet.
 import cli
 import io
-import samples { Chart, Judgment, SampleCount, form, judge, readings_from_csv, report }
+import samples { Chart, Judgment, SampleCount, form, judge, readings_from_sheet, report }
 import system
 
 // Judges sewn samples against a size chart. Exits with 0 for approve, 1 for correct or remake, and
@@ -26,7 +26,7 @@ fn read_chart(file: cli.File) -> Chart {
 
 fn judge_sheet(chart: Chart, file: cli.File) -> Judgment {
   text = io.read_text(file.path()) catch e { fail Refusal { message: "{e}" } }
-  judge(chart, readings_from_csv(text)) catch e { fail Refusal { message: "{file}: {e}" } }
+  judge(chart, readings_from_sheet(chart, text)) catch e { fail Refusal { message: "{file}: {e}" } }
 }
 
 fn report_error(exit_code: u8, message: Str) -> u8 {

@@ -35,6 +35,26 @@ test "a sheet saved by a spreadsheet is read the same" with scenarios {
   })
 }
 
+test "a sheet may be a grid" with scenarios {
+  grid = """
+    point,stage,basis,S,M,L
+    Chest,unwashed,flat,19,20,21 1/16
+    Chest,washed,flat,,19 1/2
+    Body length,unwashed,straight,27 1/4,28 1/8,28 3/4
+    Body length,washed,straight,,27 1/4
+    """
+  with_example(() => {
+    plain = run_command("chart sheet")
+    expect run_with("sheet", grid) == plain
+    expect run_with("sheet", grid.replace("28 1/8", ""))
+      == refused("sheet: M sample 1 has no unwashed Body length")
+    expect run_with("sheet", grid.replace("straight,,", "flat,,")) == refused(
+      "sheet: line 5 (Body length), under basis: 'flat' can't be converted to the "
+        + "chart's basis, as just one of them is straight"
+    )
+  })
+}
+
 test "a refusal says which file is wrong, and how" with scenarios {
   with_example(() => {
     expect run_command("chart x") == refused(`"x": no such file or folder`)

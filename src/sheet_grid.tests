@@ -1,0 +1,100 @@
+import ./chart { ChartSpec }
+import ./fixtures { chart_of, chart_spec, chest, washed_chest }
+import ./grid { CellProblem }
+
+fn summary(readings: [Reading]) -> Text {
+  readings
+    .map(each => "{each.size}:{each.sample} {each.stage.name} {each.basis.name} {each.inches}")
+    .join(", ")
+}
+
+fn read(text: Str) -> Text { summary(readings_from_sheet(chart_of(washed_chest()), text)) }
+
+// The bad cell's line, heading and text, and what's wrong with it.
+fn refusal(text: Str) -> (Text, CellProblem)? {
+  _ = read(text) catch e {
+    GridError(:bad_cell(cell, problem)) = e else return none
+    return ("{cell.line} {cell.heading} {cell.text}", problem)
+  }
+
+  none
+}
+
+const headings = "point,stage,basis,S,M #1,m # B\n"
+
+test "each filled cell is a reading, row by row and left to right" {
+  expect read(headings + "Chest,washed,full,,39 3/4,\nChest,unwashed,flat,19 1/4,,20")
+    == "M:1 washed full 39 3/4, S:1 unwashed flat 19 1/4, M:B unwashed flat 20"
+}
+
+test "capitals, spaces, empty rows, notes and padding are ignored" {
+  text = "\u{feff},,\r\n\r\n\" Point\",Note,m#2 ,,BASIS,Stage,,\r\n,a note alone\r\n"
+    + "CHEST\u{a0}, \"one, two\" ,\u{a0}20 ,,Flat, Washed,,,, \r\n,,,,\r\n"
+  expect read(text) == "M:2 washed flat 20"
+}
+
+test "a length may end in an inch mark" {
+  written = each(`"19 1/2"""`, `19 1/2"`, `19.5 "`, `১৯½"`)
+  expect read(headings + "Chest,washed,flat,{written},20")
+    == "S:1 washed flat 19 1/2, M:1 washed flat 20"
+}
+
+test "a sheet with an inches heading is read as before" {
+  expect read("point,stage,basis,size,sample, inches\nChest,washed,flat,M,A,20")
+    == "M:A washed flat 20"
+  expect read("point,stage,basis,M,Inches\nChest,washed,flat,20,") fails csv.RecordError { .. }
+  expect read(
+    "size,sample,point,stage,basis,inches\nM,A,Chest,washed,flat,20\""
+  ) fails csv.ParseError { .. }
+}
+
+test "the label follows the last #, and a size may look like another heading" {
+  chart = Chart.new(ChartSpec { ..chart_spec([chest()]), sizes: ["#4", "M", "M #2", "Note"] })
+  text = "point,stage,basis,#4,#4 #2,M #2,M #2 #1,note\nChest,washed,flat,1,2,3,4,5"
+  expect readings_from_sheet(chart, text).map(each => "{each.size}:{each.sample}")
+    == ["#4:1", "#4:2", "M:2", "M #2:1", "Note:1"]
+}
+
+test "a heading that's unknown, repeated or missing is refused, even over an empty column" {
+  unknown = each("XS", "XS #1", "M #", "M 2", "#1", "plus")
+  expect refusal("point,stage,basis,M,{unknown}") == ("1  {unknown}", :unknown_heading)
+  for repeated in ["M", "m #1", "S #a", "Stage", "POINT", "note"] {
+    expect refusal("point,stage,basis,note,M,S #A,{repeated}")
+      == ("1  {repeated}", :repeated_heading)
+  }
+
+  expect refusal("\nstage,point,basis,M") == ("2  stage", :point_not_first)
+  expect refusal(",point,stage,basis,M") == ("1  ", :point_not_first)
+  expect read("point,basis,M") fails GridError.missing_heading("stage")
+  expect read("point,stage,M") fails GridError.missing_heading("basis")
+  expect read(",,\n") fails GridError.missing_heading("point")
+}
+
+test "a filled cell with no heading is refused" {
+  expect refusal(headings + "Chest,washed,flat,19,20,20,,21") == ("2  21", :stray)
+  expect refusal("point,stage,basis,,M\nChest,washed,flat,19,20") == ("2  19", :stray)
+}
+
+test "a row needs a point, a stage and a basis, even if it has no readings" {
+  readings = each("", ",19")
+  expect refusal(headings + "Hip,washed,flat{readings}") == ("2 point Hip", :unknown_point)
+  expect refusal(headings + ",washed,flat{readings}") == ("2 point ", :unknown_point)
+  expect refusal(headings + "Chest,dried,flat{readings}") == ("2 stage dried", :bad_stage)
+  expect refusal(headings + "Chest,washed,{readings}") == ("2 basis ", :bad_basis)
+  expect refusal(headings + "Chest,washed,straight{readings}") == ("2 basis straight", :wrong_basis)
+}
+
+test "a bad length is refused with its line, and its heading as written" {
+  above = headings + "\n\"Chest\n\",washed,flat,19\nChest,unwashed,full,,,"
+  for written in ["x", "211/2", "1/17", `20""`, "10001"] {
+    expect refusal(above + written) == ("5 m # B {written}", :bad_length)
+  }
+
+  expect refusal(above + "40 1/256") == ("5 m # B 40 1/256", :too_fine)
+}
+
+test "rows may share a point and a stage, but not a measurement" {
+  first = headings + "Chest,washed,flat,19\n"
+  expect read(first + "Chest,washed,full,,40") == "S:1 washed flat 19, M:1 washed full 40"
+  expect refusal(first + "chest,washed,full,38") == ("3 S 38", :repeated_reading)
+}
