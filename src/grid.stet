@@ -15,6 +15,7 @@ pub table CellProblem | message: Str {
   wrong_basis         | "can't be converted to the chart's basis, as just one of them is straight"
   bad_length          | "must be inches, such as 20, 20 1/2, 3/8 or 20.25, that can be kept exactly"
   bad_extent          | "must come to above 0 and at most 10,000 inches"
+  no_target           | "needs a target, and the chart has none for this point at this stage"
   too_fine            | "is too fine a fraction to halve exactly"
   repeated_reading    | "is a measurement that's on the sheet twice"
 }

@@ -1,8 +1,9 @@
 // Reads a sheet that has a row for each point and stage, and a column for each garment.
 import csv
 import unicode
-import ./chart { Basis, Chart, Point, Stage }
+import ./chart { Basis, Chart, Point, Stage, Target }
 import ./grid { Cell, GridError, positions_of, read_grid, read_rows }
+import ./length { Extent, Length }
 import ./sheet { Reading, Sample, convert, readings_from_csv }
 
 // Reads either kind of sheet. It's a grid if none of its headings is `inches`.
@@ -27,21 +28,15 @@ fn readings_from_grid(chart: Chart, text: Str) -> List<Reading> fails csv.ParseE
     point_at = points.get(point_cell.key()) else fail point_cell.error(:unknown_point)
     point = chart.points[point_at]
     stage = grid.cell(row, :stage).stage()
-    basis = basis_for(point, grid.cell(row, :basis))
+    row_basis = basis_for(point, grid.cell(row, :basis))
     for cell in grid.own_cells(row) {
       sample = sample_of(sizes, cell.heading) else panic("the heading has been read before")
-      reading = Reading {
-        size: chart.sizes[sample.size],
-        sample: sample.label,
-        point: point.name,
-        stage,
-        basis,
-        inches: cell.extent(),
-      }
-
-      _ = convert(reading.inches, reading.basis, point.basis) catch _ { fail cell.error(:too_fine) }
+      target = point.targets(stage).get(sample.size)
+      (inches, basis) = measurement(cell, row_basis, target, point.basis)
+      _ = convert(inches, basis, point.basis) catch _ { fail cell.error(:too_fine) }
       if not seen.add((point_at, stage, cell.column)) { fail cell.error(:repeated_reading) }
-      readings.push(reading)
+      size = chart.sizes[sample.size]
+      readings.push(Reading { size, sample: sample.label, point: point.name, stage, basis, inches })
     }
   }
 
@@ -64,4 +59,39 @@ fn basis_for(point: Point, cell: Cell) -> Basis fails GridError {
   basis = cell.basis()
   if (basis is :straight) != (point.basis is :straight) { fail cell.error(:wrong_basis) }
   basis
+}
+
+// Returns the length that a filled cell stands for, and the basis that it's on.
+fn measurement(cell: Cell, row_basis: Basis, target: Target?, chart_basis: Basis) -> (Extent, Basis)
+    fails GridError {
+  difference = difference_in(cell) else return (cell.extent(), row_basis)
+  wanted = target else fail cell.error(:no_target)
+  (length, basis) = add_difference(wanted.length, chart_basis, difference, row_basis)
+  (Extent.of(length) else fail cell.error(:bad_extent), basis)
+}
+
+// Returns none if the cell is a length of its own.
+fn difference_in(cell: Cell) -> Length? fails GridError {
+  if cell.key() == "ok" { return Length(0) }
+  number = cell.length()
+  if number == 0 or cell.text.starts_with("+") or cell.text.starts_with("-") {
+    number
+  } else {
+    none
+  }
+}
+
+// The sum is on the row's basis, unless the target is too fine a fraction to halve.
+fn add_difference(
+  target: Extent,
+  chart_basis: Basis,
+  difference: Length,
+  row_basis: Basis,
+) -> (Length, Basis) {
+  match (chart_basis, row_basis) {
+    (:flat, :full) => (target * 2 + difference, :full)
+    (:full, :flat) if target % 2 == 0 => (target / 2 + difference, :flat)
+    (:full, :flat) => (target + difference * 2, :full)
+    else => (target + difference, row_basis)
+  }
 }

@@ -1,5 +1,5 @@
-import ./chart { ChartSpec }
-import ./fixtures { chart_of, chart_spec, chest, washed_chest }
+import ./chart { ChartSpec, PointSpec }
+import ./fixtures { chart_of, chart_spec, chest, stage_spec, washed_chest, washed_only_chest }
 import ./grid { CellProblem }
 
 fn summary(readings: [Reading]) -> Text {
@@ -97,4 +97,50 @@ test "rows may share a point and a stage, but not a measurement" {
   first = headings + "Chest,washed,flat,19\n"
   expect read(first + "Chest,washed,full,,40") == "S:1 washed flat 19, M:1 washed full 40"
   expect refusal(first + "chest,washed,full,38") == ("3 S 38", :repeated_reading)
+}
+
+test "a signed cell is the difference from its own size's and stage's target" {
+  expect read(headings + "Chest,unwashed,flat,-1/4,+1 1/8,-.5\"\nChest,washed,flat,+¼,- 1-1/2")
+    == "S:1 unwashed flat 18 3/4, M:1 unwashed flat 21 1/8, M:B unwashed flat 19 1/2, "
+      + "S:1 washed flat 18 3/4, M:1 washed flat 18"
+}
+
+test "zero and ok are on target" {
+  written = each("ok", "OK", "0", "0.00", "-0", "+0", `0"`, "০")
+  expect read(headings + "Chest,washed,full,{written}") == "S:1 washed full 37"
+}
+
+expect read(headings + "Chest,washed,flat,1/4") == "S:1 washed flat 1/4"
+
+fn off_from(base: Str, chart_basis: Basis, row_basis: Basis, written: Str) -> Text {
+  chart = chart_of(PointSpec { ..chest(), basis: chart_basis, unwashed: stage_spec(base, "1") })
+  summary(readings_from_sheet(chart, headings + "Chest,unwashed,{row_basis.name},,{written}"))
+}
+
+expect off_from("20", :flat, :full, "-1/2") == "M:1 unwashed full 39 1/2"
+expect off_from("40", :full, :flat, "-1/2") == "M:1 unwashed flat 19 1/2"
+expect off_from("40 1/256", :full, :flat, "+1/2") == "M:1 unwashed full 41 1/256"
+expect off_from("28", :straight, :straight, "+1/3") == "M:1 unwashed straight 28 1/3"
+
+test "a difference is refused where its stage has no target" {
+  (point, stage) = each((chest(), "washed"), (washed_only_chest(), "unwashed"))
+  written = each("ok", "0", "+1/4", "-1/4")
+  text = headings + "Chest,{stage},flat,19,{written}"
+  expect readings_from_sheet(chart_of(point), text) fails GridError.bad_cell(
+    Cell { line: 2, heading: "M #1", .. },
+    :no_target,
+  )
+}
+
+test "a difference has to be a number, and to leave a length that can be kept" {
+  row = headings + "Chest,unwashed,full,"
+  for written in ["-", "+", "+-1", "++1", "+ok", `ok"`, "okay"] {
+    expect refusal(row + written) == ("2 S {written}", :bad_length)
+  }
+
+  for written in ["-38", "-39", "+9999"] {
+    expect refusal(row + written) == ("2 S {written}", :bad_extent)
+  }
+
+  expect refusal(row + "+1/256") == ("2 S +1/256", :too_fine)
 }
