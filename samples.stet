@@ -5,6 +5,7 @@ import csv
 import ./src/adjustments
 import ./src/causes
 import ./src/chart as charts
+import ./src/chart_grid
 import ./src/coverage
 import ./src/faults
 import ./src/form as forms
@@ -24,6 +25,11 @@ pub fn judge(chart: Chart, readings: [Reading]) -> Judgment fails BadReading | G
 
 // The text that the command prints. `judgment` has to have been made with this chart.
 pub fn report(chart: Chart, judgment: Judgment) -> Text { reporting.report(chart, judgment) }
+
+// Reads a chart that's a grid of points by sizes, in CSV.
+pub fn chart_from_grid(text: Str) -> Chart fails csv.ParseError | GridError | ChartError {
+  chart_grid.chart_from_grid(text)
+}
 
 // The columns are size, sample, point, stage, basis and inches.
 pub fn readings_from_csv(text: Str) -> List<Reading> fails csv.ParseError | csv.RecordError {
@@ -59,7 +65,7 @@ pub type Margin = length.Margin
 pub type Change = length.Change
 pub type Fraction = length.Fraction
 
-// A chart, which `Chart.new` makes from a ChartSpec, and `Chart.from_json` from text.
+// A chart, which `Chart.new` makes from a ChartSpec, and `Chart.from_json` from JSON.
 pub type Chart = charts.Chart
 pub type ChartSpec = charts.ChartSpec
 pub type PointSpec = charts.PointSpec

@@ -8,23 +8,33 @@ pub table CellProblem | message: Str {
   point_not_first     | "must be point in a grid, and a sheet with no inches heading is a grid"
   unknown_heading     | "isn't a known heading, or one of the chart's sizes"
   repeated_heading    | "repeats an earlier heading"
+  unknown_setting     | "isn't a known setting, and the headings have to begin with point"
+  repeated_setting    | "repeats an earlier setting"
   stray               | "belongs to no heading or setting"
+  blank               | "needs a name"
+  repeated_size       | "is listed twice"
+  unknown_size        | "isn't one of the sizes"
   unknown_point       | "isn't one of the chart's points"
   bad_stage           | "must be unwashed or washed"
   bad_basis           | "must be flat, full or straight"
   wrong_basis         | "can't be converted to the chart's basis, as just one of them is straight"
   bad_length          | "must be inches, such as 20, 20 1/2, 3/8 or 20.25, that can be kept exactly"
   bad_extent          | "must come to above 0 and at most 10,000 inches"
+  bad_margin          | "must be from 0 to 10,000 inches"
+  bad_percent         | "must be a number from 0 to 100, with at most two decimal places"
+  bad_count           | "must be a whole number, and at least 2"
   no_target           | "needs a target, and the chart has none for this point at this stage"
   too_fine            | "is too fine a fraction to halve exactly"
   repeated_reading    | "is a measurement that's on the sheet twice"
+  repeated_row        | "is on an earlier row for this point"
+  disagrees           | "disagrees with this point's other row"
 }
 
 // `column` counts from 1, and `row_name` is the row's first cell. `heading` is as it was written,
 // or empty if the cell isn't under one.
 pub data Cell { line: Size, column: Int, row_name: Text, heading: Text, text: Text }
 
-pub type GridError = bad_cell(Cell, CellProblem) | missing_heading(Text)
+pub type GridError = bad_cell(Cell, CellProblem) | missing_heading(Text) | missing_setting(Text)
 
 pub GridError is Shown {
   fn text(self) -> Text {
@@ -34,6 +44,7 @@ pub GridError is Shown {
         "{cell.place()}: {subject} {problem.message}"
       }
       :missing_heading(name) => "the heading {name} is missing"
+      :missing_setting(name) => "the setting {name} is missing, or has no value"
     }
   }
 }
@@ -45,6 +56,10 @@ fn Cell.place(self) -> Text {
 }
 
 pub fn Cell.error(self, problem: CellProblem) -> GridError { :bad_cell(self, problem) }
+
+pub fn Cell.if_filled(self) -> Cell? {
+  if @text.is_empty() { none } else { self }
+}
 
 // What's in the cell, whatever its case.
 pub fn Cell.key(self) -> Text { unicode.name_key(@text) }
@@ -168,6 +183,8 @@ fn filled_rows(headings: Row, note_at: Size?, rows: [Row]) -> List<Row> fails Gr
 
   filled
 }
+
+pub fn Grid.has(self, column: Column<Own>) -> Bool { @positions.has(column) }
 
 pub fn Grid.cell(self, row: Row, column: Column<Own>) -> Cell {
   at = @positions.get(column) else panic("a grid has the columns that it needs")

@@ -4,13 +4,15 @@
 // Judges a measurement sheet against a size chart and prints the report, or prints an empty sheet.
 import cli
 import io
-import samples { Chart, Judgment, SampleCount, form, judge, readings_from_sheet, report }
+import samples {
+  Chart, Judgment, SampleCount, chart_from_grid, form, judge, readings_from_sheet, report,
+}
 import system
 
 // Judges sewn samples against a size chart. Exits with 0 for approve, 1 for correct or remake, and
 // 2 if the input is refused.
 data Options {
-  chart: cli.File,     // the buyer's size chart, in JSON
+  chart: cli.File,     // the buyer's size chart, in JSON, or a grid if its name ends in .csv
   sheet: cli.File?,    // the samples' measurements, in CSV
   form: SampleCount?,  // print an empty sheet for N samples of each size, and exit with 0
 } where (sheet is none) != (form is none), "give either a SHEET or --form N"
@@ -19,13 +21,22 @@ Options is cli.Cli { chart as "CHART", sheet as "SHEET", form as "--form N" }
 
 data Refusal { message: Text }
 
+fn read_text(file: cli.File) -> Text {
+  io.read_text(file.path()) catch e { fail Refusal { message: "{e}" } }
+}
+
 fn read_chart(file: cli.File) -> Chart {
+  if file.text().lower_ascii().ends_with(".csv") {
+    text = read_text(file)
+    return chart_from_grid(text) catch e { fail Refusal { message: "{file}: {e}" } }
+  }
+
   source = io.read(file.path()) catch e { fail Refusal { message: "{e}" } }
   Chart.from_json(source) catch e { fail Refusal { message: "{file}: {e}" } }
 }
 
 fn judge_sheet(chart: Chart, file: cli.File) -> Judgment {
-  text = io.read_text(file.path()) catch e { fail Refusal { message: "{e}" } }
+  text = read_text(file)
   judge(chart, readings_from_sheet(chart, text)) catch e { fail Refusal { message: "{file}: {e}" } }
 }
 

@@ -55,6 +55,32 @@ test "a sheet may be a grid" with scenarios {
   })
 }
 
+test "a chart is a grid if its name ends in .csv" with scenarios {
+  grid = """
+    style,Polo P-204
+    sizes,S,M,L,XL
+    base_size,M
+    sewing_variation,1/8
+    step_tolerance,3/8
+    max_adjustment,1
+    point,stage,basis,plus,minus,S,M,L,XL,max_shrinkage_percent
+    Chest,unwashed,flat,1/2,1/4,19 1/2,20 1/2,21 1/2,23,4
+    Chest,washed,flat,1/2,1/4,19,20,21,22 1/2
+    Body length,unwashed,straight,1/2,3/8,27 1/4,28,28 3/4,29 1/2,5
+    """
+  with_example(() => {
+    name = each("chart.csv", "CHART.CSV")
+    write_file(name, grid)
+    expect run_command("{name} sheet") == run_command("chart sheet")
+    expect run_command("{name} --form 2") == run_command("chart --form 2")
+    expect run_with("chart", grid).exit_code == 2
+
+    write_file(name, grid.replace("base_size,M", "Base_Size,38"))
+    expect run_command("{name} sheet")
+      == refused("{name}: line 3 (Base_Size), cell 2: '38' isn't one of the sizes")
+  })
+}
+
 test "a refusal says which file is wrong, and how" with scenarios {
   with_example(() => {
     expect run_command("chart x") == refused(`"x": no such file or folder`)
