@@ -52,6 +52,82 @@ lengths and criteria are all on its own basis.
 | `min_sizes` | How many sizes have to fit an error for it to count as shared (3 if left out) |
 | `min_samples` | How many samples of one size have to agree to blame its own pattern (2 if left out) |
 
+## Grids and the form
+
+A chart or a sheet may also be a grid, as a spreadsheet saves it in CSV (UTF-8). Either kind of chart
+goes with either kind of sheet, and with the form. This is the same job as above:
+
+```grid-job
+tmp/main example/chart-grid.csv --form 1
+tmp/main example/chart-grid.csv example/sheet-grid.csv
+```
+
+**A chart** is a grid if its name ends in `.csv`. This is
+[example/chart-grid.csv](example/chart-grid.csv):
+
+```chart-grid
+style,Polo P-204
+sizes,S,M,L,XL
+base_size,M
+sewing_variation,1/8
+step_tolerance,3/8
+max_adjustment,1
+point,stage,basis,plus,minus,S,M,L,XL,max_shrinkage_percent
+Chest,unwashed,flat,1/2,1/4,19 1/2,20 1/2,21 1/2,23,4
+Chest,washed,flat,1/2,-1/4,19,20,21,22 1/2,
+Body length,unwashed,straight,1/2,3/8,27 1/4,28,28 3/4,29 1/2,5
+```
+
+The settings come first, in any order, with the same names and defaults as in JSON. Each row below
+the headings has one point's target for every size at one stage, and points are reported in the order
+of their first rows. `minus` means the same with or without a minus sign. `max_shrinkage_percent`,
+`sewing_variation` and `step_tolerance` are optional columns. Fill them in on either of a point's
+rows, or on both if they agree.
+
+**The form** is an empty sheet grid. `--form N` prints one for N samples of each size, from 1 to 99,
+and exits with 0. Each point has an unwashed row, and a washed one if it has washed targets or a
+shrinkage limit. So the first command prints:
+
+```form
+point,stage,basis,S #1,M #1,L #1,XL #1
+Chest,unwashed,flat,,,,
+Chest,washed,flat,,,,
+Body length,unwashed,straight,,,,
+Body length,washed,straight,,,,
+```
+
+**A sheet** is a grid if none of its headings is `inches`. Here's that form filled in, as
+[example/sheet-grid.csv](example/sheet-grid.csv), for which the second command prints the same
+report as above:
+
+```sheet-grid
+point,stage,basis,S #1,M #1,L #1,XL #1
+Chest,unwashed,flat,-1/2,20,21 1/16,
+Chest,washed,flat,,-1/2,,
+Body length,unwashed,straight,ok,+1/8,0,
+Body length,washed,straight,,27 1/4,,
+```
+
+`M #2` is sample 2 of M, and a bare size is its sample 1. An empty column is no sample.
+
+| A cell | Means |
+|-|-|
+| empty | It wasn't measured. |
+| `ok` or `0` | It's on target. |
+| `+1/8` or `-1/2` | It's that far from the target for its size and stage, on its row's basis. |
+| any other number | It's that long. |
+
+`ok`, zero and differences are refused where that stage has no target.
+
+**A spreadsheet may drop a plus sign,** and save `+1/4` as `0.25` or `1/4`. That's read as a length
+of a quarter of an inch, and not as a difference. So format the cells as text before you fill them
+in, which also keeps fractions from turning into dates.
+
+**In both grids,** `point` is the first heading, and the others come in any order. Capitals, spaces
+around cells, empty rows and a `note` column are ignored. A row may be short, or padded with empty
+cells, and a length or a difference may end in an inch mark (`"`). Anything else that doesn't belong
+is refused, and the message gives a bad cell's line and heading.
+
 ## Using the library
 
 With this project in the folder samples, make your own beside it and add the library. It needs no
@@ -107,6 +183,9 @@ L +3/4
 XL +3/4
 Tee: CORRECT
 ```
+
+For grids, `chart_from_grid(text)` reads a chart, `readings_from_sheet(chart, text)` reads either
+kind of sheet, and `form(chart, 2)` returns the form.
 
 [example/records.stet](example/records.stet) makes the chart and readings from plain records, and
 reads the faults and causes too. [samples.stet](samples.stet) lists all that you can import,

@@ -64,15 +64,21 @@ in_factory src/main.stet
 sed 's/may run nothing/may read args/' package.stet > limits && mv limits package.stet
 stet build --dev -o factory
 
-# Both exit with $1 and say the same, once the sed script $2 has changed the example's files.
+# Both exit with $1 and say the same, for the other arguments.
+agree_on() {
+  expected=$1 ours=0 theirs=0
+  shift
+  "$PROGRAM" "$@" > ours 2>&1 || ours=$?
+  ./factory "$@" > theirs 2>&1 || theirs=$?
+  test "$ours $theirs" = "$expected $expected"
+  diff ours theirs
+}
+
+# The same, once the sed script $2 has changed the example's files.
 agree() {
   sed "$2" "$project/example/chart.json" > chart.json
   sed "$2" "$project/example/sheet.csv" > sheet.csv
-  ours=0 theirs=0
-  "$PROGRAM" chart.json sheet.csv > ours 2>&1 || ours=$?
-  ./factory chart.json sheet.csv > theirs 2>&1 || theirs=$?
-  test "$ours $theirs" = "$1 $1"
-  diff ours theirs
+  agree_on "$1" chart.json sheet.csv
 }
 
 agree 0 's|"minus": "1/4"|"minus": "1/2"|'  # approve
@@ -80,3 +86,8 @@ agree 1 ''                                  # correct
 agree 1 's|28 3/4|28|'                      # remake
 agree 2 's|"base_size": "M"|"base_size": "38"|'
 agree 2 's|^L,1,Chest|L,2,Chest|'
+
+cp "$project"/example/*-grid.csv .
+agree_on 1 chart-grid.csv sheet-grid.csv
+agree_on 0 chart-grid.csv --form 2
+agree_on 2 chart-grid.csv chart-grid.csv
