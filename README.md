@@ -54,8 +54,8 @@ lengths and criteria are all on its own basis.
 
 ## Grids and the form
 
-A chart or a sheet may also be a grid, as a spreadsheet saves it in CSV (UTF-8). Either kind of chart
-goes with either kind of sheet, and with the form. This is the same job as above:
+A chart or a sheet may also be a grid, as a spreadsheet saves it in CSV (UTF-8). Either kind of
+chart goes with either kind of sheet, and with the form. This is the same job as above:
 
 ```grid-job
 tmp/main example/chart-grid.csv --form 1
@@ -79,10 +79,10 @@ Body length,unwashed,straight,1/2,3/8,27 1/4,28,28 3/4,29 1/2,5
 ```
 
 The settings come first, in any order, with the same names and defaults as in JSON. Each row below
-the headings has one point's target for every size at one stage, and points are reported in the order
-of their first rows. `minus` means the same with or without a minus sign. `max_shrinkage_percent`,
-`sewing_variation` and `step_tolerance` are optional columns. Fill them in on either of a point's
-rows, or on both if they agree.
+the headings has one point's target for every size at one stage, and points are reported in the
+order of their first rows. `minus` means the same with or without a minus sign.
+`max_shrinkage_percent`, `sewing_variation` and `step_tolerance` are optional columns. Fill them in
+on either of a point's rows, or on both if they agree.
 
 **The form** is an empty sheet grid. `--form N` prints one for N samples of each size, from 1 to 99,
 and exits with 0. Each point has an unwashed row, and a washed one if it has washed targets or a
@@ -195,11 +195,11 @@ causes are chosen.
 
 ## How far to trust it
 
-The proofs start at the records that `Chart.new` and `judge` take, and stop at the judgment that's
-returned. They cover calls that return, so they don't rule out a crash. They take it on trust that
-the `unicode` library says which names are the same. In another project, `stet prove deps` runs the
-proofs again. A claim of your own there can't yet build on `judge`'s, since the prover gets stuck at
-`unicode.name_key`.
+Apart from a few steps in grids and the form, the proofs start at the records that `Chart.new` and
+`judge` take, and stop at the judgment that's returned. They cover calls that return, so they don't
+rule out a crash. They take it on trust that the `unicode` library says which names are the same. In
+another project, `stet prove deps` runs the proofs again. A claim of your own there can't yet build
+on `judge`'s, since the prover gets stuck at `unicode.name_key`.
 
 **Proved of every chart that's accepted:**
 - The base size is the one that's named. Its target is the base length, each step is exactly its
@@ -236,9 +236,20 @@ proofs again. A claim of your own there can't yet build on `judge`'s, since the 
   gets its neighbor's when the base size and each other sampled size is blamed, and none otherwise.
 - The verdict is that of the worst point.
 
-What adjustments would do is a forecast. It's exact before washing. After washing it takes the median
-share of a cut to be left, so a garment that shrinks more or less than that, and is forecast to be on
-a limit, could come out past it. NOTES.md says by how much, and what's done if no share was measured.
+What adjustments would do is a forecast. It's exact before washing. After washing it takes the
+median share of a cut to be left, so a garment that shrinks more or less than that, and is forecast
+to be on a limit, could come out past it. NOTES.md says by how much, and what's done if no share was
+measured.
+
+**Proved of grids and the form:**
+- The increases that are worked out from a chart's row grade back to exactly its targets.
+- A difference is added exactly to its target, whichever bases the row and the chart have, and is
+  refused if there's none. Telling it from a length, and finding its target, are only tested.
+- Below the headings, a filled cell that has no heading is refused, and a row is only dropped if it
+  has nothing but a note. A sheet's row gives each of its samples' filled cells, and no empty one.
+  Making readings of those is only tested.
+- If each garment is measured on every row that the form calls for, no measurement is missing.
+  Printing the form and reading it back are only tested.
 
 **Checked at run time:** the ranges of a chart's and a sheet's numbers, as they're read, and
 overflow, which would stop the program.
@@ -252,3 +263,8 @@ report. Grade errors are planted under good sewing, and single bad garments amon
 script runs 50,000 readings, which take under a second. The causes are likely ones, and haven't been
 compared with a real sampling room's. Another script adds the library to a new project, runs both
 callers there, and checks that it gives the same reports there as the command does.
+
+The rest of reading grids is only tested too. Generated jobs are written as grids, and have to give
+the same chart, readings and report as they do the long way. A mark in any cell but a note has to be
+refused or change what's read. A script runs the grid job above as it's shown, and another fills in
+a form of 198,000 readings, which take about 5 seconds.

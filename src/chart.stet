@@ -226,7 +226,12 @@ spec fn is_as_written(point: Point, written: PointSpec, criteria: Criteria) -> B
 }
 
 // The base size has the base length, each step is its increase, and the tolerances are the chart's.
-spec fn is_graded(targets: [Target], written: StageSpec?, size_count: Int, base_size: Int) -> Bool {
+pub spec fn is_graded(
+  targets: [Target],
+  written: StageSpec?,
+  size_count: Int,
+  base_size: Int,
+) -> Bool {
   stage = written else return targets.is_empty()
   targets.size == size_count
     and targets.get(base_size)?.length == stage.base

@@ -3,7 +3,7 @@ import csv
 import unicode
 import ./chart {
   Chart, ChartError, ChartSpec, Criteria, Name, PointSpec, Several, ShrinkageLimit, Percent,
-  StageSpec,
+  StageSpec, Target, is_graded,
 }
 import ./grid { Cell, Grid, GridError, Row, positions_of, read_grid, read_rows }
 import ./length { Change, Extent, Length, Margin }
@@ -181,4 +181,36 @@ fn read_stage(grid: Grid<ChartColumn>, row: Row, size_count: Size, base_size: Si
 fn stage_with(targets: [Extent], base_size: Size, plus: Margin, minus: Margin) -> StageSpec {
   increases = List.filled_by(targets.size - 1, step => Change(targets[step + 1] - targets[step]))
   StageSpec { base: targets[base_size], increases, plus, minus }
+}
+
+// `Chart.new` grades those increases back to just the targets that the row has.
+pub proof fn grades_back(
+  lengths: [Extent],
+  base_size: Size,
+  plus: Margin,
+  minus: Margin,
+  graded: [Target],
+) {
+  require base_size < lengths.size
+  claim if stage_with(lengths, base_size, plus, minus) returns stage
+      and is_graded(graded, stage, lengths.size, base_size) {
+    every size, length in lengths { graded.get(size) == Target { length, plus, minus } }
+  } by {
+    same_steps_keep_gap(lengths, graded, lengths.size - 1)
+  }
+}
+
+// Two runs of sizes that take the same steps are as far apart at every size as at the first.
+proof fn same_steps_keep_gap(lengths: [Extent], graded: [Target], last: Int) {
+  require 0 <= last < lengths.size and graded.size == lengths.size
+  require every size in 1..lengths.size {
+    Int(graded[size].length) - Int(graded[size - 1].length)
+      == Int(lengths[size]) - Int(lengths[size - 1])
+  }
+
+  claim every size in 0..=last {
+    Int(graded[size].length) - Int(lengths[size]) == Int(graded[0].length) - Int(lengths[0])
+  }
+
+  if last > 0 { same_steps_keep_gap(lengths, graded, last - 1) }
 }

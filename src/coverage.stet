@@ -21,7 +21,7 @@ pub Gap is Shown {
   }
 }
 
-spec fn was_measured(measures: [Measure], sample: Sample, at: Int, stage: Stage) -> Bool {
+pub spec fn was_measured(measures: [Measure], sample: Sample, at: Int, stage: Stage) -> Bool {
   any measure in measures {
     measure.sample == sample and measure.point == at and measure.stage == stage
   }

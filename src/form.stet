@@ -1,6 +1,8 @@
 // Writes an empty sheet grid for the room to fill in.
 import csv
 import ./chart { Chart, Point, Stage }
+import ./coverage { is_complete, was_measured }
+import ./sheet { Measure }
 
 pub type SampleCount = Int where 1 <= it <= 99, "must be from 1 to 99"
 
@@ -29,4 +31,16 @@ pub fn form(chart: Chart, samples_per_size: SampleCount) -> Text {
 fn stages_to_measure(point: Point) -> List<Stage> {
   needs_washing = point.has_targets(:washed) or point.max_shrinkage is not none
   if needs_washing { [:unwashed, :washed] } else { [:unwashed] }
+}
+
+// If each garment has a measurement on every row of the form, then none is missing.
+pub proof fn filled_form_is_complete(chart: Chart, measures: [Measure]) {
+  require not measures.is_empty()
+  require every at, point in chart.points {
+    every measure in measures {
+      every stage in stages_to_measure(point) { was_measured(measures, measure.sample, at, stage) }
+    }
+  }
+
+  claim is_complete(chart, measures)
 }

@@ -166,6 +166,16 @@ fn column_of<Own>(heading: Str, own_column: fn(Str) -> Own?) -> Column<Own>? {
 
 // Leaves out the rows that have only a note, and refuses a filled cell that has no heading.
 fn filled_rows(headings: Row, note_at: Size?, rows: [Row]) -> List<Row> fails GridError {
+  claim if succeeds {
+    every row in rows {
+      every at, text in row.cells {
+        if not text.is_empty() and note_at != at {
+          result.has(row) and headings.cells.get(at) is some(heading) and not heading.is_empty()
+        }
+      }
+    }
+  }
+
   var filled = List<Row>()
   for row in rows {
     var is_filled = false
@@ -193,6 +203,18 @@ pub fn Grid.cell(self, row: Row, column: Column<Own>) -> Cell {
 
 // The row's filled cells in the grid's own columns, from left to right.
 pub fn Grid.own_cells(self, row: Row) -> List<Cell> {
+  claim every cell in result {
+    not cell.text.is_empty()
+      and row.cells.get(cell.column - 1) == cell.text
+      and @headings.cells.get(cell.column - 1) == cell.heading
+  }
+
+  claim every at, text in row.cells {
+    if not text.is_empty() and @own_positions.has(at) {
+      any cell in result { cell.column == at + 1 }
+    }
+  }
+
   var cells = List<Cell>()
   for at, text in row.cells {
     if not text.is_empty() and @own_positions.has(at) {

@@ -61,9 +61,26 @@ fn basis_for(point: Point, cell: Cell) -> Basis fails GridError {
   basis
 }
 
+spec fn all_round(length: Length, basis: Basis) -> Int {
+  if basis is :flat { 2 * Int(length) } else { Int(length) }
+}
+
 // Returns the length that a filled cell stands for, and the basis that it's on.
 fn measurement(cell: Cell, row_basis: Basis, target: Target?, chart_basis: Basis) -> (Extent, Basis)
     fails GridError {
+  require (row_basis is :straight) == (chart_basis is :straight)
+
+  // A difference is exactly how far the garment is from its target, and needs one.
+  claim if succeeds and difference_in(cell) returns some(difference) {
+    target is some(wanted)
+      and all_round(result.0, result.1)
+        == all_round(wanted.length, chart_basis) + all_round(difference, row_basis)
+  }
+
+  claim if succeeds and difference_in(cell) returns none {
+    cell.length() returns written and result.0 == written and result.1 == row_basis
+  }
+
   difference = difference_in(cell) else return (cell.extent(), row_basis)
   wanted = target else fail cell.error(:no_target)
   (length, basis) = add_difference(wanted.length, chart_basis, difference, row_basis)
