@@ -137,3 +137,19 @@ test "damaged input is judged or refused" (in_chart: Bool, position: u16, new_by
     expect result.exit_code <= 2 and result.stdout.is_empty() == (result.exit_code == 2)
   })
 }
+
+const chart_grid: Str = embed "../example/chart-grid.csv"
+const sheet_grid: Str = embed "../example/sheet-grid.csv"
+
+test "a damaged grid is judged or refused" (in_chart: Bool, position: u16, new_byte: u8?)
+    with scenarios {
+  with_example(() => {
+    write_file("c.csv", if in_chart { damaged(chart_grid, position, new_byte) } else { chart_grid })
+    write_file("s.csv", if in_chart { sheet_grid } else { damaged(sheet_grid, position, new_byte) })
+    result = run_command("c.csv s.csv")
+    expect result.exit_code <= 2 and result.stdout.is_empty() == (result.exit_code == 2)
+    if result.exit_code == 2 {
+      expect ["c.csv", "s.csv"].any(file => result.stderr.starts_with("samples: {file}: "))
+    }
+  })
+}
