@@ -83,8 +83,9 @@
   filled in on both.
 - `M` and `M #1` are the same heading. A size with a `#` in its name can stand bare, unless what's
   before its last `#` is a size too.
-- A size that's named like another heading, such as Plus, can't be in a chart grid. But one that's
+- A size that's named like a needed heading, such as Plus, can't be in a chart grid. One that's
   named like an optional heading, such as Note, takes that heading for itself.
 - In a chart grid, a setting with no value counts as left out, and a gap among the sizes is refused.
   A target is always a length, even with a plus sign. A point is spelled as on its first row, and
   its rows agree if their numbers are equal, however they're written.
+- A shrinkage limit in a grid is a plain number, as in JSON, so `4%` is refused.

@@ -28,11 +28,12 @@ that's left alone hasn't been shown to be right.** A room that needs to know sho
 
 This prints a report that begins `Polo P-204: CORRECT`, since every chest is about 1/2 inch small,
 and gives each size's adjustment. The exit code is 0 for approve, 1 for correct or remake, 2 if the
-input is refused, and 3 if the report couldn't be written.
+input is refused, and 3 if the output couldn't be written.
 
 Write a length as `20 1/2`, `20-1/2`, `20½`, `20.5` or `২০ ১/২`. Every half down to 1/256, every
 denominator up to 16 and four decimal places are kept exactly, up to 10,000 inches. A length that
-would have to be rounded is refused.
+would have to be rounded is refused. These are the long ways to write a sheet and a chart, and
+[grids](#grids-and-the-form) are the short ones.
 
 **The sheet** is CSV, like [example/sheet.csv](example/sheet.csv), with a row for each reading. Its
 `stage` is `unwashed` or `washed`. Its `basis` is `flat` (across), `full` (all the way round, which
