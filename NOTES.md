@@ -1,12 +1,13 @@
 # Notes
 
 ## Open questions
-- Should the form protect a name that a spreadsheet would run as a formula, such as a buyer's point
-  that begins with `=`? For now names are printed just as the chart has them, since the form may
-  only quote cells, and has to read back.
+- When the nearest whole number of units wouldn't clear every fault, or is over `max_adjustment`,
+  should the next nearest be offered if it would do? For now it isn't, since the ticket says
+  "nearest". The point is remade, or gets no advice, which keeps rules 6 and 9.
 
 ## Rules that must always hold
-1. A fraction of an inch is never rounded. A measurement on its limit passes, and one past it fails.
+1. A fraction of an inch is never rounded, but for an amount to cut when the chart has an
+   `adjustment_unit`. A measurement on its limit passes, and one past it fails.
 2. A flat width is never compared with a full circumference until one has been converted.
 3. A washed measurement is never judged against an unwashed target.
 4. Samples are never approved when a larger size measures smaller where it should grow, even if
@@ -26,6 +27,10 @@
 13. In a grid, no filled cell but a note is ever ignored, and an empty cell is never taken as on
     target.
 14. A form that's completely filled in is never refused for a missing measurement.
+15. With `adjustment_unit`, every amount that I'm told to add to a pattern, or take from it, is a
+    whole number of units.
+16. A chart without `adjustment_unit` gets exact adjustments, and a report that says nothing of
+    marking.
 
 ## Other rules
 - Names match whatever their case. A sample is known by its size and its label together.
@@ -59,9 +64,10 @@
 - The pattern is judged from unwashed measurements. If a point has only washed targets, it's judged
   from the samples that are known to have shrunk within the limit and like the others, and its
   adjustments are scaled up exactly by their median shrinkage.
-- The forecast behind "correct" moves a size's unwashed measurements by the exact cut. Its washed
-  ones move by the cut less the median shrinkage of the garments that are within the limit. If there
-  are none, it goes by the base size's two targets, and without both of those, by the whole cut.
+- The forecast behind "correct" moves a size's unwashed measurements by the cut that's given. Its
+  washed ones move by the cut less the median shrinkage of the garments that are within the limit.
+  If there are none, it goes by the base size's two targets, and without both of those, by the whole
+  cut.
 - The forecast uses that median, and not each garment's own shrinkage. One that shrinks 2% more than
   the median would end 1/50 inch short on a cut of 1.
 - The forecast is compared exactly, with no margin. Samples that went from 19 to 18 1/4 and get +1
@@ -73,7 +79,17 @@
   be told.
 - A shared error within the tolerances is approved, with advice.
 - Approved samples get no advice that would make them fail. If it would be over the largest
-  adjustment allowed, the report gives the pattern error, and says why it advises no adjustment.
+  adjustment allowed, the report gives the pattern error, and says why it advises no adjustment. It
+  does the same if only rounding to `adjustment_unit` would make them fail. If even the exact advice
+  would, the report gives neither the error nor any advice, whatever the unit.
+- Rounding can also turn a remake into "correct", if it brings a cut within `max_adjustment`, or
+  happens to clear a fault that the exact cut would leave.
+- A fault that only rounding would leave is never put down to sewing or shrinkage. Those causes are
+  found with the pattern's errors taken out exactly, and are left out if the amounts given clear
+  every fault.
+- Each size is rounded by itself, so a step between sizes may end up to a unit from where the exact
+  cuts would leave it. The forecast checks that only between sampled sizes.
+- An `adjustment_unit` that's `null` in JSON counts as left out.
 - A chart's name may end in `.csv` in any case. A sheet with the heading `Inches` isn't a grid, and
   is refused, since a row for each reading needs its headings in lower case.
 - In a grid, an inch mark needn't be in a quoted cell. A row that has only a note is empty. A line
