@@ -97,7 +97,11 @@ Body length,unwashed,straight,,,,
 Body length,washed,straight,,,,
 ```
 
-**A sheet** is a grid if none of its headings is `inches`. Here's that form filled in, as
+**A spreadsheet may run a name as a formula.** The form keeps every name just as the chart has it,
+even one that begins with `=`, `+`, `-` or `@`. So look over the sizes and points in someone else's
+chart before you open its form, or import the form's columns as text.
+
+**A sheet** is a grid if none of its headings is `inches`. Here's the form above filled in, as
 [example/sheet-grid.csv](example/sheet-grid.csv), for which the second command prints the same
 report as above:
 
