@@ -1,15 +1,15 @@
 // Turns one point's pattern errors into adjustments.
 import ./chart { Chart, Point, has_every_size, has_one_tolerance, targets_at }
 import ./faults { deviation }
-import ./length { Fraction, Length, ticks_per_inch }
+import ./length { Fraction, is_ticks }
 import ./pattern { BaseError, Deviation, PatternError, Search }
 import ./sheet { Measure }
-import ./unsampled { are_carried, with_assumed_errors }
+import ./unsampled { are_carried, error_in, with_assumed_errors }
 import ./wash { Share, Shrinkage, shrank_within_limit }
 
 // `change` is what the finished garment should gain, on the chart's basis, at the point's first
 // stage with targets. `to_cut` is what to add to the pattern, which is more if the wash takes some.
-pub data Adjustment { change: Length, to_cut: Fraction }
+pub data Adjustment { change: Fraction, to_cut: Fraction }
 
 // The point is one that a chart could have, and the measures have its targets.
 pub spec fn belong_together(chart: Chart, point: Point, measures: [Measure]) -> Bool {
@@ -142,13 +142,18 @@ fn shows_pattern(point: Point, shrinkage: Shrinkage, measure: Measure) -> Bool {
 
 // The cut is exactly the change. With only washed targets, it's exactly what leaves the change.
 pub spec fn cut_gives_change(point: Point, adjustment: Adjustment, kept: Share) -> Bool {
-  cut = adjustment.to_cut.numerator * ticks_per_inch
-  change = Int(adjustment.change) * adjustment.to_cut.denominator
+  cut = adjustment.to_cut.numerator * adjustment.change.denominator
+  change = adjustment.change.numerator * adjustment.to_cut.denominator
   if point.unwashed.is_empty() {
     cut * Int(kept.after) == change * Int(kept.before)
   } else {
     cut == change
   }
+}
+
+// Each size changes by exactly as much as the errors leave it off.
+pub spec fn undo_errors(adjustments: [Adjustment], errors: [PatternError]) -> Bool {
+  every size, adjustment in adjustments { is_ticks(adjustment.change, -error_in(errors, size)) }
 }
 
 // Returns an adjustment for every size of the chart, sampled or not.
@@ -159,13 +164,10 @@ pub fn adjustments_for(
   kept: Share,
 ) -> List<Adjustment> {
   claim result.size == chart.sizes.size
-  claim every size, adjustment in result {
-    Int(adjustment.change) == -errors.sum(error => Int(error.at(size)))
-  }
-
-  claim every a in result {
-    every b in result {
-      if a.change == b.change { a == b }
+  claim undo_errors(result, errors)
+  claim every a in 0..result.size {
+    every b in 0..result.size {
+      if error_in(errors, a) == error_in(errors, b) { result[a] == result[b] }
     }
   }
 
@@ -177,10 +179,10 @@ pub fn adjustments_for(
   List.filled_by(chart.sizes.size, size => {
     change = -errors.sum(error => error.at(size))
     to_cut = match point.first_stage() {
-      :unwashed => Fraction.new(Int(change), ticks_per_inch)
+      :unwashed => change.as_fraction()
       :washed => kept.allow_for(change)
     }
 
-    Adjustment { change, to_cut }
+    Adjustment { change: change.as_fraction(), to_cut }
   })
 }

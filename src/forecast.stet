@@ -1,15 +1,18 @@
 // Forecasts what one point's adjustments would do to its samples.
-import ./adjustments { Adjustment, cut_gives_change }
+import ./adjustments { Adjustment, cut_gives_change, undo_errors }
 import ./chart { Point, Stage }
 import ./faults {
   SizePair, all_in_order, all_steps_right, deviation, find_pairs, find_steps, is_growth, is_step,
   should_grow,
 }
 import ./length { Fraction, Length, ticks_per_inch }
+import ./pattern { PatternError }
 import ./sheet { Measure }
+import ./unsampled { error_in }
 import ./wash { Share, product }
 
-// The same samples, each moved by its size's change, and the faults that they'd be left with.
+// The same samples with the pattern's errors taken out, and the faults that the adjustments would
+// leave in them.
 pub data Forecast {
   measures: List<Measure>,
   out_of_tolerance: List<Measure>,
@@ -17,13 +20,9 @@ pub data Forecast {
   wrong_steps: List<SizePair>,
 }
 
-spec fn change_of(measure: Measure, adjustments: [Adjustment]) -> Int {
-  Int(adjustments.get(measure.sample.size)?.change else 0)
-}
-
-// What a sample would measure at the point's first stage with targets, in ticks.
-pub spec fn changed(measure: Measure, adjustments: [Adjustment]) -> Int {
-  Int(measure.length) + change_of(measure, adjustments)
+// What a sample would measure at the point's first stage with targets, if the pattern were true.
+pub spec fn without_errors(measure: Measure, errors: [PatternError]) -> Int {
+  Int(measure.length) - error_in(errors, measure.sample.size)
 }
 
 // An exact number of ticks.
@@ -126,22 +125,24 @@ pub spec fn would_be_in_order(
 internal fn forecast(
   point: Point,
   measures: [Measure],
+  errors: [PatternError],
   adjustments: [Adjustment],
   kept: Share,
 ) -> Forecast {
-  proved require every adjustment in adjustments { cut_gives_change(point, adjustment, kept) }
   claim result.out_of_tolerance.is_empty() == would_fit(measures, adjustments, kept)
   claim result.reversals.is_empty() == would_be_in_order(point, measures, adjustments, kept)
   claim result.wrong_steps.is_empty() == would_step_right(point, measures, adjustments, kept)
 
   // The moved lengths can't show the faults, since a gain may be too fine a fraction to be a
   // Length.
-  outlook = Outlook { point, adjustments, kept }
-  adjusted = measures.map(measure => outlook.moved(measure))
+  parts_per_inch = product(kept.after, Length(ticks_per_inch))
+  cuts = adjustments.map(adjustment => adjustment.to_cut.in_parts(parts_per_inch))
+  outlook = Outlook { point, adjustments, kept, cuts }
+  adjusted = measures.map(measure => moved(measure, errors))
   Forecast {
     out_of_tolerance: measures
       .filter(measure => not outlook.is_within(measure))
-      .map(measure => outlook.moved(measure)),
+      .map(measure => moved(measure, errors)),
     reversals: find_pairs(
       adjusted,
       (from, to) => outlook.is_reversed(measures[from], measures[to]),
@@ -151,14 +152,22 @@ internal fn forecast(
   }
 }
 
-type Outlook { point: read Point, adjustments: [Adjustment], kept: Share }
-  claim every adjustment in @adjustments { cut_gives_change(@point, adjustment, @kept) }
-
-fn Outlook.change(self, measure: Measure) -> Length { @adjustments[measure.sample.size].change }
-
-fn Outlook.moved(self, measure: Measure) -> Measure {
-  Measure { ..measure, length: measure.length + @change(measure) }
+fn moved(measure: Measure, errors: [PatternError]) -> Measure {
+  Measure { ..measure, length: measure.length - errors.sum(error => error.at(measure.sample.size)) }
 }
+
+// `cuts` has each size's cut as a whole number of parts. A tick has `kept.after` of them before
+// washing, and since they shrink, `kept.before` of them afterward.
+type Outlook { point: read Point, adjustments: [Adjustment], kept: Share, cuts: List<i128> }
+  claim @cuts.size == @adjustments.size and every size, adjustment in @adjustments {
+    is_in_parts(adjustment.to_cut, @cuts[size], @kept)
+  }
+
+spec fn is_in_parts(cut: Fraction, parts: Int, kept: Share) -> Bool {
+  parts * cut.denominator == cut.numerator * ticks_per_inch * Int(kept.after)
+}
+
+fn Outlook.cut(self, measure: Measure) -> i128 { @cuts[measure.sample.size] }
 
 fn Outlook.is_within(self, measure: Measure) -> Bool {
   claim result == would_be_within(measure, @adjustments, @kept)
@@ -203,8 +212,8 @@ fn Outlook.is_wrong_step(self, smaller: Measure, larger: Measure) -> Bool {
 fn Outlook.against(self, measure: Measure, length: Length) -> i128 {
   claim have_same_sign(result, against(measure, Int(length), @adjustments, @kept))
 
-  proof length_by_change(@point, measure, Int(length), @adjustments, @kept)
-  @excess(measure.stage, measure.length - length, @change(measure))
+  proof length_by_parts(measure, Int(length), @adjustments, @kept, @cut(measure))
+  @excess(measure.stage, measure.length - length, @cut(measure))
 }
 
 fn Outlook.step_against(self, a: Measure, b: Measure, step: Length) -> i128 {
@@ -212,92 +221,83 @@ fn Outlook.step_against(self, a: Measure, b: Measure, step: Length) -> i128 {
     have_same_sign(result, step_against(a, b, Int(step), @adjustments, @kept))
   }
 
-  proof step_by_change(@point, a, b, Int(step), @adjustments, @kept)
-  @excess(b.stage, b.length - a.length - step, @change(b) - @change(a))
+  proof step_by_parts(a, b, Int(step), @adjustments, @kept, (@cut(a), @cut(b)))
+  @excess(b.stage, b.length - a.length - step, @cut(b) - @cut(a))
 }
 
-// This has the sign of `lead` plus what `change` comes to at this stage.
-fn Outlook.excess(self, stage: Stage, lead: Length, change: Length) -> i128 {
-  if stage == @point.first_stage() { return Int(lead + change) }
-  match stage {
-    :washed => product(lead, @kept.before) + product(change, @kept.after)
-    :unwashed => product(lead, @kept.after) + product(change, @kept.before)
-  }
+// This has the sign of `lead` plus what `parts` come to at this stage.
+fn Outlook.excess(self, stage: Stage, lead: Length, parts: i128) -> i128 {
+  product(lead, if stage is :washed { @kept.before } else { @kept.after }) + parts
 }
 
 spec fn have_same_sign(a: Int, b: Int) -> Bool { (a < 0) == (b < 0) and (a > 0) == (b > 0) }
 
-// What a garment gains at this stage, for each tick of its size's change.
-spec fn rate(point: Point, stage: Stage, kept: Share) -> Ratio {
-  match (stage, point.unwashed.is_empty()) {
-    (:washed, false) => Ratio { top: Int(kept.after), bottom: Int(kept.before) }
-    (:unwashed, true) => Ratio { top: Int(kept.before), bottom: Int(kept.after) }
-    else => Ratio { top: 1, bottom: 1 }
-  }
+spec fn parts_per_tick(stage: Stage, kept: Share) -> Int {
+  Int(if stage is :washed { kept.before } else { kept.after })
 }
 
-// This has the sign of `lead + change * scale`.
-spec fn scaled(lead: Int, change: Int, scale: Ratio) -> Int {
-  lead * scale.bottom + change * scale.top
+spec fn comes_to(parts: Int, gained: Ratio, per_tick: Int) -> Bool {
+  gained.bottom > 0 and gained.top * per_tick == parts * gained.bottom
 }
 
-spec fn comes_to(change: Int, gained: Ratio, scale: Ratio) -> Bool {
-  gained.bottom > 0 and gained.top * scale.bottom == change * scale.top * gained.bottom
+spec fn has_cut(measure: Measure, adjustments: [Adjustment], parts: Int, kept: Share) -> Bool {
+  adjustments.get(measure.sample.size) is some(adjustment)
+    and is_in_parts(adjustment.to_cut, parts, kept)
 }
 
-// Two gains can be compared by their changes, since both have the same rate.
-proof fn excess_scales(lead: Int, plus: (Ratio, Int), minus: (Ratio, Int), scale: Ratio) {
-  require scale.bottom > 0 and comes_to(plus.1, plus.0, scale) and comes_to(minus.1, minus.0, scale)
+// Two gains can be compared by their parts, since those are all the same size.
+proof fn excess_scales(lead: Int, plus: (Ratio, Int), minus: (Ratio, Int), per_tick: Int) {
+  require per_tick > 0
+    and comes_to(plus.1, plus.0, per_tick)
+    and comes_to(minus.1, minus.0, per_tick)
 
-  (by_gain, by_change) = (excess(lead, plus.0, minus.0), scaled(lead, plus.1 - minus.1, scale))
-  claim have_same_sign(by_change, by_gain)
+  (by_gain, by_parts) = (excess(lead, plus.0, minus.0), lead * per_tick + plus.1 - minus.1)
+  claim have_same_sign(by_parts, by_gain)
 
-  prove by_gain * scale.bottom == by_change * (plus.0.bottom * minus.0.bottom)
+  prove by_gain * per_tick == by_parts * (plus.0.bottom * minus.0.bottom)
 }
 
-proof fn length_by_change(
-  point: Point,
+proof fn length_by_parts(
   measure: Measure,
   length: Int,
   adjustments: [Adjustment],
   kept: Share,
+  parts: Int,
 ) {
-  require every adjustment in adjustments { cut_gives_change(point, adjustment, kept) }
+  require has_cut(measure, adjustments, parts, kept)
 
-  (lead, change) = (Int(measure.length) - length, change_of(measure, adjustments))
-  scale = rate(point, measure.stage, kept)
-  claim have_same_sign(scaled(lead, change, scale), against(measure, length, adjustments, kept))
+  (lead, per_tick) = (Int(measure.length) - length, parts_per_tick(measure.stage, kept))
+  claim have_same_sign(lead * per_tick + parts, against(measure, length, adjustments, kept))
 
   excess_scales(
     lead,
-    (gain_of(measure, adjustments, kept), change),
+    (gain_of(measure, adjustments, kept), parts),
     (Ratio { top: 0, bottom: 1 }, 0),
-    scale,
+    per_tick,
   )
 }
 
-proof fn step_by_change(
-  point: Point,
+proof fn step_by_parts(
   a: Measure,
   b: Measure,
   step: Int,
   adjustments: [Adjustment],
   kept: Share,
+  parts: (Int, Int),
 ) {
-  require every adjustment in adjustments { cut_gives_change(point, adjustment, kept) }
+  require has_cut(a, adjustments, parts.0, kept) and has_cut(b, adjustments, parts.1, kept)
 
-  (lead, scale) = (Int(b.length) - Int(a.length) - step, rate(point, b.stage, kept))
-  (for_a, for_b) = (change_of(a, adjustments), change_of(b, adjustments))
+  (lead, per_tick) = (Int(b.length) - Int(a.length) - step, parts_per_tick(b.stage, kept))
   claim if a.stage == b.stage {
-    have_same_sign(scaled(lead, for_b - for_a, scale), step_against(a, b, step, adjustments, kept))
+    have_same_sign(lead * per_tick + parts.1 - parts.0, step_against(a, b, step, adjustments, kept))
   }
 
   if a.stage == b.stage {
     excess_scales(
       lead,
-      (gain_of(b, adjustments, kept), for_b),
-      (gain_of(a, adjustments, kept), for_a),
-      scale,
+      (gain_of(b, adjustments, kept), parts.1),
+      (gain_of(a, adjustments, kept), parts.0),
+      per_tick,
     )
   }
 }
@@ -309,9 +309,10 @@ pub proof fn one_change_keeps_steps(
   adjustments: [Adjustment],
   kept: Share,
 ) {
-  require every adjustment in adjustments { cut_gives_change(point, adjustment, kept) }
   require every a in measures {
-    every b in measures { change_of(a, adjustments) == change_of(b, adjustments) }
+    every b in measures {
+      adjustments.get(a.sample.size) == adjustments.get(b.sample.size)
+    }
   }
 
   claim if all_steps_right(point, measures) { would_step_right(point, measures, adjustments, kept) }
@@ -328,8 +329,6 @@ pub proof fn one_change_keeps_steps(
         }
       }
     }
-  } by {
-    step_by_change(point, a, b, step, adjustments, kept)
   }
 }
 
@@ -337,15 +336,19 @@ pub proof fn one_change_keeps_steps(
 pub proof fn changed_lengths_fit(
   point: Point,
   measures: [Measure],
+  errors: [PatternError],
   adjustments: [Adjustment],
   kept: Share,
 ) {
   require every adjustment in adjustments { cut_gives_change(point, adjustment, kept) }
+  require undo_errors(adjustments, errors)
   require every measure in measures {
-    (change_of(measure, adjustments) == 0
-        or (measure.stage is :unwashed and not point.unwashed.is_empty()))
+    measure.sample.size < adjustments.size
+      and (errors.is_empty() or (measure.stage is :unwashed and not point.unwashed.is_empty()))
       and if measure.target is some(target) {
-        -Int(target.minus) <= changed(measure, adjustments) - Int(target.length) <= Int(target.plus)
+        -Int(target.minus)
+          <= without_errors(measure, errors) - Int(target.length)
+          <= Int(target.plus)
       }
   }
 

@@ -112,7 +112,7 @@ fn judge_point(chart: Chart, point: Point, take measures: List<Measure>) -> Find
   pattern_errors = find_pattern_errors(chart, point, measures)
   kept = share_kept(point, chart.base_size, measures)
   adjustments = adjustments_for(chart, point, pattern_errors, kept)
-  adjusted = forecast(point, measures, adjustments, kept)
+  adjusted = forecast(point, measures, pattern_errors, adjustments, kept)
   remaining = Faults {
     out_of_tolerance: adjusted.out_of_tolerance,
     reversals: adjusted.reversals,
@@ -125,14 +125,14 @@ fn judge_point(chart: Chart, point: Point, take measures: List<Measure>) -> Find
   proof if shows_plain_error(chart, point, measures)
       and every measure in measures { measure.stage is :unwashed } {
     one_change_keeps_steps(point, measures, adjustments, kept)
-    changed_lengths_fit(point, measures, adjustments, kept)
+    changed_lengths_fit(point, measures, pattern_errors, adjustments, kept)
   }
 
   // Samples that pass get no advice that would make them fail, or would call for new ones.
   if faults.is_empty() and (not remaining.is_empty() or is_too_far(point, adjustments)) {
     unadjusted = adjustments_for(chart, point, [], kept)
     proof one_change_keeps_steps(point, measures, unadjusted, kept)
-    proof changed_lengths_fit(point, measures, unadjusted, kept)
+    proof changed_lengths_fit(point, measures, [], unadjusted, kept)
     return Finding {
       reason,
       measures,

@@ -15,7 +15,7 @@ pub Length is Shown, FromText {
   is_number = true
   misfit = "must be inches, such as 20, 20 1/2, 3/8 or 20.25, that can be kept exactly"
 
-  fn text(self) -> Text { Fraction.new(Int(self), ticks_per_inch).text() }
+  fn text(self) -> Text { @as_fraction().text() }
   fn read(text: Str) -> Length? { parse(text) }
 }
 
@@ -71,6 +71,22 @@ pub fn Fraction.new(numerator: i128, denominator: i128) -> Fraction {
   prove numerator / divisor == top.0 and denominator / divisor == bottom.0
   Fraction { numerator: numerator / divisor, denominator: denominator / divisor }
 }
+
+pub fn Length.as_fraction(self) -> Fraction { Fraction.new(Int(self), ticks_per_inch) }
+
+pub spec fn is_ticks(fraction: Fraction, ticks: Int) -> Bool {
+  fraction.numerator * ticks_per_inch == ticks * fraction.denominator
+}
+
+// How many parts this is, with `per_inch` of them to an inch. It has to be a whole number of them.
+pub fn Fraction.in_parts(self, per_inch: i128) -> i128 {
+  require per_inch % @denominator == 0
+  claim result * @denominator == @numerator * per_inch
+
+  @numerator * (per_inch / @denominator)
+}
+
+pub fn Fraction.is_zero(self) -> Bool { @numerator == 0 }
 
 pub fn Fraction.scaled(self, times: Int, over: Int) -> Fraction {
   claim result.numerator * @denominator * over == @numerator * times * result.denominator

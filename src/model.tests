@@ -6,7 +6,7 @@ import ./faults { SizePair }
 import ./fixtures { chart_of, inch }
 import ./jobs { Flaws, Job, JobPoint, Row, each_job, job_from, size_names }
 import ./judge { Finding, Judgment, Reason, Verdict, judge }
-import ./length { Extent, Margin, ticks_per_inch }
+import ./length { Extent, Fraction, Margin }
 import ./pattern { PatternError }
 import ./plain { Ratio, Sewn, as_measured }
 import ./report { report }
@@ -106,6 +106,10 @@ fn read_cut(written: Str) -> Ratio {
   total
 }
 
+fn in_eighths(inches: Fraction) -> Ratio {
+  Ratio { top: inches.numerator * 8, bottom: inches.denominator }
+}
+
 fn number(digits: Str) -> Int { digits.to_int() else panic("a cut is written in digits") }
 
 // The cells after the size's name, in its row of a point's table of adjustments.
@@ -147,7 +151,7 @@ test "a report's cuts agree in both bases, and with what's left after washing" (
   for at, section in sections(job) {
     point = job.points[at]
     for size, cut in printed_cuts(job, point, section) {
-      change = Ratio { top: Int(findings[at].adjustments[size].change) * 8, bottom: ticks_per_inch }
+      change = in_eighths(findings[at].adjustments[size].change)
       gain = if point.unwashed is none { cut.times(plain.share_of_cut_left(point)) } else { cut }
       expect gain.equals(change)
       cells = printed_row(section, size) else continue
@@ -219,7 +223,7 @@ test "a true pattern isn't altered for one botched sample, or for the wash" (see
 
   for at, finding in judged(job).findings {
     if job.points[at].unwashed is none { continue }
-    expect finding.adjustments.all(adjustment => adjustment.change == 0)
+    expect finding.adjustments.all(adjustment => adjustment.change.numerator == 0)
   }
 }
 
@@ -294,7 +298,8 @@ test "an error in every size or every increase is found, and undone exactly" (se
     strays = shown.count(size => (offset + slope * (size - point.base_size)).abs() > 4)
     if shown.size < max(job.min_sizes, 3) or strays < 2 { continue }
     for size, adjustment in finding.adjustments {
-      expect adjustment.change == inch("-1/8") * (offset + slope * (size - point.base_size))
+      error = offset + slope * (size - point.base_size)
+      expect in_eighths(adjustment.change).equals(Ratio { top: -error })
     }
 
     if slope != 0 { continue }
@@ -431,7 +436,7 @@ test "an unsampled size is cut like a sampled one just when each of those is bla
     for size, adjustment in finding.adjustments {
       if sampled.has(size) or is_covered { continue }
       if not is_each_blamed(point, finding) {
-        expect adjustment.change == 0 and cuts[size].top == 0
+        expect adjustment.change.numerator == 0 and cuts[size].top == 0
         continue
       }
 

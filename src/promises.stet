@@ -1,8 +1,10 @@
 // What a finding promises. `judge` claims each of these for every point.
-import ./adjustments { Adjustment, casts_doubt, cut_gives_change, is_well_sewn, shows_plain_error }
+import ./adjustments {
+  Adjustment, casts_doubt, cut_gives_change, is_well_sewn, shows_plain_error, undo_errors,
+}
 import ./chart { Chart, Point }
 import ./faults { all_in_order, all_steps_right, all_within_tolerance, none_over_shrunk }
-import ./forecast { changed, would_be_in_order, would_fit, would_step_right }
+import ./forecast { without_errors, would_be_in_order, would_fit, would_step_right }
 import ./judge { Finding }
 import ./length { ticks_per_inch }
 import ./sheet { Measure }
@@ -126,11 +128,12 @@ pub spec fn spares_pattern(point: Point, finding: Finding) -> Bool {
 pub spec fn undoes_plain_error(chart: Chart, point: Point, finding: Finding) -> Bool {
   measures = finding.measures
   if shows_plain_error(chart, point, measures) and finding.reason.verdict is not :approve {
-    every measure in measures {
-      if measure.stage is :unwashed {
-        is_well_sewn(point, measure, changed(measure, finding.adjustments))
+    undo_errors(finding.adjustments, finding.pattern_errors)
+      and every measure in measures {
+        if measure.stage is :unwashed {
+          is_well_sewn(point, measure, without_errors(measure, finding.pattern_errors))
+        }
       }
-    }
       and if finding.reason is :not_in_pattern {
         not all_steps_right(point, measures) or any measure in measures { measure.stage is :washed }
       }

@@ -143,7 +143,7 @@ fn adjustment_table(chart: Chart, point: Point, finding: Finding) -> List<Text> 
   is_washed = point.first_stage() is :washed
   var rows = List<List<Text>>()
   for size, adjustment in finding.adjustments {
-    if adjustment.change == 0 { continue }
+    if adjustment.to_cut.is_zero() { continue }
     var row: List<Text> = [chart.sizes[size]]
     row += match point.basis {
       :flat => [adjustment.to_cut.signed(), adjustment.to_cut.scaled(2, 1).signed()]

@@ -25,7 +25,7 @@ pub spec fn is_each_blamed(chart: Chart, measures: [Measure], errors: [PatternEr
 }
 
 // How much too large the errors make this size's pattern, in ticks.
-spec fn error_in(errors: [PatternError], size: Size) -> Int {
+pub spec fn error_in(errors: [PatternError], size: Size) -> Int {
   errors.sum(error => Int(error.at(size)))
 }
 
