@@ -114,4 +114,5 @@ pub type AssumedError = pattern.AssumedError
 pub type Blame = causes.Blame
 pub type Cause = causes.Cause
 pub type Adjustment = adjustments.Adjustment
+pub type Withheld = judging.Withheld
 pub type Share = wash.Share

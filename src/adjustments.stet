@@ -1,11 +1,11 @@
 // Turns one point's pattern errors into adjustments.
 import ./chart { Chart, Point, has_every_size, has_one_tolerance, targets_at }
 import ./faults { deviation }
-import ./length { Fraction, is_ticks }
+import ./length { Fraction, Length, is_ticks, ticks_per_inch }
 import ./pattern { BaseError, Deviation, PatternError, Search }
 import ./sheet { Measure }
 import ./unsampled { are_carried, error_in, with_assumed_errors }
-import ./wash { Share, Shrinkage, shrank_within_limit }
+import ./wash { Share, Shrinkage, product, shrank_within_limit }
 
 // `change` is what the finished garment should gain, on the chart's basis, at the point's first
 // stage with targets. `to_cut` is what to add to the pattern, which is more if the wash takes some.
@@ -156,7 +156,7 @@ pub spec fn undo_errors(adjustments: [Adjustment], errors: [PatternError]) -> Bo
   every size, adjustment in adjustments { is_ticks(adjustment.change, -error_in(errors, size)) }
 }
 
-// Returns an adjustment for every size of the chart, sampled or not.
+// Returns an exact adjustment for every size of the chart, sampled or not.
 pub fn adjustments_for(
   chart: Chart,
   point: Point,
@@ -185,4 +185,19 @@ pub fn adjustments_for(
 
     Adjustment { change: change.as_fraction(), to_cut }
   })
+}
+
+// The nearest adjustment that can be marked, with just what its own cut should leave.
+pub fn Adjustment.as_marked(self, point: Point, kept: Share) -> Adjustment {
+  unit = point.criteria.adjustment_unit else return self
+
+  // A pattern is marked flat, so a unit there is two all the way round.
+  ticks = @to_cut.nearest_multiple(if point.basis is :full { unit * 2 } else { unit })
+  to_cut = Fraction.new(ticks, ticks_per_inch)
+  change = match point.first_stage() {
+    :unwashed => to_cut
+    :washed => Fraction.new(ticks * Int(kept.after), product(kept.before, Length(ticks_per_inch)))
+  }
+
+  Adjustment { change, to_cut }
 }

@@ -27,6 +27,8 @@ pub data Criteria {
   min_sizes: Several = 3,
   // How many samples of one size have to agree before that size's own pattern is blamed.
   min_samples: Several = 2,
+  // The finest amount that the room marks on a flat pattern. Without it, adjustments are exact.
+  adjustment_unit: Extent? = none,
 }
 
 pub data ChartSpec {
@@ -221,6 +223,7 @@ spec fn is_as_written(point: Point, written: PointSpec, criteria: Criteria) -> B
     and point.criteria.sewing_variation == (written.sewing_variation else criteria.sewing_variation)
     and point.criteria.step_tolerance == (written.step_tolerance else criteria.step_tolerance)
     and point.criteria.max_adjustment == criteria.max_adjustment
+    and point.criteria.adjustment_unit == criteria.adjustment_unit
     and point.criteria.min_sizes == criteria.min_sizes
     and point.criteria.min_samples == criteria.min_samples
 }

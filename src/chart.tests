@@ -55,3 +55,19 @@ test "a misspelled field or a negative tolerance is refused" {
     ..,
   }
 }
+
+fn with_unit(unit: Str) -> Text {
+  one_size_json.replace(`"max_adjustment"`, `"adjustment_unit": ` + unit + `, "max_adjustment"`)
+}
+
+test "an adjustment unit may be given, or left out" {
+  expect Chart.from_json(with_unit(each(`"1/8"`, "0.125"))).points[0].criteria.adjustment_unit
+    == Extent(inch("1/8"))
+  expect Chart.from_json(one_size_json).points[0].criteria.adjustment_unit is none
+  expect Chart.from_json(with_unit("null")) == Chart.from_json(one_size_json)
+}
+
+test "an adjustment unit that isn't a length above 0 is refused" {
+  unit = each("0", `"0"`, `"-1/8"`, `""`, `"fine"`, `"1/17"`, "true", "[1]")
+  expect Chart.from_json(with_unit(unit)) fails json.Error { path: "criteria.adjustment_unit", .. }
+}

@@ -28,9 +28,15 @@ pub table Reason | verdict: Verdict | text: Str {
   adjustable     | :correct         | "adjusting the pattern would clear every fault"
 }
 
+// Why approved samples get no advice for the pattern errors that they show.
+pub table Withheld | text: Str {
+  over_limit       | "they'd be more than the largest adjustment allowed"
+}
+
 // What was found at one point of measure. An approved point may still have pattern errors, as
 // advice. `adjustments` has one for each size of the chart, which is zero if that size needs none,
-// or if the advice would be over the limit. `kept` is how much of a cut the wash should leave.
+// or too little to mark, or if the advice is `withheld`. `kept` is how much of a cut the wash
+// should leave.
 pub data Finding {
   reason: Reason,
   measures: List<Measure>,
@@ -39,6 +45,7 @@ pub data Finding {
   adjustments: List<Adjustment>,
   kept: Share,
   other_causes: List<Blame>,
+  withheld: Withheld? = none,
 }
 
 // `measures` are in the order of the readings, and `findings` in that of the chart's points.
@@ -111,7 +118,8 @@ fn judge_point(chart: Chart, point: Point, take measures: List<Measure>) -> Find
   faults = find_faults(point, measures)
   pattern_errors = find_pattern_errors(chart, point, measures)
   kept = share_kept(point, chart.base_size, measures)
-  adjustments = adjustments_for(chart, point, pattern_errors, kept)
+  exact = adjustments_for(chart, point, pattern_errors, kept)
+  adjustments = exact.map(adjustment => adjustment.as_marked(point, kept))
   adjusted = forecast(point, measures, pattern_errors, adjustments, kept)
   remaining = Faults {
     out_of_tolerance: adjusted.out_of_tolerance,
@@ -141,6 +149,7 @@ fn judge_point(chart: Chart, point: Point, take measures: List<Measure>) -> Find
       adjustments: unadjusted,
       kept,
       other_causes: [],
+      withheld: if remaining.is_empty() { :over_limit } else { none },
     }
   }
 

@@ -94,6 +94,16 @@ pub fn Fraction.scaled(self, times: Int, over: Int) -> Fraction {
   Fraction.new(@numerator * times, @denominator * over)
 }
 
+// The nearest whole number of `step`s, in ticks. A tie goes to the one nearer zero.
+pub fn Fraction.nearest_multiple(self, step: Length) -> i128 {
+  require step > 0
+
+  ticks = max(@numerator, -@numerator) * ticks_per_inch
+  per_step = @denominator * Int(step)
+  count = (ticks + (per_step - 1) / 2) / per_step
+  Int(step) * if @numerator < 0 { -count } else { count }
+}
+
 // True if this is further from zero than `limit`, either way. Multiplying across keeps it exact.
 pub fn Fraction.exceeds(self, limit: Margin) -> Bool {
   max(@numerator, -@numerator) * ticks_per_inch > @denominator * Int(limit)

@@ -81,6 +81,17 @@ test "a fraction exceeds a limit by however little, either way" {
   expect Fraction.new(sign * (parts + 1), parts).exceeds(limit)
 }
 
+test "a fraction goes to the nearest multiple, and a tie to the one nearer zero" (
+  ticks: i16,
+  parts: Denominator,
+  step: Denominator,
+) {
+  nearest = Fraction.new(ticks, parts * ticks_per_inch).nearest_multiple(Length(step))
+  below = Int(ticks).floor_div(parts * step) * step
+  expect [below, below + step].min_by(near => ((near * parts - ticks).abs(), near.abs()))
+    == Int(nearest)
+}
+
 test "any length reads back from its text" (length: Change) {
   expect Length.read("{length}") == length
 }

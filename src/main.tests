@@ -28,6 +28,15 @@ test "only approval exits with 0" with scenarios {
   })
 }
 
+test "an adjustment unit of 0 is refused by name" with scenarios {
+  with_example(() => {
+    chart = chart_json.replace(`"max_adjustment"`, `"adjustment_unit": "0", "max_adjustment"`)
+    answer = run_with("chart", chart)
+    expect answer.exit_code == 2 and answer.stdout.is_empty()
+    expect answer.stderr.contains("adjustment_unit")
+  })
+}
+
 test "a sheet saved by a spreadsheet is read the same" with scenarios {
   with_example(() => {
     plain = run_command("chart sheet")

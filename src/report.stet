@@ -156,9 +156,8 @@ fn adjustment_table(chart: Chart, point: Point, finding: Finding) -> List<Text> 
   }
 
   if finding.pattern_errors.is_empty() { return [] }
-  if rows.is_empty() {
-    return ["none, as they'd be more than the largest adjustment allowed"]
-  }
+  if finding.withheld is some(why) { return ["none, as {why.text}"] }
+  if rows.is_empty() { return ["none, as they'd be too small to mark"] }
 
   var header: List<Text> = ["Size"]
   header += if point.basis is :straight { ["Pattern"] } else { ["Pattern, flat", "Pattern, full"] }

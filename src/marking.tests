@@ -1,0 +1,194 @@
+// Reports for charts with an `adjustment_unit`, as the pattern master asked for them.
+import ./chart { Chart, ChartSpec, PointSpec, Stage }
+import ./fixtures { chart_spec, chest, inch, readings, stage_spec }
+import ./judge { judge }
+import ./length { Extent, Margin }
+import ./report { report }
+import ./sheet { Reading }
+
+// The sizes are S, M, L and XL, graded from M.
+fn tee(points: [PointSpec], unit: Str = "1/8") -> ChartSpec {
+  var written = chart_spec(points)
+  written.criteria.step_tolerance = Margin(inch("3/8"))
+  written.criteria.adjustment_unit = Extent(inch(unit))
+  written
+}
+
+fn measured(point: PointSpec, written: Str, stage: Stage = :unwashed) -> List<Reading> {
+  readings(stage, written).map(row => Reading { ..row, point: point.name, basis: point.basis })
+}
+
+fn report_on(written: ChartSpec, rows: [Reading]) -> Text {
+  chart = Chart.new(written)
+  report(chart, judge(chart, rows))
+}
+
+// A flat chest of 19, 20, 21 and 22 before washing.
+fn chest_within(tolerance: Str) -> PointSpec {
+  PointSpec { ..chest(), unwashed: stage_spec("20", "1", tolerance, tolerance) }
+}
+
+test "what's left after washing is exactly what the rounded cut leaves" {
+  in_eighths = """
+    Tee: CORRECT
+    Not sampled: S, L, XL
+
+    Chest (flat): correct, as adjusting the pattern would clear every fault
+      Size  Sample  Stage     Measured  Target  Tolerance  Off by
+      M     1       unwashed  20 1/2    none
+      M     2       unwashed  20 1/2    none
+      M     1       washed    19 1/4    20      +1/2 -1/2  -3/4    OUT
+      M     2       washed    19 1/4    20      +1/2 -1/2  -3/4    OUT
+      Likely causes:
+        pattern error: the base size M is off by -3/4, and the other sizes are graded from it
+      Adjustments:
+        Size  Pattern, flat  Pattern, full  Left after washing, flat
+        S     +3/4           +1 1/2         +231/328
+        M     +3/4           +1 1/2         +231/328
+        L     +3/4           +1 1/2         +231/328
+        XL    +3/4           +1 1/2         +231/328
+
+    """
+  point = PointSpec { name: "Chest", basis: :flat, washed: stage_spec("20", "1", "1/2", "1/2") }
+  rows = measured(point, "M 20 1/2, M 20 1/2") + measured(point, "M 19 1/4, M 19 1/4", :washed)
+  expect report_on(tee([point]), rows) == in_eighths
+  expect report_on(tee([point], "1/16"), rows) == in_eighths.replace(
+    "+3/4           +1 1/2         +231/328",
+    "+13/16         +1 5/8         +1001/1312",
+  )
+}
+
+test "a tie goes to the smaller change" {
+  expected = """
+    Tee: CORRECT
+
+    Chest (flat): correct, as adjusting the pattern would clear every fault
+      Size  Sample  Stage     Measured  Target  Tolerance  Off by
+      S     1       unwashed  18 5/16   19      +1/2 -1/2  -11/16  OUT
+      M     1       unwashed  19 5/16   20      +1/2 -1/2  -11/16  OUT
+      L     1       unwashed  20 5/16   21      +1/2 -1/2  -11/16  OUT
+      Likely causes:
+        pattern error: every size is off by -11/16
+      Adjustments:
+        Size  Pattern, flat  Pattern, full
+        S     +5/8           +1 1/4
+        M     +5/8           +1 1/4
+        L     +5/8           +1 1/4
+
+    Body length (straight): correct, as adjusting the pattern would clear every fault
+      Size  Sample  Stage     Measured  Target  Tolerance  Off by
+      S     1       unwashed  28 1/16   27 1/4  +1/2 -1/2  +13/16  OUT
+      M     1       unwashed  28 13/16  28      +1/2 -1/2  +13/16  OUT
+      L     1       unwashed  29 9/16   28 3/4  +1/2 -1/2  +13/16  OUT
+      Likely causes:
+        pattern error: every size is off by +13/16
+      Adjustments:
+        Size  Pattern
+        S     -3/4
+        M     -3/4
+        L     -3/4
+
+    """
+  width = chest_within("1/2")
+  length = PointSpec {
+    name: "Body length",
+    basis: :straight,
+    unwashed: stage_spec("28", "3/4", "1/2", "1/2"),
+  }
+
+  rows = measured(width, "S 18 5/16, M 19 5/16, L 20 5/16")
+    + measured(length, "S 28 1/16, M 28 13/16, L 29 9/16")
+  expect report_on(ChartSpec { ..tee([width, length]), sizes: ["S", "M", "L"] }, rows) == expected
+}
+
+test "a full width is rounded on its flat figure" {
+  expected = """
+    Tee: CORRECT
+
+    Waist (full): correct, as adjusting the pattern would clear every fault
+      Size  Sample  Stage     Measured  Target  Tolerance  Off by
+      S     1       unwashed  31 3/16   30      +1 -1      +1 3/16  OUT
+      M     1       unwashed  33 3/16   32      +1 -1      +1 3/16  OUT
+      L     1       unwashed  35 3/16   34      +1 -1      +1 3/16  OUT
+      Likely causes:
+        pattern error: every size is off by +1 3/16
+      Adjustments:
+        Size  Pattern, flat  Pattern, full
+        S     -5/8           -1 1/4
+        M     -5/8           -1 1/4
+        L     -5/8           -1 1/4
+
+    """
+  waist = PointSpec { name: "Waist", basis: :full, unwashed: stage_spec("32", "2", "1", "1") }
+  var written = ChartSpec { ..tee([waist]), sizes: ["S", "M", "L"] }
+  written.criteria.max_adjustment = Margin(inch("2"))
+  expect report_on(written, measured(waist, "S 31 3/16, M 33 3/16, L 35 3/16")) == expected
+}
+
+test "each size is rounded by itself, and one that comes to 0 gets no row" {
+  expected = """
+    Tee: CORRECT
+
+    Chest (flat): correct, as adjusting the pattern would clear every fault
+      Size  Sample  Stage     Measured  Target  Tolerance  Off by
+      S     1       unwashed  18 7/8    19      +1/2 -1/2  -1/8
+      M     1       unwashed  20 1/16   20      +1/2 -1/2  +1/16
+      L     1       unwashed  21 1/4    21      +1/2 -1/2  +1/4
+      XL    1       unwashed  22 7/16   22      +1/2 -1/2  +7/16
+      XXL   1       unwashed  23 5/8    23      +1/2 -1/2  +5/8    OUT
+      Likely causes:
+        pattern error: every increase is off by +3/16
+      Adjustments:
+        Size  Pattern, flat  Pattern, full
+        S     +1/8           +1/4
+        L     -1/8           -1/4
+        XL    -3/8           -3/4
+        XXL   -1/2           -1
+
+    """
+  var written = ChartSpec { ..tee([chest_within("1/2")]), sizes: ["S", "M", "L", "XL", "XXL"] }
+  written.criteria.sewing_variation = Margin(inch("1/16"))
+  rows = readings(:unwashed, "S 18 7/8, M 20 1/16, L 21 1/4, XL 22 7/16, XXL 23 5/8")
+  expect report_on(written, rows) == expected
+}
+
+test "if every size comes to 0, a line says so" {
+  expected = """
+    Tee: APPROVE
+
+    Cuff (flat): approve, as it meets the chart
+      Size  Sample  Stage     Measured  Target  Tolerance  Off by
+      S     1       unwashed  3 13/16   3 3/4   +1/4 -1/4  +1/16
+      M     1       unwashed  4 1/16    4       +1/4 -1/4  +1/16
+      L     1       unwashed  4 5/16    4 1/4   +1/4 -1/4  +1/16
+      Likely causes:
+        pattern error: every size is off by +1/16
+      Advised adjustments:
+        none, as they'd be too small to mark
+
+    """
+  cuff = PointSpec { name: "Cuff", basis: :flat, unwashed: stage_spec("4", "1/4", "1/4", "1/4") }
+  var written = ChartSpec { ..tee([cuff]), sizes: ["S", "M", "L"] }
+  written.criteria.sewing_variation = Margin(inch("1/32"))
+  expect report_on(written, measured(cuff, "S 3 13/16, M 4 1/16, L 4 5/16")) == expected
+}
+
+// Two samples of M measure `length`, where the target is 20.
+fn limited_to(most: Str, tolerance: Str, length: Str) -> Text {
+  var written = tee([chest_within(tolerance)])
+  written.criteria.max_adjustment = Margin(inch(most))
+  report_on(written, readings(:unwashed, "M {length}, M {length}"))
+}
+
+test "a cut that's rounded past the largest adjustment allowed isn't offered" {
+  expect limited_to("23/32", "1/2", "19 9/32")
+    .contains("remake, as the pattern needs more than the largest adjustment allowed")
+  expect limited_to("23/32", "1", "19 9/32")
+    .ends_with("none, as they'd be more than the largest adjustment allowed\n")
+}
+
+test "a cut that's rounded to within the largest adjustment allowed is offered" {
+  (tolerance, verdict) = each(("1/2", "CORRECT"), ("1", "APPROVE"))
+  text = limited_to("3/4", tolerance, "19 7/32")
+  expect text.starts_with("Tee: {verdict}\n") and text.ends_with("XL    +3/4           +1 1/2\n")
+}
