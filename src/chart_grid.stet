@@ -17,6 +17,7 @@ type Setting =
   | max_adjustment
   | min_sizes
   | min_samples
+  | adjustment_unit
 
 type Field = plus | minus | max_shrinkage_percent | sewing_variation | step_tolerance
 type ChartColumn = field(Field) | size(Size)
@@ -89,6 +90,7 @@ fn Settings.criteria(self) -> Criteria fails GridError {
 
   if @get(:min_sizes) is some(cell) { criteria.min_sizes = several(cell) }
   if @get(:min_samples) is some(cell) { criteria.min_samples = several(cell) }
+  if @get(:adjustment_unit) is some(cell) { criteria.adjustment_unit = cell.extent() }
   criteria
 }
 

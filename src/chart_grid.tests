@@ -50,6 +50,18 @@ test "the counts have their defaults unless they're given" {
   expect is_read_as("MIN_SAMPLES, 5 ,,\nmin_sizes,4\n" + whole, written)
 }
 
+test "an adjustment unit is a length above 0, or is left out" {
+  var written = chart_spec([washed_chest()])
+  expect is_read_as("adjustment_unit,\n" + whole, written)
+  written.criteria.adjustment_unit = Extent(inch("1/8"))
+  expect is_read_as("adjustment_unit,1/8\n" + whole, written)
+  for unit in ["0", "-1/8"] {
+    expect refusal("adjustment_unit,{unit}\n" + whole) == ("1  {unit}", :bad_extent)
+  }
+
+  expect refusal("adjustment_unit,fine\n" + whole) == ("1  fine", :bad_length)
+}
+
 test "an optional column may be filled on either of a point's rows, or both" {
   own = PointSpec {
     ..washed_chest(),

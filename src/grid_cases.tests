@@ -268,3 +268,56 @@ test "a form's empty columns are no samples" with scenarios {
     """
   expect_report(jeans, sheet, 1, expected)
 }
+
+const marked_tee = """
+  style,Tee
+  sizes,S,M,L
+  base_size,M
+  Adjustment_unit,"1/8\"\"\"
+  sewing_variation,1/8
+  step_tolerance,3/8
+  max_adjustment,1 1/2
+  point,stage,basis,plus,minus,S,M,L,max_shrinkage_percent
+  Chest,unwashed,flat,1/2,1/2,19,20,21,4
+  Chest,washed,flat,1/2,1/2,18 1/2,19 1/2,20 1/2,
+
+  """
+
+test "a chart grid's adjustment unit rounds the adjustments shown with a remake" with scenarios {
+  sheet = """
+    point,stage,basis,S,M,L
+    Chest,unwashed,flat,-23/32,-23/32,-23/32
+    Chest,washed,flat,,18,
+
+    """
+  expected = """
+    Tee: REMAKE
+
+    Chest (flat): remake, as it shrinks more than it may
+      Size  Sample  Stage     Measured  Target  Tolerance  Off by
+      S     1       unwashed  18 9/32   19      +1/2 -1/2  -23/32  OUT
+      M     1       unwashed  19 9/32   20      +1/2 -1/2  -23/32  OUT
+      L     1       unwashed  20 9/32   21      +1/2 -1/2  -23/32  OUT
+      M     1       washed    18        19 1/2  +1/2 -1/2  -1 1/2  OUT
+      Other faults:
+        M sample 1 shrank from 19 9/32 to 18: 6.65%, where the limit is 4.00%
+      Likely causes:
+        pattern error: every size is off by -23/32
+        shrinkage: M sample 1
+      Adjustments:
+        Size  Pattern, flat  Pattern, full
+        S     +3/4           +1 1/2
+        M     +3/4           +1 1/2
+        L     +3/4           +1 1/2
+
+    """
+  expect_report(marked_tee, sheet, 1, expected)
+}
+
+test "a chart grid's adjustment unit of 0 is refused by name" with scenarios {
+  expect_refusal(
+    "adjustment_unit,0\n" + polo,
+    "",
+    "chart.csv: line 1 (adjustment_unit), cell 2: '0' must come to above 0 and at most 10,000 inches",
+  )
+}
