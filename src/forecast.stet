@@ -20,6 +20,10 @@ pub data Forecast {
   wrong_steps: List<SizePair>,
 }
 
+pub fn Forecast.is_clear(self) -> Bool {
+  @out_of_tolerance.is_empty() and @reversals.is_empty() and @wrong_steps.is_empty()
+}
+
 // What a sample would measure at the point's first stage with targets, if the pattern were true.
 pub spec fn without_errors(measure: Measure, errors: [PatternError]) -> Int {
   Int(measure.length) - error_in(errors, measure.sample.size)

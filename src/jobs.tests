@@ -31,6 +31,7 @@ pub data Job {
   max_adjustment: Int,
   min_sizes: Int,
   min_samples: Int,
+  unit_sixteenths: Int? = none,
   points: List<JobPoint> = [],
   seed: u64,
 }
@@ -48,6 +49,16 @@ pub fn each_job(seed: u64, flaws: Flaws = Flaws {}) -> Job { job_from(seed, each
 pub fn job_from(seed: u64, number: Int, flaws: Flaws = Flaws {}) -> Job {
   var rng = random.stream(seed, number)
   draw_job(edit rng, flaws)
+}
+
+// The same job, for a room that marks its patterns in some unit.
+pub fn Job.with_unit(self) -> Job {
+  var rng = random.new(@seed)
+  Job { ..self, unit_sixteenths: pick(edit rng, [1, 2, 3, 4, 4, 6, 8, 12]) }
+}
+
+pub fn Job.with_and_without_unit(self) -> Job {
+  if each(false, true) { @with_unit() } else { self }
 }
 
 data Garment { size: Int, stages: List<Stage> }
@@ -209,6 +220,7 @@ pub fn Job.chart(self) -> Chart {
       max_adjustment: margin(@max_adjustment),
       min_sizes: @min_sizes,
       min_samples: @min_samples,
+      adjustment_unit: @unit_sixteenths.map(count => Extent(inch("1/16") * count)),
     },
     points: List.filled_by(@points.size, at => {
       point = @points[at]

@@ -6,7 +6,7 @@ import ./causes { Blame, find_causes }
 import ./chart { Chart, Point }
 import ./coverage { Gap, check_complete, is_complete }
 import ./faults { Faults, find_faults }
-import ./forecast { changed_lengths_fit, forecast, one_change_keeps_steps }
+import ./forecast { Forecast, changed_lengths_fit, forecast, one_change_keeps_steps }
 import ./pattern { PatternError }
 import ./promises {
   carries_own_errors, cuts_right, is_fair, is_sound, keeps_assumed_steps, keeps_limit, keeps_steps,
@@ -24,6 +24,7 @@ pub table Reason | verdict: Verdict | text: Str {
   reversed       | :remake          | "a larger size measures smaller"
   over_shrunk    | :remake          | "it shrinks more than it may"
   not_in_pattern | :remake          | "the samples don't show that the pattern accounts for every fault"
+  too_coarse     | :remake          | "the nearest adjustments that can be marked wouldn't clear every fault"
   too_far_off    | :remake          | "the pattern needs more than the largest adjustment allowed"
   adjustable     | :correct         | "adjusting the pattern would clear every fault"
 }
@@ -31,6 +32,7 @@ pub table Reason | verdict: Verdict | text: Str {
 // Why approved samples get no advice for the pattern errors that they show.
 pub table Withheld | text: Str {
   over_limit       | "they'd be more than the largest adjustment allowed"
+  would_fail       | "the nearest that can be marked would make the samples fail"
 }
 
 // What was found at one point of measure. An approved point may still have pattern errors, as
@@ -120,24 +122,23 @@ fn judge_point(chart: Chart, point: Point, take measures: List<Measure>) -> Find
   kept = share_kept(point, chart.base_size, measures)
   exact = adjustments_for(chart, point, pattern_errors, kept)
   adjustments = exact.map(adjustment => adjustment.as_marked(point, kept))
-  adjusted = forecast(point, measures, pattern_errors, adjustments, kept)
-  remaining = Faults {
-    out_of_tolerance: adjusted.out_of_tolerance,
-    reversals: adjusted.reversals,
-    wrong_steps: adjusted.wrong_steps,
-    // A new pattern doesn't change the share that the fabric shrinks by.
-    over_shrunk: faults.over_shrunk,
+  undone = forecast(point, measures, pattern_errors, exact, kept)
+  adjusted = if adjustments == exact {
+    undone
+  } else {
+    forecast(point, measures, pattern_errors, adjustments, kept)
   }
 
-  reason = decide(point, faults, adjustments, remaining)
+  reason = decide(point, faults, adjustments, adjusted, undone)
   proof if shows_plain_error(chart, point, measures)
       and every measure in measures { measure.stage is :unwashed } {
-    one_change_keeps_steps(point, measures, adjustments, kept)
-    changed_lengths_fit(point, measures, pattern_errors, adjustments, kept)
+    one_change_keeps_steps(point, measures, exact, kept)
+    changed_lengths_fit(point, measures, pattern_errors, exact, kept)
   }
 
   // Samples that pass get no advice that would make them fail, or would call for new ones.
-  if faults.is_empty() and (not remaining.is_empty() or is_too_far(point, adjustments)) {
+  withheld = why_withheld(point, adjustments, adjusted)
+  if faults.is_empty() and (not undone.is_clear() or withheld is not none) {
     unadjusted = adjustments_for(chart, point, [], kept)
     proof one_change_keeps_steps(point, measures, unadjusted, kept)
     proof changed_lengths_fit(point, measures, [], unadjusted, kept)
@@ -145,24 +146,49 @@ fn judge_point(chart: Chart, point: Point, take measures: List<Measure>) -> Find
       reason,
       measures,
       faults,
-      pattern_errors: if remaining.is_empty() { pattern_errors } else { [] },
+      pattern_errors: if undone.is_clear() { pattern_errors } else { [] },
       adjustments: unadjusted,
       kept,
       other_causes: [],
-      withheld: if remaining.is_empty() { :over_limit } else { none },
+      withheld: if undone.is_clear() { withheld } else { none },
     }
   }
 
-  other_causes = find_causes(point, adjusted.measures, remaining, Shrinkage.new(point, measures))
+  // No sample is blamed for a fault that only rounding would leave.
+  left = if adjusted.is_clear() { adjusted } else { undone }
+  remaining = Faults {
+    out_of_tolerance: left.out_of_tolerance,
+    reversals: left.reversals,
+    wrong_steps: left.wrong_steps,
+    // A new pattern doesn't change the share that the fabric shrinks by.
+    over_shrunk: faults.over_shrunk,
+  }
+
+  other_causes = find_causes(point, left.measures, remaining, Shrinkage.new(point, measures))
   Finding { reason, measures, faults, pattern_errors, adjustments, kept, other_causes }
 }
 
-fn decide(point: Point, faults: Faults, adjustments: [Adjustment], remaining: Faults) -> Reason {
+// `adjusted` is the forecast for the adjustments as they're given, and `undone` for the exact ones.
+fn decide(
+  point: Point,
+  faults: Faults,
+  adjustments: [Adjustment],
+  adjusted: Forecast,
+  undone: Forecast,
+) -> Reason {
   if faults.is_empty() { return :no_faults }
   if not faults.reversals.is_empty() { return :reversed }
   if not faults.over_shrunk.is_empty() { return :over_shrunk }
-  if not remaining.is_empty() { return :not_in_pattern }
+  if not adjusted.is_clear() {
+    return if undone.is_clear() { :too_coarse } else { :not_in_pattern }
+  }
+
   if is_too_far(point, adjustments) { :too_far_off } else { :adjustable }
+}
+
+fn why_withheld(point: Point, advice: [Adjustment], adjusted: Forecast) -> Withheld? {
+  if is_too_far(point, advice) { return :over_limit }
+  if adjusted.is_clear() { none } else { :would_fail }
 }
 
 fn is_too_far(point: Point, adjustments: [Adjustment]) -> Bool {

@@ -1,6 +1,6 @@
 // Reports for charts with an `adjustment_unit`, as the pattern master asked for them.
 import ./chart { Chart, ChartSpec, PointSpec, Stage }
-import ./fixtures { chart_spec, chest, inch, readings, stage_spec }
+import ./fixtures { chart_spec, chest, inch, readings, stage_spec, washed_chest }
 import ./judge { judge }
 import ./length { Extent, Margin }
 import ./report { report }
@@ -191,4 +191,75 @@ test "a cut that's rounded to within the largest adjustment allowed is offered" 
   (tolerance, verdict) = each(("1/2", "CORRECT"), ("1", "APPROVE"))
   text = limited_to("3/4", tolerance, "19 7/32")
   expect text.starts_with("Tee: {verdict}\n") and text.ends_with("XL    +3/4           +1 1/2\n")
+}
+
+const too_coarse =
+  "remake, as the nearest adjustments that can be marked wouldn't clear every fault\n"
+
+test "a fault that rounding would leave means a remake, and no sample is blamed for it" {
+  expected = """
+      Likely causes:
+        pattern error: every size is off by -11/16
+      Adjustments:
+        Size  Pattern, flat  Pattern, full
+        S     +5/8           +1 1/4
+        M     +5/8           +1 1/4
+        L     +5/8           +1 1/4
+        XL    +5/8           +1 1/4
+
+    """
+  rows = readings(:unwashed, "S 18 5/16, M 19 5/16, L 20 5/16")
+  text = report_on(tee([chest_within("1/32")]), rows)
+  expect text.contains(too_coarse) and text.ends_with(expected)
+
+  // These would end just on their limit.
+  expect report_on(tee([chest_within("1/16")]), rows).starts_with("Tee: CORRECT\n")
+}
+
+test "a fault that's too small to mark means a remake" {
+  text = report_on(tee([chest_within("1/32")]), readings(:unwashed, "M 20 1/16, M 20 1/16"))
+  expect text.contains(too_coarse)
+  expect text.ends_with("from it\n  Adjustments:\n    none, as they'd be too small to mark\n")
+}
+
+test "a step that rounding would leave wrong means a remake" {
+  var written = tee([chest_within("1/2")], "1/2")
+  written.criteria.step_tolerance = Margin(inch("1/8"))
+  rows = readings(:unwashed, "S 18 11/16, M 20, L 21 5/16, XL 22 5/8")
+  expect report_on(written, rows).contains(too_coarse)
+}
+
+test "a remake for one bad sample blames no other for what rounding would leave" {
+  rows = readings(:unwashed, "S 18 5/16, M 19 5/16, L 20 5/16, XL 22")
+  text = report_on(tee([chest_within("1/32")]), rows)
+  expect text.contains("remake, as the samples don't show that the pattern accounts for every")
+  expect text.contains("off by -11/16\n    uneven sewing: XL sample 1\n  Adjustments:")
+}
+
+test "a rounded cut that happens to clear every fault is offered" {
+  // The exact cut of +23/32 would leave XL 1/32 under its limit.
+  rows = readings(:unwashed, "S 18 9/32, M 19 9/32, L 20 9/32, XL 21")
+  expect report_on(tee([chest_within("1/4")], "1/32"), rows).starts_with("Tee: REMAKE\n")
+  text = report_on(tee([chest_within("1/4")]), rows)
+  expect text.starts_with("Tee: CORRECT\n") and text.contains("off by -23/32\n  Adjustments:")
+}
+
+test "advice that rounding would make harmful gives the error, and says why there's none" {
+  expected = """
+      Likely causes:
+        pattern error: the base size M is off by +3/16, and the other sizes are graded from it
+      Advised adjustments:
+        none, as the nearest that can be marked would make the samples fail
+
+    """
+  no_less = PointSpec { ..chest(), unwashed: stage_spec("20", "1", "1/2", "0") }
+  text = report_on(tee([no_less], "1/4"), readings(:unwashed, "M 20 3/16, M 20 3/16"))
+  expect text.starts_with("Tee: APPROVE\n") and text.ends_with(expected)
+}
+
+test "where exact advice would be harmful, a unit brings none" {
+  // The extra is what brings the washed sample to its target.
+  rows = readings(:unwashed, "S 19 3/8, M 20 3/8, L 21 3/8") + readings(:washed, "M 19 1/2")
+  expect report_on(tee([washed_chest()], each("1/8", "1/4", "1")), rows)
+    == report_on(chart_spec([washed_chest()]), rows)
 }

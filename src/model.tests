@@ -22,8 +22,11 @@ test "the generated jobs reach every verdict, reason and stage of measuring" {
     expect judgments.any(judgment => judgment.verdict == verdict and judgment.findings.size > 1)
   }
 
+  marked = jobs.flat_map(job => judged(job.with_unit()).findings)
   for reason in Reason.all {
-    expect findings.count(finding => finding.reason == reason) >= 10
+    count = findings.count(finding => finding.reason == reason)
+    expect if reason is :too_coarse { count == 0 } else { count >= 10 }
+    expect marked.count(finding => finding.reason == reason) >= 10
   }
 
   for stage in Stage.all {
@@ -171,17 +174,25 @@ test "samples that aren't approved are given a cause" (seed: u64) {
 
 // The words are taken from the report, so that a new or reworded reason has to be given a meaning.
 test "the reason in a point's heading is true of its samples" (seed: u64) {
-  job = each_job(seed)
+  job = each_job(seed).with_and_without_unit()
+  exact_sections = sections(Job { ..job, unit_sixteenths: none })
   for at, section in sections(job) {
     point = job.points[at]
     cuts = printed_cuts(job, point, section)
+    exact_cuts = printed_cuts(job, point, exact_sections[at])
     is_too_far = cuts.any(cut => not cut.is_within(-job.max_adjustment, job.max_adjustment))
     expect match section.lines()[0].cut_text(", as ").1 else "" {
       "it meets the chart" => plain.passes(point)
       "a larger size measures smaller" => plain.is_reversed(point, as_measured(point))
       "it shrinks more than it may" => plain.is_over_shrunk(point)
-      "the samples don't show that the pattern accounts for every fault" =>
-        not plain.passes(point) and not is_cleared_by(point, cuts)
+      "the samples don't show that the pattern accounts for every fault" => not plain.passes(point)
+        and not is_cleared_by(point, cuts)
+        and not is_cleared_by(point, exact_cuts)
+      "the nearest adjustments that can be marked wouldn't clear every fault" => not plain.passes(
+        point
+      )
+        and not is_cleared_by(point, cuts)
+        and is_cleared_by(point, exact_cuts)
       "the pattern needs more than the largest adjustment allowed" =>
         is_too_far and is_cleared_by(point, cuts)
       "adjusting the pattern would clear every fault" =>

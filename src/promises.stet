@@ -45,6 +45,7 @@ pub spec fn is_fair(point: Point, finding: Finding) -> Bool {
     :reversed => not all_in_order(point, measures)
     :over_shrunk => not none_over_shrunk(point, measures)
     :not_in_pattern => not is_cleared(point, finding)
+    :too_coarse => not is_cleared(point, finding) and point.criteria.adjustment_unit is not none
     :too_far_off | :adjustable => is_cleared(point, finding)
   }
 }
