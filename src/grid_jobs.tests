@@ -45,6 +45,10 @@ fn chart_cells(edit rng: random.Rng, job: Job) -> Cells {
     ["min_sizes", "{job.min_sizes}"],
     ["min_samples", "{job.min_samples}"],
   ]
+  if job.unit_sixteenths is some(count) {
+    settings.push(["adjustment_unit", "{inch("1/16") * count}"])
+  }
+
   rng.shuffle(edit settings)
 
   names = "point,stage,basis,plus,minus,max_shrinkage_percent,sewing_variation,step_tolerance"
@@ -134,7 +138,7 @@ fn sheets(edit rng: random.Rng, job: Job) -> Sheets {
 
 test "grids get the report of the same chart and readings written the long way" (seed: u64) {
   var rng = random.new(seed)
-  job = each_job(seed)
+  job = each_job(seed).with_and_without_unit()
   written = sheets(edit rng, job)
   chart = chart_from_grid(as_csv(chart_cells(edit rng, job)))
   readings = readings_from_sheet(chart, as_csv(written.grid))
@@ -173,7 +177,7 @@ test "a mark in any cell but a note is refused, or changes what's read" (
   in_chart: Bool,
 ) {
   var rng = random.new(seed)
-  job = each_job(seed)
+  job = each_job(seed).with_and_without_unit()
   cells = if in_chart {
     chart_cells(edit rng, job)
   } else {

@@ -1,6 +1,7 @@
 // Reports for charts with an `adjustment_unit`, as the pattern master asked for them.
 import ./chart { Chart, ChartSpec, PointSpec, Stage }
 import ./fixtures { chart_spec, chest, inch, readings, stage_spec, washed_chest }
+import ./form { form }
 import ./judge { judge }
 import ./length { Extent, Margin }
 import ./report { report }
@@ -262,4 +263,17 @@ test "where exact advice would be harmful, a unit brings none" {
   rows = readings(:unwashed, "S 19 3/8, M 20 3/8, L 21 3/8") + readings(:washed, "M 19 1/2")
   expect report_on(tee([washed_chest()], each("1/8", "1/4", "1")), rows)
     == report_on(chart_spec([washed_chest()]), rows)
+}
+
+test "the largest cut that a sheet can call for is rounded without overflow" {
+  (before, after) = each(("9999.9999", "0.0001"), ("0.0001", "9999.9999"))
+  stage = stage_spec(each("9999.9997", "1 1/13"), "0")
+  point = PointSpec { name: "Chest", basis: :full, washed: stage }
+  rows = readings(:unwashed, "M {before}, M {before}") + readings(:washed, "M {after}, M {after}")
+  expect report_on(tee([point], each("0.0001", "1/11", "10000")), rows).contains("Adjustments:")
+}
+
+test "a unit doesn't change the form" {
+  expect form(Chart.new(tee([washed_chest()])), 2)
+    == form(Chart.new(chart_spec([washed_chest()])), 2)
 }

@@ -1,11 +1,11 @@
 // Tries the whole library on generated jobs, against a plain model.
 import random
-import ./chart { PointSpec, Stage, StageSpec }
+import ./chart { Chart, PointSpec, Stage, StageSpec }
 import ./coverage { Gap }
 import ./faults { SizePair }
-import ./fixtures { chart_of, inch }
+import ./fixtures { chart_spec, inch }
 import ./jobs { Flaws, Job, JobPoint, Row, each_job, job_from, size_names }
-import ./judge { Finding, Judgment, Reason, Verdict, judge }
+import ./judge { Finding, Judgment, Reason, Verdict, Withheld, judge }
 import ./length { Extent, Fraction, Margin }
 import ./pattern { PatternError }
 import ./plain { Ratio, Sewn, as_measured }
@@ -37,7 +37,7 @@ test "the generated jobs reach every verdict, reason and stage of measuring" {
 }
 
 test "samples are approved just when the model passes them" (seed: u64) {
-  job = each_job(seed)
+  job = each_job(seed).with_and_without_unit()
   judgment = judged(job)
   expect (judgment.verdict is :approve) == job.points.all(plain.passes)
   for at, point in job.points {
@@ -140,7 +140,7 @@ fn is_cleared_by(point: JobPoint, cuts: [Ratio]) -> Bool {
 }
 
 test "unless told to remake, samples pass when sewn again from the cuts in the report" (seed: u64) {
-  job = each_job(seed)
+  job = each_job(seed).with_and_without_unit()
   for at, section in sections(job) {
     point = job.points[at]
     if section.contains("): remake") { continue }
@@ -149,7 +149,7 @@ test "unless told to remake, samples pass when sewn again from the cuts in the r
 }
 
 test "a report's cuts agree in both bases, and with what's left after washing" (seed: u64) {
-  job = each_job(seed)
+  job = each_job(seed).with_and_without_unit()
   findings = judged(job).findings
   for at, section in sections(job) {
     point = job.points[at]
@@ -165,7 +165,7 @@ test "a report's cuts agree in both bases, and with what's left after washing" (
 }
 
 test "samples that aren't approved are given a cause" (seed: u64) {
-  job = each_job(seed)
+  job = each_job(seed).with_and_without_unit()
   for at, finding in judged(job).findings {
     if plain.passes(job.points[at]) { continue }
     expect finding.pattern_errors.size + finding.other_causes.size > 0
@@ -208,7 +208,7 @@ fn causes(finding: Finding) -> Set<Text> {
 }
 
 test "the order of the rows doesn't change the verdict, the causes or the adjustments" (seed: u64) {
-  job = each_job(seed)
+  job = each_job(seed).with_and_without_unit()
   (forward, backward) = (judged(job), judge(job.chart(), job.readings().reversed()))
   expect forward.verdict == backward.verdict
   expect forward.findings.map(causes) == backward.findings.map(causes)
@@ -340,7 +340,7 @@ fn in_base_size(take job: Job) -> Job {
 }
 
 test "from the base size alone, every size gets what it would get as the only size" (seed: u64) {
-  job = in_base_size(each_job(seed))
+  job = in_base_size(each_job(seed)).with_and_without_unit()
   var one_size = Job { ..job, size_count: 1, base_size: 0 }
   for edit point in one_size.points {
     if edit point.unwashed is some(grade) { grade.increases = [] }
@@ -435,7 +435,8 @@ test "the generated jobs take sizes to be off like others, under every verdict" 
 }
 
 test "an unsampled size is cut like a sampled one just when each of those is blamed" (seed: u64) {
-  job = if each(false, true) { with_own_errors(each_job(seed)) } else { each_job(seed) }
+  drawn = each_job(seed).with_and_without_unit()
+  job = if each(false, true) { with_own_errors(drawn) } else { drawn }
   findings = judged(job).findings
   for at, section in sections(job) {
     (point, finding) = (job.points[at], findings[at])
@@ -464,18 +465,107 @@ test "an unsampled size is cut like a sampled one just when each of those is bla
   }
 }
 
+// Every garment is too large by the same amount, which the tolerance allows.
+fn within_tolerance(seed: u64, number: Int) -> Job {
+  var job = job_from(seed, number, Flaws { pattern: false, sewing: false })
+  for edit point in job.points {
+    point.sewing_variation = 0
+    if edit point.unwashed is some(grade) { grade.plus = 8 }
+    if edit point.washed is some(grade) { grade.plus = 8 }
+    for edit row in point.rows { row.eighths += 1 + number % 7 }
+  }
+
+  job
+}
+
+test "the generated jobs have advice withheld for every reason" {
+  jobs = List.filled_by(1000, number => within_tolerance(0, number).with_unit())
+  findings = jobs.flat_map(job => judged(job).findings)
+  for why in Withheld.all {
+    expect findings.count(finding => finding.withheld == why) >= 10
+  }
+}
+
+// A job with a unit. Half of them are likely to be approved, with advice.
+fn each_marked_job(seed: u64) -> Job {
+  (if each(false, true) { within_tolerance(seed, each(0..12)) } else { each_job(seed) }).with_unit()
+}
+
+test "a unit gives the nearest cuts to the exact ones, or says truly why not" (seed: u64) {
+  job = each_marked_job(seed)
+
+  // No limit withholds this job's advice.
+  exact = Job { ..job, unit_sixteenths: none, max_adjustment: 80_000 }
+  exact_sections = sections(exact)
+  for at, section in sections(job) {
+    point = job.points[at]
+    nearest =
+      printed_cuts(exact, point, exact_sections[at]).map(cut => plain.marked(job, point, cut))
+    is_too_far = nearest.any(cut => not cut.is_within(-job.max_adjustment, job.max_adjustment))
+    why_none = if not exact_sections[at].contains("djustments:\n") {
+      ""
+    } else if nearest.all(cut => cut.top == 0) {
+      "they'd be too small to mark"
+    } else if plain.passes(point) and is_too_far {
+      "they'd be more than the largest adjustment allowed"
+    } else if plain.passes(point) and not is_cleared_by(point, nearest) {
+      "the nearest that can be marked would make the samples fail"
+    } else {
+      ""
+    }
+
+    expect (section.cut_text("none, as ").1 else "").trim() == why_none
+    for size, cut in printed_cuts(job, point, section) {
+      expect cut.equals(if why_none.is_empty() { nearest[size] } else { Ratio { top: 0 } })
+      expect (printed_row(section, size) is none) == (cut.top == 0)
+    }
+  }
+}
+
+test "with a unit, every amount in the report can be marked, and is the library's" (seed: u64) {
+  job = each_marked_job(seed)
+  unit = job.unit_sixteenths else panic("the job has a unit")
+  findings = judged(job).findings
+  for at, section in sections(job) {
+    point = job.points[at]
+    for size, cut in printed_cuts(job, point, section) {
+      expect in_eighths(findings[at].adjustments[size].to_cut).equals(cut)
+      cells = printed_row(section, size) else continue
+      for amount in cells[..if point.basis is :straight { 1 } else { 2 }] {
+        expect amount.top * 2 % (amount.bottom * unit) == 0
+      }
+    }
+  }
+}
+
+test "a unit changes no measure, fault or pattern error, and blames nobody else" (seed: u64) {
+  job = each_marked_job(seed)
+  exact = judged(Job { ..job, unit_sixteenths: none }).findings
+  for at, finding in judged(job).findings {
+    expect finding.measures == exact[at].measures and finding.faults == exact[at].faults
+    expect finding.pattern_errors == exact[at].pattern_errors
+    expect causes(exact[at]).has_all(causes(finding))
+    if finding.reason is :not_in_pattern | :too_coarse {
+      expect finding.other_causes == exact[at].other_causes
+    }
+  }
+}
+
 type SizeAt = Int where 0 <= it <= 3
 
 test "lengths of any size are judged without overflow" (
   base: Extent,
   tolerance: Margin,
   is_washed: Bool,
+  unit: Extent,
   garments: List<(SizeAt, Extent, Extent)>,
 ) {
   if garments.is_empty() { return }
   stage = StageSpec { base, increases: [0], plus: tolerance, minus: tolerance }
   point = PointSpec { name: "Chest", basis: :full, washed: stage, max_shrinkage_percent: 50 }
-  chart = chart_of(if is_washed { point } else { PointSpec { ..point, unwashed: stage } })
+  var written = chart_spec([if is_washed { point } else { PointSpec { ..point, unwashed: stage } }])
+  if each(false, true) { written.criteria.adjustment_unit = unit }
+  chart = Chart.new(written)
   var rows = List<Reading>()
   for at, (size, before, after) in garments {
     row = Reading {

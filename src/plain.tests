@@ -124,6 +124,24 @@ pub fn sewn_again(point: JobPoint, cuts: [Ratio]) -> List<Sewn> {
   })
 }
 
+// Adds a unit at a time to the flat figure, for as long as that brings it nearer to the exact cut.
+pub fn marked(job: Job, point: JobPoint, cut: Ratio) -> Ratio {
+  unit = job.unit_sixteenths else return cut
+  flat = if point.basis is :full { cut.times(Ratio { top: 1, bottom: 2 }) } else { cut }
+  var count = 0
+  while is_nearer(flat, (count + 1) * unit * flat.top.sign(), count * unit * flat.top.sign()) {
+    count += 1
+  }
+
+  given = Ratio { top: count * unit * flat.top.sign(), bottom: 2 }
+  if point.basis is :full { given.plus(given) } else { given }
+}
+
+// `a` and `b` are in sixteenths.
+fn is_nearer(wanted: Ratio, a: i128, b: i128) -> Bool {
+  (wanted.top * 2 - a * wanted.bottom).abs() < (wanted.top * 2 - b * wanted.bottom).abs()
+}
+
 pub fn sampled_sizes(point: JobPoint) -> Set<Int> { Set.of(point.rows.map(row => row.size)) }
 
 pub fn first_sampled_toward_base(point: JobPoint, from: Int) -> Int {
