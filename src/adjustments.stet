@@ -1,7 +1,7 @@
 // Turns one point's pattern errors into adjustments.
 import ./chart { Chart, Point, has_every_size, has_one_tolerance, targets_at }
 import ./faults { deviation }
-import ./length { Fraction, Length, is_ticks, ticks_per_inch }
+import ./length { Fraction, Length, is_multiple, is_nearest, is_ticks, ticks_per_inch }
 import ./pattern { BaseError, Deviation, PatternError, Search }
 import ./sheet { Measure }
 import ./unsampled { are_carried, error_in, with_assumed_errors }
@@ -165,6 +165,10 @@ pub fn adjustments_for(
 ) -> List<Adjustment> {
   claim result.size == chart.sizes.size
   claim undo_errors(result, errors)
+  claim every size, adjustment in result {
+    if error_in(errors, size) == 0 { adjustment.to_cut.numerator == 0 }
+  }
+
   claim every a in 0..result.size {
     every b in 0..result.size {
       if error_in(errors, a) == error_in(errors, b) { result[a] == result[b] }
@@ -187,8 +191,43 @@ pub fn adjustments_for(
   })
 }
 
-// The nearest adjustment that can be marked, with just what its own cut should leave.
-pub fn Adjustment.as_marked(self, point: Point, kept: Share) -> Adjustment {
+// How many ticks on the point's own basis make one unit on the flat pattern.
+pub spec fn marking_step(point: Point) -> Int? {
+  unit = Int(try point.criteria.adjustment_unit)
+  if point.basis is :full { unit + unit } else { unit }
+}
+
+// `given` cuts the whole number of units that's nearest to `exact`, or is `exact` if there's no
+// unit.
+pub spec fn is_marked(point: Point, exact: Adjustment, given: Adjustment) -> Bool {
+  step = marking_step(point) else return given == exact
+  ticks = given.to_cut.numerator * ticks_per_inch / given.to_cut.denominator
+  is_multiple(given.to_cut, step) and is_nearest(ticks, exact.to_cut, step)
+}
+
+// The nearest adjustments that can be marked, each with just what its own cut should leave.
+pub fn as_marked(point: Point, exact: [Adjustment], kept: Share) -> List<Adjustment> {
+  claim result.size == exact.size and every size, given in result {
+    is_marked(point, exact[size], given)
+      and (if cut_gives_change(point, exact[size], kept) { cut_gives_change(point, given, kept) })
+      and (if exact[size].to_cut.numerator == 0 { given.to_cut.numerator == 0 })
+  }
+
+  claim if point.criteria.adjustment_unit is none { result == exact }
+  claim every a in 0..exact.size {
+    every b in 0..exact.size {
+      if exact[a] == exact[b] { result[a] == result[b] }
+    }
+  }
+
+  exact.map(adjustment => adjustment.marked(point, kept))
+}
+
+fn Adjustment.marked(self, point: Point, kept: Share) -> Adjustment {
+  claim is_marked(point, self, result)
+  claim if cut_gives_change(point, self, kept) { cut_gives_change(point, result, kept) }
+  claim if @to_cut.numerator == 0 { result.to_cut.numerator == 0 }
+
   unit = point.criteria.adjustment_unit else return self
 
   // A pattern is marked flat, so a unit there is two all the way round.

@@ -5,7 +5,7 @@ import ./faults {
   SizePair, all_in_order, all_steps_right, deviation, find_pairs, find_steps, is_growth, is_step,
   should_grow,
 }
-import ./length { Fraction, Length, ticks_per_inch }
+import ./length { Fraction, Length, is_ticks, ticks_per_inch }
 import ./pattern { PatternError }
 import ./sheet { Measure }
 import ./unsampled { error_in }
@@ -171,7 +171,11 @@ spec fn is_in_parts(cut: Fraction, parts: Int, kept: Share) -> Bool {
   parts * cut.denominator == cut.numerator * ticks_per_inch * Int(kept.after)
 }
 
-fn Outlook.cut(self, measure: Measure) -> i128 { @cuts[measure.sample.size] }
+fn Outlook.cut(self, measure: Measure) -> i128 {
+  claim has_cut(measure, @adjustments, result, @kept)
+
+  @cuts[measure.sample.size]
+}
 
 fn Outlook.is_within(self, measure: Measure) -> Bool {
   claim result == would_be_within(measure, @adjustments, @kept)
@@ -182,6 +186,10 @@ fn Outlook.is_within(self, measure: Measure) -> Bool {
 }
 
 fn Outlook.is_reversed(self, smaller: Measure, larger: Measure) -> Bool {
+  claim result
+    == (is_growth(@point, smaller, larger)
+      and step_against(smaller, larger, 0, @adjustments, @kept) < 0)
+
   smaller.stage == larger.stage
     and @step_against(smaller, larger, 0) < 0
     and should_grow(@point, larger.stage, smaller.sample.size, larger.sample.size)
@@ -216,8 +224,9 @@ fn Outlook.is_wrong_step(self, smaller: Measure, larger: Measure) -> Bool {
 fn Outlook.against(self, measure: Measure, length: Length) -> i128 {
   claim have_same_sign(result, against(measure, Int(length), @adjustments, @kept))
 
-  proof length_by_parts(measure, Int(length), @adjustments, @kept, @cut(measure))
-  @excess(measure.stage, measure.length - length, @cut(measure))
+  cut = @cut(measure)
+  proof length_by_parts(measure, Int(length), @adjustments, @kept, cut)
+  @excess(measure.stage, measure.length - length, cut)
 }
 
 fn Outlook.step_against(self, a: Measure, b: Measure, step: Length) -> i128 {
@@ -225,8 +234,9 @@ fn Outlook.step_against(self, a: Measure, b: Measure, step: Length) -> i128 {
     have_same_sign(result, step_against(a, b, Int(step), @adjustments, @kept))
   }
 
-  proof step_by_parts(a, b, Int(step), @adjustments, @kept, (@cut(a), @cut(b)))
-  @excess(b.stage, b.length - a.length - step, @cut(b) - @cut(a))
+  cuts = (@cut(a), @cut(b))
+  proof step_by_parts(a, b, Int(step), @adjustments, @kept, (cuts.0, cuts.1))
+  @excess(b.stage, b.length - a.length - step, cuts.1 - cuts.0)
 }
 
 // This has the sign of `lead` plus what `parts` come to at this stage.
@@ -357,4 +367,22 @@ pub proof fn changed_lengths_fit(
   }
 
   claim would_fit(measures, adjustments, kept)
+
+  prove every measure in measures { would_be_within(measure, adjustments, kept) } by {
+    (adjustment, change) =
+      (adjustments[measure.sample.size], -error_in(errors, measure.sample.size))
+    cut_is_change(point, adjustment, change, kept)
+    gained = gain_of(measure, adjustments, kept)
+    prove comes_to(change, gained, 1)
+    if measure.target is some(target) {
+      lead = Int(measure.length) - Int(target.length)
+      excess_scales(lead + Int(target.minus), (gained, change), (Ratio { top: 0, bottom: 1 }, 0), 1)
+      excess_scales(lead - Int(target.plus), (gained, change), (Ratio { top: 0, bottom: 1 }, 0), 1)
+    }
+  }
+}
+
+proof fn cut_is_change(point: Point, adjustment: Adjustment, change: Int, kept: Share) {
+  require cut_gives_change(point, adjustment, kept) and is_ticks(adjustment.change, change)
+  claim if change == 0 or not point.unwashed.is_empty() { is_ticks(adjustment.to_cut, change) }
 }

@@ -1,6 +1,6 @@
 // Judges a sheet of readings against a chart.
 import ./adjustments {
-  Adjustment, adjustments_for, belong_together, find_pattern_errors, shows_plain_error,
+  Adjustment, adjustments_for, as_marked, belong_together, find_pattern_errors, shows_plain_error,
 }
 import ./causes { Blame, find_causes }
 import ./chart { Chart, Point }
@@ -9,12 +9,13 @@ import ./faults { Faults, find_faults }
 import ./forecast { Forecast, changed_lengths_fit, forecast, one_change_keeps_steps }
 import ./pattern { PatternError }
 import ./promises {
-  carries_own_errors, cuts_right, is_fair, is_sound, keeps_assumed_steps, keeps_limit, keeps_steps,
-  spares_pattern, undoes_plain_error,
+  can_be_marked, carries_own_errors, cuts_right, follows_errors, is_fair, is_sound,
+  keeps_assumed_steps, keeps_limit, keeps_steps, spares_pattern, undoes_plain_error,
 }
 import ./sheet {
   BadReading, Measure, Reading, all_match_chart, has_no_doubles, is_reconciled, reconcile,
 }
+import ./unsampled { error_in }
 import ./wash { Share, Shrinkage, is_unambiguous, share_kept }
 
 pub type Verdict = approve | correct | remake
@@ -74,6 +75,8 @@ pub fn judge(chart: Chart, readings: [Reading]) -> Judgment fails BadReading | G
         and is_sound(chart.points[at], finding)
         and is_fair(chart.points[at], finding)
         and cuts_right(chart, chart.points[at], finding)
+        and can_be_marked(chart.points[at], finding)
+        and follows_errors(chart.points[at], finding)
         and keeps_limit(chart.points[at], finding)
         and keeps_steps(chart, finding)
         and carries_own_errors(chart, finding)
@@ -110,6 +113,8 @@ fn judge_point(chart: Chart, point: Point, take measures: List<Measure>) -> Find
   claim result.measures == old measures
   claim is_sound(point, result) and is_fair(point, result)
   claim cuts_right(chart, point, result)
+  claim can_be_marked(point, result)
+  claim follows_errors(point, result)
   claim keeps_limit(point, result)
   claim keeps_steps(chart, result)
   claim carries_own_errors(chart, result)
@@ -119,9 +124,15 @@ fn judge_point(chart: Chart, point: Point, take measures: List<Measure>) -> Find
 
   faults = find_faults(point, measures)
   pattern_errors = find_pattern_errors(chart, point, measures)
+  prove if shows_plain_error(chart, point, measures) {
+    every size: Size {
+      error_in(pattern_errors, size) == Int(pattern_errors[0].at(size))
+    }
+  }
+
   kept = share_kept(point, chart.base_size, measures)
   exact = adjustments_for(chart, point, pattern_errors, kept)
-  adjustments = exact.map(adjustment => adjustment.as_marked(point, kept))
+  adjustments = as_marked(point, exact, kept)
   undone = forecast(point, measures, pattern_errors, exact, kept)
   adjusted = if adjustments == exact {
     undone

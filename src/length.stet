@@ -78,6 +78,11 @@ pub spec fn is_ticks(fraction: Fraction, ticks: Int) -> Bool {
   fraction.numerator * ticks_per_inch == ticks * fraction.denominator
 }
 
+// The fraction is a whole number of `step`s, each of that many ticks.
+pub spec fn is_multiple(fraction: Fraction, step: Int) -> Bool {
+  step > 0 and fraction.numerator * ticks_per_inch % (step * fraction.denominator) == 0
+}
+
 // How many parts this is, with `per_inch` of them to an inch. It has to be a whole number of them.
 pub fn Fraction.in_parts(self, per_inch: i128) -> i128 {
   require per_inch % @denominator == 0
@@ -94,9 +99,18 @@ pub fn Fraction.scaled(self, times: Int, over: Int) -> Fraction {
   Fraction.new(@numerator * times, @denominator * over)
 }
 
+// `ticks` is less than half a `step` from `exact`, or is just half a step from it and nearer zero.
+pub spec fn is_nearest(ticks: Int, exact: Fraction, step: Int) -> Bool {
+  (given, wanted) = (ticks * exact.denominator, exact.numerator * ticks_per_inch)
+  (twice_gap, whole_step) = (2 * max(given - wanted, wanted - given), step * exact.denominator)
+  twice_gap < whole_step or (twice_gap == whole_step and max(given, -given) < max(wanted, -wanted))
+}
+
 // The nearest whole number of `step`s, in ticks. A tie goes to the one nearer zero.
 pub fn Fraction.nearest_multiple(self, step: Length) -> i128 {
   require step > 0
+  claim result % Int(step) == 0 and is_nearest(result, self, Int(step))
+  claim if @numerator == 0 { result == 0 }
 
   ticks = max(@numerator, -@numerator) * ticks_per_inch
   per_step = @denominator * Int(step)

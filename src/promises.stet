@@ -1,14 +1,14 @@
 // What a finding promises. `judge` claims each of these for every point.
 import ./adjustments {
-  Adjustment, casts_doubt, cut_gives_change, is_well_sewn, shows_plain_error, undo_errors,
+  Adjustment, casts_doubt, cut_gives_change, is_marked, is_well_sewn, shows_plain_error,
 }
 import ./chart { Chart, Point }
 import ./faults { all_in_order, all_steps_right, all_within_tolerance, none_over_shrunk }
 import ./forecast { without_errors, would_be_in_order, would_fit, would_step_right }
 import ./judge { Finding }
-import ./length { ticks_per_inch }
+import ./length { is_multiple, is_ticks, ticks_per_inch }
 import ./sheet { Measure }
-import ./unsampled { are_of_single_sizes, is_each_blamed, toward_base, was_sampled }
+import ./unsampled { are_of_single_sizes, error_in, is_each_blamed, toward_base, was_sampled }
 import ./wash { is_share_kept }
 
 spec fn meets_chart(point: Point, measures: [Measure]) -> Bool {
@@ -57,6 +57,30 @@ pub spec fn cuts_right(chart: Chart, point: Point, finding: Finding) -> Bool {
     and every adjustment in finding.adjustments {
       cut_gives_change(point, adjustment, finding.kept)
     }
+}
+
+// Every amount is a whole number of units. If it's a full width, so is half of it.
+pub spec fn can_be_marked(point: Point, finding: Finding) -> Bool {
+  unit = point.criteria.adjustment_unit else return true
+  every adjustment in finding.adjustments {
+    is_multiple(adjustment.to_cut, Int(unit) * if point.basis is :full { 2 } else { 1 })
+  }
+}
+
+// Each size gets the cut that would exactly undo its errors, as near as that can be marked. Only
+// approved samples may have theirs withheld, and then no size gets any.
+pub spec fn follows_errors(point: Point, finding: Finding) -> Bool {
+  every size, given in finding.adjustments {
+    if finding.withheld is none {
+      any exact: Adjustment {
+        is_ticks(exact.change, -error_in(finding.pattern_errors, size))
+          and cut_gives_change(point, exact, finding.kept)
+          and is_marked(point, exact, given)
+      }
+    } else {
+      finding.reason.verdict is :approve and given.to_cut.numerator == 0
+    }
+  }
 }
 
 // No size's pattern gains or loses more than the largest adjustment allowed.
@@ -124,12 +148,12 @@ pub spec fn spares_pattern(point: Point, finding: Finding) -> Bool {
   }
 }
 
-// If the samples plainly share one error, the adjustments undo it. So that error can't be why
-// they're said not to show the pattern's faults: it takes a wrong step, or a washed measure.
+// If the samples plainly share one error, it's found, for the adjustments to follow. So it can't be
+// why they're said not to show the pattern's faults: that takes a wrong step, or a washed measure.
 pub spec fn undoes_plain_error(chart: Chart, point: Point, finding: Finding) -> Bool {
   measures = finding.measures
   if shows_plain_error(chart, point, measures) and finding.reason.verdict is not :approve {
-    undo_errors(finding.adjustments, finding.pattern_errors)
+    finding.withheld is none
       and every measure in measures {
         if measure.stage is :unwashed {
           is_well_sewn(point, measure, without_errors(measure, finding.pattern_errors))
