@@ -331,19 +331,6 @@ pub proof fn one_change_keeps_steps(
 
   claim if all_steps_right(point, measures) { would_step_right(point, measures, adjustments, kept) }
   claim if all_in_order(point, measures) { would_be_in_order(point, measures, adjustments, kept) }
-
-  prove every a in measures {
-    every b in measures {
-      every step: Int {
-        if a.stage == b.stage {
-          have_same_sign(
-            Int(b.length) - Int(a.length) - step,
-            step_against(a, b, step, adjustments, kept),
-          )
-        }
-      }
-    }
-  }
 }
 
 // The changed lengths are the forecast, if nothing changes or no wash comes into it.
@@ -372,13 +359,6 @@ pub proof fn changed_lengths_fit(
     (adjustment, change) =
       (adjustments[measure.sample.size], -error_in(errors, measure.sample.size))
     cut_is_change(point, adjustment, change, kept)
-    gained = gain_of(measure, adjustments, kept)
-    prove comes_to(change, gained, 1)
-    if measure.target is some(target) {
-      lead = Int(measure.length) - Int(target.length)
-      excess_scales(lead + Int(target.minus), (gained, change), (Ratio { top: 0, bottom: 1 }, 0), 1)
-      excess_scales(lead - Int(target.plus), (gained, change), (Ratio { top: 0, bottom: 1 }, 0), 1)
-    }
   }
 }
 
