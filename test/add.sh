@@ -58,6 +58,15 @@ in_factory example/records.stet
 stet run > printed
 diff expected printed
 
+# They can set an adjustment unit, and then get the amounts that the report gives.
+sed 's|"max_adjustment"|"adjustment_unit": "3/8", &|' chart.json > marked.json
+sed -e '/^$/q' -e 's|^\(cut: .\) +1/2|\1 +3/8|' expected > marked
+"$PROGRAM" marked.json sheet.csv >> marked || test $? = 1
+sed 's|max_adjustment:|adjustment_unit: Extent(eighths(3)), &|' src/main.stet > records
+mv records src/main.stet
+stet run > printed
+diff marked printed
+
 # The command has to work there too, with no code but its main and what the library lets others use.
 # It may read the files that it's given, and the library is still granted nothing.
 in_factory src/main.stet

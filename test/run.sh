@@ -64,6 +64,14 @@ code=0
 test "$code" = 1
 cmp report grid_report
 
+# In half inches, the cut of -3/4 is a tie.
+{ echo adjustment_unit,1/2; cat chart.csv; } > marked.csv
+code=0
+"$PROGRAM" marked.csv grid.csv > marked_report || code=$?
+test "$code" = 1
+sed 's|-3/4           -1 1/2$|-1/2           -1|' report | cmp - marked_report
+test "$(grep -c -e '-1/2  *-1$' marked_report)" = 20
+
 # The largest form for this chart has 198,000 readings.
 filled_form 99 > grid.csv
 code=0
