@@ -29,8 +29,7 @@
 14. A form that's completely filled in is never refused for a missing measurement.
 15. With `adjustment_unit`, every amount that I'm told to add to a pattern, or take from it, is a
     whole number of units.
-16. A chart without `adjustment_unit` gets exact adjustments, and a report that says nothing of
-    marking.
+16. A chart without `adjustment_unit` gets exactly the report that it got before there was one.
 
 ## Other rules
 - Names match whatever their case. A sample is known by its size and its label together.
@@ -80,7 +79,7 @@
 - A shared error within the tolerances is approved, with advice.
 - Approved samples get no advice that would make them fail. If it would be over the largest
   adjustment allowed, the report gives the pattern error, and says why it advises no adjustment. It
-  does the same if only rounding to `adjustment_unit` would make them fail. If even the exact advice
+  does the same if only rounding to `adjustment_unit` would make them fail. If the exact advice
   would, the report gives neither the error nor any advice, whatever the unit.
 - Rounding can also turn a remake into "correct", if it brings a cut within `max_adjustment`, or
   happens to clear a fault that the exact cut would leave.

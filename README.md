@@ -7,7 +7,7 @@ an inch. The answer comes with likely causes and pattern adjustments:
 | Verdict | When |
 |-|-|
 | approve | There's no fault. |
-| correct | The samples show pattern errors, and undoing those, by no more than `max_adjustment`, would clear every fault. |
+| correct | The samples show pattern errors, and the adjustments for those, none over `max_adjustment`, would clear every fault. |
 | remake | Anything else, and always when a larger size measures smaller or a sample shrinks past its limit. |
 
 An unsampled size is adjusted at a point, or gets advice there, in just three cases:
@@ -49,9 +49,30 @@ lengths and criteria are all on its own basis.
 |-|-|
 | `sewing_variation` | How far a well-sewn sample may be from its pattern |
 | `step_tolerance` | How far a measured step between sizes may be from the chart's |
-| `max_adjustment` | The most that may be added to a pattern or taken from it without new samples. It's compared with the exact cut, and not with what's left after washing |
+| `max_adjustment` | The most that may be added to a pattern or taken from it without new samples. It's compared with the cut that's given, and not with what's left after washing |
 | `min_sizes` | How many sizes have to fit an error for it to count as shared (3 if left out) |
 | `min_samples` | How many samples of one size have to agree to blame its own pattern (2 if left out) |
+| `adjustment_unit` | How finely the room marks a pattern, such as `1/8`. It's a length above 0, for the whole chart. If it's left out, adjustments are exact |
+
+## Adjustments that can be marked
+
+An exact adjustment may be an amount that nobody can mark, such as +123/154. Put
+`"adjustment_unit": "1/8"` among a chart's criteria, or `adjustment_unit,1/8` among a grid's
+settings, and each size's adjustment is taken to the nearest whole number of eighths. That goes for
+advice and for a remake's adjustments too.
+
+- A tie goes to the smaller change, so +11/16 becomes +5/8, and -13/16 becomes -3/4.
+- Patterns are marked flat. So a width is rounded on its flat figure, whatever the chart's basis,
+  and the full figure is twice that.
+- "Left after washing" is exactly what the amount given should leave, however odd the fraction.
+- A size that comes to 0 gets no row. If every size does, the report says `none, as they'd be too
+  small to mark`.
+- Measurements, targets, faults and the sizes of pattern errors stay exact.
+
+**The verdict goes by the amounts that are given,** so a unit can change it. If they'd leave a fault
+that the exact ones would clear, the point is remade, `as the nearest adjustments that can be marked
+wouldn't clear every fault`. It's also remade if one is rounded past `max_adjustment`. Approved
+samples stay approved, but in those two cases they get no advice, and the report says why.
 
 ## Grids and the form
 
@@ -192,6 +213,9 @@ Tee: CORRECT
 For grids, `chart_from_grid(text)` reads a chart, `readings_from_sheet(chart, text)` reads either
 kind of sheet, and `form(chart, 2)` returns the form.
 
+`Criteria` has `adjustment_unit` too. An adjustment's `to_cut` is the amount in the report, on the
+point's own basis, and its `change` is what that should do to the garment. Both are a `Fraction`.
+
 [example/records.stet](example/records.stet) makes the chart and readings from plain records, and
 reads the faults and causes too. [samples.stet](samples.stet) lists all that you can import,
 [src/judge.stet](src/judge.stet) describes what comes back,
@@ -221,7 +245,12 @@ on `judge`'s, since the prover gets stuck at `unicode.name_key`.
   within the shrinkage limit.
 - Otherwise it gets "correct" just when it's in order and within the shrinkage limit, the
   adjustments that were found would leave every sample within tolerance, in order and right in its
-  steps, and no cut is over `max_adjustment`. The reason that's chosen for a remake is true.
+  steps, and no cut is over `max_adjustment`. The reason that's chosen for a remake is true,
+  though whether a fault that's left is put down to rounding or to the samples is only tested.
+- With `adjustment_unit`, every amount to cut is a whole number of units, and so is half of it if
+  the point is a full width. It's the nearest to the cut that would exactly undo that size's errors,
+  and a tie goes to the smaller. Without a unit, it's that exact cut. The one exception is advice
+  that's withheld, where no size gets any. Which advice is withheld, and why, is only tested.
 - The amount to cut is exactly the change in the garment. With only washed targets, it's exactly
   what leaves that change after the median shrinkage of the garments that are within the limit.
 - The forecast of a washed measurement moves by exactly the share of the cut that NOTES.md gives.
@@ -230,11 +259,11 @@ on `judge`'s, since the prover gets stuck at `unicode.name_key`.
   sewing. A washed measurement counts only if the point has no unwashed targets, and its garment is
   known to have shrunk within the limit. Once two are off, one badly sewn sample may still sway which
   error is found, as NOTES.md shows.
-- If samples that aren't approved plainly share an error, the adjustments bring every one within
-  good sewing before washing. "Plainly" means that the point has unwashed targets, each unwashed
-  sample is off by over twice what good sewing allows, they differ by no more than it allows, and
-  they're of `min_sizes` sizes, or there are `min_samples` and all of one size. Finding any other
-  error is only tested.
+- If samples that aren't approved plainly share an error, the adjustments, before any rounding,
+  bring every one within good sewing before washing. "Plainly" means that the point has unwashed
+  targets, each unwashed sample is off by over twice what good sewing allows, they differ by no more
+  than it allows, and they're of `min_sizes` sizes, or there are `min_samples` and all of one size.
+  Finding any other error is only tested.
 - When only the base size was sampled, every size gets the same adjustment, so no step changes.
 - When a size is taken to be off like another, it gets the same adjustment as its neighbor toward
   the base size, so that step doesn't change. If just single sizes are blamed, every unsampled size
@@ -264,10 +293,11 @@ wrong increases and errors that are small or show only after washing, the causes
 listed as faults, and the report, including the cuts that it prints and the words of each reason.
 Generated jobs have up to three points and seven sizes, and samples that are measured before
 washing, after it or both. They're compared with a plain model, and sewn again from the cuts in the
-report. Grade errors are planted under good sewing, and single bad garments among good ones. A
-script runs 50,000 readings, which take under a second. The causes are likely ones, and haven't been
-compared with a real sampling room's. Another script adds the library to a new project, runs both
-callers there, and checks that it gives the same reports there as the command does.
+report, with a unit and without. Grade errors are planted under good sewing, and single bad garments
+among good ones. A script runs 50,000 readings, which take under a second. The causes are likely
+ones, and haven't been compared with a real sampling room's. Another script adds the library to a
+new project, runs both callers there, and checks that it gives the same reports there as the command
+does.
 
 The rest of reading grids is only tested too. Generated jobs are written as grids, and have to give
 the same chart, readings and report as they do the long way. A mark in any cell but a note has to be
