@@ -242,46 +242,57 @@ on `judge`'s, since the prover gets stuck at `unicode.name_key`.
 - A sheet with a measurement missing, as NOTES.md counts them, or given twice is refused. Any other
   is judged, if its names are on the chart and its lengths can be put on their points' bases.
 - A point is approved just when its samples are within tolerance, in order, right in their steps and
-  within the shrinkage limit.
+  within the shrinkage limit. That limit applies only to garments that were measured at that point
+  both before and after washing, and growth always passes it.
 - Otherwise it gets "correct" just when it's in order and within the shrinkage limit, the
   adjustments that were found would leave every sample within tolerance, in order and right in its
-  steps, and no cut is over `max_adjustment`. The reason that's chosen for a remake is true,
-  though whether a fault that's left is put down to rounding or to the samples is only tested.
-- With `adjustment_unit`, every amount to cut is a whole number of units, and so is half of it if
-  the point is a full width. It's the nearest to the cut that would exactly undo that size's errors,
-  and a tie goes to the smaller. Without a unit, it's that exact cut. The one exception is advice
-  that's withheld, where no size gets any. Which advice is withheld, and why, is only tested.
-- The amount to cut is exactly the change in the garment. With only washed targets, it's exactly
-  what leaves that change after the median shrinkage of the garments that are within the limit.
-- The forecast of a washed measurement moves by exactly the share of the cut that NOTES.md gives.
-- Advice never makes approved samples fail. It's held to `max_adjustment` too.
+  steps, and no cut is over `max_adjustment`.
+- The reason that's given for a remake is true. Whether a fault that's left is put down to rounding
+  or to the samples is only tested.
+- The verdict is that of the worst point.
+
+**Proved of the adjustments.** Here, good sewing is within both `sewing_variation` and the tolerance.
 - A point's pattern is left alone unless at least two samples are off there by more than good
   sewing. A washed measurement counts only if the point has no unwashed targets, and its garment is
   known to have shrunk within the limit. Once two are off, one badly sewn sample may still sway which
-  error is found, as NOTES.md shows.
-- If samples that aren't approved plainly share an error, the adjustments, before any rounding,
-  bring every one within good sewing before washing. "Plainly" means that the point has unwashed
-  targets, each unwashed sample is off by over twice what good sewing allows, they differ by no more
-  than it allows, and they're of `min_sizes` sizes, or there are `min_samples` and all of one size.
-  Finding any other error is only tested.
+  error is found, and so every size's cut.
+- If samples that aren't approved plainly share an error, it's found, and the exact cuts would bring
+  every one within good sewing before washing. Finding any other error is only tested. "Plainly"
+  means all of these:
+  - The point has unwashed targets, and each unwashed sample is off by over twice what good sewing
+    allows.
+  - They differ from each other by no more than good sewing allows.
+  - They cover `min_sizes` sizes, or they're all of one size and there are `min_samples` of them.
+- Without `adjustment_unit`, each size's cut exactly undoes the errors that were found for it.
+- With it, each cut is the nearest whole number of units to that, and a tie goes to the smaller. A
+  full width is rounded on its flat figure.
+- Advice never makes approved samples fail, and is held to `max_adjustment`. It may be withheld, and
+  then no size gets any. When it's withheld, and why, is only tested.
+- An adjustment's `change` is exactly its cut. With only washed targets, it's exactly what's left of
+  the cut after the median shrinkage of the garments that are within the limit.
 - When only the base size was sampled, every size gets the same adjustment, so no step changes.
 - When a size is taken to be off like another, it gets the same adjustment as its neighbor toward
-  the base size, so that step doesn't change. If just single sizes are blamed, every unsampled size
-  gets its neighbor's when the base size and each other sampled size is blamed, and none otherwise.
-- The verdict is that of the worst point.
+  the base size, so that step doesn't change.
+- If only single sizes are blamed, the unsampled sizes get their neighbors' adjustments in that way
+  when the base size and every other sampled size is blamed. Otherwise they get none.
 
-What adjustments would do is a forecast. It's exact before washing. After washing it takes the
-median share of a cut to be left, so a garment that shrinks more or less than that, and is forecast
-to be on a limit, could come out past it. NOTES.md says by how much, and what's done if no share was
-measured.
+**What adjustments would do is a forecast, and it covers only the samples on the sheet.** Nothing
+checks that an unsampled size would end up within tolerance, or in order. So even after "correct",
+or advice, a larger size could measure smaller than its neighbor if either wasn't sampled.
+[REVIEWS.md](REVIEWS.md) has examples.
+
+The forecast is proved to add the whole cut before washing, and the share of it that NOTES.md gives
+afterward. That's the median share that was measured, if any was. So a garment that shrinks more or
+less than that, and is forecast to be near a limit, could come out just past it.
 
 **Proved of grids and the form:**
 - The increases that are worked out from a chart's row grade back to exactly its targets.
 - A difference is added exactly to its target, whichever bases the row and the chart have, and is
   refused if there's none. Telling it from a length, and finding its target, are only tested.
-- Below the headings, a filled cell that has no heading is refused, and a row is only dropped if it
-  has nothing but a note. A sheet's row gives each of its samples' filled cells, and no empty one.
-  Making readings of those is only tested.
+- Below the headings, a filled cell that has no heading is refused, and no row with more than a note
+  is dropped. Every filled cell in a sample's column is picked up, and no empty one. Splitting the
+  file into rows and cells, telling which columns are samples or notes, and turning cells into
+  readings are only tested.
 - If each garment is measured on every row that the form calls for, no measurement is missing.
   Printing the form and reading it back are only tested.
 
