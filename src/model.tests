@@ -135,8 +135,8 @@ fn printed_cuts(job: Job, point: JobPoint, section: Str) -> List<Ratio> {
   })
 }
 
-fn is_cleared_by(point: JobPoint, cuts: [Ratio]) -> Bool {
-  plain.fits(point, plain.sewn_again(point, cuts)) and not plain.is_over_shrunk(point)
+fn is_cleared_by(job: Job, point: JobPoint, cuts: [Ratio]) -> Bool {
+  plain.fits(point, plain.sewn_again(job, point, cuts)) and not plain.is_over_shrunk(point)
 }
 
 test "unless told to remake, samples pass when sewn again from the cuts in the report" (seed: u64) {
@@ -144,7 +144,7 @@ test "unless told to remake, samples pass when sewn again from the cuts in the r
   for at, section in sections(job) {
     point = job.points[at]
     if section.contains("): remake") { continue }
-    expect is_cleared_by(point, printed_cuts(job, point, section))
+    expect is_cleared_by(job, point, printed_cuts(job, point, section))
   }
 }
 
@@ -155,7 +155,12 @@ test "a report's cuts agree in both bases, and with what's left after washing" (
     point = job.points[at]
     for size, cut in printed_cuts(job, point, section) {
       change = in_eighths(findings[at].adjustments[size].change)
-      gain = if point.unwashed is none { cut.times(plain.share_of_cut_left(point)) } else { cut }
+      gain = if point.unwashed is none {
+        cut.times(plain.share_of_cut_left(job, point))
+      } else {
+        cut
+      }
+
       expect gain.equals(change)
       cells = printed_row(section, size) else continue
       if point.basis is not :straight { expect cells[1].equals(cells[0].plus(cells[0])) }
@@ -186,17 +191,17 @@ test "the reason in a point's heading is true of its samples" (seed: u64) {
       "a larger size measures smaller" => plain.is_reversed(point, as_measured(point))
       "it shrinks more than it may" => plain.is_over_shrunk(point)
       "the samples don't show that the pattern accounts for every fault" => not plain.passes(point)
-        and not is_cleared_by(point, cuts)
-        and not is_cleared_by(point, exact_cuts)
+        and not is_cleared_by(job, point, cuts)
+        and not is_cleared_by(job, point, exact_cuts)
       "the nearest adjustments that can be marked wouldn't clear every fault" => not plain.passes(
         point
       )
-        and not is_cleared_by(point, cuts)
-        and is_cleared_by(point, exact_cuts)
+        and not is_cleared_by(job, point, cuts)
+        and is_cleared_by(job, point, exact_cuts)
       "the pattern needs more than the largest adjustment allowed" =>
-        is_too_far and is_cleared_by(point, cuts)
+        is_too_far and is_cleared_by(job, point, cuts)
       "adjusting the pattern would clear every fault" =>
-        not is_too_far and is_cleared_by(point, cuts)
+        not is_too_far and is_cleared_by(job, point, cuts)
       else => false
     }
   }
@@ -216,11 +221,72 @@ test "the order of the rows doesn't change the verdict, the causes or the adjust
     == backward.findings.map(finding => finding.adjustments)
 }
 
-test "a point is judged the same, whatever the other points measure" (seed: u64) {
+test "but for bad fabric, a point is judged the same whatever the others measure" (seed: u64) {
   job = each_job(seed)
   for at, finding in judged(job).findings {
-    alone = judged(Job { ..job, points: [job.points[at]] }).findings[0]
-    expect alone.reason == finding.reason and alone.adjustments == finding.adjustments
+    point = job.points[at]
+    alone = judged(Job { ..job, points: [point] }).findings[0]
+    if not point.rows.any(row => plain.is_left_out(job, point, row)) {
+      expect alone.reason == finding.reason and alone.adjustments == finding.adjustments
+    } else if point.unwashed is not none and not plain.passes(point) {
+      expect alone.adjustments == finding.adjustments
+    }
+  }
+}
+
+// Just the first point has a limit, and the garments that `bad_fabric` picks are far past it. They
+// lose 2 inches more than they did, at every point.
+fn with_bad_fabric(take job: Job, bad_fabric: u16) -> Job {
+  first = copy job.points[0].rows
+  for at, edit point in job.points {
+    point.max_shrinkage = if at == 0 { 10 } else { none }
+    for edit row in point.rows {
+      is_known = first.count(other => other.garment == row.garment) == 2
+      if row.stage is :washed and is_known and (bad_fabric >> row.garment) & 1 == 1 {
+        row.eighths -= 16
+      }
+    }
+  }
+
+  job
+}
+
+test "a true pattern isn't altered for bad fabric, even at a point with no limit" (
+  seed: u64,
+  bad_fabric: u16,
+) {
+  var job = each_job(seed, Flaws { pattern: false, sewing: false })
+  for edit point in job.points {
+    point.rows = point.rows.map(row => Row { ..row, eighths: point.intended(row.stage, row.size) })
+  }
+
+  for finding in judged(with_bad_fabric(job, bad_fabric)).findings {
+    expect finding.adjustments.all(adjustment => adjustment.to_cut.numerator == 0)
+  }
+}
+
+test "what bad fabric measures after washing sways no cut at a point with no limit" (
+  seed: u64,
+  bad_fabric: u16,
+  change: i8,
+) {
+  job = with_bad_fabric(each_job(seed), bad_fabric)
+  var changed = copy job
+  for at, point in job.points {
+    changed.points[at].rows = point.rows.map(row => {
+      is_left_out = plain.is_left_out(job, point, row)
+      Row { ..row, eighths: row.eighths + if is_left_out { Int(change) % 24 } else { 0 } }
+    })
+  }
+
+  others = judged(changed).findings
+  for at, finding in judged(job).findings {
+    expect finding.kept == others[at].kept
+
+    // The reading is still judged, and samples that pass get no advice that would make it fail.
+    if plain.passes(job.points[at]) or plain.passes(changed.points[at]) { continue }
+    expect finding.pattern_errors == others[at].pattern_errors
+    expect finding.adjustments == others[at].adjustments
   }
 }
 
@@ -318,7 +384,7 @@ test "an error in every size or every increase is found, and undone exactly" (se
     // With both targets, the error was planted whole after washing, where the cut shrinks.
     is_cleared = point.unwashed is none
       or point.washed is none
-      or is_cleared_by(point, List.filled(job.size_count, Ratio { top: -offset }))
+      or is_cleared_by(job, point, List.filled(job.size_count, Ratio { top: -offset }))
     expect (finding.reason is :adjustable | :too_far_off) == is_cleared
   }
 }
@@ -508,7 +574,7 @@ test "a unit gives the nearest cuts to the exact ones, or says truly why not" (s
       "they'd be too small to mark"
     } else if plain.passes(point) and is_too_far {
       "they'd be more than the largest adjustment allowed"
-    } else if plain.passes(point) and not is_cleared_by(point, nearest) {
+    } else if plain.passes(point) and not is_cleared_by(job, point, nearest) {
       "the nearest that can be marked would make the samples fail"
     } else {
       ""

@@ -1,6 +1,6 @@
 // A plain model of the rules in SPEC.md and NOTES.md. It shares no code with the library.
 import ./chart { Stage }
-import ./jobs { Job, JobPoint }
+import ./jobs { Job, JobPoint, Row }
 
 // An exact number of eighths of an inch, or a share. `bottom` is positive.
 pub data Ratio { top: i128, bottom: i128 = 1 }
@@ -98,14 +98,28 @@ pub fn is_over_shrunk(point: JobPoint) -> Bool {
   shares_left(point).any(share => is_too_little(point, share))
 }
 
+// The garment is past the limit of one point or another.
+fn is_bad_fabric(job: Job, garment: Int) -> Bool {
+  job.points.any(point => {
+    is_over_shrunk(JobPoint { ..point, rows: point.rows.filter(row => row.garment == garment) })
+  })
+}
+
+// A point with no limit of its own learns nothing from the washed readings of bad fabric.
+pub fn is_left_out(job: Job, point: JobPoint, row: Row) -> Bool {
+  row.stage is :washed and point.max_shrinkage is none and is_bad_fabric(job, row.garment)
+}
+
 pub fn passes(point: JobPoint) -> Bool {
   fits(point, as_measured(point)) and not is_over_shrunk(point)
 }
 
 // The share of a cut that's left after washing: the median of the garments that shrank within the
 // limit, or if there are none, what the chart expects of the base size.
-pub fn share_of_cut_left(point: JobPoint) -> Ratio {
-  var shares = shares_left(point).filter(share => not is_too_little(point, share))
+pub fn share_of_cut_left(job: Job, point: JobPoint) -> Ratio {
+  rows = point.rows.filter(row => not is_left_out(job, point, row))
+  var shares =
+    shares_left(JobPoint { ..point, rows }).filter(share => not is_too_little(point, share))
   if shares.is_empty() {
     (some(before), some(after)) = (point.unwashed, point.washed) else return Ratio { top: 1 }
     return Ratio { top: after.base, bottom: before.base }
@@ -116,10 +130,11 @@ pub fn share_of_cut_left(point: JobPoint) -> Ratio {
 }
 
 // The same garments, sewn alike from a pattern that has each size's cut added to it.
-pub fn sewn_again(point: JobPoint, cuts: [Ratio]) -> List<Sewn> {
+pub fn sewn_again(job: Job, point: JobPoint, cuts: [Ratio]) -> List<Sewn> {
+  share = share_of_cut_left(job, point)
   as_measured(point).map(sewn => {
     cut = cuts[sewn.size]
-    gain = if sewn.stage is :washed { cut.times(share_of_cut_left(point)) } else { cut }
+    gain = if sewn.stage is :washed { cut.times(share) } else { cut }
     Sewn { ..sewn, length: sewn.length.plus(gain) }
   })
 }
