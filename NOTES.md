@@ -15,7 +15,7 @@
 5. Samples are never approved with a measurement that's out of tolerance, or missing.
 6. When I'm told to correct, the adjustments that I'm given clear every fault.
 7. I'm never told to alter a pattern because of one badly sewn sample, or fabric that shrank more
-   than it may.
+   than it may, even at a point with no limit. A point with a limit goes by that alone.
 8. When only the base size was sampled, the adjustments never change a step between sizes.
 9. Unless I'm told to remake a point, no size's pattern changes there by more than the largest
    adjustment allowed, even as advice.
@@ -29,7 +29,7 @@
 14. A form that's completely filled in is never refused for a missing measurement.
 15. With `adjustment_unit`, every amount that I'm told to add to a pattern, or take from it, is a
     whole number of units.
-16. A chart without `adjustment_unit` gets exactly the report that it got before there was one.
+16. The rules for rounding change nothing in the report for a chart without `adjustment_unit`.
 
 ## Other rules
 - Names match whatever their case. A sample is known by its size and its label together.
@@ -63,6 +63,8 @@
 - The pattern is judged from unwashed measurements. If a point has only washed targets, it's judged
   from the samples that are known to have shrunk within the limit and like the others, and its
   adjustments are scaled up exactly by their median shrinkage.
+- A garment that's past any point's limit isn't "within the limit" at a point that has none. But if
+  it shrank like the median there, it still counts as shrinking normally when sewing is judged.
 - The forecast behind "correct" moves a size's unwashed measurements by the cut that's given. Its
   washed ones move by the cut less the median shrinkage of the garments that are within the limit.
   If there are none, it goes by the base size's two targets, and without both of those, by the whole

@@ -21,6 +21,13 @@ An unsampled size is adjusted at a point, or gets advice there, in just three ca
 **In the last two, the unsampled size's error is assumed, and not measured. And an unsampled size
 that's left alone hasn't been shown to be right.** A room that needs to know should sample it.
 
+**Bad fabric doesn't alter a pattern.** At a point with no shrinkage limit of its own, a garment
+that's past a limit anywhere else has its washed reading left out of the pattern errors and the
+median shrinkage. That reading is still judged against its target, and unwashed readings count as
+usual. A point with its own limit goes by that alone, so a loose one there can let such a garment
+alter its pattern. And a garment is known to be past a limit only if it was measured at that point
+both before and after washing.
+
 ## Running it
 
     stet build
@@ -252,6 +259,8 @@ on `judge`'s, since the prover gets stuck at `unicode.name_key`.
 - The verdict is that of the worst point.
 
 **Proved of the adjustments.** Here, good sewing is within both `sewing_variation` and the tolerance.
+A garment is "within the limit" if it's within the point's own, or at a point with none, if it's
+past no other point's.
 - A point's pattern is left alone unless at least two samples are off there by more than good
   sewing. A washed measurement counts only if the point has no unwashed targets, and its garment is
   known to have shrunk within the limit. Once two are off, one badly sewn sample may still sway which

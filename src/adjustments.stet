@@ -3,9 +3,9 @@ import ./chart { Chart, Point, has_every_size, has_one_tolerance, targets_at }
 import ./faults { deviation }
 import ./length { Fraction, Length, is_multiple, is_nearest, is_ticks, ticks_per_inch }
 import ./pattern { BaseError, Deviation, PatternError, Search }
-import ./sheet { Measure }
+import ./sheet { Measure, Sample }
 import ./unsampled { are_carried, error_in, with_assumed_errors }
-import ./wash { Share, Shrinkage, product, shrank_within_limit }
+import ./wash { Share, Shrinkage, is_left_out, product, shrank_within_limit }
 
 // `change` is what the finished garment should gain, on the chart's basis, at the point's first
 // stage with targets. `to_cut` is what to add to the pattern, which is more if the wash takes some.
@@ -32,10 +32,16 @@ pub spec fn is_well_sewn(point: Point, measure: Measure, length: Int) -> Bool {
 
 // The measure is off, and the wash can't be why: it was taken before washing, or the point has only
 // washed targets and this garment is known to have shrunk within the limit.
-pub spec fn casts_doubt(point: Point, measures: [Measure], measure: Measure) -> Bool {
+pub spec fn casts_doubt(
+  point: Point,
+  measures: [Measure],
+  bad_fabric: Set<Sample>,
+  measure: Measure,
+) -> Bool {
   not is_well_sewn(point, measure, Int(measure.length))
     and (measure.stage is :unwashed
-      or (point.unwashed.is_empty() and shrank_within_limit(point, measures, measure.sample)))
+      or (point.unwashed.is_empty()
+        and shrank_within_limit(point, measures, bad_fabric, measure.sample)))
 }
 
 spec fn off_by(measure: Measure) -> Int { Int(measure.length) - Int(measure.target?.length else 0) }
@@ -82,9 +88,10 @@ internal fn find_pattern_errors(
   chart: Chart,
   point: Point,
   measures: [Measure],
+  bad_fabric: Set<Sample>,
 ) -> List<PatternError> {
   proved require belong_together(chart, point, measures)
-  claim if measures.count(measure => casts_doubt(point, measures, measure)) <= 1 {
+  claim if measures.count(measure => casts_doubt(point, measures, bad_fabric, measure)) <= 1 {
     result.is_empty()
   }
 
@@ -98,11 +105,13 @@ internal fn find_pattern_errors(
 
   claim are_carried(chart, measures, result)
 
-  shrinkage = Shrinkage.new(point, measures)
-  deviations = measures.filter(measure => shows_pattern(point, shrinkage, measure)).map(measure => {
-    amount = deviation(measure) else panic("a point's first stage has targets")
-    Deviation { size: measure.sample.size, amount }
-  })
+  shrinkage = Shrinkage.new(point, measures, bad_fabric)
+  deviations = measures
+    .filter(measure => shows_pattern(point, shrinkage, bad_fabric, measure))
+    .map(measure => {
+      amount = deviation(measure) else panic("a point's first stage has targets")
+      Deviation { size: measure.sample.size, amount }
+    })
 
   // Sewing that takes a sample out of tolerance isn't good sewing, whatever the criteria allow.
   tolerance = point.targets(point.first_stage())[chart.base_size]
@@ -124,6 +133,15 @@ internal fn find_pattern_errors(
     errors.size == 1 and errors[0] is not :grade(_) and explains(point, measures, errors[0])
   }
 
+  prove every measure in measures {
+    if shows_pattern(point, shrinkage, bad_fabric, measure) and measure.stage is :washed {
+      point.unwashed.is_empty() and shrank_within_limit(point, measures, bad_fabric, measure.sample)
+    }
+  }
+
+  prove deviations.count(each => not search.is_well_sewn(each.amount))
+    <= measures.count(measure => casts_doubt(point, measures, bad_fabric, measure))
+
   if not is_base_size_alone(chart, measures) { return with_assumed_errors(chart, measures, errors) }
   errors.map(error => PatternError.base(BaseError { amount: error.at(chart.base_size) }))
 }
@@ -134,10 +152,17 @@ fn is_base_size_alone(chart: Chart, measures: [Measure]) -> Bool {
 }
 
 // A washed measure is evidence only when there's no unwashed target, and that very garment is known
-// to have shrunk normally.
-fn shows_pattern(point: Point, shrinkage: Shrinkage, measure: Measure) -> Bool {
+// to have shrunk normally, and isn't left out as bad fabric.
+fn shows_pattern(
+  point: Point,
+  shrinkage: Shrinkage,
+  bad_fabric: Set<Sample>,
+  measure: Measure,
+) -> Bool {
   measure.stage == point.first_stage()
-    and (measure.stage is :unwashed or shrinkage.is_normal(measure.sample) == true)
+    and (measure.stage is :unwashed
+      or (shrinkage.is_normal(measure.sample) == true
+        and not is_left_out(point, bad_fabric, measure.sample)))
 }
 
 // The cut is exactly the change. With only washed targets, it's exactly what leaves the change.

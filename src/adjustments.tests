@@ -8,8 +8,9 @@ import ./wash { share_kept }
 fn to_cut(written: PointSpec, unwashed: Str, washed: Str = "") -> Text {
   chart = chart_of(written)
   (point, measures) = (chart.points[0], measures_of(chart, unwashed, washed))
-  errors = find_pattern_errors(chart, point, measures)
-  adjustments = adjustments_for(chart, point, errors, share_kept(point, chart.base_size, measures))
+  errors = find_pattern_errors(chart, point, measures, Set())
+  adjustments =
+    adjustments_for(chart, point, errors, share_kept(point, chart.base_size, measures, Set()))
   adjustments.map(each => "{each.to_cut}").join(", ")
 }
 

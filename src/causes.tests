@@ -6,7 +6,7 @@ import ./fixtures { chart_of, chest, measures_of, stage_spec, washed_chest, wash
 fn causes(written: PointSpec, unwashed: Str, washed: Str = "") -> Text {
   chart = chart_of(written)
   (point, measures) = (chart.points[0], measures_of(chart, unwashed, washed))
-  find_causes(point, measures, find_faults(point, measures), Shrinkage.new(point, measures))
+  find_causes(point, measures, find_faults(point, measures), Shrinkage.new(point, measures, Set()))
     .map(blame => "{blame.cause.name} {chart.sizes[blame.sample.size]}{blame.sample.label}")
     .join(", ")
 }

@@ -13,10 +13,10 @@ import ./promises {
   keeps_assumed_steps, keeps_limit, keeps_steps, spares_pattern, undoes_plain_error,
 }
 import ./sheet {
-  BadReading, Measure, Reading, all_match_chart, has_no_doubles, is_reconciled, reconcile,
+  BadReading, Measure, Reading, Sample, all_match_chart, has_no_doubles, is_reconciled, reconcile,
 }
 import ./unsampled { error_in }
-import ./wash { Share, Shrinkage, is_unambiguous, share_kept }
+import ./wash { Share, Shrinkage, find_bad_fabric, is_bad_fabric, is_unambiguous, share_kept }
 
 pub type Verdict = approve | correct | remake
 
@@ -74,15 +74,25 @@ pub fn judge(chart: Chart, readings: [Reading]) -> Judgment fails BadReading | G
       finding.measures == result.measures.filter(measure => measure.point == at)
         and is_sound(chart.points[at], finding)
         and is_fair(chart.points[at], finding)
-        and cuts_right(chart, chart.points[at], finding)
         and can_be_marked(chart.points[at], finding)
         and follows_errors(chart.points[at], finding)
         and keeps_limit(chart.points[at], finding)
         and keeps_steps(chart, finding)
         and carries_own_errors(chart, finding)
         and keeps_assumed_steps(chart, finding)
-        and spares_pattern(chart.points[at], finding)
         and undoes_plain_error(chart, chart.points[at], finding)
+    }
+  }
+
+  // Fabric that's past a limit doesn't alter a pattern or size a cut, even at a point with no
+  // limit.
+  claim if succeeds {
+    any bad_fabric: Set<Sample> {
+      is_bad_fabric(chart.points, result.measures, bad_fabric)
+        and every at, finding in result.findings {
+          spares_pattern(chart.points[at], bad_fabric, finding)
+            and cuts_right(chart, chart.points[at], bad_fabric, finding)
+        }
     }
   }
 
@@ -94,9 +104,12 @@ pub fn judge(chart: Chart, readings: [Reading]) -> Judgment fails BadReading | G
 
   measures = reconcile(chart, readings)
   check_complete(chart, measures)
+  bad_fabric = find_bad_fabric(chart.points, measures)
   var findings = List<Finding>()
   for at, point in chart.points {
-    findings.push(judge_point(chart, point, measures.filter(measure => measure.point == at)))
+    findings.push(
+      judge_point(chart, point, measures.filter(measure => measure.point == at), bad_fabric)
+    )
   }
 
   Judgment { verdict: worst_verdict(findings), measures, findings }
@@ -107,30 +120,35 @@ fn worst_verdict(findings: [Finding]) -> Verdict {
   if findings.any(finding => finding.reason.verdict is :correct) { :correct } else { :approve }
 }
 
-fn judge_point(chart: Chart, point: Point, take measures: List<Measure>) -> Finding {
+fn judge_point(
+  chart: Chart,
+  point: Point,
+  take measures: List<Measure>,
+  bad_fabric: Set<Sample>,
+) -> Finding {
   proved require is_unambiguous(measures)
   proved require belong_together(chart, point, measures)
   claim result.measures == old measures
   claim is_sound(point, result) and is_fair(point, result)
-  claim cuts_right(chart, point, result)
+  claim cuts_right(chart, point, bad_fabric, result)
   claim can_be_marked(point, result)
   claim follows_errors(point, result)
   claim keeps_limit(point, result)
   claim keeps_steps(chart, result)
   claim carries_own_errors(chart, result)
   claim keeps_assumed_steps(chart, result)
-  claim spares_pattern(point, result)
+  claim spares_pattern(point, bad_fabric, result)
   claim undoes_plain_error(chart, point, result)
 
   faults = find_faults(point, measures)
-  pattern_errors = find_pattern_errors(chart, point, measures)
+  pattern_errors = find_pattern_errors(chart, point, measures, bad_fabric)
   prove if shows_plain_error(chart, point, measures) {
     every size: Size {
       error_in(pattern_errors, size) == Int(pattern_errors[0].at(size))
     }
   }
 
-  kept = share_kept(point, chart.base_size, measures)
+  kept = share_kept(point, chart.base_size, measures, bad_fabric)
   exact = adjustments_for(chart, point, pattern_errors, kept)
   adjustments = as_marked(point, exact, kept)
   undone = forecast(point, measures, pattern_errors, exact, kept)
@@ -175,7 +193,8 @@ fn judge_point(chart: Chart, point: Point, take measures: List<Measure>) -> Find
     over_shrunk: faults.over_shrunk,
   }
 
-  other_causes = find_causes(point, left.measures, remaining, Shrinkage.new(point, measures))
+  other_causes =
+    find_causes(point, left.measures, remaining, Shrinkage.new(point, measures, bad_fabric))
   Finding { reason, measures, faults, pattern_errors, adjustments, kept, other_causes }
 }
 
