@@ -464,3 +464,18 @@ test "a point with no limit goes by the good fabric, and one with a limit by tha
     """
   expect_report(tee + chart, sheet, 1, expected)
 }
+
+test "a target with its difference beside it is refused, and quoted" with scenarios {
+  chart = """
+    max_adjustment,1
+    point,stage,basis,plus,minus,S,M,L
+    Chest,unwashed,flat,1/2,1/4,19,20,21
+
+    """
+  expect_refusal(
+    tee + chart,
+    "point,stage,basis,M\nChest,unwashed,flat,20 -1/2\n",
+    "sheet.csv: line 2 (Chest), under M: '20 -1/2' must be inches, such as 20, 20 1/2, 3/8 or "
+      + "20.25, that can be kept exactly",
+  )
+}
