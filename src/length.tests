@@ -25,6 +25,17 @@ test "a stray digit after a fraction sign is refused" {
   expect Length.read(each("20¾5", "20½0", "২০⅛০")) is none
 }
 
+test "spaces or one hyphen may join a whole number to its fraction, but never both" {
+  (sign, whole, fraction) = (each("", "+", "-", "- "), each("20", "২০"), each("1/2", "১/২", "½"))
+  keys = ["", " ", "-"]
+  joints = keys.flat_map(a => keys.flat_map(b => keys.map(c => "{a}{b}{c}")))
+  for joint in joints + ["\t-", "-\t", "\u{a0}-", "-\u{a0}"] {
+    is_joined = joint == "-" or (not joint.has('-') and (fraction == "½" or not joint.is_empty()))
+    meant = inches(if sign.has('-') { -41 } else { 41 }, 2)
+    expect Length.read("{sign}{whole}{joint}{fraction}") == if is_joined { meant } else { none }
+  }
+}
+
 expect Length.read("-1 1/4") == inches(-5, 4)
 expect Length.read("-½") == inches(-1, 2)
 expect Length.read(".0625") == inches(1, 16)

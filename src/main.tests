@@ -162,3 +162,28 @@ test "a damaged grid is judged or refused" (in_chart: Bool, position: u16, new_b
     }
   })
 }
+
+test "a hyphen with a space beside it is refused and quoted, in every kind of file" with scenarios {
+  slip = each("20 -1/2", "20- 1/2", "২০ - ½")
+  (file, text, length) = each(
+    ("chart.json", chart_json, "20 1/2"),
+    ("chart.json", chart_json, "1 1/2"),
+    ("chart.json", "\u{feff}" + chart_json, "1/8"),
+    ("chart.csv", chart_grid, "20 1/2"),
+    ("chart.csv", chart_grid, "1/4"),
+    ("chart.csv", chart_grid, "1/8"),
+    ("sheet.csv", sheet_csv, "28 3/4"),
+    (
+      "sheet.csv",
+      "\u{feff}\r\n" + sheet_csv.replace(",", " , ").replace("\n", "\r\n\r\n"),
+      "28 3/4",
+    ),
+    ("sheet.csv", sheet_grid, "21 1/16"),
+    ("sheet.csv", sheet_grid, "1/8"),
+  )
+  with_example(() => {
+    write_file(file, text.replace(length, slip))
+    result = run_command(if file == "sheet.csv" { "chart {file}" } else { "{file} sheet" })
+    expect result.exit_code == 2 and result.stdout.is_empty() and result.stderr.contains(slip)
+  })
+}
