@@ -39,8 +39,10 @@ input is refused, and 3 if the output couldn't be written.
 
 Write a length as `20 1/2`, `20-1/2`, `20½`, `20.5` or `২০ ১/২`. Every half down to 1/256, every
 denominator up to 16 and four decimal places are kept exactly, up to 10,000 inches. A length that
-would have to be rounded is refused. These are the long ways to write a sheet and a chart, and
-[grids](#grids-and-the-form) are the short ones.
+would have to be rounded is refused. So is a length or a difference with a space on either side of
+the hyphen before its fraction, since `20 -1/2` could mean half an inch under 20. The message quotes
+it. These are the long ways to write a sheet and a chart, and [grids](#grids-and-the-form) are the
+short ones.
 
 **The sheet** is CSV, like [example/sheet.csv](example/sheet.csv), with a row for each reading. Its
 `stage` is `unwashed` or `washed`. Its `basis` is `flat` (across), `full` (all the way round, which

@@ -1,7 +1,8 @@
 // The buyer's size chart: as it's written, and graded into a target for every size.
 import json { Json }
+import system
 import unicode
-import ./length { Change, Extent, Length, Margin }
+import ./length { Change, Extent, Length, Margin, hyphen_hint }
 
 pub type Stage = unwashed | washed
 
@@ -118,7 +119,23 @@ pub ChartError is Shown {
 
 // A misspelled field is refused, since skipping it would drop a target or a limit.
 pub fn Chart.from_json(source: [u8]) -> Chart fails json.Error | ChartError {
-  Chart.new(json.decode_strict<ChartSpec>(source))
+  Chart.new(json.decode_strict<ChartSpec>(source) catch e { fail with_hyphen_hint(e, source) })
+}
+
+// The error doesn't have the string that was refused, so that's read again.
+fn with_hyphen_hint(take error: json.Error, source: [u8]) -> json.Error {
+  if error.reason != Length.misfit { return error }
+  if string_at(source, error.offset) is some(written) and hyphen_hint(written) is some(hint) {
+    error.reason = "{error.reason} ({system.unquoted_line(hint)})"
+  }
+
+  error
+}
+
+fn string_at(source: [u8], offset: Size?) -> Text? {
+  rest = source[(try offset)..]
+  end = try (try rest.strip_prefix(`"`)).find('"')
+  json.try_decode<Text>(try rest[..end + 2].utf8())
 }
 
 // Names match whatever their case.

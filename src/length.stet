@@ -1,4 +1,5 @@
 // Exact lengths in inches, read and written as they are on a tape: 20 1/2, 3/8 or 20.25.
+import unicode
 
 // Every half down to 1/256, every denominator up to 16 and four decimal places are a whole number
 // of ticks. So lengths add and compare as integers, and nothing is rounded.
@@ -138,7 +139,20 @@ pub Fraction is Shown {
   }
 }
 
+// 20 -1/2 could mean half an inch under 20. A hyphen that comes first is a minus sign.
+fn has_spaced_hyphen(written: Str) -> Bool {
+  (before, some(after)) = written.trim().trim_prefix("-").trim().cut('-') else return false
+  unicode.trim(before) != before or unicode.trim(after) != after
+}
+
+// What to add to a refusal that doesn't quote the length, if its hyphen is at fault.
+pub fn hyphen_hint(written: Str) -> Text? {
+  if has_spaced_hyphen(written) { "'{written}' has a space beside its hyphen" } else { none }
+}
+
 fn parse(written: Str) -> Length? {
+  // This comes first, since spelling out the sign in 20-½ puts a space there.
+  if has_spaced_hyphen(written) { return none }
   spelled = in_ascii(written)
   text = spelled.trim()
   if text.strip_prefix("-") is some(rest) { return -(try parse_unsigned(rest.trim())) }

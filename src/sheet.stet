@@ -2,7 +2,7 @@
 import csv
 import unicode
 import ./chart { Basis, Chart, Name, Stage, Target, is_same_name }
-import ./length { Extent, Length }
+import ./length { Extent, Length, hyphen_hint }
 
 // One row of the sheet. `basis` is how it was measured, which needn't be how the chart gives it.
 pub data Reading {
@@ -45,7 +45,27 @@ pub fn readings_from_csv(text: Str) -> List<Reading> fails csv.ParseError | csv.
     csv.Options { separator: ',' },
     skip_empty_rows: true,
     records: csv.RecordOptions { trim_cells: true },
-  )
+  ) catch csv.RecordError(e) {
+    fail with_hyphen_hint(e, text)
+  }
+}
+
+// The error has none of the file's text, so the cell is looked up again.
+fn with_hyphen_hint(take error: csv.RecordError, text: Str) -> csv.RecordError
+    fails csv.ParseError {
+  if error.column.trim() != "inches" { return error }
+  var reader = csv.reader(text, ','), column: Size? = none
+  while reader.line < error.line and reader.next() {
+    if column is none { column = reader.row.find_where(cell => cell == error.column) }
+  }
+
+  if column is some(at)
+      and reader.row.get(at) is some(cell)
+      and hyphen_hint(cell.trim()) is some(hint) {
+    error.hint = hint
+  }
+
+  error
 }
 
 // A full circumference is twice the flat width.
