@@ -58,7 +58,7 @@ test "the label follows the last #, and a size may look like another heading" {
 test "a heading that's unknown, repeated or missing is refused, even over an empty column" {
   unknown = each("XS", "XS #1", "M #", "M 2", "#1", "plus")
   expect refusal("point,stage,basis,M,{unknown}") == ("1  {unknown}", :unknown_heading)
-  for repeated in ["M", "m #1", "S #a", "Stage", "POINT", "note"] {
+  for repeated in ["M", "m #1", "M #01", "M #১", "S #a", "Stage", "POINT", "note"] {
     expect refusal("point,stage,basis,note,M,S #A,{repeated}")
       == ("1  {repeated}", :repeated_heading)
   }
