@@ -33,6 +33,8 @@
 
 ## Other rules
 - Names match whatever their case. A sample is known by its size and its label together.
+- A label is shown as it's written for its first reading, in any size. So `S #01` and `M #1` may both
+  be shown as 01. Bengali digits and leading zeros still count in the names of sizes and points.
 - A fraction such as 211/2, whose top isn't below its bottom, is refused as a typing slip.
 - Sizes may go unsampled, and only some samples need be washed. But every sample is held to a target
   at every point, a sample that's measured at a stage needs every point that has targets then, each
@@ -98,8 +100,8 @@
 - Every other row of a sheet grid needs one of the chart's points, a stage and a basis that suits
   the point, even if it has no readings. Two rows may have the same point and stage, if no sample is
   filled in on both.
-- `M` and `M #1` are the same heading. A size with a `#` in its name can stand bare, unless what's
-  before its last `#` is a size too.
+- `M`, `M #1` and `M #01` are the same heading. A size with a `#` in its name can stand bare, unless
+  what's before its last `#` is a size too.
 - A size that's named like a needed heading, such as Plus, can't be in a chart grid. One that's
   named like an optional heading, such as Note, takes that heading for itself.
 - In a chart grid, a setting with no value counts as left out, and a gap among the sizes is refused.

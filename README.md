@@ -48,6 +48,12 @@ short ones.
 `stage` is `unwashed` or `washed`. Its `basis` is `flat` (across), `full` (all the way round, which
 is twice that) or `straight` (such as a body length, which is never converted).
 
+**A sample's label** may be in any case, and a Bengali digit is the same as its English one. If it's
+all digits, leading zeros don't count. So `2`, `02` and `২` are one garment of their size, in a
+grid's headings and in other projects too. The report shows a label as it's first written, and a
+measurement that's given twice is refused. Any other spelling is another garment, as `A2` and `A02`
+are, and a garment that's split in that way isn't checked for shrinkage.
+
 **The chart** is JSON, like [example/chart.json](example/chart.json). `sizes` go smallest first.
 Each point has a `basis`, and targets for `unwashed`, `washed` or both: the `base` size's length,
 the `increases` (one for each step, or one for all), and the `plus` and `minus` tolerances. It may
@@ -235,9 +241,10 @@ causes are chosen.
 
 Apart from a few steps in grids and the form, the proofs start at the records that `Chart.new` and
 `judge` take, and stop at the judgment that's returned. They cover calls that return, so they don't
-rule out a crash. They take it on trust that the `unicode` library says which names are the same. In
-another project, `stet prove deps` runs the proofs again. A claim of your own there can't yet build
-on `judge`'s, since the prover gets stuck at `unicode.name_key`.
+rule out a crash. They take it on trust that the `unicode` library says which names are the same, and
+which labels are the same is only tested. In another project, `stet prove deps` runs the proofs
+again. A claim of your own there can't yet build on `judge`'s, since the prover gets stuck at
+`unicode.name_key`.
 
 **Proved of every chart that's accepted:**
 - The base size is the one that's named. Its target is the base length, each step is exactly its

@@ -1,8 +1,7 @@
 // Finds what's wrong with the measures of one point, without asking why.
-import unicode
 import ./chart { Point, Stage, targets_at }
 import ./length { Length }
-import ./sheet { Measure }
+import ./sheet { Measure, label_key }
 import ./wash { Wash, find_washes, is_pair, is_unambiguous, shrank_too_much }
 
 // Two samples of different sizes, at the same stage.
@@ -181,7 +180,7 @@ pub fn find_pairs(measures: [Measure], is_faulty: pure fn(Size, Size) -> Bool) -
   if faulty.is_empty() { return [] }
 
   ranks = measures.map(measure => {
-    ((deviation(measure) else 0).abs(), measure.sample.size, unicode.name_key(measure.sample.label))
+    ((deviation(measure) else 0).abs(), measure.sample.size, label_key(measure.sample.label))
   })
 
   nearest_first = positions.sorted_by(at => ranks[at])

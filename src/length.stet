@@ -159,13 +159,21 @@ fn parse(written: Str) -> Length? {
   parse_unsigned(text.trim_prefix("+").trim())
 }
 
+pub fn in_english_digits(written: Str) -> Text {
+  var text = ""
+  for char in written.chars {
+    if char is '০'..='৯' { text.add_int(Int(char) - 0x9e6) } else { text.push_char(char) }
+  }
+
+  text
+}
+
 // Spells out Bengali digits, and the fraction signs that charts and spreadsheets use. The spaces
 // keep a sign from running into the digits on either side.
 fn in_ascii(written: Str) -> Text {
   var text = ""
-  for char in written.chars {
+  for char in in_english_digits(written).chars {
     match char {
-      '০'..='৯' => text.add_int(Int(char) - 0x9e6)
       '½' => text.add(" 1/2 ")
       '¼' => text.add(" 1/4 ")
       '¾' => text.add(" 3/4 ")

@@ -2,7 +2,7 @@
 import csv
 import unicode
 import ./chart { Basis, Chart, Name, Stage, Target, is_same_name }
-import ./length { Extent, Length, hyphen_hint }
+import ./length { Extent, Length, hyphen_hint, in_english_digits }
 
 // One row of the sheet. `basis` is how it was measured, which needn't be how the chart gives it.
 pub data Reading {
@@ -18,6 +18,15 @@ pub Reading is csv.Csv
 
 // A garment is known by its size and its label together, so each size may have its own sample 1.
 pub data Sample { size: Size, label: Text }
+
+// Two labels are the same if their keys are. Case doesn't count, nor whether a digit is Bengali or
+// English, nor leading zeros if it's all digits.
+pub fn label_key(label: Str) -> Text {
+  key = in_english_digits(unicode.name_key(label))
+  if key.bytes.all(byte => byte.is_digit()) { key.trim_start_chars("0") } else { key }
+}
+
+spec fn is_same_label(a: Str, b: Str) -> Bool { label_key(a) == label_key(b) }
 
 // A reading on the chart's basis, with the target for its own stage, if the chart has one.
 pub data Measure { sample: Sample, point: Size, stage: Stage, length: Length, target: Target? }
@@ -95,7 +104,7 @@ pub spec fn is_reconciled(chart: Chart, reading: Reading, measure: Measure) -> B
   size = measure.sample.size
   size_name = chart.sizes.get(size) else return false
   is_same_name(size_name, reading.size)
-    and is_same_name(measure.sample.label, reading.sample)
+    and is_same_label(measure.sample.label, reading.sample)
     and is_same_name(point.name, reading.point)
     and measure.stage == reading.stage
     and is_same_length(reading.inches, reading.basis, measure.length, point.basis)
@@ -111,7 +120,7 @@ pub spec fn has_no_doubles(measures: [Measure]) -> Bool {
   every at, a in measures {
     every earlier in 0..at {
       b = measures[earlier]
-      (a.sample.label == b.sample.label) == is_same_name(a.sample.label, b.sample.label)
+      (a.sample.label == b.sample.label) == is_same_label(a.sample.label, b.sample.label)
         and not (a.sample == b.sample and a.point == b.point and a.stage == b.stage)
     }
   }
@@ -131,7 +140,7 @@ spec fn is_on_chart(chart: Chart, reading: Reading) -> Bool {
 
 spec fn is_repeat(a: Reading, b: Reading) -> Bool {
   is_same_name(a.size, b.size)
-    and is_same_name(a.sample, b.sample)
+    and is_same_label(a.sample, b.sample)
     and is_same_name(a.point, b.point)
     and a.stage == b.stage
 }
@@ -162,7 +171,7 @@ pub fn reconcile(chart: Chart, readings: [Reading]) -> List<Measure> fails BadRe
     }
 
     invariant every measure in measures {
-      names.labels.get(unicode.name_key(measure.sample.label)) == measure.sample.label
+      names.labels.get(label_key(measure.sample.label)) == measure.sample.label
         and seen.has((measure.sample, measure.point, measure.stage))
     }
 
@@ -186,7 +195,7 @@ fn to_measure(chart: Chart, edit names: Names, reading: Reading) -> Measure {
   claim if is_on_chart(chart, reading) { succeeds }
   claim if succeeds { is_reconciled(chart, reading, result) }
   claim if succeeds {
-    names.labels.get(unicode.name_key(reading.sample)) == result.sample.label
+    names.labels.get(label_key(reading.sample)) == result.sample.label
   }
 
   claim every key, label in old names.labels { names.labels.get(key) == label }
@@ -215,7 +224,7 @@ spec fn Names.is_of(self, chart: Chart) -> Bool {
     }
     and every size in chart.sizes { @sizes.has(unicode.name_key(size)) }
     and every point in chart.points { @points.has(unicode.name_key(point.name)) }
-    and every key, label in @labels { unicode.name_key(label) == key }
+    and every key, label in @labels { label_key(label) == key }
 }
 
 fn Names.new(chart: Chart) -> Names {
@@ -229,7 +238,7 @@ fn Names.new(chart: Chart) -> Names {
 
 fn Names.sample(edit self, reading: Reading) -> Sample? {
   size = try @sizes.get(unicode.name_key(reading.size))
-  Sample { size, label: @labels.get_or_insert(unicode.name_key(reading.sample), reading.sample) }
+  Sample { size, label: @labels.get_or_insert(label_key(reading.sample), reading.sample) }
 }
 
 pub fn Sample.name(self, chart: Chart) -> Text { "{chart.sizes[@size]} sample {@label}" }

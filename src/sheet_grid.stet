@@ -4,7 +4,7 @@ import unicode
 import ./chart { Basis, Chart, Point, Stage, Target }
 import ./grid { Cell, GridError, positions_of, read_grid, read_rows }
 import ./length { Extent, Length }
-import ./sheet { Reading, Sample, convert, readings_from_csv }
+import ./sheet { Reading, Sample, convert, label_key, readings_from_csv }
 
 // Reads either kind of sheet. It's a grid if none of its headings is `inches`.
 pub fn readings_from_sheet(chart: Chart, text: Str) -> List<Reading>
@@ -19,7 +19,7 @@ fn readings_from_grid(chart: Chart, text: Str) -> List<Reading> fails csv.ParseE
   sizes = positions_of(chart.sizes)
   points = positions_of(chart.points.map(point => point.name))
   grid = read_grid(read_rows(text), heading => {
-    sample_of(sizes, heading).map(sample => (sample.size, unicode.name_key(sample.label)))
+    sample_of(sizes, heading).map(sample => (sample.size, label_key(sample.label)))
   })
 
   var readings = List<Reading>(), seen = Set<(Size, Stage, Int)>()
