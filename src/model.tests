@@ -1,5 +1,6 @@
 // Tries the whole library on generated jobs, against a plain model.
 import random
+import ./causes { Cause }
 import ./chart { Chart, PointSpec, Stage, StageSpec }
 import ./coverage { Gap }
 import ./faults { SizePair }
@@ -494,6 +495,62 @@ test "garments that were sewn exactly alike are never called unevenly sewn" (
   }
 
   expect not judged(job).findings.any(blames_sewing)
+}
+
+fn is_blamed(finding: Finding, garment: Int, cause: Cause) -> Bool {
+  finding.other_causes.any(
+    blame => blame.cause == cause and blame.sample.label.ends_with(" {garment}")
+  )
+}
+
+// Each garment is sewn up to an inch further off, and shrinks by up to 3/8 more or less.
+fn with_uneven_making(take job: Job) -> Job {
+  var rng = random.new(job.seed)
+  sewing = List.filled_by(10, _ => if rng.chance(0.3) { rng.between(-8, 8) } else { 0 })
+  for edit point in job.points {
+    for edit row in point.rows {
+      row.eighths += sewing[row.garment] + if row.stage is :washed { rng.between(-3, 3) } else { 0 }
+    }
+  }
+
+  job
+}
+
+test "what's mostly off in the making is blamed on shrinkage just if it's past the limit" (
+  seed: u64,
+) {
+  job = with_uneven_making(each_job(seed))
+  for at, finding in judged(job).findings {
+    point = job.points[at]
+    for row in point.rows.filter(row => row.stage is :washed) {
+      error = in_eighths(finding.pattern_errors.sum(error => error.at(row.size)).as_fraction())
+      if plain.is_mostly_making(job, point, row, error) != true { continue }
+      expect is_blamed(finding, row.garment, :shrinkage) == plain.is_past_limit(point, row.garment)
+    }
+  }
+}
+
+test "one odd garment among faultless ones is blamed on whatever took it further out" (seed: u64) {
+  // The others are faultless, and all of one size, so their loss of an inch is the median.
+  var job = in_base_size(job_from(seed, 0, Flaws { pattern: false, sewing: false }))
+  (sewn, washed) = (each(-16, -8, 0, 8, 16), each(-24, -12, -6, 6, 12, 24))
+  for edit point in job.points {
+    point.max_shrinkage = none
+    point.rows = List
+      .filled_by(4, garment => Stage.all.map(stage => {
+        off = if garment > 0 { 0 } else if stage is :washed { washed } else { sewn }
+        size = point.base_size
+        Row { garment, size, stage, eighths: point.intended(stage, size) + off, basis: point.basis }
+      }))
+      .join([])
+  }
+
+  for at, finding in judged(job).findings {
+    if job.points[at].washed is none { continue }
+    is_from_wash = (washed - sewn) * washed.sign() >= sewn * washed.sign()
+    expect is_blamed(finding, 0, :shrinkage) == is_from_wash
+    if not is_from_wash { expect is_blamed(finding, 0, :uneven_sewing) }
+  }
 }
 
 // Each garment is sewn three times over, from a pattern that's off by its own amount in each size.

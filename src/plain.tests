@@ -98,16 +98,15 @@ pub fn is_over_shrunk(point: JobPoint) -> Bool {
   shares_left(point).any(share => is_too_little(point, share))
 }
 
-// The garment is past the limit of one point or another.
-fn is_bad_fabric(job: Job, garment: Int) -> Bool {
-  job.points.any(point => {
-    is_over_shrunk(JobPoint { ..point, rows: point.rows.filter(row => row.garment == garment) })
-  })
+pub fn is_past_limit(point: JobPoint, garment: Int) -> Bool {
+  is_over_shrunk(JobPoint { ..point, rows: point.rows.filter(row => row.garment == garment) })
 }
 
 // A point with no limit of its own learns nothing from the washed readings of bad fabric.
 pub fn is_left_out(job: Job, point: JobPoint, row: Row) -> Bool {
-  row.stage is :washed and point.max_shrinkage is none and is_bad_fabric(job, row.garment)
+  row.stage is :washed
+    and point.max_shrinkage is none
+    and job.points.any(other => is_past_limit(other, row.garment))
 }
 
 pub fn passes(point: JobPoint) -> Bool {
@@ -137,6 +136,23 @@ pub fn sewn_again(job: Job, point: JobPoint, cuts: [Ratio]) -> List<Sewn> {
     gain = if sewn.stage is :washed { cut.times(share) } else { cut }
     Sewn { ..sewn, length: sewn.length.plus(gain) }
   })
+}
+
+// With the pattern's `error` taken out, whether the making takes a washed reading further than the
+// wash does, in the direction that it's off. It's none if there's no target, or no unwashed
+// reading.
+pub fn is_mostly_making(job: Job, point: JobPoint, after: Row, error: Ratio) -> Bool? {
+  before =
+    try point.rows.first_where(row => row.garment == after.garment and row.stage is :unwashed)
+  target = Ratio { top: try point.target(:washed, after.size) }
+  off = Ratio { top: after.eighths }.minus(error).minus(target)
+  making = if point.target(:unwashed, after.size) is some(wanted) {
+    Ratio { top: before.eighths - wanted }.minus(error)
+  } else {
+    Ratio { top: before.eighths }.times(share_of_cut_left(job, point)).minus(error).minus(target)
+  }
+
+  making.minus(off.minus(making)).top.sign() * off.top.sign() > 0
 }
 
 // Adds a unit at a time to the flat figure, for as long as that brings it nearer to the exact cut.
