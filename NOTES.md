@@ -77,9 +77,11 @@
   are forecast at 19 4/19, so a limit of 19 1/4 sends them back.
 - A sample that's off by no more than the sewing variation is put down to sewing. One that's further
   off is only if it stands out from samples that aren't off the same way: of its own size, or if
-  it's alone there, of enough others to make `min_sizes`. A washed one counts only if it shrank
-  normally. Otherwise, or if it wasn't measured before washing, the report says that the cause can't
-  be told.
+  it's alone there, of enough others to make `min_sizes`. A washed one counts among those only if
+  it shrank normally. Otherwise, or if it wasn't measured before washing, the report says that the
+  cause can't be told.
+- With only washed targets, a pattern error is taken out of a reading after the median shrinkage is
+  applied, since that's where it was measured. With both, it's taken out whole at each stage.
 - A shared error within the tolerances is approved, with advice.
 - Approved samples get no advice that would make them fail. If it would be over the largest
   adjustment allowed, the report gives the pattern error, and says why it advises no adjustment. It

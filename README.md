@@ -28,6 +28,16 @@ usual. A point with its own limit goes by that alone, so a loose one there can l
 alter its pattern. And a garment is known to be past a limit only if it was measured at that point
 both before and after washing.
 
+**Sewing or shrinkage?** With pattern errors taken out, how far a washed reading is from its target
+is split in two. The making's part is how far the garment was from its unwashed target. Without such
+a target, it's how far off the garment would be had it shrunk by the median, or had it not shrunk if
+there's no median. The rest is the wash's part. If the making's part goes further than the wash's, in
+the direction that the reading is off, the garment gets the cause that it would get had it shrunk
+normally: uneven sewing, or too few samples to tell. Otherwise it's shrinkage, unless the wash's part
+is too small to tell from sewing. A garment past the point's limit is always named under shrinkage too.
+The split needs a reading from before washing, and a median is no better than the garments behind
+it: of just two, it's the one that lost less.
+
 ## Running it
 
     stet build

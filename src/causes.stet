@@ -1,7 +1,7 @@
 // Gives a likely cause for each fault at one point that adjusting the pattern wouldn't clear.
 import ./chart { Point }
 import ./faults { Faults, SizePair, deviation, is_reversed }
-import ./length { Length }
+import ./length { Fraction, Length, ticks_per_inch }
 import ./sheet { Measure, Sample }
 import ./wash { Shrinkage }
 
@@ -84,24 +84,32 @@ fn Inquiry.blame(self, measure: Measure) -> Blame {
 
 fn Inquiry.cause_after_wash(self, washed: Measure) -> Cause {
   unwashed = @before_wash(washed) else return :unknown_wash
-  sewn_off = deviation(unwashed) else {
-    return if @shrinkage.is_normal(washed.sample) == true {
-      @cause_in_making(washed)
-    } else {
-      :shrinkage
-    }
-  }
 
   // Without a washed target the fault is a reversal, and one that wasn't there before the wash.
   washed_off = deviation(washed) else return :shrinkage
+  sewn_off = deviation(unwashed) else {
+    wash_part = @shrinkage.beyond_typical(washed.sample) else panic("it was measured twice")
+    is_from_making =
+      @shrinkage.is_normal(washed.sample) == true or is_mostly_making(washed_off, wash_part)
+    return if is_from_making { @cause_in_making(washed) } else { :shrinkage }
+  }
 
   // The washed measure may look right here too, since it doesn't show how the cut itself shrinks.
   if sewn_off == 0 { return :shrinkage }
 
   // Each stage is held to its own target, and the wash accounts for the change between the two.
-  wash_effect = (washed_off - sewn_off).abs()
-  is_from_wash = wash_effect > min(@point.criteria.sewing_variation, sewn_off.abs())
-  if is_from_wash { :shrinkage } else { @cause_in_making(unwashed) }
+  wash_part = washed_off - sewn_off
+  is_from_making = wash_part.abs() <= min(@point.criteria.sewing_variation, sewn_off.abs())
+    or is_mostly_making(washed_off, wash_part.as_fraction())
+  if is_from_making { @cause_in_making(unwashed) } else { :shrinkage }
+}
+
+// The making's part is the rest of `off`. True if that goes further than the wash's, in the
+// direction that the measure is off.
+fn is_mostly_making(off: Length, wash_part: Fraction) -> Bool {
+  wash = wash_part.numerator * ticks_per_inch
+  making = wash_part.denominator * Int(off) - wash
+  (off > 0 and making > wash) or (off < 0 and making < wash)
 }
 
 // Sewing is only named if other samples could have shown a pattern error, and didn't.

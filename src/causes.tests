@@ -75,3 +75,24 @@ test "sewing isn't named by comparing with a sample whose shrinkage is odd or un
     == "shrinkage M2, too_few_samples M1"
   expect causes(washed_only_chest(), "M 19", "S 18, M 18, L 20") == "too_few_samples M1"
 }
+
+test "if the making and the wash take a sample equally far, the wash is blamed" {
+  expect causes(washed_chest(), "M 20, M 19 3/4", "M 19 1/2, M 19") == "shrinkage M2"
+  expect causes(washed_chest(), "M 20, M 19 3/4", "M 19 1/2, M 19.0001") == "uneven_sewing M2"
+
+  // At the median of 5%, this would have come to 18.05.
+  (unlimited, unwashed) =
+    (PointSpec { ..washed_only_chest(), max_shrinkage_percent: none }, "M 20, M 20, M 19")
+  expect causes(unlimited, unwashed, "M 19, M 19, M 17.1") == "shrinkage M3"
+  expect causes(unlimited, unwashed, "M 19, M 19, M 17.1001") == "uneven_sewing M3"
+}
+
+test "a badly sewn sample that's past the limit is named for both" {
+  expect causes(washed_only_chest(), "M 20, M 20, M 18", "M 19, M 19, M 16 1/2")
+    == "uneven_sewing M3, shrinkage M3"
+}
+
+test "with no median, the making's part is how far off the sample was before it shrank" {
+  expect causes(washed_only_chest(), "M 17", "M 15 1/2") == "shrinkage M1, too_few_samples M1"
+  expect causes(washed_only_chest(), "M 17", "M 15") == "shrinkage M1"
+}

@@ -227,9 +227,14 @@ proof fn middle_is_median(by_loss: [Wash], washes: [Wash]) {
   prove by_loss.count(other => lost_less(by_loss[at], other)) <= by_loss.size - at - 1
 }
 
+// How much longer this came out than if it had shrunk like `other`, times `other.before`.
+fn Wash.lead_over(self, other: Wash) -> i128 {
+  product(@after, other.before) - product(@before, other.after)
+}
+
 // True if this came out more than `margin` from where shrinking like `other` would have left it.
 fn Wash.differs_from(self, other: Wash, margin: Length) -> Bool {
-  difference = product(@after, other.before) - product(@before, other.after)
+  difference = @lead_over(other)
   max(difference, -difference) > product(margin, other.before)
 }
 
@@ -288,7 +293,11 @@ internal fn share_kept(
 
 // How a point's samples came through the wash. `typical` leaves out those over the limit, or if it
 // has no limit, those over another point's.
-pub type Shrinkage { pub readonly typical: Wash?, normal: Map<Sample, Bool> }
+pub type Shrinkage {
+  pub readonly typical: Wash?,
+  washes: Map<Sample, Wash>,
+  normal: Map<Sample, Bool>,
+}
 
 pub fn Shrinkage.new(point: Point, measures: [Measure], bad_fabric: Set<Sample>) -> Shrinkage {
   claim if is_unambiguous(measures) { is_typical(point, measures, bad_fabric, result.typical) }
@@ -311,11 +320,19 @@ pub fn Shrinkage.new(point: Point, measures: [Measure], bad_fabric: Set<Sample>)
     (wash.sample, is_alike and not wash.exceeds(point.max_shrinkage))
   })
 
-  Shrinkage { typical, normal }
+  Shrinkage { typical, washes: Map.of(washes, wash => (wash.sample, wash)), normal }
 }
 
 // Whether the sample shrank within the limit and like the others, or none if that wasn't measured.
 pub fn Shrinkage.is_normal(self, sample: Sample) -> Bool? { @normal.get(sample) }
+
+// How much longer the sample came out than if it had shrunk by the median, or not at all if there's
+// no median. It's none if it wasn't measured twice.
+pub fn Shrinkage.beyond_typical(self, sample: Sample) -> Fraction? {
+  wash = try @washes.get(sample)
+  usual = @typical else return (wash.after - wash.before).as_fraction()
+  Fraction.new(wash.lead_over(usual), product(usual.before, Length(ticks_per_inch)))
+}
 
 // Of just two garments that shrank differently, either could be the normal one.
 pub fn Shrinkage.can_show_odd_one(self) -> Bool { @normal.size >= 3 }
