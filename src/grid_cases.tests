@@ -590,3 +590,85 @@ test "with targets at both stages, bad sewing isn't blamed on shrinkage" with sc
     """
   expect_report(tee + chart, sheet, 1, expected)
 }
+
+test "if the nearest amounts wouldn't do, they're rounded up" with scenarios {
+  chart = """
+    max_adjustment,1
+    adjustment_unit,1/8
+    point,stage,basis,plus,minus,S,M,L
+    Chest,unwashed,flat,1/2,0,19,20,21
+
+    """
+  sheet = """
+    point,stage,basis,S,M,L
+    Chest,unwashed,flat,-11/16,-11/16,-11/16
+
+    """
+  expected = """
+    Tee: CORRECT
+
+    Chest (flat): correct, as adjusting the pattern would clear every fault
+      Size  Sample  Stage     Measured  Target  Tolerance  Off by
+      S     1       unwashed  18 5/16   19      +1/2 -0    -11/16  OUT
+      M     1       unwashed  19 5/16   20      +1/2 -0    -11/16  OUT
+      L     1       unwashed  20 5/16   21      +1/2 -0    -11/16  OUT
+      Likely causes:
+        pattern error: every size is off by -11/16
+      Adjustments:
+        Size  Pattern, flat  Pattern, full
+        S     +3/4           +1 1/2
+        M     +3/4           +1 1/2
+        L     +3/4           +1 1/2
+
+    """
+  expect_report(tee + chart, sheet, 1, expected)
+}
+
+test "if rounding up wouldn't do either, or is over the limit, they're rounded down"
+    with scenarios {
+  chart = """
+    max_adjustment,15/16
+    adjustment_unit,1/4
+    point,stage,basis,plus,minus,S,M,L
+    Chest,unwashed,flat,0,1/2,19,20,21
+    Waist,unwashed,flat,1/2,1/2,17,18,19
+
+    """
+  sheet = """
+    point,stage,basis,S,M,L
+    Chest,unwashed,flat,+9/16,+9/16,+9/16
+    Waist,unwashed,flat,-29/32,-29/32,-29/32
+
+    """
+  expected = """
+    Tee: CORRECT
+
+    Chest (flat): correct, as adjusting the pattern would clear every fault
+      Size  Sample  Stage     Measured  Target  Tolerance  Off by
+      S     1       unwashed  19 9/16   19      +0 -1/2    +9/16   OUT
+      M     1       unwashed  20 9/16   20      +0 -1/2    +9/16   OUT
+      L     1       unwashed  21 9/16   21      +0 -1/2    +9/16   OUT
+      Likely causes:
+        pattern error: every size is off by +9/16
+      Adjustments:
+        Size  Pattern, flat  Pattern, full
+        S     -3/4           -1 1/2
+        M     -3/4           -1 1/2
+        L     -3/4           -1 1/2
+
+    Waist (flat): correct, as adjusting the pattern would clear every fault
+      Size  Sample  Stage     Measured  Target  Tolerance  Off by
+      S     1       unwashed  16 3/32   17      +1/2 -1/2  -29/32  OUT
+      M     1       unwashed  17 3/32   18      +1/2 -1/2  -29/32  OUT
+      L     1       unwashed  18 3/32   19      +1/2 -1/2  -29/32  OUT
+      Likely causes:
+        pattern error: every size is off by -29/32
+      Adjustments:
+        Size  Pattern, flat  Pattern, full
+        S     +3/4           +1 1/2
+        M     +3/4           +1 1/2
+        L     +3/4           +1 1/2
+
+    """
+  expect_report(tee + chart, sheet, 1, expected)
+}
