@@ -5,7 +5,7 @@ import ./chart { Chart, PointSpec, Stage, StageSpec }
 import ./coverage { Gap }
 import ./faults { SizePair }
 import ./fixtures { chart_spec, inch }
-import ./jobs { Flaws, Job, JobPoint, Row, each_job, job_from, size_names }
+import ./jobs { Flaws, Grade, Job, JobPoint, Row, each_job, job_from, size_names }
 import ./judge { Finding, Judgment, Reason, Verdict, Withheld, judge }
 import ./length { Extent, Fraction, Margin }
 import ./pattern { PatternError }
@@ -645,12 +645,57 @@ test "the generated jobs have advice withheld for every reason" {
   }
 }
 
-// A job with a unit. Half of them are likely to be approved, with advice.
-fn each_marked_job(seed: u64) -> Job {
-  (if each(false, true) { within_tolerance(seed, each(0..12)) } else { each_job(seed) }).with_unit()
+// Every garment is off by the same amount, and the tolerance is all on one side.
+fn one_sided(seed: u64, number: Int) -> Job {
+  var job = job_from(seed, number, Flaws { pattern: false, sewing: false })
+  (plus, minus) = if number % 2 == 0 { (6, 0) } else { (0, 6) }
+  for edit point in job.points {
+    if edit point.unwashed is some(grade) { grade = Grade { ..grade, plus, minus } }
+    if edit point.washed is some(grade) { grade = Grade { ..grade, plus, minus } }
+    for edit row in point.rows { row.eighths += (1 + number % 5) * (minus - plus).sign() }
+  }
+
+  job
 }
 
-test "a unit gives the nearest cuts to the exact ones, or says truly why not" (seed: u64) {
+// A job with a unit. A third are likely to be approved, with advice, and a third to have cuts that
+// mustn't fall short.
+fn each_marked_job(seed: u64) -> Job {
+  number = each(0..12)
+  each(job_from(seed, number), within_tolerance(seed, number), one_sided(seed, number)).with_unit()
+}
+
+// Each point's cuts, with no unit, and no limit to withhold its advice.
+fn unrounded_cuts(job: Job) -> List<List<Ratio>> {
+  judged(Job { ..job, unit_sixteenths: none, max_adjustment: 80_000 }).findings
+    .map(finding => finding.adjustments.map(adjustment => in_eighths(adjustment.to_cut)))
+}
+
+test "the generated jobs have cuts that are rounded each way" {
+  var choices = List<Int>()
+  for number in 0..1000 {
+    job = one_sided(0, number).with_unit()
+    for at, exact in unrounded_cuts(job) { choices.push(plain.choice(job, job.points[at], exact)) }
+  }
+
+  for choice in 0..3 { expect choices.count(each => each == choice) >= 10 }
+}
+
+test "rounding never sends back samples that all cuts rounded up, or down, would correct" (
+  seed: u64,
+) {
+  job = each_marked_job(seed)
+  findings = judged(job).findings
+  for at, exact in unrounded_cuts(job) {
+    point = job.points[at]
+    if plain.corrects(job, point, exact) {
+      expect (findings[at].reason.verdict is :correct)
+        == plain.roundings(job, point, exact).any(cuts => plain.corrects(job, point, cuts))
+    }
+  }
+}
+
+test "a unit gives the cuts that the model rounds to, or says truly why not" (seed: u64) {
   job = each_marked_job(seed)
 
   // No limit withholds this job's advice.
@@ -658,16 +703,16 @@ test "a unit gives the nearest cuts to the exact ones, or says truly why not" (s
   exact_sections = sections(exact)
   for at, section in sections(job) {
     point = job.points[at]
-    nearest =
-      printed_cuts(exact, point, exact_sections[at]).map(cut => plain.marked(job, point, cut))
-    is_too_far = nearest.any(cut => not cut.is_within(-job.max_adjustment, job.max_adjustment))
+    unrounded = printed_cuts(exact, point, exact_sections[at])
+    rounded = plain.roundings(job, point, unrounded)[plain.choice(job, point, unrounded)]
+    is_too_far = rounded.any(cut => not cut.is_within(-job.max_adjustment, job.max_adjustment))
     why_none = if not exact_sections[at].contains("djustments:\n") {
       ""
-    } else if nearest.all(cut => cut.top == 0) {
+    } else if rounded.all(cut => cut.top == 0) {
       "they'd be too small to mark"
     } else if plain.passes(point) and is_too_far {
       "they'd be more than the largest adjustment allowed"
-    } else if plain.passes(point) and not is_cleared_by(job, point, nearest) {
+    } else if plain.passes(point) and not is_cleared_by(job, point, rounded) {
       "the nearest that can be marked would make the samples fail"
     } else {
       ""
@@ -675,7 +720,7 @@ test "a unit gives the nearest cuts to the exact ones, or says truly why not" (s
 
     expect (section.cut_text("none, as ").1 else "").trim() == why_none
     for size, cut in printed_cuts(job, point, section) {
-      expect cut.equals(if why_none.is_empty() { nearest[size] } else { Ratio { top: 0 } })
+      expect cut.equals(if why_none.is_empty() { rounded[size] } else { Ratio { top: 0 } })
       expect (printed_row(section, size) is none) == (cut.top == 0)
     }
   }

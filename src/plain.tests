@@ -168,6 +168,41 @@ pub fn marked(job: Job, point: JobPoint, cut: Ratio) -> Ratio {
   if point.basis is :full { given.plus(given) } else { given }
 }
 
+// Goes a unit at a time on the flat figure, to the first amount that's at the cut or beyond it.
+// `direction` is 1 for up, and -1 for down.
+pub fn marked_toward(job: Job, point: JobPoint, cut: Ratio, direction: Int) -> Ratio {
+  unit = job.unit_sixteenths else return cut
+  step = Ratio { top: unit * direction, bottom: if point.basis is :full { 1 } else { 2 } }
+  var count = 0
+  while step.times(Ratio { top: count }).minus(cut).top * direction >= 0 { count -= 1 }
+  while step.times(Ratio { top: count }).minus(cut).top * direction < 0 { count += 1 }
+  step.times(Ratio { top: count })
+}
+
+// The samples have a fault, and these cuts would get "correct".
+pub fn corrects(job: Job, point: JobPoint, cuts: [Ratio]) -> Bool {
+  not passes(point)
+    and not is_reversed(point, as_measured(point))
+    and not is_over_shrunk(point)
+    and fits(point, sewn_again(job, point, cuts))
+    and cuts.all(cut => cut.is_within(-job.max_adjustment, job.max_adjustment))
+}
+
+// The nearest cuts, those rounded up and those rounded down.
+pub fn roundings(job: Job, point: JobPoint, exact: [Ratio]) -> List<List<Ratio>> {
+  [
+    exact.map(cut => marked(job, point, cut)),
+    exact.map(cut => marked_toward(job, point, cut, 1)),
+    exact.map(cut => marked_toward(job, point, cut, -1)),
+  ]
+}
+
+// The position in `roundings` of the cuts to give.
+pub fn choice(job: Job, point: JobPoint, exact: [Ratio]) -> Int {
+  if not corrects(job, point, exact) { return 0 }
+  roundings(job, point, exact).find_where(cuts => corrects(job, point, cuts)) else 0
+}
+
 // `a` and `b` are in sixteenths.
 fn is_nearer(wanted: Ratio, a: i128, b: i128) -> Bool {
   (wanted.top * 2 - a * wanted.bottom).abs() < (wanted.top * 2 - b * wanted.bottom).abs()
