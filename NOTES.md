@@ -1,9 +1,11 @@
 # Notes
 
 ## Open questions
-- When the nearest whole number of units wouldn't clear every fault, or is over `max_adjustment`,
-  should the next nearest be offered if it would do? For now it isn't, since the ticket says
-  "nearest". The point is remade, or gets no advice, which keeps rules 6 and 9.
+- Should bad fabric, or one badly sewn sample, have a say in which way a cut is rounded? For now it
+  does, since "correct" has to clear every reading (rules 6 and 17). It never supplies the error,
+  but it can move a cut by one unit from the nearest, even from 0, which strains rule 7.
+- With no unwashed target and no median, is the making's part how far off the garment would be had
+  it not shrunk at all, or is it nothing? For now it's the first.
 
 ## Rules that must always hold
 1. A fraction of an inch is never rounded, but for an amount to cut when the chart has an
@@ -30,11 +32,13 @@
 15. With `adjustment_unit`, every amount that I'm told to add to a pattern, or take from it, is a
     whole number of units.
 16. The rules for rounding change nothing in the report for a chart without `adjustment_unit`.
+17. Rounding never turns "correct" into a remake if all amounts rounded up, or all down, would do.
 
 ## Other rules
 - Names match whatever their case. A sample is known by its size and its label together.
-- A label is shown as it's written for its first reading, in any size. So `S #01` and `M #1` may both
-  be shown as 01. Bengali digits and leading zeros still count in the names of sizes and points.
+- A label is shown as it's written for its first reading, in any size. So `S #01` and `M #1` may
+  both be shown as 01. Bengali digits and leading zeros still count in the names of sizes and
+  points.
 - A fraction such as 211/2, whose top isn't below its bottom, is refused as a typing slip.
 - Sizes may go unsampled, and only some samples need be washed. But every sample is held to a target
   at every point, a sample that's measured at a stage needs every point that has targets then, each

@@ -31,12 +31,12 @@ both before and after washing.
 **Sewing or shrinkage?** With pattern errors taken out, how far a washed reading is from its target
 is split in two. The making's part is how far the garment was from its unwashed target. Without such
 a target, it's how far off the garment would be had it shrunk by the median, or had it not shrunk if
-there's no median. The rest is the wash's part. If the making's part goes further than the wash's, in
-the direction that the reading is off, the garment gets the cause that it would get had it shrunk
-normally: uneven sewing, or too few samples to tell. Otherwise it's shrinkage, unless the wash's part
-is too small to tell from sewing. A garment past the point's limit is always named under shrinkage too.
-The split needs a reading from before washing, and a median is no better than the garments behind
-it: of just two, it's the one that lost less.
+there's no median. The rest is the wash's part. If the making's part goes further than the wash's,
+in the direction that the reading is off, the garment gets the cause that it would get had it shrunk
+normally: uneven sewing, or too few samples to tell. Otherwise it's shrinkage, unless the wash's
+part is too small to tell from sewing. A garment past the point's limit is always named under
+shrinkage too. The split needs a reading from before washing, and a median is no better than the
+garments behind it: of just two, it's the one that lost less.
 
 ## Running it
 
@@ -94,10 +94,17 @@ advice and for a remake's adjustments too.
   small to mark`.
 - Measurements, targets, faults and the sizes of pattern errors stay exact.
 
-**The verdict goes by the amounts that are given,** so a unit can change it. If they'd leave a fault
-that the exact ones would clear, the point is remade, `as the nearest adjustments that can be marked
-wouldn't clear every fault`. It's also remade if one is rounded past `max_adjustment`. Approved
-samples stay approved, but in those two cases they get no advice, and the report says why.
+**The verdict goes by the amounts that are given.** The nearest may leave a fault, or be past
+`max_adjustment`, where the exact ones would get "correct". Then all of that point's amounts are
+rounded up, toward a larger garment, and if that wouldn't get "correct" either, they're all rounded
+down. So samples that are 11/16 small, with a tolerance of +1/2 -0, get +3/4.
+
+- If neither would do, the point is remade with the nearest, `as the nearest adjustments that can be
+  marked wouldn't clear every fault`, or as they're past `max_adjustment`. Rounding some sizes up
+  and others down isn't tried, and nor is going a whole unit or more from the exact amount.
+- Every reading has to be cleared, so even one from bad fabric may decide which way they're rounded.
+- Advice is always the nearest. If that would make approved samples fail, or is past
+  `max_adjustment`, they stay approved but get no advice, and the report says why.
 
 ## Grids and the form
 
@@ -251,8 +258,8 @@ causes are chosen.
 
 Apart from a few steps in grids and the form, the proofs start at the records that `Chart.new` and
 `judge` take, and stop at the judgment that's returned. They cover calls that return, so they don't
-rule out a crash. They take it on trust that the `unicode` library says which names are the same, and
-which labels are the same is only tested. In another project, `stet prove deps` runs the proofs
+rule out a crash. They take it on trust that the `unicode` library says which names are the same,
+and which labels are the same is only tested. In another project, `stet prove deps` runs the proofs
 again. A claim of your own there can't yet build on `judge`'s, since the prover gets stuck at
 `unicode.name_key`.
 
@@ -277,13 +284,13 @@ again. A claim of your own there can't yet build on `judge`'s, since the prover 
   or to the samples is only tested.
 - The verdict is that of the worst point.
 
-**Proved of the adjustments.** Here, good sewing is within both `sewing_variation` and the tolerance.
-A garment is "within the limit" if it's within the point's own, or at a point with none, if it's
-past no other point's.
+**Proved of the adjustments.** Here, good sewing is within both `sewing_variation` and the
+tolerance. A garment is "within the limit" if it's within the point's own, or at a point with none,
+if it's past no other point's.
 - A point's pattern is left alone unless at least two samples are off there by more than good
   sewing. A washed measurement counts only if the point has no unwashed targets, and its garment is
-  known to have shrunk within the limit. Once two are off, one badly sewn sample may still sway which
-  error is found, and so every size's cut.
+  known to have shrunk within the limit. Once two are off, one badly sewn sample may still sway
+  which error is found, and so every size's cut.
 - If samples that aren't approved plainly share an error, it's found, and the exact cuts would bring
   every one within good sewing before washing. Finding any other error is only tested. "Plainly"
   means all of these:
@@ -293,7 +300,9 @@ past no other point's.
   - They cover `min_sizes` sizes, or they're all of one size and there are `min_samples` of them.
 - Without `adjustment_unit`, each size's cut exactly undoes the errors that were found for it.
 - With it, each cut is the nearest whole number of units to that, and a tie goes to the smaller. A
-  full width is rounded on its flat figure.
+  full width is rounded on its flat figure. The one exception is where the exact cuts would get
+  "correct" and the nearest wouldn't. Then they're all rounded up if that would, or else all down if
+  that would. So rounding turns "correct" into a remake only if none of the three would do.
 - Advice never makes approved samples fail, and is held to `max_adjustment`. It may be withheld, and
   then no size gets any. When it's withheld, and why, is only tested.
 - An adjustment's `change` is exactly its cut. With only washed targets, it's exactly what's left of
@@ -329,14 +338,15 @@ overflow, which would stop the program.
 
 **Only tested:** reading lengths and files, that a valid chart is accepted, finding grade errors,
 wrong increases and errors that are small or show only after washing, the causes, which samples are
-listed as faults, and the report, including the cuts that it prints and the words of each reason.
-Generated jobs have up to three points and seven sizes, and samples that are measured before
-washing, after it or both. They're compared with a plain model, and sewn again from the cuts in the
-report, with a unit and without. Grade errors are planted under good sewing, and single bad garments
-among good ones. A script runs 50,000 readings, which take under a second. The causes are likely
-ones, and haven't been compared with a real sampling room's. Another script adds the library to a
-new project, runs both callers there, and checks that it gives the same reports there as the command
-does.
+listed as faults, that bad fabric has no say in an error that two other samples show, and the
+report, including the cuts that it prints and the words of each reason. Generated jobs have up to
+three points and seven sizes, and samples that are measured before washing, after it or both.
+They're compared with a plain model, and sewn again from the cuts in the report, with a unit and
+without. Grade errors are planted under good sewing, single bad garments among good ones, and bad
+fabric where there's no limit. A script runs 50,000 readings, which take under a second. The causes
+are likely ones, and haven't been compared with a real sampling room's. Another script adds the
+library to a new project, runs both callers there, and checks that it gives the same reports there
+as the command does.
 
 The rest of reading grids is only tested too. Generated jobs are written as grids, and have to give
 the same chart, readings and report as they do the long way. A mark in any cell but a note has to be

@@ -56,7 +56,7 @@ tolerance is 1/2 each way, `sewing_variation` is 1/8, `step_tolerance` 3/8 and `
 ## 2027-01-09, at 73ffe4b
 
 **Two bugs found,** both in telling shrinkage from the pattern or the sewing. In each, the verdict
-for the whole is right.
+for the whole is right. Both have since been fixed, as have gaps 11 and 12.
 
 ### What I tried
 The first review checked verdicts and arithmetic, so this one looked mostly at the causes.

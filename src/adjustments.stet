@@ -1,7 +1,7 @@
 // Turns one point's pattern errors into adjustments.
 import ./chart { Chart, Point, has_every_size, has_one_tolerance, targets_at }
 import ./faults { deviation }
-import ./length { Fraction, Length, is_multiple, is_nearest, is_ticks, ticks_per_inch }
+import ./length { Fraction, Length, Rounding, is_multiple, is_rounded, is_ticks, ticks_per_inch }
 import ./pattern { BaseError, Deviation, PatternError, Search }
 import ./sheet { Measure, Sample }
 import ./unsampled { are_carried, error_in, with_assumed_errors }
@@ -222,18 +222,27 @@ pub spec fn marking_step(point: Point) -> Int? {
   if point.basis is :full { unit + unit } else { unit }
 }
 
-// `given` cuts the whole number of units that's nearest to `exact`, or is `exact` if there's no
-// unit.
-pub spec fn is_marked(point: Point, exact: Adjustment, given: Adjustment) -> Bool {
+// `given` cuts the whole number of units that `exact` rounds to, or is `exact` if there's no unit.
+pub spec fn is_marked(
+  point: Point,
+  exact: Adjustment,
+  given: Adjustment,
+  rounding: Rounding,
+) -> Bool {
   step = marking_step(point) else return given == exact
   ticks = given.to_cut.numerator * ticks_per_inch / given.to_cut.denominator
-  is_multiple(given.to_cut, step) and is_nearest(ticks, exact.to_cut, step)
+  is_multiple(given.to_cut, step) and is_rounded(ticks, exact.to_cut, step, rounding)
 }
 
-// The nearest adjustments that can be marked, each with just what its own cut should leave.
-pub fn as_marked(point: Point, exact: [Adjustment], kept: Share) -> List<Adjustment> {
+// Adjustments that can be marked, each with just what its own cut should leave.
+pub fn as_marked(
+  point: Point,
+  exact: [Adjustment],
+  kept: Share,
+  rounding: Rounding,
+) -> List<Adjustment> {
   claim result.size == exact.size and every size, given in result {
-    is_marked(point, exact[size], given)
+    is_marked(point, exact[size], given, rounding)
       and (if cut_gives_change(point, exact[size], kept) { cut_gives_change(point, given, kept) })
       and (if exact[size].to_cut.numerator == 0 { given.to_cut.numerator == 0 })
   }
@@ -245,18 +254,18 @@ pub fn as_marked(point: Point, exact: [Adjustment], kept: Share) -> List<Adjustm
     }
   }
 
-  exact.map(adjustment => adjustment.marked(point, kept))
+  exact.map(adjustment => adjustment.marked(point, kept, rounding))
 }
 
-fn Adjustment.marked(self, point: Point, kept: Share) -> Adjustment {
-  claim is_marked(point, self, result)
+fn Adjustment.marked(self, point: Point, kept: Share, rounding: Rounding) -> Adjustment {
+  claim is_marked(point, self, result, rounding)
   claim if cut_gives_change(point, self, kept) { cut_gives_change(point, result, kept) }
   claim if @to_cut.numerator == 0 { result.to_cut.numerator == 0 }
 
   unit = point.criteria.adjustment_unit else return self
 
   // A pattern is marked flat, so a unit there is two all the way round.
-  ticks = @to_cut.nearest_multiple(if point.basis is :full { unit * 2 } else { unit })
+  ticks = @to_cut.rounded(if point.basis is :full { unit * 2 } else { unit }, rounding)
   to_cut = Fraction.new(ticks, ticks_per_inch)
   change = match point.first_stage() {
     :unwashed => to_cut

@@ -7,10 +7,12 @@ import ./chart { Chart, Point }
 import ./coverage { Gap, check_complete, is_complete }
 import ./faults { Faults, find_faults }
 import ./forecast { Forecast, changed_lengths_fit, forecast, one_change_keeps_steps }
+import ./length { Rounding }
 import ./pattern { PatternError }
 import ./promises {
-  can_be_marked, carries_own_errors, cuts_right, follows_errors, is_fair, is_sound,
-  keeps_assumed_steps, keeps_limit, keeps_steps, spares_pattern, undoes_plain_error,
+  can_be_marked, carries_own_errors, cuts_right, falls_short, follows_errors, is_fair, is_sound,
+  keeps_assumed_steps, keeps_limit, keeps_steps, rounds_right, spares_pattern, undoes_plain_error,
+  would_do,
 }
 import ./sheet {
   BadReading, Measure, Reading, Sample, all_match_chart, has_no_doubles, is_reconciled, reconcile,
@@ -76,6 +78,7 @@ pub fn judge(chart: Chart, readings: [Reading]) -> Judgment fails BadReading | G
         and is_fair(chart.points[at], finding)
         and can_be_marked(chart.points[at], finding)
         and follows_errors(chart.points[at], finding)
+        and rounds_right(chart.points[at], finding)
         and keeps_limit(chart.points[at], finding)
         and keeps_steps(chart, finding)
         and carries_own_errors(chart, finding)
@@ -133,6 +136,7 @@ fn judge_point(
   claim cuts_right(chart, point, bad_fabric, result)
   claim can_be_marked(point, result)
   claim follows_errors(point, result)
+  claim rounds_right(point, result)
   claim keeps_limit(point, result)
   claim keeps_steps(chart, result)
   claim carries_own_errors(chart, result)
@@ -150,9 +154,17 @@ fn judge_point(
 
   kept = share_kept(point, chart.base_size, measures, bad_fabric)
   exact = adjustments_for(chart, point, pattern_errors, kept)
-  adjustments = as_marked(point, exact, kept)
   undone = forecast(point, measures, pattern_errors, exact, kept)
-  adjusted = if adjustments == exact {
+  workable = if decide(point, faults, exact, undone, undone) is :adjustable {
+    workable_rounding(point, measures, pattern_errors, exact, kept)
+  } else {
+    none
+  }
+
+  adjustments = as_marked(point, exact, kept, workable else :nearest)
+
+  // All adjustments that clear every fault have the same forecast.
+  adjusted = if workable is not none or adjustments == exact {
     undone
   } else {
     forecast(point, measures, pattern_errors, adjustments, kept)
@@ -196,6 +208,40 @@ fn judge_point(
   other_causes =
     find_causes(point, left.measures, remaining, Shrinkage.new(point, measures, bad_fabric))
   Finding { reason, measures, faults, pattern_errors, adjustments, kept, other_causes }
+}
+
+// The `exact` adjustments would correct the samples. This is the first way to round them that would
+// too, if there is one.
+fn workable_rounding(
+  point: Point,
+  measures: [Measure],
+  errors: [PatternError],
+  exact: [Adjustment],
+  kept: Share,
+) -> Rounding? {
+  proved require would_do(point, measures, exact, kept)
+  claim if result is some(rounding) {
+    would_do(point, measures, as_marked(point, exact, kept, rounding), kept)
+  }
+
+  claim every tried: Rounding {
+    if result is none or (result is some(chosen) and Int(tried) < Int(chosen)) {
+      falls_short(point, measures, exact, kept, tried)
+    }
+  }
+
+  for at, rounding in Rounding.all {
+    invariant every tried in Rounding.all[..at] { falls_short(point, measures, exact, kept, tried) }
+
+    marked = as_marked(point, exact, kept, rounding)
+    if marked == exact { return rounding }
+    if not is_too_far(point, marked)
+        and forecast(point, measures, errors, marked, kept).is_clear() {
+      return rounding
+    }
+  }
+
+  none
 }
 
 // `adjusted` is the forecast for the adjustments as they're given, and `undone` for the exact ones.

@@ -119,6 +119,32 @@ pub fn Fraction.nearest_multiple(self, step: Length) -> i128 {
   Int(step) * if @numerator < 0 { -count } else { count }
 }
 
+// Up is toward a larger number, even from below zero.
+pub type Rounding = nearest | up | down
+
+pub spec fn is_rounded(ticks: Int, exact: Fraction, step: Int, rounding: Rounding) -> Bool {
+  gap = ticks * exact.denominator - exact.numerator * ticks_per_inch
+  match rounding {
+    :nearest => is_nearest(ticks, exact, step)
+    :up => 0 <= gap < step * exact.denominator
+    :down => 0 <= -gap < step * exact.denominator
+  }
+}
+
+// A whole number of `step`s, in ticks.
+internal fn Fraction.rounded(self, step: Length, rounding: Rounding) -> i128 {
+  require step > 0
+  claim result % Int(step) == 0 and is_rounded(result, self, Int(step), rounding)
+  claim if @numerator == 0 { result == 0 }
+
+  (ticks, per_step) = (@numerator * ticks_per_inch, @denominator * Int(step))
+  match rounding {
+    :nearest => @nearest_multiple(step)
+    :up => Int(step) * -(-ticks).floor_div(per_step)
+    :down => Int(step) * ticks.floor_div(per_step)
+  }
+}
+
 // True if this is further from zero than `limit`, either way. Multiplying across keeps it exact.
 pub fn Fraction.exceeds(self, limit: Margin) -> Bool {
   max(@numerator, -@numerator) * ticks_per_inch > @denominator * Int(limit)

@@ -182,7 +182,8 @@ fn limited_to(most: Str, tolerance: Str, length: Str) -> Text {
 }
 
 test "a cut that's rounded past the largest adjustment allowed isn't offered" {
-  expect limited_to("23/32", "1/2", "19 9/32")
+  expect limited_to("23/32", "1/2", "19 9/32").ends_with("XL    +5/8           +1 1/4\n")
+  expect limited_to("23/32", "1/16", "19 9/32")
     .contains("remake, as the pattern needs more than the largest adjustment allowed")
   expect limited_to("23/32", "1", "19 9/32")
     .ends_with("none, as they'd be more than the largest adjustment allowed\n")
@@ -192,6 +193,20 @@ test "a cut that's rounded to within the largest adjustment allowed is offered" 
   (tolerance, verdict) = each(("1/2", "CORRECT"), ("1", "APPROVE"))
   text = limited_to("3/4", tolerance, "19 7/32")
   expect text.starts_with("Tee: {verdict}\n") and text.ends_with("XL    +3/4           +1 1/2\n")
+}
+
+test "if the exact cut is over the largest adjustment allowed, no other rounding is tried" {
+  text = limited_to("11/16", "1/2", "19 9/32")
+  expect text.starts_with("Tee: REMAKE\n") and text.ends_with("XL    +3/4           +1 1/2\n")
+}
+
+test "if rounding up and rounding down would both do, the cuts are rounded up" {
+  // The nearest are +1/2 and +3/4, which would leave the step 3/16 too large.
+  var written = ChartSpec { ..tee([chest_within("1/2")], "1/4"), sizes: ["M", "L"] }
+  written.criteria.step_tolerance = Margin(inch("1/8"))
+  text = report_on(written, readings(:unwashed, "M 19 13/32, M 19 13/32, L 20 11/32, L 20 11/32"))
+  expect text.starts_with("Tee: CORRECT\n")
+  expect text.ends_with("M     +3/4           +1 1/2\n    L     +3/4           +1 1/2\n")
 }
 
 const too_coarse =

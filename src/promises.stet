@@ -1,15 +1,16 @@
 // What a finding promises. `judge` claims each of these for every point.
 import ./adjustments {
   Adjustment, casts_doubt, cut_gives_change, is_marked, is_well_sewn, shows_plain_error,
+  undo_errors,
 }
 import ./chart { Chart, Point }
 import ./faults { all_in_order, all_steps_right, all_within_tolerance, none_over_shrunk }
 import ./forecast { without_errors, would_be_in_order, would_fit, would_step_right }
 import ./judge { Finding }
-import ./length { is_multiple, is_ticks, ticks_per_inch }
+import ./length { Rounding, is_multiple, is_ticks, ticks_per_inch }
 import ./sheet { Measure, Sample }
 import ./unsampled { are_of_single_sizes, error_in, is_each_blamed, toward_base, was_sampled }
-import ./wash { is_share_kept }
+import ./wash { Share, is_share_kept }
 
 spec fn meets_chart(point: Point, measures: [Measure]) -> Bool {
   all_within_tolerance(measures)
@@ -72,15 +73,19 @@ pub spec fn can_be_marked(point: Point, finding: Finding) -> Bool {
   }
 }
 
-// Each size gets the cut that would exactly undo its errors, as near as that can be marked. Only
-// approved samples may have theirs withheld, and then no size gets any.
+// Each size gets the cut that would exactly undo its errors, as near as that can be marked, or with
+// "correct" perhaps the next one up or down. Only approved samples may have theirs withheld, and
+// then no size gets any.
 pub spec fn follows_errors(point: Point, finding: Finding) -> Bool {
   every size, given in finding.adjustments {
     if finding.withheld is none {
       any exact: Adjustment {
         is_ticks(exact.change, -error_in(finding.pattern_errors, size))
           and cut_gives_change(point, exact, finding.kept)
-          and is_marked(point, exact, given)
+          and any rounding: Rounding {
+            is_marked(point, exact, given, rounding)
+              and (rounding is :nearest or finding.reason.verdict is :correct)
+          }
       }
     } else {
       finding.reason.verdict is :approve and given.to_cut.numerator == 0
@@ -93,6 +98,71 @@ spec fn is_allowed(point: Point, adjustments: [Adjustment]) -> Bool {
   every adjustment in adjustments {
     most = Int(point.criteria.max_adjustment) * adjustment.to_cut.denominator
     -most <= adjustment.to_cut.numerator * ticks_per_inch <= most
+  }
+}
+
+// The adjustments are within the limit, and would leave the samples in tolerance, in order and in
+// step.
+pub spec fn would_do(
+  point: Point,
+  measures: [Measure],
+  adjustments: [Adjustment],
+  kept: Share,
+) -> Bool {
+  is_allowed(point, adjustments)
+    and would_fit(measures, adjustments, kept)
+    and would_be_in_order(point, measures, adjustments, kept)
+    and would_step_right(point, measures, adjustments, kept)
+}
+
+spec fn are_marked(
+  point: Point,
+  exact: [Adjustment],
+  given: [Adjustment],
+  rounding: Rounding,
+) -> Bool {
+  given.size == exact.size
+    and every size, each in given { is_marked(point, exact[size], each, rounding) }
+}
+
+// The `exact` adjustments wouldn't do if they were all rounded this way.
+pub spec fn falls_short(
+  point: Point,
+  measures: [Measure],
+  exact: [Adjustment],
+  kept: Share,
+  rounding: Rounding,
+) -> Bool {
+  any given: List<Adjustment> {
+    are_marked(point, exact, given, rounding) and not would_do(point, measures, given, kept)
+  }
+}
+
+// If the exact cuts would correct the samples, I get the first that would of the nearest, all
+// rounded up and all rounded down. So it's a remake only if none would. In any other case I get the
+// nearest.
+pub spec fn rounds_right(point: Point, finding: Finding) -> Bool {
+  (measures, given, kept) = (finding.measures, finding.adjustments, finding.kept)
+  if finding.reason.verdict is not :approve {
+    any exact: List<Adjustment> {
+      would_correct = all_in_order(point, measures)
+        and none_over_shrunk(point, measures)
+        and would_do(point, measures, exact, kept)
+      undo_errors(exact, finding.pattern_errors)
+        and every each in exact { cut_gives_change(point, each, kept) }
+        and if would_correct and finding.reason.verdict is :correct {
+          are_marked(point, exact, given, :nearest)
+            or (falls_short(point, measures, exact, kept, :nearest)
+              and (are_marked(point, exact, given, :up)
+                or (falls_short(point, measures, exact, kept, :up)
+                  and are_marked(point, exact, given, :down))))
+        } else {
+          are_marked(point, exact, given, :nearest)
+            and if would_correct {
+              every rounding: Rounding { falls_short(point, measures, exact, kept, rounding) }
+            }
+        }
+    }
   }
 }
 
