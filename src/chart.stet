@@ -1,8 +1,7 @@
 // The buyer's size chart: as it's written, and graded into a target for every size.
 import json { Json }
-import system
 import unicode
-import ./length { Change, Extent, Length, Margin, hyphen_hint }
+import ./length { Change, Extent, Length, Margin, has_spaced_hyphen }
 
 pub type Stage = unwashed | washed
 
@@ -125,8 +124,8 @@ pub fn Chart.from_json(source: [u8]) -> Chart fails json.Error | ChartError {
 // The error doesn't have the string that was refused, so that's read again.
 fn with_hyphen_hint(take error: json.Error, source: [u8]) -> json.Error {
   if error.reason != Length.misfit { return error }
-  if string_at(source, error.offset) is some(written) and hyphen_hint(written) is some(hint) {
-    error.reason = "{error.reason} ({system.unquoted_line(hint)})"
+  if string_at(source, error.offset) is some(written) and has_spaced_hyphen(written) {
+    error.reason = "{error.reason} ({written} has a space beside its hyphen)"
   }
 
   error

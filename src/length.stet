@@ -166,14 +166,9 @@ pub Fraction is Shown {
 }
 
 // 20 -1/2 could mean half an inch under 20. A hyphen that comes first is a minus sign.
-fn has_spaced_hyphen(written: Str) -> Bool {
+pub fn has_spaced_hyphen(written: Str) -> Bool {
   (before, some(after)) = written.trim().trim_prefix("-").trim().cut('-') else return false
   unicode.trim(before) != before or unicode.trim(after) != after
-}
-
-// What to add to a refusal that doesn't quote the length, if its hyphen is at fault.
-pub fn hyphen_hint(written: Str) -> Text? {
-  if has_spaced_hyphen(written) { "'{written}' has a space beside its hyphen" } else { none }
 }
 
 fn parse(written: Str) -> Length? {

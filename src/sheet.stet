@@ -2,7 +2,7 @@
 import csv
 import unicode
 import ./chart { Basis, Chart, Name, Stage, Target, is_same_name }
-import ./length { Extent, Length, hyphen_hint, in_english_digits }
+import ./length { Extent, Length, has_spaced_hyphen, in_english_digits }
 
 // One row of the sheet. `basis` is how it was measured, which needn't be how the chart gives it.
 pub data Reading {
@@ -68,10 +68,8 @@ fn with_hyphen_hint(take error: csv.RecordError, text: Str) -> csv.RecordError
     if column is none { column = reader.row.find_where(cell => cell == error.column) }
   }
 
-  if column is some(at)
-      and reader.row.get(at) is some(cell)
-      and hyphen_hint(cell.trim()) is some(hint) {
-    error.hint = hint
+  if column is some(at) and reader.row.get(at) is some(cell) and has_spaced_hyphen(cell) {
+    error.hint = "'{cell.trim()}' has a space beside its hyphen"
   }
 
   error
