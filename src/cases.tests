@@ -1,30 +1,6 @@
-// Whole reports, word for word as the pattern master asked for them.
-import ./chart { Chart, ChartSpec, PointSpec }
-import ./fixtures { chart_spec, chest, inch, readings, stage_spec }
-import ./judge { judge }
-import ./length { Margin }
-import ./report { report }
-
-// The sizes are S, M, L and XL, graded from M.
-fn tee(point: PointSpec, max_adjustment: Str = "1") -> ChartSpec {
-  var written = chart_spec([point])
-  written.criteria.step_tolerance = Margin(inch("3/8"))
-  written.criteria.max_adjustment = Margin(inch(max_adjustment))
-  written
-}
-
-fn report_on(written: ChartSpec, unwashed: Str, washed: Str = "") -> Text {
-  chart = Chart.new(written)
-  report(chart, judge(chart, readings(:unwashed, unwashed) + readings(:washed, washed)))
-}
-
-fn reported(point: PointSpec, unwashed: Str, washed: Str = "") -> Text {
-  report_on(tee(point), unwashed, washed)
-}
-
-fn before_wash(base: Str, increase: Str) -> PointSpec {
-  PointSpec { ..chest(), unwashed: stage_spec(base, increase, "1/2", "1/2") }
-}
+// Whole reports, word for word.
+import ./chart { ChartSpec, PointSpec }
+import ./fixtures { after_wash, chest_within, report_on, stage_spec, tee }
 
 test "samples of the base size alone correct every size" {
   expected = """
@@ -46,7 +22,8 @@ test "samples of the base size alone correct every size" {
         XL    +3/4           +1 1/2
 
     """
-  expect reported(before_wash("20", "1/2"), "M 19 1/4, M 19 1/4, M 19 1/4") == expected
+  expect report_on(tee([chest_within("1/2", increase: "1/2")]), "M 19 1/4, M 19 1/4, M 19 1/4")
+    == expected
 }
 
 test "approved samples of the base size alone get advice for every size" {
@@ -68,7 +45,7 @@ test "approved samples of the base size alone get advice for every size" {
         XL    -3/8           -3/4
 
     """
-  expect reported(before_wash("20", "1/2"), "M 20 3/8, M 20 3/8") == expected
+  expect report_on(tee([chest_within("1/2", increase: "1/2")]), "M 20 3/8, M 20 3/8") == expected
 }
 
 test "samples of another size alone correct just that size" {
@@ -87,11 +64,7 @@ test "samples of another size alone correct just that size" {
         L     +3/4           +1 1/2
 
     """
-  expect reported(before_wash("20", "1/2"), "L 19 3/4, L 19 3/4") == expected
-}
-
-fn after_wash(base: Str, increase: Str) -> PointSpec {
-  PointSpec { name: "Chest", basis: :flat, washed: stage_spec(base, increase, "1/2", "1/2") }
+  expect report_on(tee([chest_within("1/2", increase: "1/2")]), "L 19 3/4, L 19 3/4") == expected
 }
 
 test "adding more than the limit is a remake, though the wash leaves only the limit" {
@@ -117,7 +90,7 @@ test "adding more than the limit is a remake, though the wash leaves only the li
         XL    +1 2/19        +2 4/19        +1
 
     """
-  expect reported(after_wash("20", "1"), "S 20, M 21, L 22", "S 18, M 19, L 20") == expected
+  expect report_on(tee([after_wash("20", "1")]), "S 20, M 21, L 22", "S 18, M 19, L 20") == expected
 }
 
 test "adding exactly the limit is allowed" {
@@ -143,8 +116,11 @@ test "adding exactly the limit is allowed" {
         XL    +1             +2             +15/16
 
     """
-  expect reported(after_wash("19 11/16", "1"), "S 19, M 20, L 21", "S 17 3/4, M 18 3/4, L 19 3/4")
-    == expected
+  expect report_on(
+    tee([after_wash("19 11/16", "1")]),
+    "S 19, M 20, L 21",
+    "S 17 3/4, M 18 3/4, L 19 3/4",
+  ) == expected
 }
 
 test "taking away more than the limit is a remake" {
@@ -168,11 +144,11 @@ test "taking away more than the limit is a remake" {
         XL    -1 1/21        -2 2/21        -1
 
     """
-  expect reported(after_wash("20", "1"), "M 22, M 22", "M 21, M 21") == expected
+  expect report_on(tee([after_wash("20", "1")]), "M 22, M 22", "M 21, M 21") == expected
 }
 
 test "fabric that grows in the wash may gain more than the limit, from a cut that's within it" {
-  text = reported(after_wash("22 1/20", "1"), "M 20, M 20", "M 21, M 21")
+  text = report_on(tee([after_wash("22 1/20", "1")]), "M 20, M 20", "M 21, M 21")
   expect text.starts_with("Tee: CORRECT\n")
   expect text.ends_with("XL    +1             +2             +1 1/20\n")
 }
@@ -189,7 +165,7 @@ test "one stray sample is remade without clearing the pattern" {
         pattern or sewing (measure more samples to tell): M sample 1
 
     """
-  expect reported(before_wash("20", "1"), "M 19") == expected
+  expect report_on(tee([chest_within("1/2")]), "M 19") == expected
 }
 
 test "one badly sewn sample among good ones is remade, and the pattern left alone" {
@@ -206,7 +182,7 @@ test "one badly sewn sample among good ones is remade, and the pattern left alon
         uneven sewing: M sample 2
 
     """
-  expect reported(before_wash("20", "1/2"), "M 20, M 19 1/4, M 20") == expected
+  expect report_on(tee([chest_within("1/2", increase: "1/2")]), "M 20, M 19 1/4, M 20") == expected
 }
 
 test "a forecast that's out by less than a tape can show is a remake" {
@@ -231,11 +207,11 @@ test "a forecast that's out by less than a tape can show is a remake" {
         XL    +1             +2
 
     """
-  point = PointSpec { ..before_wash("20", "1"), washed: stage_spec("19 1/2", "1") }
-  expect reported(point, "M 19, M 19", "M 18 1/4, M 18 1/4") == expected
+  point = PointSpec { ..chest_within("1/2"), washed: stage_spec("19 1/2", "1") }
+  expect report_on(tee([point]), "M 19, M 19", "M 18 1/4, M 18 1/4") == expected
 }
 
-fn wide_limit() -> ChartSpec { tee(before_wash("20", "1"), max_adjustment: "1 1/2") }
+fn wide_limit() -> ChartSpec { tee([chest_within("1/2")], max_adjustment: "1 1/2") }
 
 test "a second size that bears out the base size's error leaves no size uncorrected" {
   expected = """
@@ -317,7 +293,7 @@ test "advice reaches the unsampled sizes too" {
         L     -3/8           -3/4
 
     """
-  written = ChartSpec { ..tee(before_wash("20", "1")), sizes: ["XXS", "XS", "S", "M", "L"] }
+  written = ChartSpec { ..tee([chest_within("1/2")]), sizes: ["XXS", "XS", "S", "M", "L"] }
   expect report_on(written, "XS 18 1/2, XS 18 1/2, M 20 3/8, M 20 3/8") == expected
 }
 
@@ -349,7 +325,7 @@ test "an unsampled size's cut allows for the wash, like the one that it goes by"
         XL    +1             +2             +19/20
 
     """
-  written = tee(after_wash("19.95", "0.95"), max_adjustment: "1 1/2")
+  written = tee([after_wash("19.95", "0.95")], max_adjustment: "1 1/2")
   expect report_on(written, "M 20, M 20, L 21, L 21", "M 19, M 19, L 19.95, L 19.95") == expected
 }
 

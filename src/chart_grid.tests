@@ -1,4 +1,4 @@
-import ./fixtures { chart_spec, chest, inch, stage_spec, washed_chest }
+import ./fixtures { chart_spec, chest, inch, refused_cell, stage_spec, washed_chest }
 import ./grid { CellProblem }
 
 const settings = """
@@ -21,15 +21,7 @@ const whole = settings + headings + unwashed + washed
 
 fn is_read_as(text: Str, written: ChartSpec) -> Bool { chart_from_grid(text) == Chart.new(written) }
 
-// The bad cell's line, heading and text, and what's wrong with it.
-fn refusal(text: Str) -> (Text, CellProblem)? {
-  _ = chart_from_grid(text) catch e {
-    GridError(:bad_cell(cell, problem)) = e else return none
-    return ("{cell.line} {cell.heading} {cell.text}", problem)
-  }
-
-  none
-}
+fn refusal(text: Str) -> (Text, CellProblem)? { refused_cell(() => chart_from_grid(text)) }
 
 expect is_read_as(whole, chart_spec([washed_chest()]))
 

@@ -1,4 +1,4 @@
-// Whole grid jobs, word for word as the pattern master asked for them.
+// Whole grid jobs, word for word.
 import server/scenarios { CommandResult, run_command }
 import ./main
 

@@ -1,32 +1,16 @@
-// Reports for charts with an `adjustment_unit`, as the pattern master asked for them.
-import ./chart { Chart, ChartSpec, PointSpec, Stage }
-import ./fixtures { chart_spec, chest, inch, readings, stage_spec, washed_chest }
+// Reports for charts with an `adjustment_unit`.
+import ./chart { Chart, ChartSpec, PointSpec }
+import ./fixtures {
+  after_wash, chart_spec, chest, chest_within, inch, measured, readings, report_on, report_on_rows,
+  stage_spec, tee, washed_chest,
+}
 import ./form { form }
-import ./judge { judge }
 import ./length { Extent, Margin }
-import ./report { report }
-import ./sheet { Reading }
 
-// The sizes are S, M, L and XL, graded from M.
-fn tee(points: [PointSpec], unit: Str = "1/8") -> ChartSpec {
-  var written = chart_spec(points)
-  written.criteria.step_tolerance = Margin(inch("3/8"))
+fn marked_tee(points: [PointSpec], unit: Str = "1/8") -> ChartSpec {
+  var written = tee(points, max_adjustment: "1 1/2")
   written.criteria.adjustment_unit = Extent(inch(unit))
   written
-}
-
-fn measured(point: PointSpec, written: Str, stage: Stage = :unwashed) -> List<Reading> {
-  readings(stage, written).map(row => Reading { ..row, point: point.name, basis: point.basis })
-}
-
-fn report_on(written: ChartSpec, rows: [Reading]) -> Text {
-  chart = Chart.new(written)
-  report(chart, judge(chart, rows))
-}
-
-// A flat chest of 19, 20, 21 and 22 before washing.
-fn chest_within(tolerance: Str) -> PointSpec {
-  PointSpec { ..chest(), unwashed: stage_spec("20", "1", tolerance, tolerance) }
 }
 
 test "what's left after washing is exactly what the rounded cut leaves" {
@@ -50,10 +34,10 @@ test "what's left after washing is exactly what the rounded cut leaves" {
         XL    +3/4           +1 1/2         +231/328
 
     """
-  point = PointSpec { name: "Chest", basis: :flat, washed: stage_spec("20", "1", "1/2", "1/2") }
-  rows = measured(point, "M 20 1/2, M 20 1/2") + measured(point, "M 19 1/4, M 19 1/4", :washed)
-  expect report_on(tee([point]), rows) == in_eighths
-  expect report_on(tee([point], "1/16"), rows) == in_eighths.replace(
+  point = after_wash("20", "1")
+  rows = measured(point, "M 20 1/2, M 20 1/2", "M 19 1/4, M 19 1/4")
+  expect report_on_rows(marked_tee([point]), rows) == in_eighths
+  expect report_on_rows(marked_tee([point], "1/16"), rows) == in_eighths.replace(
     "+3/4           +1 1/2         +231/328",
     "+13/16         +1 5/8         +1001/1312",
   )
@@ -99,7 +83,8 @@ test "a tie goes to the smaller change" {
 
   rows = measured(width, "S 18 5/16, M 19 5/16, L 20 5/16")
     + measured(length, "S 28 1/16, M 28 13/16, L 29 9/16")
-  expect report_on(ChartSpec { ..tee([width, length]), sizes: ["S", "M", "L"] }, rows) == expected
+  expect report_on_rows(ChartSpec { ..marked_tee([width, length]), sizes: ["S", "M", "L"] }, rows)
+    == expected
 }
 
 test "a full width is rounded on its flat figure" {
@@ -121,9 +106,9 @@ test "a full width is rounded on its flat figure" {
 
     """
   waist = PointSpec { name: "Waist", basis: :full, unwashed: stage_spec("32", "2", "1", "1") }
-  var written = ChartSpec { ..tee([waist]), sizes: ["S", "M", "L"] }
+  var written = ChartSpec { ..marked_tee([waist]), sizes: ["S", "M", "L"] }
   written.criteria.max_adjustment = Margin(inch("2"))
-  expect report_on(written, measured(waist, "S 31 3/16, M 33 3/16, L 35 3/16")) == expected
+  expect report_on(written, "S 31 3/16, M 33 3/16, L 35 3/16") == expected
 }
 
 test "each size is rounded by itself, and one that comes to 0 gets no row" {
@@ -147,10 +132,14 @@ test "each size is rounded by itself, and one that comes to 0 gets no row" {
         XXL   -1/2           -1
 
     """
-  var written = ChartSpec { ..tee([chest_within("1/2")]), sizes: ["S", "M", "L", "XL", "XXL"] }
+  var written = ChartSpec {
+    ..marked_tee([chest_within("1/2")]),
+    sizes: ["S", "M", "L", "XL", "XXL"],
+  }
+
   written.criteria.sewing_variation = Margin(inch("1/16"))
   rows = readings(:unwashed, "S 18 7/8, M 20 1/16, L 21 1/4, XL 22 7/16, XXL 23 5/8")
-  expect report_on(written, rows) == expected
+  expect report_on_rows(written, rows) == expected
 }
 
 test "if every size comes to 0, a line says so" {
@@ -169,16 +158,16 @@ test "if every size comes to 0, a line says so" {
 
     """
   cuff = PointSpec { name: "Cuff", basis: :flat, unwashed: stage_spec("4", "1/4", "1/4", "1/4") }
-  var written = ChartSpec { ..tee([cuff]), sizes: ["S", "M", "L"] }
+  var written = ChartSpec { ..marked_tee([cuff]), sizes: ["S", "M", "L"] }
   written.criteria.sewing_variation = Margin(inch("1/32"))
-  expect report_on(written, measured(cuff, "S 3 13/16, M 4 1/16, L 4 5/16")) == expected
+  expect report_on(written, "S 3 13/16, M 4 1/16, L 4 5/16") == expected
 }
 
 // Two samples of M measure `length`, where the target is 20.
 fn limited_to(most: Str, tolerance: Str, length: Str) -> Text {
-  var written = tee([chest_within(tolerance)])
+  var written = marked_tee([chest_within(tolerance)])
   written.criteria.max_adjustment = Margin(inch(most))
-  report_on(written, readings(:unwashed, "M {length}, M {length}"))
+  report_on(written, "M {length}, M {length}")
 }
 
 test "a cut that's rounded past the largest adjustment allowed isn't offered" {
@@ -202,9 +191,9 @@ test "if the exact cut is over the largest adjustment allowed, no other rounding
 
 test "if rounding up and rounding down would both do, the cuts are rounded up" {
   // The nearest are +1/2 and +3/4, which would leave the step 3/16 too large.
-  var written = ChartSpec { ..tee([chest_within("1/2")], "1/4"), sizes: ["M", "L"] }
+  var written = ChartSpec { ..marked_tee([chest_within("1/2")], "1/4"), sizes: ["M", "L"] }
   written.criteria.step_tolerance = Margin(inch("1/8"))
-  text = report_on(written, readings(:unwashed, "M 19 13/32, M 19 13/32, L 20 11/32, L 20 11/32"))
+  text = report_on(written, "M 19 13/32, M 19 13/32, L 20 11/32, L 20 11/32")
   expect text.starts_with("Tee: CORRECT\n")
   expect text.ends_with("M     +3/4           +1 1/2\n    L     +3/4           +1 1/2\n")
 }
@@ -225,29 +214,29 @@ test "a fault that rounding would leave means a remake, and no sample is blamed 
 
     """
   rows = readings(:unwashed, "S 18 5/16, M 19 5/16, L 20 5/16")
-  text = report_on(tee([chest_within("1/32")]), rows)
+  text = report_on_rows(marked_tee([chest_within("1/32")]), rows)
   expect text.contains(too_coarse) and text.ends_with(expected)
 
   // These would end just on their limit.
-  expect report_on(tee([chest_within("1/16")]), rows).starts_with("Tee: CORRECT\n")
+  expect report_on_rows(marked_tee([chest_within("1/16")]), rows).starts_with("Tee: CORRECT\n")
 }
 
 test "a fault that's too small to mark means a remake" {
-  text = report_on(tee([chest_within("1/32")]), readings(:unwashed, "M 20 1/16, M 20 1/16"))
+  text = report_on(marked_tee([chest_within("1/32")]), "M 20 1/16, M 20 1/16")
   expect text.contains(too_coarse)
   expect text.ends_with("from it\n  Adjustments:\n    none, as they'd be too small to mark\n")
 }
 
 test "a step that rounding would leave wrong means a remake" {
-  var written = tee([chest_within("1/2")], "1/2")
+  var written = marked_tee([chest_within("1/2")], "1/2")
   written.criteria.step_tolerance = Margin(inch("1/8"))
   rows = readings(:unwashed, "S 18 11/16, M 20, L 21 5/16, XL 22 5/8")
-  expect report_on(written, rows).contains(too_coarse)
+  expect report_on_rows(written, rows).contains(too_coarse)
 }
 
 test "a remake for one bad sample blames no other for what rounding would leave" {
   rows = readings(:unwashed, "S 18 5/16, M 19 5/16, L 20 5/16, XL 22")
-  text = report_on(tee([chest_within("1/32")]), rows)
+  text = report_on_rows(marked_tee([chest_within("1/32")]), rows)
   expect text.contains("remake, as the samples don't show that the pattern accounts for every")
   expect text.contains("off by -11/16\n    uneven sewing: XL sample 1\n  Adjustments:")
 }
@@ -255,8 +244,9 @@ test "a remake for one bad sample blames no other for what rounding would leave"
 test "a rounded cut that happens to clear every fault is offered" {
   // The exact cut of +23/32 would leave XL 1/32 under its limit.
   rows = readings(:unwashed, "S 18 9/32, M 19 9/32, L 20 9/32, XL 21")
-  expect report_on(tee([chest_within("1/4")], "1/32"), rows).starts_with("Tee: REMAKE\n")
-  text = report_on(tee([chest_within("1/4")]), rows)
+  expect report_on_rows(marked_tee([chest_within("1/4")], "1/32"), rows)
+    .starts_with("Tee: REMAKE\n")
+  text = report_on_rows(marked_tee([chest_within("1/4")]), rows)
   expect text.starts_with("Tee: CORRECT\n") and text.contains("off by -23/32\n  Adjustments:")
 }
 
@@ -269,15 +259,15 @@ test "advice that rounding would make harmful gives the error, and says why ther
 
     """
   no_less = PointSpec { ..chest(), unwashed: stage_spec("20", "1", "1/2", "0") }
-  text = report_on(tee([no_less], "1/4"), readings(:unwashed, "M 20 3/16, M 20 3/16"))
+  text = report_on(marked_tee([no_less], "1/4"), "M 20 3/16, M 20 3/16")
   expect text.starts_with("Tee: APPROVE\n") and text.ends_with(expected)
 }
 
 test "where exact advice would be harmful, a unit brings none" {
   // The extra is what brings the washed sample to its target.
   rows = readings(:unwashed, "S 19 3/8, M 20 3/8, L 21 3/8") + readings(:washed, "M 19 1/2")
-  expect report_on(tee([washed_chest()], each("1/8", "1/4", "1")), rows)
-    == report_on(chart_spec([washed_chest()]), rows)
+  expect report_on_rows(marked_tee([washed_chest()], each("1/8", "1/4", "1")), rows)
+    == report_on_rows(chart_spec([washed_chest()]), rows)
 }
 
 test "the largest cut that a sheet can call for is rounded without overflow" {
@@ -285,10 +275,11 @@ test "the largest cut that a sheet can call for is rounded without overflow" {
   stage = stage_spec(each("9999.9997", "1 1/13"), "0")
   point = PointSpec { name: "Chest", basis: :full, washed: stage }
   rows = readings(:unwashed, "M {before}, M {before}") + readings(:washed, "M {after}, M {after}")
-  expect report_on(tee([point], each("0.0001", "1/11", "10000")), rows).contains("Adjustments:")
+  expect report_on_rows(marked_tee([point], each("0.0001", "1/11", "10000")), rows)
+    .contains("Adjustments:")
 }
 
 test "a unit doesn't change the form" {
-  expect form(Chart.new(tee([washed_chest()])), 2)
+  expect form(Chart.new(marked_tee([washed_chest()])), 2)
     == form(Chart.new(chart_spec([washed_chest()])), 2)
 }

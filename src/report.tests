@@ -1,13 +1,9 @@
 import ./chart { PointSpec }
-import ./fixtures { chart_of, chest, readings, stage_spec, washed_only_chest }
+import ./fixtures {
+  chart_of, chart_spec, chest, readings, report_on, stage_spec, washed_only_chest,
+}
 import ./judge { judge }
 import ./sheet { Reading }
-
-fn reported(point: PointSpec, unwashed: Str, washed: Str = "") -> Text {
-  chart = chart_of(point)
-  rows = readings(:unwashed, unwashed) + readings(:washed, washed)
-  report(chart, judge(chart, rows.map(row => Reading { ..row, basis: point.basis })))
-}
 
 test "a report lists the measures, the cause and the adjustments" {
   expected = """
@@ -29,12 +25,12 @@ test "a report lists the measures, the cause and the adjustments" {
         XL    +2/3           +1 1/3
 
     """
-  expect reported(chest(), "L 20 2/3, S 19 1/3, M 20", "M 19") == expected
+  expect report_on(chart_spec([chest()]), "L 20 2/3, S 19 1/3, M 20", "M 19") == expected
 }
 
 test "each kind of fault is spelled out" {
   point = PointSpec { ..chest(), unwashed: stage_spec("20", "1/2"), max_shrinkage_percent: 3 }
-  text = reported(point, "S 19 1/2, M 20, L 19 7/8", "M 19")
+  text = report_on(chart_spec([point]), "S 19 1/2, M 20, L 19 7/8", "M 19")
   expect text.contains(
     "reversed from M sample 1 to L sample 1, unwashed: -1/8, where it should grow"
   )
@@ -46,10 +42,13 @@ test "each kind of fault is spelled out" {
 }
 
 test "each kind of pattern error is spelled out" {
-  expect reported(chest(), "S 20, M 21, L 22").contains("every size is off by +1\n")
-  expect reported(chest(), "S 19 1/2, M 21, L 22 1/2").contains("is off by +1/2, and M by +1\n")
-  expect reported(chest(), "M 20, L 22, XL 23").contains("increase leaves L to XL off by +1\n")
-  expect reported(chest(), "L 20, L 20").contains("L has an error of its own, of -1\n")
+  expect report_on(chart_spec([chest()]), "S 20, M 21, L 22").contains("every size is off by +1\n")
+  expect report_on(chart_spec([chest()]), "S 19 1/2, M 21, L 22 1/2")
+    .contains("is off by +1/2, and M by +1\n")
+  expect report_on(chart_spec([chest()]), "M 20, L 22, XL 23")
+    .contains("increase leaves L to XL off by +1\n")
+  expect report_on(chart_spec([chest()]), "L 20, L 20")
+    .contains("L has an error of its own, of -1\n")
 }
 
 fn for_every_size(columns: Str) -> Text {
@@ -57,9 +56,9 @@ fn for_every_size(columns: Str) -> Text {
 }
 
 test "an adjustment is given on each basis that the point has" {
-  expect reported(PointSpec { ..chest(), basis: :full }, "M 21, M 21")
+  expect report_on(chart_spec([PointSpec { ..chest(), basis: :full }]), "M 21, M 21")
     .ends_with("Size  Pattern, flat  Pattern, full\n" + for_every_size("-1/2           -1"))
-  expect reported(PointSpec { ..chest(), basis: :straight }, "M 20 1/2, M 20 1/2")
+  expect report_on(chart_spec([PointSpec { ..chest(), basis: :straight }]), "M 20 1/2, M 20 1/2")
     .ends_with("Advised adjustments:\n    Size  Pattern\n" + for_every_size("-1/2"))
 }
 
@@ -72,11 +71,11 @@ test "advice that's over the limit gives the error, and says why there's no adju
 
     """
   loose = PointSpec { ..chest(), unwashed: stage_spec("20", "1", "2", "2") }
-  expect reported(loose, "M 18, M 18").ends_with(expected)
+  expect report_on(chart_spec([loose]), "M 18, M 18").ends_with(expected)
 }
 
 test "an adjustment to a washed target shows what's left after washing" {
-  expect reported(washed_only_chest(), "M 19, M 19", "M 18, M 18")
+  expect report_on(chart_spec([washed_only_chest()]), "M 19, M 19", "M 18, M 18")
     .ends_with("Left after washing, flat\n" + for_every_size("+1 1/18        +2 1/9         +1"))
 }
 

@@ -1,5 +1,7 @@
 import ./chart { ChartSpec, PointSpec }
-import ./fixtures { chart_of, chart_spec, chest, stage_spec, washed_chest, washed_only_chest }
+import ./fixtures {
+  chart_of, chart_spec, chest, refused_cell, stage_spec, washed_chest, washed_only_chest,
+}
 import ./grid { CellProblem }
 
 fn summary(readings: [Reading]) -> Text {
@@ -10,15 +12,7 @@ fn summary(readings: [Reading]) -> Text {
 
 fn read(text: Str) -> Text { summary(readings_from_sheet(chart_of(washed_chest()), text)) }
 
-// The bad cell's line, heading and text, and what's wrong with it.
-fn refusal(text: Str) -> (Text, CellProblem)? {
-  _ = read(text) catch e {
-    GridError(:bad_cell(cell, problem)) = e else return none
-    return ("{cell.line} {cell.heading} {cell.text}", problem)
-  }
-
-  none
-}
+fn refusal(text: Str) -> (Text, CellProblem)? { refused_cell(() => read(text)) }
 
 const headings = "point,stage,basis,S,M #1,m # B\n"
 
@@ -39,7 +33,7 @@ test "a length may end in an inch mark" {
     == "S:1 washed flat 19 1/2, M:1 washed flat 20"
 }
 
-test "a sheet with an inches heading is read as before" {
+test "a sheet with an inches heading has a row for each reading" {
   expect read("point,stage,basis,size,sample, inches\nChest,washed,flat,M,A,20")
     == "M:A washed flat 20"
   expect read("point,stage,basis,M,Inches\nChest,washed,flat,20,") fails csv.RecordError { .. }
