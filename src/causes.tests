@@ -1,3 +1,5 @@
+import server/scenarios
+import ./command { expect_report, tee_settings }
 import ./chart { PointSpec }
 import ./faults { find_faults }
 import ./fixtures { chart_of, chest, measures_of, stage_spec, washed_chest, washed_only_chest }
@@ -95,4 +97,74 @@ test "a badly sewn sample that's past the limit is named for both" {
 test "with no median, the making's part is how far off the sample was before it shrank" {
   expect causes(washed_only_chest(), "M 17", "M 15 1/2") == "shrinkage M1, too_few_samples M1"
   expect causes(washed_only_chest(), "M 17", "M 15") == "shrinkage M1"
+}
+
+test "with only washed targets, bad sewing isn't blamed on shrinkage" with scenarios {
+  chart = """
+    max_adjustment,1
+    point,stage,basis,plus,minus,S,M,L,max_shrinkage_percent
+    Chest,washed,flat,1/2,1/2,19,20,21,8
+
+    """
+  sheet = """
+    point,stage,basis,M #1,M #2,M #3,M #4,M #5
+    Chest,unwashed,flat,20 1/2,20 1/2,19,21 3/4,20 1/2
+    Chest,washed,flat,20,20,19,21,19 1/4
+
+    """
+  expected = """
+    Tee: REMAKE
+    Not sampled: S, L
+
+    Chest (flat): remake, as the samples don't show that the pattern accounts for every fault
+      Size  Sample  Stage     Measured  Target  Tolerance  Off by
+      M     1       unwashed  20 1/2    none
+      M     2       unwashed  20 1/2    none
+      M     3       unwashed  19        none
+      M     4       unwashed  21 3/4    none
+      M     5       unwashed  20 1/2    none
+      M     1       washed    20        20      +1/2 -1/2  0
+      M     2       washed    20        20      +1/2 -1/2  0
+      M     3       washed    19        20      +1/2 -1/2  -1      OUT
+      M     4       washed    21        20      +1/2 -1/2  +1      OUT
+      M     5       washed    19 1/4    20      +1/2 -1/2  -3/4    OUT
+      Likely causes:
+        uneven sewing: M sample 3, M sample 4
+        shrinkage: M sample 5
+
+    """
+  expect_report(tee_settings + chart, sheet, 1, expected)
+}
+
+test "with targets at both stages, bad sewing isn't blamed on shrinkage" with scenarios {
+  chart = """
+    max_adjustment,1
+    point,stage,basis,plus,minus,S,M,L,max_shrinkage_percent
+    Chest,unwashed,flat,1/2,1/2,19 1/2,20 1/2,21 1/2,4
+    Chest,washed,flat,1/4,1/4,19,20,21
+
+    """
+  sheet = """
+    point,stage,basis,M #1,M #2,M #3
+    Chest,unwashed,flat,20 1/2,20 1/2,20
+    Chest,washed,flat,20,20,19 11/16
+
+    """
+  expected = """
+    Tee: REMAKE
+    Not sampled: S, L
+
+    Chest (flat): remake, as the samples don't show that the pattern accounts for every fault
+      Size  Sample  Stage     Measured  Target  Tolerance  Off by
+      M     1       unwashed  20 1/2    20 1/2  +1/2 -1/2  0
+      M     2       unwashed  20 1/2    20 1/2  +1/2 -1/2  0
+      M     3       unwashed  20        20 1/2  +1/2 -1/2  -1/2
+      M     1       washed    20        20      +1/4 -1/4  0
+      M     2       washed    20        20      +1/4 -1/4  0
+      M     3       washed    19 11/16  20      +1/4 -1/4  -5/16   OUT
+      Likely causes:
+        uneven sewing: M sample 3
+
+    """
+  expect_report(tee_settings + chart, sheet, 1, expected)
 }

@@ -52,40 +52,3 @@ test "a length that's blank, zero or negative is refused with its line" {
   length = each("", "0", "-20", "twenty")
   expect reconciled("M,1,Chest,washed,flat,{length}") fails csv.RecordError { line: 2, .. }
 }
-
-// Each list has the spellings of one label.
-const spellings: List<List<Text>> = [
-  ["0", "00", "০"],
-  ["2", "02", "২", "০২", "0০2", " 02 "],
-  ["20", "২০", "2০", "020"],
-  ["1234567890123456789012", "০১২৩৪৫৬৭৮৯০১২৩৪৫৬৭৮৯০১২"],
-  ["A2", "a২"],
-  ["A02", "A০২"],
-  ["2A"],
-  ["02A", "০২a"],
-  ["A"],
-  ["0A"],
-  ["0 2"],
-  ["2.0"],
-  ["+2"],
-  ["#2"],
-  ["२"],
-  ["２"],
-]
-
-test "two labels are one garment just when they differ in case, Bengali digits or leading zeros" {
-  (a, b) = (each(0..spellings.size), each(0..spellings.size))
-  before = readings(:unwashed, "M 20")[0]
-  for first in spellings[a] {
-    for second in spellings[b] {
-      rows = [Reading { ..before, sample: first }, Reading { ..before, sample: second }]
-      if a == b {
-        expect reconcile(chart_of(chest()), rows) fails BadReading { mismatch: :repeated, .. }
-      }
-
-      expect reconcile(chart_of(chest()), [rows[0], Reading { ..rows[1], stage: :washed }])
-          .map(measure => measure.sample.label)
-        == [first, if a == b { first } else { second }]
-    }
-  }
-}

@@ -1,4 +1,6 @@
-// Reports for charts with an `adjustment_unit`.
+// How cuts are rounded to a chart's `adjustment_unit`.
+import server/scenarios
+import ./command { expect_report, tee_settings }
 import ./chart { Chart, ChartSpec, PointSpec }
 import ./fixtures {
   after_wash, chart_spec, chest, chest_within, inch, measured, readings, report_on, report_on_rows,
@@ -282,4 +284,131 @@ test "the largest cut that a sheet can call for is rounded without overflow" {
 test "a unit doesn't change the form" {
   expect form(Chart.new(marked_tee([washed_chest()])), 2)
     == form(Chart.new(chart_spec([washed_chest()])), 2)
+}
+
+test "if the nearest amounts wouldn't do, they're rounded up" with scenarios {
+  chart = """
+    max_adjustment,1
+    adjustment_unit,1/8
+    point,stage,basis,plus,minus,S,M,L
+    Chest,unwashed,flat,1/2,0,19,20,21
+
+    """
+  sheet = """
+    point,stage,basis,S,M,L
+    Chest,unwashed,flat,-11/16,-11/16,-11/16
+
+    """
+  expected = """
+    Tee: CORRECT
+
+    Chest (flat): correct, as adjusting the pattern would clear every fault
+      Size  Sample  Stage     Measured  Target  Tolerance  Off by
+      S     1       unwashed  18 5/16   19      +1/2 -0    -11/16  OUT
+      M     1       unwashed  19 5/16   20      +1/2 -0    -11/16  OUT
+      L     1       unwashed  20 5/16   21      +1/2 -0    -11/16  OUT
+      Likely causes:
+        pattern error: every size is off by -11/16
+      Adjustments:
+        Size  Pattern, flat  Pattern, full
+        S     +3/4           +1 1/2
+        M     +3/4           +1 1/2
+        L     +3/4           +1 1/2
+
+    """
+  expect_report(tee_settings + chart, sheet, 1, expected)
+}
+
+test "if rounding up wouldn't do either, or is over the limit, they're rounded down"
+    with scenarios {
+  chart = """
+    max_adjustment,15/16
+    adjustment_unit,1/4
+    point,stage,basis,plus,minus,S,M,L
+    Chest,unwashed,flat,0,1/2,19,20,21
+    Waist,unwashed,flat,1/2,1/2,17,18,19
+
+    """
+  sheet = """
+    point,stage,basis,S,M,L
+    Chest,unwashed,flat,+9/16,+9/16,+9/16
+    Waist,unwashed,flat,-29/32,-29/32,-29/32
+
+    """
+  expected = """
+    Tee: CORRECT
+
+    Chest (flat): correct, as adjusting the pattern would clear every fault
+      Size  Sample  Stage     Measured  Target  Tolerance  Off by
+      S     1       unwashed  19 9/16   19      +0 -1/2    +9/16   OUT
+      M     1       unwashed  20 9/16   20      +0 -1/2    +9/16   OUT
+      L     1       unwashed  21 9/16   21      +0 -1/2    +9/16   OUT
+      Likely causes:
+        pattern error: every size is off by +9/16
+      Adjustments:
+        Size  Pattern, flat  Pattern, full
+        S     -3/4           -1 1/2
+        M     -3/4           -1 1/2
+        L     -3/4           -1 1/2
+
+    Waist (flat): correct, as adjusting the pattern would clear every fault
+      Size  Sample  Stage     Measured  Target  Tolerance  Off by
+      S     1       unwashed  16 3/32   17      +1/2 -1/2  -29/32  OUT
+      M     1       unwashed  17 3/32   18      +1/2 -1/2  -29/32  OUT
+      L     1       unwashed  18 3/32   19      +1/2 -1/2  -29/32  OUT
+      Likely causes:
+        pattern error: every size is off by -29/32
+      Adjustments:
+        Size  Pattern, flat  Pattern, full
+        S     +3/4           +1 1/2
+        M     +3/4           +1 1/2
+        L     +3/4           +1 1/2
+
+    """
+  expect_report(tee_settings + chart, sheet, 1, expected)
+}
+
+const marked_grid = """
+  style,Tee
+  sizes,S,M,L
+  base_size,M
+  Adjustment_unit,"1/8\"\"\"
+  sewing_variation,1/8
+  step_tolerance,3/8
+  max_adjustment,1 1/2
+  point,stage,basis,plus,minus,S,M,L,max_shrinkage_percent
+  Chest,unwashed,flat,1/2,1/2,19,20,21,4
+  Chest,washed,flat,1/2,1/2,18 1/2,19 1/2,20 1/2,
+
+  """
+
+test "a chart grid's adjustment unit rounds the adjustments shown with a remake" with scenarios {
+  sheet = """
+    point,stage,basis,S,M,L
+    Chest,unwashed,flat,-23/32,-23/32,-23/32
+    Chest,washed,flat,,18,
+
+    """
+  expected = """
+    Tee: REMAKE
+
+    Chest (flat): remake, as it shrinks more than it may
+      Size  Sample  Stage     Measured  Target  Tolerance  Off by
+      S     1       unwashed  18 9/32   19      +1/2 -1/2  -23/32  OUT
+      M     1       unwashed  19 9/32   20      +1/2 -1/2  -23/32  OUT
+      L     1       unwashed  20 9/32   21      +1/2 -1/2  -23/32  OUT
+      M     1       washed    18        19 1/2  +1/2 -1/2  -1 1/2  OUT
+      Other faults:
+        M sample 1 shrank from 19 9/32 to 18: 6.65%, where the limit is 4.00%
+      Likely causes:
+        pattern error: every size is off by -23/32
+        shrinkage: M sample 1
+      Adjustments:
+        Size  Pattern, flat  Pattern, full
+        S     +3/4           +1 1/2
+        M     +3/4           +1 1/2
+        L     +3/4           +1 1/2
+
+    """
+  expect_report(marked_grid, sheet, 1, expected)
 }
