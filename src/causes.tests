@@ -2,7 +2,10 @@ import server/scenarios
 import ./command { expect_report, tee_settings }
 import ./chart { PointSpec }
 import ./faults { find_faults }
-import ./fixtures { chart_of, chest, measures_of, stage_spec, washed_chest, washed_only_chest }
+import ./fixtures {
+  chart_of, chest, chest_within, measures_of, report_on, tee, stage_spec, washed_chest,
+  washed_only_chest,
+}
 
 // Lists each cause with its sample, as in "shrinkage M1".
 fn causes(written: PointSpec, unwashed: Str, washed: Str = "") -> Text {
@@ -167,4 +170,36 @@ test "with targets at both stages, bad sewing isn't blamed on shrinkage" with sc
 
     """
   expect_report(tee_settings + chart, sheet, 1, expected)
+}
+
+test "one stray sample is remade without clearing the pattern" {
+  expected = """
+    Tee: REMAKE
+    Not sampled: S, L, XL
+
+    Chest (flat): remake, as the samples don't show that the pattern accounts for every fault
+      Size  Sample  Stage     Measured  Target  Tolerance  Off by
+      M     1       unwashed  19        20      +1/2 -1/2  -1      OUT
+      Likely causes:
+        pattern or sewing (measure more samples to tell): M sample 1
+
+    """
+  expect report_on(tee([chest_within("1/2")]), "M 19") == expected
+}
+
+test "one badly sewn sample among good ones is remade, and the pattern left alone" {
+  expected = """
+    Tee: REMAKE
+    Not sampled: S, L, XL
+
+    Chest (flat): remake, as the samples don't show that the pattern accounts for every fault
+      Size  Sample  Stage     Measured  Target  Tolerance  Off by
+      M     1       unwashed  20        20      +1/2 -1/2  0
+      M     2       unwashed  19 1/4    20      +1/2 -1/2  -3/4    OUT
+      M     3       unwashed  20        20      +1/2 -1/2  0
+      Likely causes:
+        uneven sewing: M sample 2
+
+    """
+  expect report_on(tee([chest_within("1/2", increase: "1/2")]), "M 20, M 19 1/4, M 20") == expected
 }
