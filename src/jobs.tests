@@ -3,6 +3,7 @@
 import random
 import ./chart { Basis, Chart, ChartSpec, Criteria, Percent, PointSpec, Stage, StageSpec }
 import ./fixtures { inch }
+import ./judge { Judgment, judge }
 import ./length { Change, Extent, Margin }
 import ./sheet { Reading }
 
@@ -265,4 +266,22 @@ pub fn Job.readings(self) -> List<Reading> {
 
 fn in_either_case(edit rng: random.Rng, name: Str) -> Text {
   if rng.chance(0.8) { name } else { name.lower_ascii() }
+}
+
+pub fn judged(job: Job) -> Judgment { judge(job.chart(), job.readings()) }
+
+// The same garments, as if each had been sewn in the base size.
+pub fn in_base_size(take job: Job) -> Job {
+  for edit point in job.points {
+    point.rows = point.rows.map(row => {
+      off = row.eighths - point.intended(row.stage, row.size)
+      Row {
+        ..row,
+        size: point.base_size,
+        eighths: point.intended(row.stage, point.base_size) + off,
+      }
+    })
+  }
+
+  job
 }

@@ -1,19 +1,20 @@
 // Tries the whole library on generated jobs, against a plain model.
 import random
+import ./answers { blames_in, in_eighths, is_garment, printed_cuts, printed_row, sections }
 import ./causes { Cause }
 import ./chart { Chart, PointSpec, Stage, StageSpec }
 import ./coverage { Gap }
 import ./faults { SizePair }
-import ./fixtures { chart_spec, inch }
-import ./jobs { Flaws, Grade, Job, JobPoint, Row, each_job, job_from, size_names }
-import ./judge { Finding, Judgment, Reason, Verdict, Withheld, judge }
-import ./length { Extent, Fraction, Margin }
+import ./fixtures { chart_spec }
+import ./jobs {
+  Flaws, Grade, Job, JobPoint, Row, each_job, in_base_size, job_from, judged, size_names,
+}
+import ./judge { Finding, Reason, Verdict, Withheld, judge }
+import ./length { Extent, Margin }
 import ./pattern { PatternError }
 import ./plain { Ratio, Sewn, as_measured }
 import ./report { report }
-import ./sheet { Measure, Reading, Sample }
-
-fn judged(job: Job) -> Judgment { judge(job.chart(), job.readings()) }
+import ./sheet { Measure, Reading }
 
 test "the generated jobs reach every verdict, reason and stage of measuring" {
   jobs = List.filled_by(300, number => job_from(0, number))
@@ -51,9 +52,9 @@ test "samples are approved just when the model passes them" (seed: u64) {
   }
 }
 
-fn Sample.is_of(self, sewn: Sewn) -> Bool { @label.ends_with(" {sewn.garment}") }
-
-fn Measure.is_of(self, sewn: Sewn) -> Bool { @sample.is_of(sewn) and @stage == sewn.stage }
+fn Measure.is_of(self, sewn: Sewn) -> Bool {
+  is_garment(@sample, sewn.garment) and @stage == sewn.stage
+}
 
 fn names_all(listed: [SizePair], faulty: [(Sewn, Sewn)]) -> Bool {
   listed.all(pair => faulty.any(((a, b)) => pair.smaller.is_of(a) and pair.larger.is_of(b)))
@@ -76,7 +77,9 @@ test "where the pattern isn't blamed, each wrong step has a sample that is" (see
   for at, finding in judged(job).findings {
     if not finding.pattern_errors.is_empty() { continue }
     for (a, b) in plain.wrong_steps(job.points[at], as_measured(job.points[at])) {
-      expect finding.other_causes.any(blame => blame.sample.is_of(a) or blame.sample.is_of(b))
+      expect finding.other_causes.any(
+        blame => is_garment(blame.sample, a.garment) or is_garment(blame.sample, b.garment)
+      )
     }
   }
 }
@@ -98,54 +101,12 @@ test "a sheet with rows left out is refused just when the model needs them" (
   }
 }
 
-// Reads inches such as -1 2/19, and returns them in eighths.
-fn read_cut(written: Str) -> Ratio {
-  eighths = if written.starts_with("-") { -8 } else { 8 }
-  var total = Ratio { top: 0 }
-  for word in written.trim_chars(ascii_set("+-")).words() {
-    (top, bottom) = word.cut('/')
-    total = total.plus(Ratio { top: number(top) * eighths, bottom: number(bottom else "1") })
-  }
-
-  total
-}
-
-fn in_eighths(inches: Fraction) -> Ratio {
-  Ratio { top: inches.numerator * 8, bottom: inches.denominator }
-}
-
-fn number(digits: Str) -> Int { digits.to_int() else panic("a cut is written in digits") }
-
-// The cells after the size's name, in its row of a point's table of adjustments.
-fn printed_row(section: Str, size: Int) -> List<Ratio>? {
-  printed = try section.cut_text("djustments:\n").1
-  row = try printed.lines().first_where(line => line.words().first() == size_names[size])
-  cells = row.split_text("  ").filter(cell => not cell.is_blank())
-  cells[1..].map(cell => read_cut(cell.trim()))
-}
-
-fn sections(job: Job) -> List<Text> {
-  report(job.chart(), judged(job)).split_text("\n\n").map(section => Text(section))[1..]
-}
-
-// What a point's section of the report says to add to each size's pattern, on its own basis.
-fn printed_cuts(job: Job, point: JobPoint, section: Str) -> List<Ratio> {
-  List.filled_by(job.size_count, size => {
-    cells = printed_row(section, size) else return Ratio { top: 0 }
-    cells[if point.basis is :full { 1 } else { 0 }]
-  })
-}
-
-fn is_cleared_by(job: Job, point: JobPoint, cuts: [Ratio]) -> Bool {
-  plain.fits(point, plain.sewn_again(job, point, cuts)) and not plain.is_over_shrunk(point)
-}
-
 test "unless told to remake, samples pass when sewn again from the cuts in the report" (seed: u64) {
   job = each_job(seed).with_and_without_unit()
   for at, section in sections(job) {
     point = job.points[at]
     if section.contains("): remake") { continue }
-    expect is_cleared_by(job, point, printed_cuts(job, point, section))
+    expect plain.is_cleared_by(job, point, printed_cuts(job, point, section))
   }
 }
 
@@ -192,32 +153,27 @@ test "the reason in a point's heading is true of its samples" (seed: u64) {
       "a larger size measures smaller" => plain.is_reversed(point, as_measured(point))
       "it shrinks more than it may" => plain.is_over_shrunk(point)
       "the samples don't show that the pattern accounts for every fault" => not plain.passes(point)
-        and not is_cleared_by(job, point, cuts)
-        and not is_cleared_by(job, point, exact_cuts)
+        and not plain.is_cleared_by(job, point, cuts)
+        and not plain.is_cleared_by(job, point, exact_cuts)
       "the nearest adjustments that can be marked wouldn't clear every fault" => not plain.passes(
         point
       )
-        and not is_cleared_by(job, point, cuts)
-        and is_cleared_by(job, point, exact_cuts)
+        and not plain.is_cleared_by(job, point, cuts)
+        and plain.is_cleared_by(job, point, exact_cuts)
       "the pattern needs more than the largest adjustment allowed" =>
-        is_too_far and is_cleared_by(job, point, cuts)
+        is_too_far and plain.is_cleared_by(job, point, cuts)
       "adjusting the pattern would clear every fault" =>
-        not is_too_far and is_cleared_by(job, point, cuts)
+        not is_too_far and plain.is_cleared_by(job, point, cuts)
       else => false
     }
   }
-}
-
-// A label keeps the spelling that it had first, so they're compared in one case.
-fn causes(finding: Finding) -> Set<Text> {
-  Set.of(finding.other_causes.map(blame => "{blame.cause.name} {blame.sample.label.lower_ascii()}"))
 }
 
 test "the order of the rows doesn't change the verdict, the causes or the adjustments" (seed: u64) {
   job = each_job(seed).with_and_without_unit()
   (forward, backward) = (judged(job), judge(job.chart(), job.readings().reversed()))
   expect forward.verdict == backward.verdict
-  expect forward.findings.map(causes) == backward.findings.map(causes)
+  expect forward.findings.map(blames_in) == backward.findings.map(blames_in)
   expect forward.findings.map(finding => finding.adjustments)
     == backward.findings.map(finding => finding.adjustments)
 }
@@ -360,7 +316,7 @@ test "when one garment is botched or shrinks oddly, no other is blamed" (seed: u
     // one.
     rows = job.points[at].rows
     if rows.size < 6 or rows.size < 2 * Set.of(rows.map(row => row.garment)).size { continue }
-    expect finding.other_causes.all(blame => blame.sample.label.ends_with(" 0"))
+    expect finding.other_causes.all(blame => is_garment(blame.sample, 0))
   }
 }
 
@@ -421,25 +377,9 @@ test "an error in every size or every increase is found, and undone exactly" (se
     // With both targets, the error was planted whole after washing, where the cut shrinks.
     is_cleared = point.unwashed is none
       or point.washed is none
-      or is_cleared_by(job, point, List.filled(job.size_count, Ratio { top: -offset }))
+      or plain.is_cleared_by(job, point, List.filled(job.size_count, Ratio { top: -offset }))
     expect (finding.reason is :adjustable | :too_far_off) == is_cleared
   }
-}
-
-// The same garments, as if each had been sewn in the base size.
-fn in_base_size(take job: Job) -> Job {
-  for edit point in job.points {
-    point.rows = point.rows.map(row => {
-      off = row.eighths - point.intended(row.stage, row.size)
-      Row {
-        ..row,
-        size: point.base_size,
-        eighths: point.intended(row.stage, point.base_size) + off,
-      }
-    })
-  }
-
-  job
 }
 
 test "from the base size alone, every size gets what it would get as the only size" (seed: u64) {
@@ -498,9 +438,7 @@ test "garments that were sewn exactly alike are never called unevenly sewn" (
 }
 
 fn is_blamed(finding: Finding, garment: Int, cause: Cause) -> Bool {
-  finding.other_causes.any(
-    blame => blame.cause == cause and blame.sample.label.ends_with(" {garment}")
-  )
+  finding.other_causes.any(blame => blame.cause == cause and is_garment(blame.sample, garment))
 }
 
 // Each garment is sewn up to an inch further off, and shrinks by up to 3/8 more or less.
@@ -712,7 +650,7 @@ test "a unit gives the cuts that the model rounds to, or says truly why not" (se
       "they'd be too small to mark"
     } else if plain.passes(point) and is_too_far {
       "they'd be more than the largest adjustment allowed"
-    } else if plain.passes(point) and not is_cleared_by(job, point, rounded) {
+    } else if plain.passes(point) and not plain.is_cleared_by(job, point, rounded) {
       "the nearest that can be marked would make the samples fail"
     } else {
       ""
@@ -748,7 +686,7 @@ test "a unit changes no measure, fault or pattern error, and blames nobody else"
   for at, finding in judged(job).findings {
     expect finding.measures == exact[at].measures and finding.faults == exact[at].faults
     expect finding.pattern_errors == exact[at].pattern_errors
-    expect causes(exact[at]).has_all(causes(finding))
+    expect blames_in(exact[at]).has_all(blames_in(finding))
     if finding.reason is :not_in_pattern | :too_coarse {
       expect finding.other_causes == exact[at].other_causes
     }

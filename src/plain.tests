@@ -229,3 +229,8 @@ pub fn is_complete(job: Job) -> Bool {
       })
   })
 }
+
+// Sewn again with these cuts, the samples would have no fault.
+pub fn is_cleared_by(job: Job, point: JobPoint, cuts: [Ratio]) -> Bool {
+  fits(point, sewn_again(job, point, cuts)) and not is_over_shrunk(point)
+}
