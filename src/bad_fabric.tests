@@ -1,6 +1,8 @@
 // Garments that shrank past a limit, and what they count for at each point.
 import server/scenarios
 import ./command { expect_report, tee_settings }
+import ./jobs { Flaws, Job, Row, each_job, judged }
+import ./plain
 
 test "fabric that's past the chest's limit doesn't alter a waist that has none" with scenarios {
   chart = """
@@ -133,4 +135,97 @@ test "a point with no limit goes by the good fabric, and one with a limit by tha
 
     """
   expect_report(tee_settings + chart, sheet, 1, expected)
+}
+
+test "but for bad fabric, a point is judged the same whatever the others measure" (seed: u64) {
+  job = each_job(seed)
+  for at, finding in judged(job).findings {
+    point = job.points[at]
+    alone = judged(Job { ..job, points: [point] }).findings[0]
+    if not point.rows.any(row => plain.is_left_out(job, point, row)) {
+      expect alone.reason == finding.reason and alone.adjustments == finding.adjustments
+    } else if point.unwashed is not none and not plain.passes(point) {
+      expect alone.adjustments == finding.adjustments
+    }
+  }
+}
+
+// Just the first point has a limit, and the garments that `bad_fabric` picks are far past it. They
+// lose 2 inches more than they did, at every point.
+fn with_bad_fabric(take job: Job, bad_fabric: u16) -> Job {
+  first = copy job.points[0].rows
+  for at, edit point in job.points {
+    point.max_shrinkage = if at == 0 { 10 } else { none }
+    for edit row in point.rows {
+      is_known = first.count(other => other.garment == row.garment) == 2
+      if row.stage is :washed and is_known and (bad_fabric >> row.garment) & 1 == 1 {
+        row.eighths -= 16
+      }
+    }
+  }
+
+  job
+}
+
+test "a true pattern isn't altered for bad fabric, even at a point with no limit" (
+  seed: u64,
+  bad_fabric: u16,
+) {
+  var job = each_job(seed, Flaws { pattern: false, sewing: false })
+  for edit point in job.points {
+    point.rows = point.rows.map(row => Row { ..row, eighths: point.intended(row.stage, row.size) })
+  }
+
+  for finding in judged(with_bad_fabric(job, bad_fabric)).findings {
+    expect finding.adjustments.all(adjustment => adjustment.to_cut.numerator == 0)
+  }
+}
+
+test "what bad fabric measures after washing sways no cut at a point with no limit" (
+  seed: u64,
+  bad_fabric: u16,
+  change: i8,
+) {
+  job = with_bad_fabric(each_job(seed), bad_fabric)
+  var changed = copy job
+  for at, point in job.points {
+    changed.points[at].rows = point.rows.map(row => {
+      is_left_out = plain.is_left_out(job, point, row)
+      Row { ..row, eighths: row.eighths + if is_left_out { Int(change) % 24 } else { 0 } }
+    })
+  }
+
+  others = judged(changed).findings
+  for at, finding in judged(job).findings {
+    expect finding.kept == others[at].kept
+
+    // The reading is still judged, and samples that pass get no advice that would make it fail.
+    if plain.passes(job.points[at]) or plain.passes(changed.points[at]) { continue }
+    expect finding.pattern_errors == others[at].pattern_errors
+    expect finding.adjustments == others[at].adjustments
+  }
+}
+
+test "a true pattern isn't altered for fabric that shrank too much, and one botched sample" (
+  seed: u64,
+  botch: i8,
+  bad_fabric: u16,
+) {
+  var job = each_job(seed, Flaws { pattern: false, sewing: false })
+  for edit point in job.points {
+    // A faultless garment loses less than this, and one of bad fabric more.
+    point.max_shrinkage = 10
+    point.rows = point.rows.map(row => {
+      is_shrunk = row.stage is :washed and (bad_fabric >> row.garment) & 1 == 1
+      sewing = if row.garment == 0 { Int(botch) % 16 } else { 0 }
+      Row {
+        ..row,
+        eighths: point.intended(row.stage, row.size) + sewing - if is_shrunk { 16 } else { 0 },
+      }
+    })
+  }
+
+  for finding in judged(job).findings {
+    expect finding.adjustments.all(adjustment => adjustment.to_cut.numerator == 0)
+  }
 }
