@@ -1,7 +1,10 @@
+import ./answers { in_eighths }
 import ./chart { PointSpec }
 import ./fixtures {
   chart_of, chest, inch, measures_of, stage_spec, washed_chest, washed_only_chest,
 }
+import ./jobs { Flaws, Row, each_job, judged }
+import ./plain { Ratio }
 import ./wash { share_kept }
 
 // What to add to the pattern of S, M, L and XL.
@@ -57,4 +60,56 @@ test "with only washed targets, the adjustment allows for normal shrinkage" {
 test "with only washed targets, shrinkage that's excessive or unknown leaves the pattern alone" {
   unwashed = each("S 19, M 20, L 21", "")
   expect to_cut(washed_only_chest(), unwashed, "S 17, M 18, L 19") == "0, 0, 0, 0"
+}
+
+test "a true pattern isn't altered for one botched sample, or for the wash" (seed: u64, botch: i8) {
+  var job = each_job(seed, Flaws { pattern: false, sewing: false })
+  for edit point in job.points {
+    for edit row in point.rows {
+      if row.garment == 0 { row.eighths += Int(botch) % 32 }
+    }
+  }
+
+  for at, finding in judged(job).findings {
+    if job.points[at].unwashed is none { continue }
+    expect finding.adjustments.all(adjustment => adjustment.change.numerator == 0)
+  }
+}
+
+test "an error in every size or every increase is found, and undone exactly" (seed: u64) {
+  (offset, slope) = each((9, 0), (-9, 0), (0, 5), (-9, 5))
+  var job = each_job(seed, Flaws { pattern: false, sewing: false })
+  for edit point in job.points {
+    point.sewing_variation = 4
+    point.max_shrinkage = none
+    point.rows = point.rows.map(row => {
+      error = offset + slope * (row.size - point.base_size)
+      if point.unwashed is not none {
+        return Row { ..row, eighths: point.intended(row.stage, row.size) + error }
+      }
+
+      // Only garments that shrank alike show the pattern here, so each loses about 5%.
+      washed = point.intended(:washed, row.size) + error
+      Row { ..row, eighths: if row.stage is :washed { washed } else { washed * 20 / 19 } }
+    })
+  }
+
+  for at, finding in judged(job).findings {
+    point = job.points[at]
+    shown = Set.of(point.rows.filter(row => row.stage is :unwashed).map(row => row.size))
+    strays = shown.count(size => (offset + slope * (size - point.base_size)).abs() > 4)
+    if shown.size < max(job.min_sizes, 3) or strays < 2 { continue }
+    for size, adjustment in finding.adjustments {
+      error = offset + slope * (size - point.base_size)
+      expect in_eighths(adjustment.change).equals(Ratio { top: -error })
+    }
+
+    if slope != 0 { continue }
+
+    // With both targets, the error was planted whole after washing, where the cut shrinks.
+    is_cleared = point.unwashed is none
+      or point.washed is none
+      or plain.is_cleared_by(job, point, List.filled(job.size_count, Ratio { top: -offset }))
+    expect (finding.reason is :adjustable | :too_far_off) == is_cleared
+  }
 }

@@ -1,5 +1,7 @@
 import ./chart { PointSpec }
 import ./fixtures { chart_spec, chest, readings, washed_chest }
+import ./jobs { each_job, judged }
+import ./plain
 import ./sheet { Reading, reconcile }
 
 fn check_rows(points: [PointSpec], rows: [Reading]) {
@@ -47,4 +49,21 @@ test "leaving any one reading out of a full sheet is noticed" {
   dropped = rows.remove(each(0..12))
   sample = "{dropped.size} sample {dropped.sample}"
   expect check_rows(points, rows) fails Gap.missing_reading(sample, dropped.point, dropped.stage)
+}
+
+test "a sheet with rows left out is refused just when the model needs them" (
+  seed: u64,
+  dropped: List<(u8, u8)>,
+) {
+  var job = each_job(seed)
+  for (point_at, row_at) in dropped.first_items(3) {
+    edit rows = job.points[Int(point_at) % job.points.size].rows
+    if not rows.is_empty() { rows.remove(Int(row_at) % rows.size) }
+  }
+
+  if plain.is_complete(job) {
+    expect (judged(job).verdict is :approve) == job.points.all(plain.passes)
+  } else {
+    expect judged(job) fails Gap(_)
+  }
 }

@@ -1,5 +1,8 @@
+import ./answers { is_garment }
 import ./chart { PointSpec }
 import ./fixtures { chart_of, chest, measures_of, stage_spec, washed_chest }
+import ./jobs { each_job, judged }
+import ./plain { Sewn, as_measured }
 
 // Lists each fault by its kind and its sizes.
 fn faults(point: PointSpec, unwashed: Str, washed: Str = "") -> Text {
@@ -68,4 +71,24 @@ test "a step is checked against the nearest smaller size that was measured" {
 test "shrinking past the limit is a fault, even within both tolerances" {
   limited = PointSpec { ..washed_chest(), max_shrinkage_percent: 3 }
   expect faults(limited, "M 20 1/4, L 21", "M 19 1/2, L 20 1/2") == "shrunk M"
+}
+
+fn Measure.is_of(self, sewn: Sewn) -> Bool {
+  is_garment(@sample, sewn.garment) and @stage == sewn.stage
+}
+
+fn names_all(listed: [SizePair], faulty: [(Sewn, Sewn)]) -> Bool {
+  listed.all(pair => faulty.any(((a, b)) => pair.smaller.is_of(a) and pair.larger.is_of(b)))
+    and faulty.all(((a, b)) => {
+      listed.any(pair => pair.smaller.is_of(a)) and listed.any(pair => pair.larger.is_of(b))
+    })
+}
+
+test "just the samples that are reversed or out of step are listed so" (seed: u64) {
+  job = each_job(seed)
+  for at, finding in judged(job).findings {
+    point = job.points[at]
+    expect names_all(finding.faults.reversals, plain.reversals(point, as_measured(point)))
+    expect names_all(finding.faults.wrong_steps, plain.wrong_steps(point, as_measured(point)))
+  }
 }

@@ -1,7 +1,11 @@
 // Which labels are one garment.
+import random
 import server/scenarios
 import ./command { expect_report, tee_settings }
 import ./fixtures { chart_of, chest, readings }
+import ./jobs { each_job }
+import ./judge { judge }
+import ./report { report }
 import ./sheet { BadReading, Reading, reconcile }
 
 // Each list has the spellings of one label.
@@ -80,4 +84,40 @@ test "a label that's written two ways is one garment, and is held to the shrinka
 
     """
   expect_report(tee_settings + chart, sheet, 1, expected)
+}
+
+// Writes the number in English or Bengali digits, after up to two zeros.
+fn spelled_anyhow(edit rng: random.Rng, number: Str) -> Text {
+  var label = ""
+  for digit in ("0".repeat(rng.below(3)) + number).chars {
+    label.push_char(
+      if rng.chance(0.5) { digit } else { "০১২৩৪৫৬৭৮৯".char_list()[Int(digit) - Int('0')] }
+    )
+  }
+
+  label
+}
+
+test "however each row spells its label, the report differs only in showing the first" (seed: u64) {
+  var rng = random.new(seed), firsts = Map<Text, Text>()
+  job = each_job(seed)
+  numbered = job.readings().map(row => Reading { ..row, sample: Text(row.sample[4..]) })
+  var mixed = copy numbered
+  for edit row in mixed {
+    label = spelled_anyhow(edit rng, row.sample)
+    _ = firsts.get_or_insert(row.sample, label)
+    row.sample = label
+  }
+
+  (plainly, anyhow) = (judge(job.chart(), numbered), judge(job.chart(), mixed))
+  expect anyhow.measures.map(measure => measure.sample.label)
+    == numbered.map(row => firsts[row.sample])
+  numbers = Map.of(firsts.keys(), number => (firsts[number], number))
+  expect words_of(report(job.chart(), anyhow), numbers)
+    == words_of(report(job.chart(), plainly), numbers)
+}
+
+// A report's words, with each label in `numbers` put back as its number.
+fn words_of(text: Str, numbers: Map<Text, Text>) -> List<Text> {
+  text.replace(",", " ,").words().map(word => Text(numbers.get(word) else word))
 }

@@ -1,8 +1,11 @@
+import ./answers { in_eighths, printed_cuts, printed_row, sections }
 import ./chart { PointSpec }
 import ./fixtures {
   chart_of, chart_spec, chest, readings, report_on, stage_spec, washed_only_chest,
 }
+import ./jobs { each_job, judged }
 import ./judge { judge }
+import ./plain
 import ./sheet { Reading }
 
 test "a report lists the measures, the cause and the adjustments" {
@@ -83,4 +86,25 @@ test "a name can't forge a line of the report" {
   chart = chart_of(chest())
   rows = readings(:unwashed, "M 25").map(row => Reading { ..row, sample: "1\nTee: APPROVE" })
   expect not report(chart, judge(chart, rows)).contains("\nTee: APPROVE")
+}
+
+test "a report's cuts agree in both bases, and with what's left after washing" (seed: u64) {
+  job = each_job(seed).with_and_without_unit()
+  findings = judged(job).findings
+  for at, section in sections(job) {
+    point = job.points[at]
+    for size, cut in printed_cuts(job, point, section) {
+      change = in_eighths(findings[at].adjustments[size].change)
+      gain = if point.unwashed is none {
+        cut.times(plain.share_of_cut_left(job, point))
+      } else {
+        cut
+      }
+
+      expect gain.equals(change)
+      cells = printed_row(section, size) else continue
+      if point.basis is not :straight { expect cells[1].equals(cells[0].plus(cells[0])) }
+      if point.unwashed is none { expect cells[cells.size - 1].equals(change) }
+    }
+  }
 }
