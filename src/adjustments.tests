@@ -1,5 +1,7 @@
+import server/scenarios
 import ./answers { in_eighths }
 import ./chart { PointSpec }
+import ./command { expect_report }
 import ./fixtures {
   chart_of, chest, inch, measures_of, stage_spec, washed_chest, washed_only_chest,
 }
@@ -112,4 +114,63 @@ test "an error in every size or every increase is found, and undone exactly" (se
       or plain.is_cleared_by(job, point, List.filled(job.size_count, Ratio { top: -offset }))
     expect (finding.reason is :adjustable | :too_far_off) == is_cleared
   }
+}
+
+test "one wrong increase and a wrong grade are each undone, size by size" with scenarios {
+  chart = """
+    style,Tee
+    sizes,S,M,L,XL,2XL
+    base_size,M
+    sewing_variation,1/8
+    step_tolerance,3/8
+    max_adjustment,1 1/2
+    point,stage,basis,plus,minus,S,M,L,XL,2XL
+    Chest,unwashed,flat,1/2,1/2,18,20,22,24,26
+    Hem,unwashed,flat,1/2,1/2,17,19,21,23,25
+
+    """
+  sheet = """
+    point,stage,basis,S,M,L,XL,2XL
+    Chest,unwashed,flat,ok,ok,ok,-1,-1
+    Hem,unwashed,flat,+1/4,+1/2,+3/4,+1,+1 1/4
+
+    """
+  expected = """
+    Tee: CORRECT
+
+    Chest (flat): correct, as adjusting the pattern would clear every fault
+      Size  Sample  Stage     Measured  Target  Tolerance  Off by
+      S     1       unwashed  18        18      +1/2 -1/2  0
+      M     1       unwashed  20        20      +1/2 -1/2  0
+      L     1       unwashed  22        22      +1/2 -1/2  0
+      XL    1       unwashed  23        24      +1/2 -1/2  -1      OUT
+      2XL   1       unwashed  25        26      +1/2 -1/2  -1      OUT
+      Other faults:
+        wrong step from L sample 1 to XL sample 1, unwashed: +1, where the chart has +2
+      Likely causes:
+        pattern error: one wrong increase leaves XL to 2XL off by -1
+      Adjustments:
+        Size  Pattern, flat  Pattern, full
+        XL    +1             +2
+        2XL   +1             +2
+
+    Hem (flat): correct, as adjusting the pattern would clear every fault
+      Size  Sample  Stage     Measured  Target  Tolerance  Off by
+      S     1       unwashed  17 1/4    17      +1/2 -1/2  +1/4
+      M     1       unwashed  19 1/2    19      +1/2 -1/2  +1/2
+      L     1       unwashed  21 3/4    21      +1/2 -1/2  +3/4    OUT
+      XL    1       unwashed  24        23      +1/2 -1/2  +1      OUT
+      2XL   1       unwashed  26 1/4    25      +1/2 -1/2  +1 1/4  OUT
+      Likely causes:
+        pattern error: every increase is off by +1/4, and M by +1/2
+      Adjustments:
+        Size  Pattern, flat  Pattern, full
+        S     -1/4           -1/2
+        M     -1/2           -1
+        L     -3/4           -1 1/2
+        XL    -1             -2
+        2XL   -1 1/4         -2 1/2
+
+    """
+  expect_report(chart, sheet, 1, expected)
 }

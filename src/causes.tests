@@ -1,9 +1,9 @@
 import server/scenarios
-import ./command { expect_report, tee_settings }
 import ./chart { PointSpec }
+import ./command { expect_report, tee_settings }
 import ./faults { find_faults }
 import ./fixtures {
-  chart_of, chest, chest_within, measures_of, report_on, tee, stage_spec, washed_chest,
+  chart_of, chest, chest_within, measures_of, report_on, stage_spec, tee, washed_chest,
   washed_only_chest,
 }
 
@@ -202,4 +202,72 @@ test "one badly sewn sample among good ones is remade, and the pattern left alon
 
     """
   expect report_on(tee([chest_within("1/2", increase: "1/2")]), "M 20, M 19 1/4, M 20") == expected
+}
+
+test "with no unwashed target and no median, a garment is judged as if it hadn't shrunk"
+    with scenarios {
+  chart = """
+    max_adjustment,1
+    point,stage,basis,plus,minus,S,M,L,max_shrinkage_percent
+    Chest,washed,flat,1/2,1/2,19,20,21,4
+
+    """
+  sheet = """
+    point,stage,basis,M #1,M #2
+    Chest,unwashed,flat,18,
+    Chest,washed,flat,17,19
+
+    """
+  expected = """
+    Tee: REMAKE
+    Not sampled: S, L
+
+    Chest (flat): remake, as it shrinks more than it may
+      Size  Sample  Stage     Measured  Target  Tolerance  Off by
+      M     1       unwashed  18        none
+      M     1       washed    17        20      +1/2 -1/2  -3      OUT
+      M     2       washed    19        20      +1/2 -1/2  -1      OUT
+      Other faults:
+        M sample 1 shrank from 18 to 17: 5.56%, where the limit is 4.00%
+      Likely causes:
+        shrinkage: M sample 1
+        pattern or sewing (measure more samples to tell): M sample 1
+        pattern, sewing or shrinkage (measure before washing to tell): M sample 2
+
+    """
+  expect_report(tee_settings + chart, sheet, 1, expected)
+}
+
+test "a washed reversal with no targets is blamed on the one garment that shrank oddly"
+    with scenarios {
+  chart = """
+    max_adjustment,1
+    point,stage,basis,plus,minus,S,M,L
+    Chest,unwashed,flat,1/2,1/2,19,20,21
+
+    """
+  sheet = """
+    point,stage,basis,S,M,L
+    Chest,unwashed,flat,ok,ok,ok
+    Chest,washed,flat,18 1/2,19 1/2,19 1/4
+
+    """
+  expected = """
+    Tee: REMAKE
+
+    Chest (flat): remake, as a larger size measures smaller
+      Size  Sample  Stage     Measured  Target  Tolerance  Off by
+      S     1       unwashed  19        19      +1/2 -1/2  0
+      M     1       unwashed  20        20      +1/2 -1/2  0
+      L     1       unwashed  21        21      +1/2 -1/2  0
+      S     1       washed    18 1/2    none
+      M     1       washed    19 1/2    none
+      L     1       washed    19 1/4    none
+      Other faults:
+        reversed from M sample 1 to L sample 1, washed: -1/4, where it should grow
+      Likely causes:
+        shrinkage: L sample 1
+
+    """
+  expect_report(tee_settings + chart, sheet, 1, expected)
 }

@@ -187,3 +187,36 @@ test "a hyphen with a space beside it is refused and quoted, in every kind of fi
     expect result.exit_code == 2 and result.stdout.is_empty() and result.stderr.contains(slip)
   })
 }
+
+test "a spaced hyphen is pointed out where the refusal wouldn't show the length" with scenarios {
+  chart = `
+    {"style": "Tee", "sizes": ["S", "M", "L"], "base_size": "M",
+     "criteria": {"sewing_variation": "1/8", "step_tolerance": "3/8", "max_adjustment": "1"},
+     "points": [{"name": "Chest", "basis": "flat",
+       "unwashed": {"base": "20", "increases": ["1"], "plus": "1/2", "minus": "1/2"}}]}
+    `
+  headings = "size,sample,point,stage,basis,inches\n"
+  misfit = "must be inches, such as 20, 20 1/2, 3/8 or 20.25, that can be kept exactly"
+  with_example(() => {
+    write_file("chart", chart)
+    rows = "S,1,Chest,unwashed,flat,19\nM,1,Chest,unwashed,flat,20- 1/4\n"
+    expect run_with("sheet", headings + rows)
+      == refused("sheet: inches: {misfit} ('20- 1/4' has a space beside its hyphen), on line 3")
+
+    write_file("sheet", headings + "M,1,Chest,unwashed,flat,20 1/2\n")
+    expect run_with("chart", chart.replace(`"20"`, `"20 - 1/2"`)) == refused(
+      "chart: \"points[0].unwashed.base\": {misfit} (\"20 - 1/2\" has a space beside its hyphen)"
+    )
+  })
+}
+
+test "a negative tolerance is refused in the same words, in JSON and in a grid" with scenarios {
+  with_example(() => {
+    expect run_with("chart", chart_json.replace(`"plus": "1/2"`, `"plus": "-1/2"`))
+      == refused(`chart: "points[0].unwashed.plus": must be from 0 to 10,000 inches`)
+
+    write_file("c.csv", chart_grid.replace("flat,1/2", "flat,-1/2"))
+    expect run_command("c.csv sheet")
+      == refused("c.csv: line 8 (Chest), under plus: '-1/2' must be from 0 to 10,000 inches")
+  })
+}

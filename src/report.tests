@@ -1,5 +1,7 @@
+import server/scenarios
 import ./answers { in_eighths, printed_cuts, printed_row, sections }
 import ./chart { PointSpec }
+import ./command { expect_report, tee_settings }
 import ./fixtures {
   chart_of, chart_spec, chest, readings, report_on, stage_spec, washed_only_chest,
 }
@@ -107,4 +109,56 @@ test "a report's cuts agree in both bases, and with what's left after washing" (
       if point.unwashed is none { expect cells[cells.size - 1].equals(change) }
     }
   }
+}
+
+test "a report says why advice is withheld, unless even the exact advice would fail"
+    with scenarios {
+  chart = """
+    max_adjustment,1
+    adjustment_unit,1/4
+    point,stage,basis,plus,minus,S,M,L
+    Sweep,unwashed,flat,2,2,29,30,31
+    Waist,unwashed,flat,1/2,0,15,16,17
+    Chest,unwashed,flat,1/2,1/4,19,20,21
+    Chest,washed,flat,1/2,1/4,18 1/2,19 1/2,20 1/2
+
+    """
+  sheet = """
+    point,stage,basis,M #1,M #2
+    Sweep,unwashed,flat,-1 1/2,-1 1/2
+    Waist,unwashed,flat,+3/16,+3/16
+    Chest,unwashed,flat,+3/8,+3/8
+    Chest,washed,flat,ok,
+
+    """
+  expected = """
+    Tee: APPROVE
+    Not sampled: S, L
+
+    Sweep (flat): approve, as it meets the chart
+      Size  Sample  Stage     Measured  Target  Tolerance  Off by
+      M     1       unwashed  28 1/2    30      +2 -2      -1 1/2
+      M     2       unwashed  28 1/2    30      +2 -2      -1 1/2
+      Likely causes:
+        pattern error: the base size M is off by -1 1/2, and the other sizes are graded from it
+      Advised adjustments:
+        none, as they'd be more than the largest adjustment allowed
+
+    Waist (flat): approve, as it meets the chart
+      Size  Sample  Stage     Measured  Target  Tolerance  Off by
+      M     1       unwashed  16 3/16   16      +1/2 -0    +3/16
+      M     2       unwashed  16 3/16   16      +1/2 -0    +3/16
+      Likely causes:
+        pattern error: the base size M is off by +3/16, and the other sizes are graded from it
+      Advised adjustments:
+        none, as the nearest that can be marked would make the samples fail
+
+    Chest (flat): approve, as it meets the chart
+      Size  Sample  Stage     Measured  Target  Tolerance  Off by
+      M     1       unwashed  20 3/8    20      +1/2 -1/4  +3/8
+      M     2       unwashed  20 3/8    20      +1/2 -1/4  +3/8
+      M     1       washed    19 1/2    19 1/2  +1/2 -1/4  0
+
+    """
+  expect_report(tee_settings + chart, sheet, 0, expected)
 }

@@ -1,7 +1,7 @@
 // How cuts are rounded to a chart's `adjustment_unit`.
 import server/scenarios
-import ./command { expect_report, tee_settings }
 import ./chart { Chart, ChartSpec, PointSpec }
+import ./command { expect_report, tee_settings }
 import ./fixtures {
   after_wash, chart_spec, chest, chest_within, inch, measured, readings, report_on, report_on_rows,
   stage_spec, tee, washed_chest,
@@ -411,4 +411,77 @@ test "a chart grid's adjustment unit rounds the adjustments shown with a remake"
 
     """
   expect_report(marked_grid, sheet, 1, expected)
+}
+
+test "if no rounding would do, the point is remade with the nearest amounts" with scenarios {
+  chart = """
+    max_adjustment,1
+    adjustment_unit,1/8
+    point,stage,basis,plus,minus,S,M,L
+    Chest,unwashed,flat,1/32,1/32,19,20,21
+
+    """
+  sheet = """
+    point,stage,basis,S,M,L
+    Chest,unwashed,flat,-11/16,-11/16,-11/16
+
+    """
+  expected = """
+    Tee: REMAKE
+
+    Chest (flat): remake, as the nearest adjustments that can be marked wouldn't clear every fault
+      Size  Sample  Stage     Measured  Target  Tolerance    Off by
+      S     1       unwashed  18 5/16   19      +1/32 -1/32  -11/16  OUT
+      M     1       unwashed  19 5/16   20      +1/32 -1/32  -11/16  OUT
+      L     1       unwashed  20 5/16   21      +1/32 -1/32  -11/16  OUT
+      Likely causes:
+        pattern error: every size is off by -11/16
+      Adjustments:
+        Size  Pattern, flat  Pattern, full
+        S     +5/8           +1 1/4
+        M     +5/8           +1 1/4
+        L     +5/8           +1 1/4
+
+    """
+  expect_report(tee_settings + chart, sheet, 1, expected)
+}
+
+test "one badly sewn sample may decide which way a real error's cut is rounded" with scenarios {
+  chart = """
+    style,Tee
+    sizes,S,M,L,XL
+    base_size,M
+    sewing_variation,1/8
+    step_tolerance,1/2
+    max_adjustment,1
+    adjustment_unit,1/8
+    point,stage,basis,plus,minus,S,M,L,XL
+    Chest,unwashed,flat,1/2,1/2,19,20,21,22
+
+    """
+  sheet = """
+    point,stage,basis,S,M,L,XL
+    Chest,unwashed,flat,-11/16,-11/16,-11/16,-1 3/16
+
+    """
+  expected = """
+    Tee: CORRECT
+
+    Chest (flat): correct, as adjusting the pattern would clear every fault
+      Size  Sample  Stage     Measured  Target  Tolerance  Off by
+      S     1       unwashed  18 5/16   19      +1/2 -1/2  -11/16   OUT
+      M     1       unwashed  19 5/16   20      +1/2 -1/2  -11/16   OUT
+      L     1       unwashed  20 5/16   21      +1/2 -1/2  -11/16   OUT
+      XL    1       unwashed  20 13/16  22      +1/2 -1/2  -1 3/16  OUT
+      Likely causes:
+        pattern error: every size is off by -11/16
+      Adjustments:
+        Size  Pattern, flat  Pattern, full
+        S     +3/4           +1 1/2
+        M     +3/4           +1 1/2
+        L     +3/4           +1 1/2
+        XL    +3/4           +1 1/2
+
+    """
+  expect_report(chart, sheet, 1, expected)
 }
