@@ -3,9 +3,10 @@ import ./chart { Chart, Point, has_every_size, has_one_tolerance, targets_at }
 import ./faults { deviation }
 import ./length { Fraction, Length, Rounding, is_multiple, is_rounded, is_ticks, ticks_per_inch }
 import ./pattern { BaseError, Deviation, PatternError, Search }
-import ./sheet { Measure, Sample }
+import ./sheet { Measure }
+import ./shrinkage { Shrinkage, has_wash_of }
 import ./unsampled { are_carried, error_in, with_assumed_errors }
-import ./wash { Share, Shrinkage, is_left_out, product, shrank_within_limit }
+import ./wash { Share, Wash, product }
 
 // `change` is what the finished garment should gain, on the chart's basis, at the point's first
 // stage with targets. `to_cut` is what to add to the pattern, which is more if the wash takes some.
@@ -31,17 +32,11 @@ pub spec fn is_well_sewn(point: Point, measure: Measure, length: Int) -> Bool {
 }
 
 // The measure is off, and the wash can't be why: it was taken before washing, or the point has only
-// washed targets and this garment is known to have shrunk within the limit.
-pub spec fn casts_doubt(
-  point: Point,
-  measures: [Measure],
-  bad_fabric: Set<Sample>,
-  measure: Measure,
-) -> Bool {
+// washed targets and this garment's wash is among the `good` ones.
+pub spec fn casts_doubt(point: Point, good: [Wash], measure: Measure) -> Bool {
   not is_well_sewn(point, measure, Int(measure.length))
     and (measure.stage is :unwashed
-      or (point.unwashed.is_empty()
-        and shrank_within_limit(point, measures, bad_fabric, measure.sample)))
+      or (point.unwashed.is_empty() and has_wash_of(good, measure.sample)))
 }
 
 spec fn off_by(measure: Measure) -> Int { Int(measure.length) - Int(measure.target?.length else 0) }
@@ -88,10 +83,10 @@ internal fn find_pattern_errors(
   chart: Chart,
   point: Point,
   measures: [Measure],
-  bad_fabric: Set<Sample>,
+  shrinkage: Shrinkage,
 ) -> List<PatternError> {
   proved require belong_together(chart, point, measures)
-  claim if measures.count(measure => casts_doubt(point, measures, bad_fabric, measure)) <= 1 {
+  claim if measures.count(measure => casts_doubt(point, shrinkage.good, measure)) <= 1 {
     result.is_empty()
   }
 
@@ -105,13 +100,10 @@ internal fn find_pattern_errors(
 
   claim are_carried(chart, measures, result)
 
-  shrinkage = Shrinkage.new(point, measures, bad_fabric)
-  deviations = measures
-    .filter(measure => shows_pattern(point, shrinkage, bad_fabric, measure))
-    .map(measure => {
-      amount = deviation(measure) else panic("a point's first stage has targets")
-      Deviation { size: measure.sample.size, amount }
-    })
+  deviations = measures.filter(measure => is_evidence(point, shrinkage, measure)).map(measure => {
+    amount = deviation(measure) else panic("a point's first stage has targets")
+    Deviation { size: measure.sample.size, amount }
+  })
 
   // Sewing that takes a sample out of tolerance isn't good sewing, whatever the criteria allow.
   tolerance = point.targets(point.first_stage())[chart.base_size]
@@ -134,13 +126,13 @@ internal fn find_pattern_errors(
   }
 
   prove every measure in measures {
-    if shows_pattern(point, shrinkage, bad_fabric, measure) and measure.stage is :washed {
-      point.unwashed.is_empty() and shrank_within_limit(point, measures, bad_fabric, measure.sample)
+    if is_evidence(point, shrinkage, measure) and measure.stage is :washed {
+      point.unwashed.is_empty() and has_wash_of(shrinkage.good, measure.sample)
     }
   }
 
   prove deviations.count(each => not search.is_well_sewn(each.amount))
-    <= measures.count(measure => casts_doubt(point, measures, bad_fabric, measure))
+    <= measures.count(measure => casts_doubt(point, shrinkage.good, measure))
 
   if not is_base_size_alone(chart, measures) { return with_assumed_errors(chart, measures, errors) }
   errors.map(error => PatternError.base(BaseError { amount: error.at(chart.base_size) }))
@@ -151,18 +143,10 @@ fn is_base_size_alone(chart: Chart, measures: [Measure]) -> Bool {
   chart.sizes.size > 1 and measures.all(measure => measure.sample.size == chart.base_size)
 }
 
-// A washed measure is evidence only when there's no unwashed target, and that very garment is known
-// to have shrunk normally, and isn't left out as bad fabric.
-fn shows_pattern(
-  point: Point,
-  shrinkage: Shrinkage,
-  bad_fabric: Set<Sample>,
-  measure: Measure,
-) -> Bool {
+// A washed measure can be evidence of the pattern only when there's no unwashed target.
+fn is_evidence(point: Point, shrinkage: Shrinkage, measure: Measure) -> Bool {
   measure.stage == point.first_stage()
-    and (measure.stage is :unwashed
-      or (shrinkage.is_normal(measure.sample) == true
-        and not is_left_out(point, bad_fabric, measure.sample)))
+    and (measure.stage is :unwashed or shrinkage.shows_pattern(measure.sample))
 }
 
 // The cut is exactly the change. With only washed targets, it's exactly what leaves the change.

@@ -7,15 +7,14 @@ import ./fixtures {
 }
 import ./jobs { Flaws, Row, each_job, judged }
 import ./plain { Ratio }
-import ./wash { share_kept }
 
 // What to add to the pattern of S, M, L and XL.
 fn to_cut(written: PointSpec, unwashed: Str, washed: Str = "") -> Text {
   chart = chart_of(written)
   (point, measures) = (chart.points[0], measures_of(chart, unwashed, washed))
-  errors = find_pattern_errors(chart, point, measures, Set())
-  adjustments =
-    adjustments_for(chart, point, errors, share_kept(point, chart.base_size, measures, Set()))
+  shrinkage = Shrinkage.new(point, measures, Set())
+  errors = find_pattern_errors(chart, point, measures, shrinkage)
+  adjustments = adjustments_for(chart, point, errors, shrinkage.share_kept(point, chart.base_size))
   adjustments.map(each => "{each.to_cut}").join(", ")
 }
 

@@ -3,7 +3,7 @@ import ./chart { Point }
 import ./faults { Faults, SizePair, deviation, is_reversed }
 import ./length { Fraction, Length, ticks_per_inch }
 import ./sheet { Measure, Sample }
-import ./wash { Shrinkage }
+import ./shrinkage { Shrinkage }
 
 pub table Cause   | text: Str {
   uneven_sewing   | "uneven sewing"
@@ -55,7 +55,7 @@ fn Inquiry.suspects(self, pair: SizePair) -> List<Measure> {
 // The measure has no target, but its garment shrank normally, and was right at the other stage.
 fn Inquiry.is_cleared(self, measure: Measure) -> Bool {
   @shrinkage.can_show_odd_one()
-    and @shrinkage.is_normal(measure.sample) == true
+    and @shrinkage.shows_sewing(measure.sample)
     and @measures.any(other => {
       other.sample == measure.sample
         and deviation(other) is some(off)
@@ -90,7 +90,7 @@ fn Inquiry.cause_after_wash(self, washed: Measure) -> Cause {
   sewn_off = deviation(unwashed) else {
     wash_part = @shrinkage.beyond_typical(washed.sample) else panic("it was measured twice")
     is_from_making =
-      @shrinkage.is_normal(washed.sample) == true or is_mostly_making(washed_off, wash_part)
+      @shrinkage.shows_sewing(washed.sample) or is_mostly_making(washed_off, wash_part)
     return if is_from_making { @cause_in_making(washed) } else { :shrinkage }
   }
 
@@ -132,7 +132,7 @@ fn Inquiry.cause_in_making(self, measure: Measure) -> Cause {
 fn Inquiry.is_peer(self, other: Measure, measure: Measure) -> Bool {
   other.stage == measure.stage
     and other.sample != measure.sample
-    and (other.stage is :unwashed or @shrinkage.is_normal(other.sample) == true)
+    and (other.stage is :unwashed or @shrinkage.shows_sewing(other.sample))
 }
 
 fn are_off_same_way(a: Measure, b: Measure, play: Length) -> Bool {

@@ -17,8 +17,9 @@ import ./promises {
 import ./sheet {
   BadReading, Measure, Reading, Sample, all_match_chart, has_no_doubles, is_reconciled, reconcile,
 }
+import ./shrinkage { Shrinkage, find_bad_fabric, good_washes, is_bad_fabric }
 import ./unsampled { error_in }
-import ./wash { Share, Shrinkage, find_bad_fabric, is_bad_fabric, is_unambiguous, share_kept }
+import ./wash { Share, is_unambiguous }
 
 pub type Verdict = approve | correct | remake
 
@@ -93,8 +94,9 @@ pub fn judge(chart: Chart, readings: [Reading]) -> Judgment fails BadReading | G
     any bad_fabric: Set<Sample> {
       is_bad_fabric(chart.points, result.measures, bad_fabric)
         and every at, finding in result.findings {
-          spares_pattern(chart.points[at], bad_fabric, finding)
-            and cuts_right(chart, chart.points[at], bad_fabric, finding)
+          good = good_washes(chart.points[at], finding.measures, bad_fabric)
+          spares_pattern(chart.points[at], good, finding)
+            and cuts_right(chart, chart.points[at], good, finding)
         }
     }
   }
@@ -110,9 +112,9 @@ pub fn judge(chart: Chart, readings: [Reading]) -> Judgment fails BadReading | G
   bad_fabric = find_bad_fabric(chart.points, measures)
   var findings = List<Finding>()
   for at, point in chart.points {
-    findings.push(
-      judge_point(chart, point, measures.filter(measure => measure.point == at), bad_fabric)
-    )
+    own = measures.filter(measure => measure.point == at)
+    shrinkage = Shrinkage.new(point, own, bad_fabric)
+    findings.push(judge_point(chart, point, own, shrinkage))
   }
 
   Judgment { verdict: worst_verdict(findings), measures, findings }
@@ -127,13 +129,13 @@ fn judge_point(
   chart: Chart,
   point: Point,
   take measures: List<Measure>,
-  bad_fabric: Set<Sample>,
+  shrinkage: Shrinkage,
 ) -> Finding {
   proved require is_unambiguous(measures)
   proved require belong_together(chart, point, measures)
   claim result.measures == old measures
   claim is_sound(point, result) and is_fair(point, result)
-  claim cuts_right(chart, point, bad_fabric, result)
+  claim cuts_right(chart, point, shrinkage.good, result)
   claim can_be_marked(point, result)
   claim follows_errors(point, result)
   claim rounds_right(point, result)
@@ -141,18 +143,18 @@ fn judge_point(
   claim keeps_steps(chart, result)
   claim carries_own_errors(chart, result)
   claim keeps_assumed_steps(chart, result)
-  claim spares_pattern(point, bad_fabric, result)
+  claim spares_pattern(point, shrinkage.good, result)
   claim undoes_plain_error(chart, point, result)
 
   faults = find_faults(point, measures)
-  pattern_errors = find_pattern_errors(chart, point, measures, bad_fabric)
+  pattern_errors = find_pattern_errors(chart, point, measures, shrinkage)
   prove if shows_plain_error(chart, point, measures) {
     every size: Size {
       error_in(pattern_errors, size) == Int(pattern_errors[0].at(size))
     }
   }
 
-  kept = share_kept(point, chart.base_size, measures, bad_fabric)
+  kept = shrinkage.share_kept(point, chart.base_size)
   exact = adjustments_for(chart, point, pattern_errors, kept)
   undone = forecast(point, measures, pattern_errors, exact, kept)
   workable = if decide(point, faults, exact, undone, undone) is :adjustable {
@@ -205,8 +207,7 @@ fn judge_point(
     over_shrunk: faults.over_shrunk,
   }
 
-  other_causes =
-    find_causes(point, left.measures, remaining, Shrinkage.new(point, measures, bad_fabric))
+  other_causes = find_causes(point, left.measures, remaining, shrinkage)
   Finding { reason, measures, faults, pattern_errors, adjustments, kept, other_causes }
 }
 

@@ -8,9 +8,10 @@ import ./faults { all_in_order, all_steps_right, all_within_tolerance, none_over
 import ./forecast { without_errors, would_be_in_order, would_fit, would_step_right }
 import ./judge { Finding }
 import ./length { Rounding, is_multiple, is_ticks, ticks_per_inch }
-import ./sheet { Measure, Sample }
+import ./sheet { Measure }
+import ./shrinkage { is_share_kept }
 import ./unsampled { are_of_single_sizes, error_in, is_each_blamed, toward_base, was_sampled }
-import ./wash { Share, is_share_kept }
+import ./wash { Share, Wash }
 
 spec fn meets_chart(point: Point, measures: [Measure]) -> Bool {
   all_within_tolerance(measures)
@@ -51,15 +52,10 @@ pub spec fn is_fair(point: Point, finding: Finding) -> Bool {
   }
 }
 
-// What I'm told to cut is what gives each size its change.
-pub spec fn cuts_right(
-  chart: Chart,
-  point: Point,
-  bad_fabric: Set<Sample>,
-  finding: Finding,
-) -> Bool {
+// What I'm told to cut is what gives each size its change, allowing for the `good` washes alone.
+pub spec fn cuts_right(chart: Chart, point: Point, good: [Wash], finding: Finding) -> Bool {
   finding.adjustments.size == chart.sizes.size
-    and is_share_kept(point, chart.base_size, finding.measures, bad_fabric, finding.kept)
+    and is_share_kept(point, chart.base_size, good, finding.kept)
     and every adjustment in finding.adjustments {
       cut_gives_change(point, adjustment, finding.kept)
     }
@@ -215,9 +211,8 @@ pub spec fn keeps_assumed_steps(chart: Chart, finding: Finding) -> Bool {
 }
 
 // It takes two samples to alter a pattern, and neither may be off because of the wash.
-pub spec fn spares_pattern(point: Point, bad_fabric: Set<Sample>, finding: Finding) -> Bool {
-  measures = finding.measures
-  if measures.count(measure => casts_doubt(point, measures, bad_fabric, measure)) <= 1 {
+pub spec fn spares_pattern(point: Point, good: [Wash], finding: Finding) -> Bool {
+  if finding.measures.count(measure => casts_doubt(point, good, measure)) <= 1 {
     finding.pattern_errors.is_empty()
       and every adjustment in finding.adjustments { adjustment.to_cut.numerator == 0 }
   }
