@@ -11,8 +11,7 @@ import ./length { Rounding }
 import ./pattern { PatternError }
 import ./promises {
   can_be_marked, carries_own_errors, cuts_right, falls_short, follows_errors, is_fair, is_sound,
-  keeps_assumed_steps, keeps_limit, keeps_steps, rounds_right, spares_pattern, undoes_plain_error,
-  would_do,
+  keeps_assumed_steps, keeps_limit, keeps_steps, spares_pattern, undoes_plain_error, would_correct,
 }
 import ./sheet {
   BadReading, Measure, Reading, Sample, all_match_chart, has_no_doubles, is_reconciled, reconcile,
@@ -79,7 +78,6 @@ pub fn judge(chart: Chart, readings: [Reading]) -> Judgment fails BadReading | G
         and is_fair(chart.points[at], finding)
         and can_be_marked(chart.points[at], finding)
         and follows_errors(chart.points[at], finding)
-        and rounds_right(chart.points[at], finding)
         and keeps_limit(chart.points[at], finding)
         and keeps_steps(chart, finding)
         and carries_own_errors(chart, finding)
@@ -138,7 +136,6 @@ fn judge_point(
   claim cuts_right(chart, point, shrinkage.good, result)
   claim can_be_marked(point, result)
   claim follows_errors(point, result)
-  claim rounds_right(point, result)
   claim keeps_limit(point, result)
   claim keeps_steps(chart, result)
   claim carries_own_errors(chart, result)
@@ -220,9 +217,9 @@ fn workable_rounding(
   exact: [Adjustment],
   kept: Share,
 ) -> Rounding? {
-  proved require would_do(point, measures, exact, kept)
+  proved require would_correct(point, measures, exact, kept)
   claim if result is some(rounding) {
-    would_do(point, measures, as_marked(point, exact, kept, rounding), kept)
+    would_correct(point, measures, as_marked(point, exact, kept, rounding), kept)
   }
 
   claim every tried: Rounding {

@@ -7,10 +7,10 @@ import ./chart { Chart, Point }
 import ./faults { all_in_order, all_steps_right, all_within_tolerance, none_over_shrunk }
 import ./forecast { without_errors, would_be_in_order, would_fit, would_step_right }
 import ./judge { Finding }
-import ./length { Rounding, is_multiple, is_ticks, ticks_per_inch }
+import ./length { Rounding, is_multiple, ticks_per_inch }
 import ./sheet { Measure }
 import ./shrinkage { is_share_kept }
-import ./unsampled { are_of_single_sizes, error_in, is_each_blamed, toward_base, was_sampled }
+import ./unsampled { are_of_single_sizes, is_each_blamed, toward_base, was_sampled }
 import ./wash { Share, Wash }
 
 spec fn meets_chart(point: Point, measures: [Measure]) -> Bool {
@@ -20,9 +20,14 @@ spec fn meets_chart(point: Point, measures: [Measure]) -> Bool {
     and none_over_shrunk(point, measures)
 }
 
-// The samples are in order and didn't shrink too much, and the adjustments leave no other fault.
-spec fn is_cleared(point: Point, finding: Finding) -> Bool {
-  (measures, adjustments, kept) = (finding.measures, finding.adjustments, finding.kept)
+// The samples are in order and didn't shrink too much, and the adjustments would leave them in
+// tolerance, in order and in step.
+spec fn clears_faults(
+  point: Point,
+  measures: [Measure],
+  adjustments: [Adjustment],
+  kept: Share,
+) -> Bool {
   all_in_order(point, measures)
     and none_over_shrunk(point, measures)
     and would_fit(measures, adjustments, kept)
@@ -30,25 +35,44 @@ spec fn is_cleared(point: Point, finding: Finding) -> Bool {
     and would_step_right(point, measures, adjustments, kept)
 }
 
+// No size's pattern gains or loses more than the largest adjustment allowed.
+spec fn is_within_max_adjustment(point: Point, adjustments: [Adjustment]) -> Bool {
+  every adjustment in adjustments {
+    most = Int(point.criteria.max_adjustment) * adjustment.to_cut.denominator
+    -most <= adjustment.to_cut.numerator * ticks_per_inch <= most
+  }
+}
+
+pub spec fn would_correct(
+  point: Point,
+  measures: [Measure],
+  adjustments: [Adjustment],
+  kept: Share,
+) -> Bool {
+  clears_faults(point, measures, adjustments, kept) and is_within_max_adjustment(point, adjustments)
+}
+
 // Samples are sent back just when the adjustments wouldn't do. Even advice never makes them fail.
 pub spec fn is_sound(point: Point, finding: Finding) -> Bool {
+  (measures, given, kept) = (finding.measures, finding.adjustments, finding.kept)
   match finding.reason.verdict {
-    :approve => meets_chart(point, finding.measures) and is_cleared(point, finding)
-    :correct => is_cleared(point, finding)
-    :remake => not is_cleared(point, finding) or not is_allowed(point, finding.adjustments)
+    :approve => meets_chart(point, measures) and clears_faults(point, measures, given, kept)
+    :correct => clears_faults(point, measures, given, kept)
+    :remake => not would_correct(point, measures, given, kept)
   }
 }
 
 // Samples that meet the chart are approved, and the reason for any other verdict is true.
 pub spec fn is_fair(point: Point, finding: Finding) -> Bool {
   measures = finding.measures
+  are_faults_cleared = clears_faults(point, measures, finding.adjustments, finding.kept)
   (finding.reason.verdict is :approve) == meets_chart(point, measures) and match finding.reason {
     :no_faults => meets_chart(point, measures)
     :reversed => not all_in_order(point, measures)
     :over_shrunk => not none_over_shrunk(point, measures)
-    :not_in_pattern => not is_cleared(point, finding)
-    :too_coarse => not is_cleared(point, finding) and point.criteria.adjustment_unit is not none
-    :too_far_off | :adjustable => is_cleared(point, finding)
+    :not_in_pattern => not are_faults_cleared
+    :too_coarse => not are_faults_cleared and point.criteria.adjustment_unit is not none
+    :too_far_off | :adjustable => are_faults_cleared
   }
 }
 
@@ -69,46 +93,34 @@ pub spec fn can_be_marked(point: Point, finding: Finding) -> Bool {
   }
 }
 
-// Each size gets the cut that would exactly undo its errors, as near as that can be marked, or with
-// "correct" perhaps the next one up or down. Only approved samples may have theirs withheld, and
-// then no size gets any.
+// This says which cuts I'm given. They're those that would exactly undo each size's errors, rounded
+// to the nearest that can be marked. But if the exact ones would correct the samples and the
+// nearest wouldn't, they're all rounded up, or else all down, and it's a remake only if neither
+// would do. Only advice may be withheld, and then no size gets any.
 pub spec fn follows_errors(point: Point, finding: Finding) -> Bool {
-  every size, given in finding.adjustments {
-    if finding.withheld is none {
-      any exact: Adjustment {
-        is_ticks(exact.change, -error_in(finding.pattern_errors, size))
-          and cut_gives_change(point, exact, finding.kept)
-          and any rounding: Rounding {
-            is_marked(point, exact, given, rounding)
-              and (rounding is :nearest or finding.reason.verdict is :correct)
+  (measures, given, kept) = (finding.measures, finding.adjustments, finding.kept)
+  if finding.withheld is not none {
+    return finding.reason.verdict is :approve and every each in given { each.to_cut.numerator == 0 }
+  }
+
+  any exact: List<Adjustment> {
+    is_correctable = would_correct(point, measures, exact, kept)
+    undo_errors(exact, finding.pattern_errors)
+      and every each in exact { cut_gives_change(point, each, kept) }
+      and match finding.reason.verdict {
+        :approve => are_marked(point, exact, given, :nearest)
+        :correct => are_marked(point, exact, given, :nearest)
+          or (is_correctable
+            and falls_short(point, measures, exact, kept, :nearest)
+            and (are_marked(point, exact, given, :up)
+              or (falls_short(point, measures, exact, kept, :up)
+                and are_marked(point, exact, given, :down))))
+        :remake => are_marked(point, exact, given, :nearest)
+          and if is_correctable {
+            every rounding: Rounding { falls_short(point, measures, exact, kept, rounding) }
           }
       }
-    } else {
-      finding.reason.verdict is :approve and given.to_cut.numerator == 0
-    }
   }
-}
-
-// No size's pattern gains or loses more than the largest adjustment allowed.
-spec fn is_allowed(point: Point, adjustments: [Adjustment]) -> Bool {
-  every adjustment in adjustments {
-    most = Int(point.criteria.max_adjustment) * adjustment.to_cut.denominator
-    -most <= adjustment.to_cut.numerator * ticks_per_inch <= most
-  }
-}
-
-// The adjustments are within the limit, and would leave the samples in tolerance, in order and in
-// step.
-pub spec fn would_do(
-  point: Point,
-  measures: [Measure],
-  adjustments: [Adjustment],
-  kept: Share,
-) -> Bool {
-  is_allowed(point, adjustments)
-    and would_fit(measures, adjustments, kept)
-    and would_be_in_order(point, measures, adjustments, kept)
-    and would_step_right(point, measures, adjustments, kept)
 }
 
 spec fn are_marked(
@@ -121,7 +133,7 @@ spec fn are_marked(
     and every size, each in given { is_marked(point, exact[size], each, rounding) }
 }
 
-// The `exact` adjustments wouldn't do if they were all rounded this way.
+// The `exact` adjustments wouldn't correct the samples if they were all rounded this way.
 pub spec fn falls_short(
   point: Point,
   measures: [Measure],
@@ -130,44 +142,16 @@ pub spec fn falls_short(
   rounding: Rounding,
 ) -> Bool {
   any given: List<Adjustment> {
-    are_marked(point, exact, given, rounding) and not would_do(point, measures, given, kept)
-  }
-}
-
-// If the exact cuts would correct the samples, I get the first that would of the nearest, all
-// rounded up and all rounded down. So it's a remake only if none would. In any other case I get the
-// nearest.
-pub spec fn rounds_right(point: Point, finding: Finding) -> Bool {
-  (measures, given, kept) = (finding.measures, finding.adjustments, finding.kept)
-  if finding.reason.verdict is not :approve {
-    any exact: List<Adjustment> {
-      would_correct = all_in_order(point, measures)
-        and none_over_shrunk(point, measures)
-        and would_do(point, measures, exact, kept)
-      undo_errors(exact, finding.pattern_errors)
-        and every each in exact { cut_gives_change(point, each, kept) }
-        and if would_correct and finding.reason.verdict is :correct {
-          are_marked(point, exact, given, :nearest)
-            or (falls_short(point, measures, exact, kept, :nearest)
-              and (are_marked(point, exact, given, :up)
-                or (falls_short(point, measures, exact, kept, :up)
-                  and are_marked(point, exact, given, :down))))
-        } else {
-          are_marked(point, exact, given, :nearest)
-            and if would_correct {
-              every rounding: Rounding { falls_short(point, measures, exact, kept, rounding) }
-            }
-        }
-    }
+    are_marked(point, exact, given, rounding) and not would_correct(point, measures, given, kept)
   }
 }
 
 // No cut passes the limit without new samples, and the limit is blamed only when it's passed.
 pub spec fn keeps_limit(point: Point, finding: Finding) -> Bool {
   if finding.reason.verdict is not :remake {
-    is_allowed(point, finding.adjustments)
+    is_within_max_adjustment(point, finding.adjustments)
   } else if finding.reason is :too_far_off {
-    not is_allowed(point, finding.adjustments)
+    not is_within_max_adjustment(point, finding.adjustments)
   }
 }
 
