@@ -218,6 +218,33 @@ pub spec fn is_marked(
   is_multiple(given.to_cut, step) and is_rounded(ticks, exact.to_cut, step, rounding)
 }
 
+pub spec fn are_marked(
+  point: Point,
+  exact: [Adjustment],
+  given: [Adjustment],
+  rounding: Rounding,
+) -> Bool {
+  given.size == exact.size
+    and every size, each in given { is_marked(point, exact[size], each, rounding) }
+}
+
+// However they were rounded, each cut still gives its change, a size that needs none gets none, and
+// sizes that need the same get the same.
+pub spec fn stand_in_for(
+  point: Point,
+  exact: [Adjustment],
+  given: [Adjustment],
+  kept: Share,
+) -> Bool {
+  given.size == exact.size and every a, each in given {
+    (if cut_gives_change(point, exact[a], kept) { cut_gives_change(point, each, kept) })
+      and (if exact[a].to_cut.numerator == 0 { each.to_cut.numerator == 0 })
+      and every b in 0..exact.size {
+        if exact[a] == exact[b] { each == given[b] }
+      }
+  }
+}
+
 // Adjustments that can be marked, each with just what its own cut should leave.
 pub fn as_marked(
   point: Point,
@@ -225,18 +252,8 @@ pub fn as_marked(
   kept: Share,
   rounding: Rounding,
 ) -> List<Adjustment> {
-  claim result.size == exact.size and every size, given in result {
-    is_marked(point, exact[size], given, rounding)
-      and (if cut_gives_change(point, exact[size], kept) { cut_gives_change(point, given, kept) })
-      and (if exact[size].to_cut.numerator == 0 { given.to_cut.numerator == 0 })
-  }
-
+  claim are_marked(point, exact, result, rounding) and stand_in_for(point, exact, result, kept)
   claim if point.criteria.adjustment_unit is none { result == exact }
-  claim every a in 0..exact.size {
-    every b in 0..exact.size {
-      if exact[a] == exact[b] { result[a] == result[b] }
-    }
-  }
 
   exact.map(adjustment => adjustment.marked(point, kept, rounding))
 }

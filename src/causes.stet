@@ -14,15 +14,15 @@ pub table Cause   | text: Str {
 
 pub data Blame { cause: Cause, sample: Sample }
 
-// `adjusted` are the point's measures with the pattern's errors taken out, and `remaining` are
-// their faults. `shrinkage` is as it was really measured.
+// `measures` have the pattern's errors taken out, and `remaining` are the faults that adjusting it
+// would leave. `shrinkage` is as it was really measured.
 pub fn find_causes(
   point: Point,
-  adjusted: [Measure],
+  measures: [Measure],
   remaining: Faults,
   shrinkage: Shrinkage,
 ) -> List<Blame> {
-  inquiry = Inquiry { point, measures: adjusted, shrinkage }
+  inquiry = Inquiry { point, measures, shrinkage }
   var blames = Set<Blame>()
   for wash in remaining.over_shrunk { blames.add(Blame { cause: :shrinkage, sample: wash.sample }) }
   for measure in remaining.out_of_tolerance { blames.add(inquiry.blame(measure)) }

@@ -15,11 +15,11 @@ pub data Faults {
   over_shrunk: List<Wash>,
 }
 
-pub fn Faults.is_empty(self) -> Bool {
-  @out_of_tolerance.is_empty()
-    and @reversals.is_empty()
-    and @wrong_steps.is_empty()
-    and @over_shrunk.is_empty()
+pub fn Faults.is_empty(self) -> Bool { @all_fit() and @over_shrunk.is_empty() }
+
+// Every sample is in tolerance, in order and in step, however much it shrank.
+internal fn Faults.all_fit(self) -> Bool {
+  @out_of_tolerance.is_empty() and @reversals.is_empty() and @wrong_steps.is_empty()
 }
 
 pub spec fn all_within_tolerance(measures: [Measure]) -> Bool {

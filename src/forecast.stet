@@ -1,8 +1,9 @@
 // Forecasts what one point's adjustments would do to its samples.
 import ./adjustments { Adjustment, cut_gives_change, undo_errors }
 import ./chart { Point, Stage }
+import ./evidence { Evidence }
 import ./faults {
-  SizePair, all_in_order, all_steps_right, deviation, find_pairs, find_steps, is_growth, is_step,
+  Faults, SizePair, all_in_order, all_steps_right, find_pairs, find_steps, is_growth, is_step,
   should_grow,
 }
 import ./length { Fraction, Length, is_ticks, ticks_per_inch }
@@ -10,19 +11,6 @@ import ./pattern { PatternError }
 import ./sheet { Measure }
 import ./unsampled { error_in }
 import ./wash { Share, product }
-
-// The same samples with the pattern's errors taken out, and the faults that the adjustments would
-// leave in them.
-pub data Forecast {
-  measures: List<Measure>,
-  out_of_tolerance: List<Measure>,
-  reversals: List<SizePair>,
-  wrong_steps: List<SizePair>,
-}
-
-pub fn Forecast.is_clear(self) -> Bool {
-  @out_of_tolerance.is_empty() and @reversals.is_empty() and @wrong_steps.is_empty()
-}
 
 // What a sample would measure at the point's first stage with targets, if the pattern were true.
 pub spec fn without_errors(measure: Measure, errors: [PatternError]) -> Int {
@@ -126,38 +114,31 @@ pub spec fn would_be_in_order(
   }
 }
 
-internal fn forecast(
-  point: Point,
-  measures: [Measure],
-  errors: [PatternError],
-  adjustments: [Adjustment],
-  kept: Share,
-) -> Forecast {
-  claim result.out_of_tolerance.is_empty() == would_fit(measures, adjustments, kept)
-  claim result.reversals.is_empty() == would_be_in_order(point, measures, adjustments, kept)
-  claim result.wrong_steps.is_empty() == would_step_right(point, measures, adjustments, kept)
+// The faults that the adjustments would leave. What a sample would then measure may be too fine a
+// fraction to be a Length, so they list it as `Evidence.with_errors_out` has it.
+internal fn forecast(evidence: Evidence, adjustments: [Adjustment]) -> Faults {
+  claim result.out_of_tolerance.is_empty()
+    == would_fit(evidence.measures, adjustments, evidence.kept)
+  claim result.reversals.is_empty()
+    == would_be_in_order(evidence.point, evidence.measures, adjustments, evidence.kept)
+  claim result.wrong_steps.is_empty()
+    == would_step_right(evidence.point, evidence.measures, adjustments, evidence.kept)
+  claim result.over_shrunk == evidence.faults.over_shrunk
 
-  // The moved lengths can't show the faults, since a gain may be too fine a fraction to be a
-  // Length.
+  (point, measures, kept) = (evidence.point, evidence.measures, evidence.kept)
   parts_per_inch = product(kept.after, Length(ticks_per_inch))
   cuts = adjustments.map(adjustment => adjustment.to_cut.in_parts(parts_per_inch))
   outlook = Outlook { point, adjustments, kept, cuts }
-  adjusted = measures.map(measure => moved(measure, errors))
-  Forecast {
+  listed = evidence.with_errors_out()
+  Faults {
     out_of_tolerance: measures
       .filter(measure => not outlook.is_within(measure))
-      .map(measure => moved(measure, errors)),
-    reversals: find_pairs(
-      adjusted,
-      (from, to) => outlook.is_reversed(measures[from], measures[to]),
-    ),
-    wrong_steps: outlook.wrong_steps(measures, adjusted),
-    measures: adjusted,
+      .map(measure => evidence.errors_out_of(measure)),
+    reversals: find_pairs(listed, (from, to) => outlook.is_reversed(measures[from], measures[to])),
+    wrong_steps: outlook.wrong_steps(measures, listed),
+    // A new pattern doesn't change the share that the fabric shrinks by.
+    over_shrunk: evidence.faults.over_shrunk,
   }
-}
-
-fn moved(measure: Measure, errors: [PatternError]) -> Measure {
-  Measure { ..measure, length: measure.length - errors.sum(error => error.at(measure.sample.size)) }
 }
 
 // `cuts` has each size's cut as a whole number of parts. A tick has `kept.after` of them before
@@ -195,20 +176,20 @@ fn Outlook.is_reversed(self, smaller: Measure, larger: Measure) -> Bool {
     and should_grow(@point, larger.stage, smaller.sample.size, larger.sample.size)
 }
 
-fn Outlook.wrong_steps(self, measures: [Measure], adjusted: [Measure]) -> List<SizePair> {
-  proved require adjusted.size == measures.size and every at, measure in measures {
-    adjusted[at].stage == measure.stage and adjusted[at].sample.size == measure.sample.size
+fn Outlook.wrong_steps(self, measures: [Measure], listed: [Measure]) -> List<SizePair> {
+  proved require listed.size == measures.size and every at, measure in measures {
+    listed[at].stage == measure.stage and listed[at].sample.size == measure.sample.size
   }
 
   claim result.is_empty() == would_step_right(@point, measures, @adjustments, @kept)
 
   prove every to, larger in measures {
     every from, smaller in measures {
-      is_step(adjusted, adjusted[from], adjusted[to]) == is_step(measures, smaller, larger)
+      is_step(listed, listed[from], listed[to]) == is_step(measures, smaller, larger)
     }
   }
 
-  find_steps(adjusted, (from, to) => @is_wrong_step(measures[from], measures[to]))
+  find_steps(listed, (from, to) => @is_wrong_step(measures[from], measures[to]))
 }
 
 fn Outlook.is_wrong_step(self, smaller: Measure, larger: Measure) -> Bool {

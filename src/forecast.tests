@@ -1,19 +1,5 @@
-import ./adjustments { adjustments_for, find_pattern_errors }
 import ./chart { PointSpec }
-import ./fixtures { chart_of, chest_within, measures_of, report_on, stage_spec, tee, washed_chest }
-import ./shrinkage { Shrinkage }
-
-test "a forecast moves both stages of a size by its adjustment" {
-  chart = chart_of(washed_chest())
-  (point, measures) = (chart.points[0], measures_of(chart, "M 21, M 21, L 21", "M 20 1/2"))
-  shrinkage = Shrinkage.new(point, measures, Set())
-  kept = shrinkage.share_kept(point, chart.base_size)
-  errors = find_pattern_errors(chart, point, measures, shrinkage)
-  adjustments = adjustments_for(chart, point, errors, kept)
-  expect forecast(point, measures, errors, adjustments, kept).measures
-      .map(measure => "{measure.length}")
-    == ["20", "20", "21", "19 1/2"]
-}
+import ./fixtures { chest_within, report_on, stage_spec, tee }
 
 test "a forecast that's out by less than a tape can show is a remake" {
   expected = """

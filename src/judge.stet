@@ -1,23 +1,22 @@
 // Judges a sheet of readings against a chart.
-import ./adjustments {
-  Adjustment, adjustments_for, as_marked, belong_together, find_pattern_errors, shows_plain_error,
-}
+import ./adjustments { Adjustment, adjustments_for, belong_together, shows_plain_error }
 import ./causes { Blame, find_causes }
 import ./chart { Chart, Point }
 import ./coverage { Gap, check_complete, is_complete }
-import ./faults { Faults, find_faults }
-import ./forecast { Forecast, changed_lengths_fit, forecast, one_change_keeps_steps }
-import ./length { Rounding }
+import ./evidence { Evidence }
+import ./faults { Faults }
+import ./forecast { changed_lengths_fit, one_change_keeps_steps }
 import ./pattern { PatternError }
+import ./plan { Plan, is_too_far, nearest_plan, plan_to_give }
 import ./promises {
-  can_be_marked, carries_own_errors, cuts_right, falls_short, follows_errors, is_fair, is_sound,
-  keeps_assumed_steps, keeps_limit, keeps_steps, spares_pattern, undoes_plain_error, would_correct,
+  can_be_marked, carries_own_errors, cuts_right, follows_errors, is_fair, is_sound,
+  keeps_assumed_steps, keeps_limit, keeps_steps, spares_pattern, undoes_plain_error,
 }
 import ./sheet {
   BadReading, Measure, Reading, Sample, all_match_chart, has_no_doubles, is_reconciled, reconcile,
 }
 import ./shrinkage { Shrinkage, find_bad_fabric, good_washes, is_bad_fabric }
-import ./unsampled { error_in }
+import ./unsampled { are_of_single_sizes, error_in, is_each_blamed, was_sampled }
 import ./wash { Share, is_unambiguous }
 
 pub type Verdict = approve | correct | remake
@@ -110,6 +109,12 @@ pub fn judge(chart: Chart, readings: [Reading]) -> Judgment fails BadReading | G
   bad_fabric = find_bad_fabric(chart.points, measures)
   var findings = List<Finding>()
   for at, point in chart.points {
+    invariant findings.size == at and every done, finding in findings {
+      good = good_washes(chart.points[done], finding.measures, bad_fabric)
+      spares_pattern(chart.points[done], good, finding)
+        and cuts_right(chart, chart.points[done], good, finding)
+    }
+
     own = measures.filter(measure => measure.point == at)
     shrinkage = Shrinkage.new(point, own, bad_fabric)
     findings.push(judge_point(chart, point, own, shrinkage))
@@ -123,15 +128,10 @@ fn worst_verdict(findings: [Finding]) -> Verdict {
   if findings.any(finding => finding.reason.verdict is :correct) { :correct } else { :approve }
 }
 
-fn judge_point(
-  chart: Chart,
-  point: Point,
-  take measures: List<Measure>,
-  shrinkage: Shrinkage,
-) -> Finding {
+fn judge_point(chart: Chart, point: Point, measures: [Measure], shrinkage: Shrinkage) -> Finding {
   proved require is_unambiguous(measures)
   proved require belong_together(chart, point, measures)
-  claim result.measures == old measures
+  claim result.measures == measures
   claim is_sound(point, result) and is_fair(point, result)
   claim cuts_right(chart, point, shrinkage.good, result)
   claim can_be_marked(point, result)
@@ -143,128 +143,89 @@ fn judge_point(
   claim spares_pattern(point, shrinkage.good, result)
   claim undoes_plain_error(chart, point, result)
 
-  faults = find_faults(point, measures)
-  pattern_errors = find_pattern_errors(chart, point, measures, shrinkage)
+  evidence = Evidence.new(chart, point, measures, shrinkage)
+  errors = evidence.pattern_errors
   prove if shows_plain_error(chart, point, measures) {
-    every size: Size {
-      error_in(pattern_errors, size) == Int(pattern_errors[0].at(size))
-    }
+    every size: Size { error_in(errors, size) == Int(errors[0].at(size)) }
   }
 
-  kept = shrinkage.share_kept(point, chart.base_size)
-  exact = adjustments_for(chart, point, pattern_errors, kept)
-  undone = forecast(point, measures, pattern_errors, exact, kept)
-  workable = if decide(point, faults, exact, undone, undone) is :adjustable {
-    workable_rounding(point, measures, pattern_errors, exact, kept)
-  } else {
-    none
+  prove if are_of_single_sizes(errors) and not is_each_blamed(chart, measures, errors) {
+    every size: Size { was_sampled(measures, size) or error_in(errors, size) == 0 }
   }
 
-  adjustments = as_marked(point, exact, kept, workable else :nearest)
-
-  // All adjustments that clear every fault have the same forecast.
-  adjusted = if workable is not none or adjustments == exact {
-    undone
-  } else {
-    forecast(point, measures, pattern_errors, adjustments, kept)
-  }
-
-  reason = decide(point, faults, adjustments, adjusted, undone)
+  exact = Plan.new(evidence, adjustments_for(chart, point, errors, evidence.kept))
   proof if shows_plain_error(chart, point, measures)
       and every measure in measures { measure.stage is :unwashed } {
-    one_change_keeps_steps(point, measures, exact, kept)
-    changed_lengths_fit(point, measures, pattern_errors, exact, kept)
+    one_change_keeps_steps(point, measures, exact.adjustments, evidence.kept)
+    changed_lengths_fit(point, measures, errors, exact.adjustments, evidence.kept)
   }
 
-  // Samples that pass get no advice that would make them fail, or would call for new ones.
-  withheld = why_withheld(point, adjustments, adjusted)
-  if faults.is_empty() and (not undone.is_clear() or withheld is not none) {
-    unadjusted = adjustments_for(chart, point, [], kept)
-    proof one_change_keeps_steps(point, measures, unadjusted, kept)
-    proof changed_lengths_fit(point, measures, [], unadjusted, kept)
-    return Finding {
-      reason,
-      measures,
-      faults,
-      pattern_errors: if undone.is_clear() { pattern_errors } else { [] },
-      adjustments: unadjusted,
-      kept,
-      other_causes: [],
-      withheld: if undone.is_clear() { withheld } else { none },
-    }
+  if evidence.faults.is_empty() {
+    approve(chart, evidence, exact)
+  } else {
+    send_back(evidence, exact, plan_to_give(evidence, exact), shrinkage)
   }
-
-  // No sample is blamed for a fault that only rounding would leave.
-  left = if adjusted.is_clear() { adjusted } else { undone }
-  remaining = Faults {
-    out_of_tolerance: left.out_of_tolerance,
-    reversals: left.reversals,
-    wrong_steps: left.wrong_steps,
-    // A new pattern doesn't change the share that the fabric shrinks by.
-    over_shrunk: faults.over_shrunk,
-  }
-
-  other_causes = find_causes(point, left.measures, remaining, shrinkage)
-  Finding { reason, measures, faults, pattern_errors, adjustments, kept, other_causes }
 }
 
-// The `exact` adjustments would correct the samples. This is the first way to round them that would
-// too, if there is one.
-fn workable_rounding(
-  point: Point,
-  measures: [Measure],
-  errors: [PatternError],
-  exact: [Adjustment],
-  kept: Share,
-) -> Rounding? {
-  proved require would_correct(point, measures, exact, kept)
-  claim if result is some(rounding) {
-    would_correct(point, measures, as_marked(point, exact, kept, rounding), kept)
+// Samples that pass get no advice that would make them fail, or would call for new ones.
+fn approve(chart: Chart, evidence: Evidence, exact: Plan) -> Finding {
+  proved require evidence.faults.is_empty()
+    and belong_together(chart, evidence.point, evidence.measures)
+
+  (point, measures, kept) = (evidence.point, evidence.measures, evidence.kept)
+  unadjusted = adjustments_for(chart, point, [], kept)
+  proof one_change_keeps_steps(point, measures, unadjusted, kept)
+  proof changed_lengths_fit(point, measures, [], unadjusted, kept)
+  no_advice = Finding {
+    reason: :no_faults,
+    measures,
+    faults: evidence.faults,
+    pattern_errors: [],
+    adjustments: unadjusted,
+    kept,
+    other_causes: [],
   }
 
-  claim every tried: Rounding {
-    if result is none or (result is some(chosen) and Int(tried) < Int(chosen)) {
-      falls_short(point, measures, exact, kept, tried)
-    }
+  // An error isn't even reported if undoing it exactly would make them fail.
+  if not exact.clears_faults() { return no_advice }
+  advice = nearest_plan(evidence, exact)
+  if why_withheld(point, advice) is some(why) {
+    return Finding { ..no_advice, pattern_errors: evidence.pattern_errors, withheld: why }
   }
 
-  for at, rounding in Rounding.all {
-    invariant every tried in Rounding.all[..at] { falls_short(point, measures, exact, kept, tried) }
-
-    marked = as_marked(point, exact, kept, rounding)
-    if marked == exact { return rounding }
-    if not is_too_far(point, marked)
-        and forecast(point, measures, errors, marked, kept).is_clear() {
-      return rounding
-    }
-  }
-
-  none
+  Finding { ..no_advice, pattern_errors: evidence.pattern_errors, adjustments: advice.adjustments }
 }
 
-// `adjusted` is the forecast for the adjustments as they're given, and `undone` for the exact ones.
-fn decide(
-  point: Point,
-  faults: Faults,
-  adjustments: [Adjustment],
-  adjusted: Forecast,
-  undone: Forecast,
-) -> Reason {
-  if faults.is_empty() { return :no_faults }
-  if not faults.reversals.is_empty() { return :reversed }
-  if not faults.over_shrunk.is_empty() { return :over_shrunk }
-  if not adjusted.is_clear() {
-    return if undone.is_clear() { :too_coarse } else { :not_in_pattern }
+fn why_withheld(point: Point, advice: Plan) -> Withheld? {
+  if is_too_far(point, advice.adjustments) { return :over_limit }
+  if advice.clears_faults() { none } else { :would_fail }
+}
+
+fn send_back(evidence: Evidence, exact: Plan, given: Plan, shrinkage: Shrinkage) -> Finding {
+  unexplained = faults_to_explain(exact, given)
+  Finding {
+    reason: why_sent_back(evidence, exact, given),
+    measures: evidence.measures,
+    faults: evidence.faults,
+    pattern_errors: evidence.pattern_errors,
+    adjustments: given.adjustments,
+    kept: evidence.kept,
+    other_causes: find_causes(evidence.point, evidence.with_errors_out(), unexplained, shrinkage),
+  }
+}
+
+fn why_sent_back(evidence: Evidence, exact: Plan, given: Plan) -> Reason {
+  if not evidence.faults.reversals.is_empty() { return :reversed }
+  if not evidence.faults.over_shrunk.is_empty() { return :over_shrunk }
+  if not given.clears_faults() {
+    return if exact.clears_faults() { :too_coarse } else { :not_in_pattern }
   }
 
-  if is_too_far(point, adjustments) { :too_far_off } else { :adjustable }
+  if is_too_far(evidence.point, given.adjustments) { :too_far_off } else { :adjustable }
 }
 
-fn why_withheld(point: Point, advice: [Adjustment], adjusted: Forecast) -> Withheld? {
-  if is_too_far(point, advice) { return :over_limit }
-  if adjusted.is_clear() { none } else { :would_fail }
-}
-
-fn is_too_far(point: Point, adjustments: [Adjustment]) -> Bool {
-  adjustments.any(each => each.to_cut.exceeds(point.criteria.max_adjustment))
+// No sample is blamed for a fault that only rounding would leave, or if the amounts that are given
+// happen to make them all fit.
+fn faults_to_explain(exact: Plan, given: Plan) -> read Faults {
+  if given.faults_left.all_fit() { given.faults_left } else { exact.faults_left }
 }

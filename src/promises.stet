@@ -1,6 +1,6 @@
 // What a finding promises. `judge` claims each of these for every point.
 import ./adjustments {
-  Adjustment, casts_doubt, cut_gives_change, is_marked, is_well_sewn, shows_plain_error,
+  Adjustment, are_marked, casts_doubt, cut_gives_change, is_well_sewn, shows_plain_error,
   undo_errors,
 }
 import ./chart { Chart, Point }
@@ -121,16 +121,6 @@ pub spec fn follows_errors(point: Point, finding: Finding) -> Bool {
           }
       }
   }
-}
-
-spec fn are_marked(
-  point: Point,
-  exact: [Adjustment],
-  given: [Adjustment],
-  rounding: Rounding,
-) -> Bool {
-  given.size == exact.size
-    and every size, each in given { is_marked(point, exact[size], each, rounding) }
 }
 
 // The `exact` adjustments wouldn't correct the samples if they were all rounded this way.
