@@ -35,8 +35,8 @@ pub fn find_causes(
 
 type Inquiry { point: read Point, measures: [Measure], shrinkage: read Shrinkage }
 
-// The one that's further from its target, or without targets the one that isn't cleared. It's both
-// if there's no telling them apart.
+// The one that's further from its target, or without targets the one that isn't blameless. It's
+// both if there's no telling them apart.
 fn Inquiry.suspects(self, pair: SizePair) -> List<Measure> {
   (smaller, larger) = (pair.smaller, pair.larger)
   if deviation(smaller) is some(a) and deviation(larger) is some(b) {
@@ -45,15 +45,15 @@ fn Inquiry.suspects(self, pair: SizePair) -> List<Measure> {
     }
   } else if larger.stage is :washed and @was_reversed_before_wash(pair) {
     return []  // The unwashed reversal has a cause of its own.
-  } else if @is_cleared(smaller) != @is_cleared(larger) {
-    return [if @is_cleared(larger) { smaller } else { larger }]
+  } else if @is_blameless(smaller) != @is_blameless(larger) {
+    return [if @is_blameless(larger) { smaller } else { larger }]
   }
 
   [smaller, larger]
 }
 
 // The measure has no target, but its garment shrank normally, and was right at the other stage.
-fn Inquiry.is_cleared(self, measure: Measure) -> Bool {
+fn Inquiry.is_blameless(self, measure: Measure) -> Bool {
   @shrinkage.can_show_odd_one()
     and @shrinkage.shows_sewing(measure.sample)
     and @measures.any(other => {

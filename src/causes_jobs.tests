@@ -42,8 +42,8 @@ test "when one garment is botched or shrinks oddly, no other is blamed" (seed: u
   }
 
   for at, finding in judged(job).findings {
-    // Only garments that were measured twice can be cleared, and it takes three to show the odd
-    // one.
+    // Only garments that were measured twice can be shown blameless, and it takes three to show the
+    // odd one.
     rows = job.points[at].rows
     if rows.size < 6 or rows.size < 2 * Set.of(rows.map(row => row.garment)).size { continue }
     expect finding.other_causes.all(blame => is_garment(blame.sample, 0))

@@ -124,18 +124,18 @@ pub fn Search.find_errors(self, deviations: [Deviation]) -> List<PatternError> {
   }
 
   if @count_strays(deviations) <= 1 { return [] }
-  plain = @with_size_errors(@find_error_across_sizes(deviations), deviations)
-  unexplained = @count_unexplained(plain, deviations)
-  if unexplained == 0 and plain.size == 1 { return plain }
+  first_try = @with_size_errors(@find_error_across_sizes(deviations), deviations)
+  unexplained = @count_unexplained(first_try, deviations)
+  if unexplained == 0 and first_try.size == 1 { return first_try }
 
   // Good sewing can hide a grade from the steps between sizes. But a search also draws grades
   // through other errors, so what it finds has to explain more, or as much with fewer errors.
   grades = @grade_candidates(deviations, best_slope(deviations, @below + @above))
     .filter(grade => not @rests_on_one_sample(grade, deviations))
-  grade = @best_across_sizes(grades, deviations) else return plain
+  grade = @best_across_sizes(grades, deviations) else return first_try
   graded = @with_size_errors(grade, deviations)
-  is_better = (@count_unexplained(graded, deviations), graded.size) < (unexplained, plain.size)
-  if is_better { graded } else { plain }
+  is_better = (@count_unexplained(graded, deviations), graded.size) < (unexplained, first_try.size)
+  if is_better { graded } else { first_try }
 }
 
 // One amount for all sizes and a single badly sewn sample would account for as much.
@@ -225,17 +225,17 @@ fn Search.best_across_sizes(
   candidates: [PatternError],
   deviations: [Deviation],
 ) -> PatternError? {
-  spec is_plain = @are_off_alike(deviations)
+  spec is_plain_error = @are_off_alike(deviations)
     and @has_enough_sizes(deviations)
     and candidates.first() is some(:shared(error))
     and @is_explained_by(deviations, error.amount)
-  claim if is_plain { result == candidates[0] }
+  claim if is_plain_error { result == candidates[0] }
   claim if result is some(error) { candidates.has(error) }
   claim if @has_enough_of_one_size(deviations) { result is none }
 
   holding = candidates.filter(error => @holds_across_sizes(error, deviations))
   unexplained = holding.map(error => @count_strays(without(error, deviations)))
-  proof if is_plain {
+  proof if is_plain_error {
     prove holding.size > 0 and holding[0] == candidates[0]
     prove unexplained[0] == 0
   }
