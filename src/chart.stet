@@ -1,7 +1,7 @@
 // The buyer's size chart: as it's written, and graded into a target for every size.
 import json { Json }
 import unicode
-import ./length { Change, Extent, Length, Margin, has_spaced_hyphen }
+import ./length { Change, Extent, Length, Margin, hyphen_hint }
 
 pub type Stage = unwashed | washed
 
@@ -118,14 +118,14 @@ pub ChartError is Shown {
 
 // A misspelled field is refused, since skipping it would drop a target or a limit.
 pub fn Chart.from_json(source: [u8]) -> Chart fails json.Error | ChartError {
-  Chart.new(json.decode_strict<ChartSpec>(source) catch e { fail with_hyphen_hint(e, source) })
+  Chart.new(json.decode_strict<ChartSpec>(source) catch e { fail quoting_bad_string(e, source) })
 }
 
 // The error doesn't have the string that was refused, so that's read again.
-fn with_hyphen_hint(take error: json.Error, source: [u8]) -> json.Error {
+fn quoting_bad_string(take error: json.Error, source: [u8]) -> json.Error {
   if error.reason != Length.misfit { return error }
-  if string_at(source, error.offset) is some(written) and has_spaced_hyphen(written) {
-    error.reason = "{error.reason} ({written} has a space beside its hyphen)"
+  if string_at(source, error.offset) is some(written) and hyphen_hint(written) is some(hint) {
+    error.reason = "{error.reason} ({written} {hint})"
   }
 
   error
@@ -139,6 +139,16 @@ fn string_at(source: [u8], offset: Size?) -> Text? {
 
 // Names match whatever their case.
 pub spec fn is_same_name(a: Str, b: Str) -> Bool { unicode.name_key(a) == unicode.name_key(b) }
+
+// Maps each name's key to its position, to look names up whatever their case.
+pub fn positions_of(names: [Text]) -> Map<Text, Size> {
+  claim every key, at in result { at < names.size and unicode.name_key(names[at]) == key }
+  claim every name in names { result.has(unicode.name_key(name)) }
+
+  var positions = Map<Text, Size>()
+  for at, name in names { positions[unicode.name_key(name)] = at }
+  positions
+}
 
 pub fn Chart.new(written: ChartSpec) -> Chart fails ChartError {
   claim if succeeds {

@@ -2,11 +2,11 @@
 import csv
 import unicode
 import ./chart {
-  Chart, ChartError, ChartSpec, Criteria, Name, PointSpec, Several, ShrinkageLimit, Percent,
-  StageSpec, Target, is_graded,
+  Chart, ChartError, ChartSpec, Criteria, Name, Percent, PointSpec, Several, ShrinkageLimit,
+  StageSpec, Target, is_graded, positions_of,
 }
-import ./grid { Cell, Grid, GridError, Row, positions_of, read_grid, read_rows }
-import ./length { Change, Extent, Length, Margin }
+import ./grid { Cell, Grid, GridError, Row, read_grid, read_rows }
+import ./length { Change, Extent, Margin }
 
 type Setting =
   | style

@@ -2,7 +2,7 @@
 import csv
 import unicode
 import ./chart { Basis, Stage }
-import ./length { Extent, Length }
+import ./length { Extent, Length, margin_misfit }
 
 pub table CellProblem | message: Str {
   point_not_first     | "must be point in a grid, and a sheet with no inches heading is a grid"
@@ -18,9 +18,9 @@ pub table CellProblem | message: Str {
   bad_stage           | "must be unwashed or washed"
   bad_basis           | "must be flat, full or straight"
   wrong_basis         | "can't be converted to the chart's basis, as just one of them is straight"
-  bad_length          | "must be inches, such as 20, 20 1/2, 3/8 or 20.25, that can be kept exactly"
+  bad_length          | Length.misfit
   bad_extent          | "must come to above 0 and at most 10,000 inches"
-  bad_margin          | "must be from 0 to 10,000 inches"
+  bad_margin          | margin_misfit
   bad_percent         | "must be a number from 0 to 100, with at most two decimal places"
   bad_count           | "must be a whole number, and at least 2"
   no_target           | "needs a target, and the chart has none for this point at this stage"
@@ -106,13 +106,6 @@ pub fn read_rows(text: Str, most: Int? = none) -> List<Row> fails csv.ParseError
   }
 
   rows
-}
-
-// Maps each name's key to its position.
-pub fn positions_of(names: [Text]) -> Map<Text, Size> {
-  var positions = Map<Text, Size>()
-  for at, name in names { positions[unicode.name_key(name)] = at }
-  positions
 }
 
 // Every grid has the first three, and `Own` is for those that only one kind of grid has.

@@ -1,4 +1,5 @@
 // Exact lengths in inches, read and written as they are on a tape: 20 1/2, 3/8 or 20.25.
+import json
 import unicode
 
 // Every half down to 1/256, every denominator up to 16 and four decimal places are a whole number
@@ -24,6 +25,15 @@ pub Length is Shown, FromText {
 pub type Extent = Length where 0 < Int(it) <= max_ticks, "must be above 0 and at most 10,000 inches"
 pub type Margin = Length where 0 <= Int(it) <= max_ticks, "must be from 0 to 10,000 inches"
 pub type Change = Length where -max_ticks <= Int(it) <= max_ticks, "must be within 10,000 inches"
+
+// Margin's message, for a grid to give too. A `where` can't take its message from a constant, so
+// this reads a bad margin when the program is built, and keeps what's said of it.
+pub const margin_misfit: Text = refusal_of_margin("-1")
+
+fn refusal_of_margin(written: Str) -> Text {
+  _ = json.decode<Margin>(written) catch e { return "{e.reason}" }
+  panic("it isn't a margin")
+}
 
 // Returns none if that many inches would have to be rounded, or is beyond `max_inches`.
 pub fn inches(numerator: Int, denominator: Int = 1) -> Length? {
@@ -166,9 +176,15 @@ pub Fraction is Shown {
 }
 
 // 20 -1/2 could mean half an inch under 20. A hyphen that comes first is a minus sign.
-pub fn has_spaced_hyphen(written: Str) -> Bool {
+fn has_spaced_hyphen(written: Str) -> Bool {
   (before, some(after)) = written.trim().trim_prefix("-").trim().cut('-') else return false
   unicode.trim(before) != before or unicode.trim(after) != after
+}
+
+// What a refusal should say of a length whose hyphen is at fault. Each reader quotes the length in
+// its own way, and puts this after it.
+pub fn hyphen_hint(written: Str) -> LogLine? {
+  if has_spaced_hyphen(written) { "has a space beside its hyphen" } else { none }
 }
 
 fn parse(written: Str) -> Length? {

@@ -1,8 +1,8 @@
 // The sampling room's measurement sheet, and how its readings are matched with the chart.
 import csv
 import unicode
-import ./chart { Basis, Chart, Name, Stage, Target, is_same_name }
-import ./length { Extent, Length, has_spaced_hyphen, in_english_digits }
+import ./chart { Basis, Chart, Name, Stage, Target, is_same_name, positions_of }
+import ./length { Extent, Length, hyphen_hint, in_english_digits }
 
 // One row of the sheet. `basis` is how it was measured, which needn't be how the chart gives it.
 pub data Reading {
@@ -55,12 +55,12 @@ pub fn readings_from_csv(text: Str) -> List<Reading> fails csv.ParseError | csv.
     skip_empty_rows: true,
     records: csv.RecordOptions { trim_cells: true },
   ) catch csv.RecordError(e) {
-    fail with_hyphen_hint(e, text)
+    fail quoting_bad_cell(e, text)
   }
 }
 
 // The error has none of the file's text, so the cell is looked up again.
-fn with_hyphen_hint(take error: csv.RecordError, text: Str) -> csv.RecordError
+fn quoting_bad_cell(take error: csv.RecordError, text: Str) -> csv.RecordError
     fails csv.ParseError {
   if error.column.trim() != "inches" { return error }
   var reader = csv.reader(text, ','), column: Size? = none
@@ -68,8 +68,8 @@ fn with_hyphen_hint(take error: csv.RecordError, text: Str) -> csv.RecordError
     if column is none { column = reader.row.find_where(cell => cell == error.column) }
   }
 
-  if column is some(at) and reader.row.get(at) is some(cell) and has_spaced_hyphen(cell) {
-    error.hint = "'{cell.trim()}' has a space beside its hyphen"
+  if column is some(at) and reader.row.get(at) is some(cell) and hyphen_hint(cell) is some(hint) {
+    error.hint = "'{cell.trim()}' {hint}"
   }
 
   error
@@ -228,10 +228,10 @@ spec fn Names.is_of(self, chart: Chart) -> Bool {
 fn Names.new(chart: Chart) -> Names {
   claim result.is_of(chart)
 
-  var names = Names { sizes: Map(), points: Map() }
-  for at, size in chart.sizes { names.sizes[unicode.name_key(size)] = at }
-  for at, point in chart.points { names.points[unicode.name_key(point.name)] = at }
-  names
+  Names {
+    sizes: positions_of(chart.sizes),
+    points: positions_of(chart.points.map(point => point.name)),
+  }
 }
 
 fn Names.sample(edit self, reading: Reading) -> Sample? {

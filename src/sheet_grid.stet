@@ -1,8 +1,8 @@
 // Reads a sheet that has a row for each point and stage, and a column for each garment.
 import csv
 import unicode
-import ./chart { Basis, Chart, Point, Stage, Target }
-import ./grid { Cell, GridError, positions_of, read_grid, read_rows }
+import ./chart { Basis, Chart, Point, Stage, Target, positions_of }
+import ./grid { Cell, GridError, read_grid, read_rows }
 import ./length { Extent, Length }
 import ./sheet { Reading, Sample, convert, label_key, readings_from_csv }
 
