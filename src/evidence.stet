@@ -10,32 +10,36 @@ import ./shrinkage { Shrinkage }
 import ./wash { Share, is_unambiguous }
 
 // `kept` is how much of a cut the wash should leave.
-pub type Evidence {
-  pub readonly point: read Point,
-  pub readonly measures: [Measure],
-  pub readonly faults: Faults,
-  pub readonly pattern_errors: List<PatternError>,
-  pub readonly kept: Share,
+pub data Evidence {
+  point: read Point,
+  measures: List<Measure>,
+  faults: Faults,
+  pattern_errors: List<PatternError>,
+  kept: Share,
 }
-  claim @faults.out_of_tolerance.is_empty() == all_within_tolerance(@measures)
-  claim @faults.reversals.is_empty() == all_in_order(@point, @measures)
-  claim @faults.wrong_steps.is_empty() == all_steps_right(@point, @measures)
-  claim @faults.over_shrunk.is_empty() == none_over_shrunk(@point, @measures)
+
+// It has a fault of each kind just if the measures do.
+pub spec fn Evidence.is_consistent(self) -> Bool {
+  @faults.out_of_tolerance.is_empty() == all_within_tolerance(@measures)
+    and @faults.reversals.is_empty() == all_in_order(@point, @measures)
+    and @faults.wrong_steps.is_empty() == all_steps_right(@point, @measures)
+    and @faults.over_shrunk.is_empty() == none_over_shrunk(@point, @measures)
+}
 
 internal fn Evidence.new(
   chart: Chart,
   point: Point,
-  measures: [Measure],
+  take measures: List<Measure>,
   shrinkage: Shrinkage,
 ) -> Evidence {
   proved require is_unambiguous(measures) and belong_together(chart, point, measures)
 
   Evidence {
     point,
-    measures,
     faults: find_faults(point, measures),
     pattern_errors: find_pattern_errors(chart, point, measures, shrinkage),
     kept: shrinkage.share_kept(point, chart.base_size),
+    measures,
   }
 }
 

@@ -128,10 +128,15 @@ fn worst_verdict(findings: [Finding]) -> Verdict {
   if findings.any(finding => finding.reason.verdict is :correct) { :correct } else { :approve }
 }
 
-fn judge_point(chart: Chart, point: Point, measures: [Measure], shrinkage: Shrinkage) -> Finding {
+fn judge_point(
+  chart: Chart,
+  point: Point,
+  take measures: List<Measure>,
+  shrinkage: Shrinkage,
+) -> Finding {
   proved require is_unambiguous(measures)
   proved require belong_together(chart, point, measures)
-  claim result.measures == measures
+  claim result.measures == old measures
   claim is_sound(point, result) and is_fair(point, result)
   claim cuts_right(chart, point, shrinkage.good, result)
   claim can_be_marked(point, result)
@@ -145,32 +150,35 @@ fn judge_point(chart: Chart, point: Point, measures: [Measure], shrinkage: Shrin
 
   evidence = Evidence.new(chart, point, measures, shrinkage)
   errors = evidence.pattern_errors
-  prove if shows_plain_error(chart, point, measures) {
+  prove if shows_plain_error(chart, point, evidence.measures) {
     every size: Size { error_in(errors, size) == Int(errors[0].at(size)) }
   }
 
-  prove if are_of_single_sizes(errors) and not is_each_blamed(chart, measures, errors) {
-    every size: Size { was_sampled(measures, size) or error_in(errors, size) == 0 }
+  prove if are_of_single_sizes(errors) and not is_each_blamed(chart, evidence.measures, errors) {
+    every size: Size {
+      was_sampled(evidence.measures, size) or error_in(errors, size) == 0
+    }
   }
 
   exact = Plan.new(evidence, adjustments_for(chart, point, errors, evidence.kept))
-  proof if shows_plain_error(chart, point, measures)
-      and every measure in measures { measure.stage is :unwashed } {
-    one_change_keeps_steps(point, measures, exact.adjustments, evidence.kept)
-    changed_lengths_fit(point, measures, errors, exact.adjustments, evidence.kept)
+  proof if shows_plain_error(chart, point, evidence.measures)
+      and every measure in evidence.measures { measure.stage is :unwashed } {
+    one_change_keeps_steps(point, evidence.measures, exact.adjustments, evidence.kept)
+    changed_lengths_fit(point, evidence.measures, errors, exact.adjustments, evidence.kept)
   }
 
   if evidence.faults.is_empty() {
     approve(chart, evidence, exact)
   } else {
-    send_back(evidence, exact, plan_to_give(evidence, exact), shrinkage)
+    given = plan_to_give(evidence, exact)
+    send_back(evidence, exact, given, shrinkage)
   }
 }
 
 // Samples that pass get no advice that would make them fail, or would call for new ones.
 fn approve(chart: Chart, evidence: Evidence, exact: Plan) -> Finding {
-  proved require evidence.faults.is_empty()
-    and belong_together(chart, evidence.point, evidence.measures)
+  proved require evidence.is_consistent() and evidence.faults.is_empty()
+  proved require belong_together(chart, evidence.point, evidence.measures)
 
   (point, measures, kept) = (evidence.point, evidence.measures, evidence.kept)
   unadjusted = adjustments_for(chart, point, [], kept)
@@ -201,16 +209,23 @@ fn why_withheld(point: Point, advice: Plan) -> Withheld? {
   if advice.clears_faults() { none } else { :would_fail }
 }
 
-fn send_back(evidence: Evidence, exact: Plan, given: Plan, shrinkage: Shrinkage) -> Finding {
-  unexplained = faults_to_explain(exact, given)
+fn send_back(take evidence: Evidence, exact: Plan, given: Plan, shrinkage: Shrinkage) -> Finding {
+  reason = why_sent_back(evidence, exact, given)
+  other_causes = find_causes(
+    evidence.point,
+    evidence.with_errors_out(),
+    faults_to_explain(exact, given),
+    shrinkage,
+  )
+  Evidence { measures, faults, pattern_errors, kept, .. } = take evidence
   Finding {
-    reason: why_sent_back(evidence, exact, given),
-    measures: evidence.measures,
-    faults: evidence.faults,
-    pattern_errors: evidence.pattern_errors,
+    reason,
+    measures,
+    faults,
+    pattern_errors,
     adjustments: given.adjustments,
-    kept: evidence.kept,
-    other_causes: find_causes(evidence.point, evidence.with_errors_out(), unexplained, shrinkage),
+    kept,
+    other_causes,
   }
 }
 

@@ -36,7 +36,7 @@ pub fn nearest_plan(evidence: Evidence, exact: Plan) -> Plan {
 
 // For samples that have a fault. It's the nearest, unless another way to round saves a remake.
 internal fn plan_to_give(evidence: Evidence, exact: Plan) -> Plan {
-  proved require is_forecast(evidence, exact)
+  proved require evidence.is_consistent() and is_forecast(evidence, exact)
 
   is_correctable = evidence.faults.reversals.is_empty()
     and exact.clears_faults()
@@ -51,7 +51,7 @@ fn first_that_corrects(evidence: Evidence, exact: Plan) -> (Rounding, Plan)? {
   spec point = evidence.point
   spec measures = evidence.measures
   spec kept = evidence.kept
-  proved require is_forecast(evidence, exact)
+  proved require evidence.is_consistent() and is_forecast(evidence, exact)
   proved require would_correct(point, measures, exact.adjustments, kept)
   claim if result is some((chosen, plan)) {
     are_marked(point, exact.adjustments, plan.adjustments, chosen)
