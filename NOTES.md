@@ -81,7 +81,8 @@ These are the ones that neither SPEC.md nor README.md gives.
   two targets, and without both of those, by the whole cut. It's compared exactly, so samples that
   went from 19 to 18 1/4 and get +1 are forecast at 19 4/19, and a limit of 19 1/4 sends them back.
 - If the exact advice would make approved samples fail, the report gives neither the pattern error
-  nor any advice, whatever the unit.
+  nor any advice, whatever the unit. If advice is withheld for any other reason, the report gives
+  the error and says why.
 - Rounding can turn a remake into "correct", if it brings a cut within `max_adjustment`, or happens
   to clear a fault that the exact cut would leave.
 
